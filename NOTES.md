@@ -1,0 +1,28 @@
+# Notes
+
+## Open questions
+- **May an admin do a marketer's and an engineer's work?** The brief has no admin. Here they may, since a startup's founder often does both. Nobody else has both jobs.
+- **Who keeps the price plans?** Only an admin. A marketer who could rename plans could swap two names, and so change which features each seems to have.
+- **What is the state of a feature that a plan will never get?** The brief has four states, so it stays "planned", and a sentence that relies on it there is unsupported.
+- **May a sentence that needs a trial label be published?** Yes, but only with the label.
+
+## Rules that must always hold
+Who may see and do what:
+
+| | Read the register | Write and publish sentences | Keep features and their states | Keep plans and people |
+|-|-|-|-|-|
+| A visitor | no | no | no | no |
+| A viewer | yes | no | no | no |
+| A marketer | yes | yes | no | no |
+| An engineer | yes | no | yes | no |
+| An admin | yes | yes | yes | yes |
+
+1. A sentence is only as ready as its least ready feature on the plan that it names. It's true if they're all available, unsupported if any is planned or withdrawn, and otherwise needs a trial label.
+2. A marketer can't change a feature or its state.
+3. An unsupported sentence can't be marked published, even from a screen that still shows it as true.
+4. A sentence that relies on a feature in trial can't be marked published without a trial label.
+5. Rewording a published sentence is no way around rules 3 and 4.
+6. Nobody withdraws a feature without being shown every published sentence that would stop being true.
+7. A published sentence that promises too much is on the marketers' list until it's corrected or comes true again.
+8. A sentence always names a plan that exists, and at least one feature, each of which exists.
+9. Nobody outside the team learns anything about what's in the register.
