@@ -1,0 +1,12 @@
+// The rows that the server saves. A form shows the message that follows each `where`.
+
+pub type UserName = Text
+  where not it.is_blank() and it.char_count() <= 100, "Enter a name of up to 100 characters."
+
+pub type Name = Text
+  where not it.is_blank() and it.char_count() <= 60, "Enter a name of up to 60 characters."
+
+// A price is written as the landing page has it, such as "$29 a month" or "Talk to us".
+pub type Price = Text where it.char_count() <= 60, "Keep the price to 60 characters."
+
+pub data Plan { name: Name, price: Price }
