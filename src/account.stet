@@ -1,40 +1,22 @@
-// Joining, signing in, and a user's own account.
-import calls
+// Signing in, and a user's own account. Nobody joins by themselves, since the register is a
+// roadmap.
 import server/backend { Password, Session, User }
-import ../share/joining { anyone_may_join }
-import ./account_mail
-import ./roles { Role }
-import ./rows
+import ../share/roles
+import ../share/roles { Duty, Role }
 import ./state { database, State }
-
-pub type UserName = rows.UserName
 
 pub fn name_of(db: State, user_id: Str) -> Text { db.names.get(user_id) else "" }
 
-export query my_name(user: User, db: State) -> Text { name_of(db, user.id) }
+// The page offers only what's in `duties`, so it doesn't test roles itself.
+pub data Me { name: Text, role: Role, duties: List<Duty> }
 
-export query is_staff(user: User) -> Bool { user.role >= Role.staff.rank() }
-export query is_admin(user: User) -> Bool { user.role >= Role.admin.rank() }
-
-// The page calls this twice: the first call mails a code, and the second brings it. Without that, a
-// stranger could take someone's address, and be given their records by staff who go by it. The
-// function that's passed last runs in the transaction that adds the user. It can refuse them or
-// save rows.
-export mutation join(
-  edit session: Session,
-  name: UserName,
-  email: Text,
-  password: Password,
-  code: Text?,
-) by anyone {
-  safe to repeat
-
-  if not anyone_may_join { fail calls.forbidden("You need an invitation to join.") }
-  account_mail.check_can_send()
-  backend.sign_up_with_code(edit session, email, password, code, database, (draft, user) => {
-    draft.state.names.insert(user.id, name)
-  })
+export query me(user: User, db: State) -> Me {
+  role = roles.with_rank(user.role)
+  Me { name: name_of(db, user.id), role, duties: Duty.all.filter(duty => role.keeps(duty)) }
 }
+
+// Lets the sign-in form explain why nobody can get into a server that was started with no admin.
+export query has_accounts(_user: User?, db: State) -> Bool by anyone { db.names.size() > 0 }
 
 export mutation sign_in(edit session: Session, email: Text, password: Password) by anyone {
   safe to repeat

@@ -1,6 +1,7 @@
 // Scenes run the real main on a simulated network, disk and clock.
+import test_tabs { css, open_tab }
 import server/scenarios
-import ./account { joined }  // so that stet eval has it
+import ./account { signed_in }  // so that stet eval has it
 
 // Starts the server and runs a scene. Put any settings that the server needs here, as in "LIMIT=5".
 pub fn play(scene: fn()) {
@@ -13,4 +14,15 @@ pub fn play(scene: fn()) {
   ]
 
   scenarios.run(main, settings: settings, scene)
+}
+
+test "a server starts with no settings, and says how to add its first account"
+    with scenarios, test_tabs {
+  scenarios.run(main, () => { expect open_tab("/").has_text(css("body"), "ADMIN_EMAIL") })
+}
+
+test "a server that has an admin doesn't say that" with scenarios, test_tabs {
+  play(() => {
+    expect not open_tab("/").has_text(css("body"), "ADMIN_EMAIL")
+  })
 }
