@@ -23,17 +23,20 @@ test "an admin invites an engineer, makes them a marketer, and disables them"
     with scenarios, test_tabs {
   play(() => {
     (office, since) = (signed_in("admin").open_tab("/people"), checkpoint())
+    office.click("Invite someone")
     office.type("Their name", "ann")
     office.type("Their email", "ann@example.com")
-    office.type("Their role", "engineer")
+    office.click("Engineer")
     office.click("Invite")
     anonymous().send(Server.reset.set_password(mailed_code("ann", since), "a-password"))
 
     ann = signed_in("ann")
     expect ann.send(Server.account.me()).duties == [:features]
-    office.click("Make ann@example.com marketer")
+    office.click("Change ann@example.com")
+    office.click("Make marketer")
     expect ann.send(Server.account.me()).duties == [:sentences]
-    office.click("Disable ann@example.com")
+    office.click("Change ann@example.com")
+    office.click("Disable")
     expect ann.send(Server.account.me()) fails e and e.kind is :signed_out
   })
 }

@@ -1,19 +1,17 @@
 // A user's own account.
 import ../../src/account
-import ./layout { Field, Layout }
+import ./layout { Field, Heading, Shell }
 
-view AccountScreen() at "/account" in Layout {
+view AccountScreen() at "/account" in Shell {
   live me = await Server.account.me()
   var is_changed = false
 
-  <title>"Your account"</title>
-  <nav class="row">
-    <a href="/">"Back"</a>
-    if @me.role is :admin { <a href="/people">"People"</a> }
-  </nav>
-  <h1>"Your account"</h1>
+  <Heading title={@me.name} about="{@me.role.title}. {@me.role.summary}">
+    // A phone's nav has no room for this.
+    if @me.role is :admin { <a class="button narrow-only" href="/people">"People"</a> }
+  </Heading>
   <form
-    class="card"
+    class="card short-form"
     on.submit={
       @is_changed = false
       await Server.account.change_password(form)

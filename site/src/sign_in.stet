@@ -2,7 +2,24 @@
 import ../../src/account
 import ./layout { Field }
 
-pub view SignInForm() {
+pub view Welcome() {
+  <main class="welcome">
+    <div class="stack">
+      <h1>"Can we say that yet?"</h1>
+      <p class="muted">
+        "Every promise on the landing page, tied to the features and the price plan that would make it true."
+      </p>
+      <p class="row">
+        <span class="badge success">"Yes"</span>
+        <span class="badge warning">"Only with a trial label"</span>
+        <span class="badge danger">"Not yet"</span>
+      </p>
+    </div>
+    <SignInForm/>
+  </main>
+}
+
+view SignInForm() {
   live has_accounts = Server.account.has_accounts()
 
   <form class="card sign-in" on.submit={await Server.account.sign_in(form)}>
