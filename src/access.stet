@@ -2,8 +2,29 @@
 // these functions.
 part of state
 
+// ## Changing
+
+// Every mutation of the register begins with this. `State.rules` stops one that forgets to.
+pub fn permit(user: User, duty: Duty) {
+  claim succeeds == roles.with_rank(user.role).keeps(duty)
+
+  if not roles.with_rank(user.role).keeps(duty) { fail calls.forbidden(refusal(duty)) }
+}
+
+table refusal(duty: Duty) -> Str {
+  :sentences => "Only marketers can write or publish sentences."
+  :features  => "Only engineers can change features and their states."
+  :plans     => "Only an admin can change the price plans."
+}
+
 // ## Reading
 // Everyone on the team may read the whole register. Each of these takes a User, which only a
 // sign-in can make, so an export that's open to visitors has nothing to pass for one.
 
-pub fn State.all_plans(self, _user: User) -> List<(Text, Plan)> { @plans.all().to_list() }
+pub fn State.all_plans(self, _user: User) -> List<(Text, Plan)> {
+  @plans.all().to_list().sorted_by(((_, plan)) => plan.position)
+}
+
+pub fn State.plan(self, _user: User, id: Str) -> Plan {
+  @plans.get(id) else fail calls.not_found("That plan has been deleted.")
+}

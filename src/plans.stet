@@ -1,7 +1,9 @@
-// The price plans.
-import server/backend { User }
+// The price plans, which admins keep.
+import calls { Edit, Seen }
+import server/backend { Tx, User }
+import ./naming
 import ./rows { Name, Plan, Price }
-import ./state { State }
+import ./state { permit, State }
 
 pub data PlanDetails { name: Name, price: Price }
 pub data ListedPlan { key id: Text, details: PlanDetails }
@@ -12,4 +14,53 @@ fn ListedPlan.new(id: Str, plan: Plan) -> ListedPlan {
 
 export query list(user: User, db: State) -> List<ListedPlan> {
   db.all_plans(user).map(((id, plan)) => ListedPlan(id, plan))
+}
+
+export mutation add(user: User, edit db: State, edit tx: Tx, details: PlanDetails) -> Text {
+  permit(user, :plans)
+  id = tx.new_id()
+  check_name(db, user, id, details.name)
+  order = ids_in_order(db, user) + [id]
+  db.put_plan(id, Plan { name: details.name, price: details.price })
+  arrange(edit db, user, order)
+  id
+}
+
+export mutation update(
+  user: User,
+  edit db: State,
+  id: Text,
+  change: Edit<PlanDetails>,
+) -> PlanDetails {
+  permit(user, :plans)
+  saved = db.plan(user, id)
+  details = change.over(ListedPlan(id, saved).details)
+  check_name(db, user, id, details.name)
+  db.put_plan(id, Plan { ..saved, name: details.name, price: details.price })
+  details
+}
+
+// Puts a plan just before another, or else last.
+export mutation move(user: User, edit db: State, id: Text, before: Text?) {
+  permit(user, :plans)
+  var order = ids_in_order(db, user).filter(other => other != id)
+  order.insert(order.find_where(other => before == other) else order.size, id)
+  arrange(edit db, user, order)
+}
+
+export mutation delete(user: User, edit db: State, seen: Seen<ListedPlan>) {
+  permit(user, :plans)
+  id = seen.value.id
+  seen.check_unchanged(ListedPlan(id, db.plan(user, id)))
+  db.remove_plan(id)
+}
+
+fn ids_in_order(db: State, user: User) -> List<Text> { db.all_plans(user).map(((id, _)) => id) }
+
+fn arrange(edit db: State, user: User, order: [Text]) {
+  for position, id in order { db.put_plan(id, Plan { ..db.plan(user, id), position }) }
+}
+
+fn check_name(db: State, user: User, id: Str, name: Str) {
+  naming.check_unused(name, id, db.all_plans(user).map(((other, plan)) => (other, Text(plan.name))))
 }

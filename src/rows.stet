@@ -9,4 +9,4 @@ pub type Name = Text
 // A price is written as the landing page has it, such as "$29 a month" or "Talk to us".
 pub type Price = Text where it.char_count() <= 60, "Keep the price to 60 characters."
 
-pub data Plan { name: Name, price: Price }
+pub data Plan { name: Name, price: Price, position: Int = 0 }

@@ -1,12 +1,14 @@
 // What the server saves, and the rules that it follows. Rows are held in memory, and each change is
 // synced to a log on disk before the reply is sent.
 part access
+part changes
 
+import calls
 import server/backend { User }
 import server/members
 import server/saved_state
 import server/store
-import ../share/roles { Role }
+import ../share/roles { Duty, Role }
 import ./rows { Plan, UserName }
 
 pub type State {
@@ -39,12 +41,19 @@ pub State is saved_state.Stored {
   // nothing is saved. To add a rule, copy one of these, and test it in state.tests.
   fn rules(before: State, after: State, edit tx: saved_state.Tx) {
     // A new table won't compile until it's listed here. Give it a rule, or write `name: _`.
-    State { names, plans: _ } = after
+    State { names, plans } = after
+    role = roles.with_rank(tx.role)
 
     only_own_name = names.all_changes(before.names, (member_id, _, _) => member_id == tx.user_id)
     tx.guard_rule(
       "only an admin can set someone else's name",
       only_own_name or tx.role >= Role.admin.rank(),
     )
+
+    kept_plans = tx.keeps_rule(
+      "only an admin can change the plans",
+      role is :admin or plans.all_changes(before.plans, (_, _, _) => false),
+    )
+    proved require kept_plans
   }
 }

@@ -15,3 +15,9 @@ test "only an admin can set someone else's name" {
   expect not is_allowed("bo", current => current.names.put("ann", "Ann"))
   expect is_allowed("bo", Role.admin.rank(), current => current.names.put("ann", "Ann"))
 }
+
+test "only an admin can change the plans" {
+  role = each(Role.all)
+  plan = Plan { name: "Team", price: "" }
+  expect is_allowed("ann", role.rank(), db => db.put_plan("team", plan)) == (role is :admin)
+}

@@ -74,6 +74,13 @@ view NavLink(section: Str, children: view(), ...a) {
 // the div.
 pub view Field(label: Str, ...input) {<div><label>{label} <input .../></label></div>}
 
+pub view FormButtons(submit: Str, on.cancel) {
+  <footer>
+    <button type="button" on.click={on.cancel()}>"Cancel"</button>
+    <button class="primary">{submit}</button>
+  </footer>
+}
+
 // A screen's title and what it's for, with its buttons as the children.
 pub view Heading(title: Str, about: Str, children: view()) {
   <title>"{title} · Can We Say That Yet"</title>

@@ -7,7 +7,7 @@ import widgets/menus
 import widgets/toasts
 import ../../share/roles { Role }
 import ../../src/people { Person }
-import ./layout { Field, Heading, Shell }
+import ./layout { Field, FormButtons, Heading, Shell }
 
 view PeopleScreen() at "/people" in Shell {
   live everyone = await Server.people.list()
@@ -93,10 +93,7 @@ view InviteDialog(on.close) {
         }
       </fieldset>
       <small class="muted">"An admin can demote or disable any other admin, including you."</small>
-      <footer>
-        <button type="button" on.click={on.close()}>"Cancel"</button>
-        <button class="primary">"Invite"</button>
-      </footer>
+      <FormButtons submit="Invite" on.cancel={on.close()}/>
     </form>
   </dialog.Dialog>
 }

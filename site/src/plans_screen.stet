@@ -1,13 +1,112 @@
-// The price plans.
-import ../../src/plans
-import ./layout { Heading, Shell }
+// The price plans, in the order that the other screens show them.
+import calls
+import editing { Draft }
+import icons { Icon }
+import extra/sortable { Sortable }
+import widgets/dialog
+import ../../src/account
+import ../../src/plans { ListedPlan }
+import ./layout { Field, FormButtons, Heading, Shell }
 
 view PlansScreen() at "/" in Shell {
+  live me = await Server.account.me()
   live listed = await Server.plans.list()
+  live may_change = @me.duties.has(:plans)
 
-  <Heading title="Price plans" about="Each sentence describes one of these."/>
-  if @listed.is_empty() { <p class="empty">"There are no price plans yet."</p> }
-  <ul class="list">
-    for plan in @listed { <li>{plan.details.name}</li> }
-  </ul>
+  <Heading
+    title="Price plans"
+    about="Each sentence describes one of these, and each feature has a state on every one."
+  />
+  if @listed.is_empty() {
+    <p class="empty">"There are no price plans yet."</p>
+  } else if @may_change {
+    <Sortable
+      items={@listed}
+      id={plan => plan.id}
+      name={plan => plan.details.name}
+      label="Price plans"
+      by_handle_only={true}
+      on.move={Server.plans.move(value.id, value.before)}
+    >
+      view row(plan) { <PlanRow plan={plan}/> }
+    </Sortable>
+  } else {
+    <ul class="list">
+      for plan in @listed { <li><PlanName plan={plan}/></li> }
+    </ul>
+  }
+  if @may_change { <NewPlanForm/> }
+}
+
+view PlanName(plan: ListedPlan) {
+  <div class="plan-name">
+    <strong>{plan.details.name}</strong> <small class="muted">{plan.details.price}</small>
+  </div>
+}
+
+view PlanRow(plan: ListedPlan) {
+  live name = plan.details.name
+  live decision = calls.deciding_on(plan)
+  var is_editing = false
+
+  <div class="row plan-row">
+    <PlanName plan={plan}/>
+    <button class="ghost small end" aria-label="Edit {@name}" on.click={@is_editing = true}>
+      "Edit"
+    </button>
+    <button
+      class="ghost small"
+      aria-label="Delete {@name}"
+      on.click={
+        detail = "Every feature's state on this plan goes with it."
+        if await dialog.confirm(
+          "Delete {@name}?",
+          detail: detail,
+          accept: "Delete it",
+          is_destructive: true,
+        ) {
+          await Server.plans.delete(@decision.seen)
+        }
+      }
+    >
+      "Delete"
+    </button>
+    if @is_editing { <PlanEditor plan={plan} on.close={@is_editing = false}/> }
+  </div>
+}
+
+view NewPlanForm() {
+  <form
+    class="card short-form"
+    on.submit={
+      _ = await Server.plans.add(form)
+      form.reset()
+    }
+  >
+    <h2>"Add a plan"</h2>
+    <Field label="New plan's name" name="name" placeholder="Team" required/>
+    <Field label="Its price" name="price" placeholder="$29 a month"/>
+    <small class="muted">"Every feature starts as planned on a new plan."</small>
+    <footer><button class="primary"><Icon name={icons.plus}/>"Add plan"</button></footer>
+  </form>
+}
+
+view PlanEditor(plan: ListedPlan, on.close) {
+  var draft = Draft.of(plan.details)
+
+  <dialog.Dialog aria-label="Edit the plan" on.close={on.close()}>
+    <form
+      edits={edit @draft}
+      key={plan.id}
+      on.submit={
+        await Server.plans.update(plan.id, form)
+        on.close()
+      }
+    >
+      <h2>"Edit the plan"</h2>
+      <Field label="Name" value={edit @draft.name} required/>
+      <Field label="Price" value={edit @draft.price}/>
+      <FormButtons submit="Save" on.cancel={on.close()}/>
+    </form>
+  </dialog.Dialog>
 }

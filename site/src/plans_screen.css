@@ -1,0 +1,2 @@
+.plan-row { flex: 1 }
+.plan-name { display: grid }
