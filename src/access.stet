@@ -28,3 +28,17 @@ pub fn State.all_plans(self, _user: User) -> List<(Text, Plan)> {
 pub fn State.plan(self, _user: User, id: Str) -> Plan {
   @plans.get(id) else fail calls.not_found("That plan has been deleted.")
 }
+
+pub fn State.all_features(self, _user: User) -> List<(Text, Feature)> { @features.all().to_list() }
+
+pub fn State.feature(self, _user: User, id: Str) -> Feature {
+  @features.get(id) else fail calls.not_found("That feature has been deleted.")
+}
+
+pub fn State.status(self, _user: User, feature_id: Str, plan_id: Str) -> Status? {
+  @statuses.get((feature_id, plan_id))
+}
+
+pub fn State.stage(self, _user: User, feature_id: Str, plan_id: Str) -> Stage {
+  @saved_stage(feature_id, plan_id)
+}

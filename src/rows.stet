@@ -1,4 +1,5 @@
 // The rows that the server saves. A form shows the message that follows each `where`.
+import ../share/readiness { Stage }
 
 pub type UserName = Text
   where not it.is_blank() and it.char_count() <= 100, "Enter a name of up to 100 characters."
@@ -10,3 +11,10 @@ pub type Name = Text
 pub type Price = Text where it.char_count() <= 60, "Keep the price to 60 characters."
 
 pub data Plan { name: Name, price: Price, position: Int = 0 }
+
+pub type Note = Text where it.char_count() <= 300, "Keep this to 300 characters."
+
+pub data Feature { name: Name, description: Note }
+
+// A feature's state on one plan, and who last set it. Until someone does, the feature is planned.
+pub data Status { stage: Stage, note: Note, user_id: Text, at: Moment }

@@ -8,13 +8,16 @@ import server/backend { User }
 import server/members
 import server/saved_state
 import server/store
+import ../share/readiness { Stage }
 import ../share/roles { Duty, Role }
-import ./rows { Plan, UserName }
+import ./rows { Feature, Plan, Status, UserName }
 
 pub type State {
   // By user id. Show these to others, and not email addresses.
   pub names: store.Table<Text, UserName> = store.Table(),
   plans: store.Table<Text, Plan> = store.Table(),
+  features: store.Table<Text, Feature> = store.Table(),
+  statuses: store.Table<(Text, Text), Status> = store.Table(),  // by feature id and plan id
 }
 
 pub State is store.Tables
@@ -41,7 +44,7 @@ pub State is saved_state.Stored {
   // nothing is saved. To add a rule, copy one of these, and test it in state.tests.
   fn rules(before: State, after: State, edit tx: saved_state.Tx) {
     // A new table won't compile until it's listed here. Give it a rule, or write `name: _`.
-    State { names, plans } = after
+    State { names, plans, features, statuses } = after
     role = roles.with_rank(tx.role)
 
     only_own_name = names.all_changes(before.names, (member_id, _, _) => member_id == tx.user_id)
@@ -55,5 +58,17 @@ pub State is saved_state.Stored {
       role is :admin or plans.all_changes(before.plans, (_, _, _) => false),
     )
     proved require kept_plans
+
+    features_are_unchanged = features.all_changes(before.features, (_, _, _) => false)
+      and statuses.all_changes(before.statuses, (_, _, _) => false)
+    kept_features = tx.keeps_rule(
+      "only an engineer or an admin can change a feature or its state",
+      role is :engineer | :admin or features_are_unchanged,
+    )
+    proved require kept_features
   }
+}
+
+fn State.saved_stage(self, feature_id: Str, plan_id: Str) -> Stage {
+  @statuses.get((feature_id, plan_id))?.stage else :planned
 }

@@ -21,3 +21,16 @@ test "only an admin can change the plans" {
   plan = Plan { name: "Team", price: "" }
   expect is_allowed("ann", role.rank(), db => db.put_plan("team", plan)) == (role is :admin)
 }
+
+fn status(stage: Stage) -> Status {
+  Status { stage, note: "", user_id: "eli", at: Moment.epoch() }
+}
+
+test "only an engineer or an admin can change a feature or its state" {
+  role = each(Role.all)
+  may = role is :engineer | :admin
+  feature = Feature { name: "Export", description: "" }
+  expect is_allowed("ann", role.rank(), db => db.put_feature("export", feature)) == may
+  expect is_allowed("ann", role.rank(), db => db.statuses.put(("sync", "free"), status(:trial)))
+    == may
+}

@@ -1,0 +1,76 @@
+// The product's features, which engineers keep. stages.stet changes their states.
+import calls { Edit, Seen }
+import unicode
+import server/backend { Tx, User }
+import ../share/readiness { Stage }
+import ./account
+import ./naming
+import ./rows { Feature, Name, Note }
+import ./state { permit, State }
+
+pub data FeatureDetails { name: Name, description: Note }
+
+// Who last set a state, and the reason that they gave.
+pub data SetBy { name: Text, at: Moment, note: Text }
+
+pub data OnPlan { key plan_id: Text, plan_name: Text, stage: Stage, set_by: SetBy? }
+
+// `plans` has every plan, in order.
+pub data ListedFeature { key id: Text, details: FeatureDetails, plans: List<OnPlan> }
+
+pub fn set_by(db: State, user: User, feature_id: Str, plan_id: Str) -> SetBy? {
+  status = try db.status(user, feature_id, plan_id)
+  SetBy { name: account.name_of(db, status.user_id), at: status.at, note: status.note }
+}
+
+fn listed(db: State, user: User, id: Str) -> ListedFeature {
+  Feature { name, description } = db.feature(user, id)
+  plans = db.all_plans(user).map(((plan_id, plan)) => OnPlan {
+    plan_id,
+    plan_name: plan.name,
+    stage: db.stage(user, id, plan_id),
+    set_by: set_by(db, user, id, plan_id),
+  })
+
+  ListedFeature { id, details: FeatureDetails { name, description }, plans }
+}
+
+// Gives the features in the order of their names.
+export query list(user: User, db: State) -> List<ListedFeature> {
+  features = db.all_features(user).map(((id, _)) => listed(db, user, id))
+  features.sorted_by(feature => unicode.name_key(feature.details.name))
+}
+
+export query one(user: User, db: State, id: Text) -> ListedFeature { listed(db, user, id) }
+
+export mutation add(user: User, edit db: State, edit tx: Tx, details: FeatureDetails) -> Text {
+  permit(user, :features)
+  id = tx.new_id()
+  save(edit db, user, id, details)
+  id
+}
+
+export mutation update(
+  user: User,
+  edit db: State,
+  id: Text,
+  change: Edit<FeatureDetails>,
+) -> FeatureDetails {
+  permit(user, :features)
+  details = change.over(listed(db, user, id).details)
+  save(edit db, user, id, details)
+  details
+}
+
+export mutation delete(user: User, edit db: State, seen: Seen<ListedFeature>) {
+  permit(user, :features)
+  id = seen.value.id
+  seen.check_unchanged(listed(db, user, id))
+  db.remove_feature(id)
+}
+
+fn save(edit db: State, user: User, id: Str, details: FeatureDetails) {
+  names = db.all_features(user).map(((other, feature)) => (other, Text(feature.name)))
+  naming.check_unused(details.name, id, names)
+  db.put_feature(id, Feature { name: details.name, description: details.description })
+}
