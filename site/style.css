@@ -12,6 +12,14 @@
 .me { display: flex; align-items: center; gap: .6rem; min-width: 0; color: inherit; text-decoration: none; line-height: 1.25 }
 .me small { display: block }
 
+/* Pieces that several screens use */
+main, dialog { overflow-wrap: anywhere }
+.tiles { display: grid; grid-template-columns: repeat(auto-fit, minmax(min(16rem, 100%), 1fr)); gap: 1rem }
+.titled { display: grid; gap: .1rem; justify-items: start }
+.titled > a { color: inherit; font-weight: 600; text-decoration: none }
+.titled > a:hover { text-decoration: underline }
+.titled > small { color: var(--muted-foreground); font-weight: 400 }
+
 /* Forms */
 .short-form { max-width: 28rem }
 .choice small { display: block; color: var(--muted-foreground) }

@@ -1,5 +1,6 @@
 // The product's features, which engineers keep. stages.stet changes their states.
 import calls { Edit, Seen }
+import fields
 import unicode
 import server/backend { Tx, User }
 import ../share/readiness { Stage }
@@ -17,6 +18,11 @@ pub data OnPlan { key plan_id: Text, plan_name: Text, stage: Stage, set_by: SetB
 
 // `plans` has every plan, in order.
 pub data ListedFeature { key id: Text, details: FeatureDetails, plans: List<OnPlan> }
+
+pub FeatureDetails is fields.Fields
+pub SetBy is fields.Fields
+pub OnPlan is fields.Fields
+pub ListedFeature is fields.Fields
 
 pub fn set_by(db: State, user: User, feature_id: Str, plan_id: Str) -> SetBy? {
   status = try db.status(user, feature_id, plan_id)

@@ -1,3 +1,4 @@
+import test_tabs { css }
 import server/scenarios { TestClient }
 import ./account { signed_in }
 import ./main { play }
@@ -39,5 +40,26 @@ test "a feature isn't deleted from a screen that has its old name" with scenario
     expect eli.send(Server.features.delete(Seen.of(seen))) fails e and e.code == "changed_elsewhere"
     eli.send(Server.features.delete(Seen.of(eli.send(Server.features.one(seen.id)))))
     expect eli.send(Server.features.list()).is_empty()
+  })
+}
+
+test "an engineer adds, edits and deletes a feature" with scenarios, test_tabs {
+  play(() => {
+    _ = add_plan(signed_in("admin"), "Free")
+    tab = invited("eli", :engineer).0.open_tab("/features")
+    expect tab.is_visible("There are no features yet.")
+    tab.click("New feature")
+    tab.type("Name", "Sync")
+    tab.click("Add feature")
+    expect tab.texts(css("td .badge")) == ["Planned"]
+
+    tab.click("Sync")
+    tab.click("Edit")
+    tab.type("What it does", "Keeps devices in step.")
+    tab.click("Save")
+    expect tab.texts(css("hgroup > *")) == ["Sync", "Keeps devices in step."]
+    tab.click("Delete")
+    tab.click("Delete it")
+    expect tab.address() == "/features" and tab.is_visible("There are no features yet.")
   })
 }

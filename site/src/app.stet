@@ -4,6 +4,8 @@ import calls { CallError }
 import site
 import ./layout { Layout }
 import ./account_screen
+import ./feature_screen
+import ./features_screen
 import ./people_screen
 import ./plans_screen
 import ./reset_screens

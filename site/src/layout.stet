@@ -35,6 +35,9 @@ pub view Shell(children: view()) in Layout {
     <header>
       <a class="brand" href="/"><Icon name={icons.message_square_quote}/>"Can We Say That Yet"</a>
       <nav>
+        <NavLink href="/features" section="features">
+          <Icon name={icons.blocks}/>"Features"
+        </NavLink>
         <NavLink href="/" section="">
           <Icon name={icons.tags}/>"Plans"
         </NavLink>

@@ -1,0 +1,53 @@
+// One feature, with its state on each plan.
+import calls
+import router
+import widgets/dialog
+import ../../src/account
+import ../../src/features { ListedFeature }
+import ./badges { StageBadge }
+import ./byline { Byline }
+import ./feature_forms { FeatureEditor }
+import ./layout { Heading, Shell }
+
+view FeatureScreen(id: Text) at "/features/{id}" in Shell {
+  live me = await Server.account.me()
+  live feature = await Server.features.one(id)
+  live may_change = @me.duties.has(:features)
+
+  <Heading title={@feature.details.name} about={@feature.details.description}>
+    if @may_change { <FeatureButtons feature={@feature}/> }
+  </Heading>
+  <div class="tiles">
+    for on_plan in @feature.plans {
+      <div class="card stack on-plan">
+        <div class="row">
+          <h3>{on_plan.plan_name}</h3>
+          <span class="end"><StageBadge stage={on_plan.stage}/></span>
+        </div>
+        <Byline set_by={on_plan.set_by}/>
+      </div>
+    }
+  </div>
+}
+
+view FeatureButtons(feature: ListedFeature) {
+  live decision = calls.deciding_on(feature)
+  var is_editing = false
+
+  <button class="ghost" on.click={@is_editing = true}>"Edit"</button>
+  <button
+    class="ghost"
+    on.click={
+      question = "Delete {feature.details.name}?"
+      if await dialog.confirm(question, accept: "Delete it", is_destructive: true) {
+        await Server.features.delete(@decision.seen)
+        router.push("/features")
+      }
+    }
+  >
+    "Delete"
+  </button>
+  if @is_editing {
+    <FeatureEditor feature={feature} on.close={@is_editing = false}/>
+  }
+}
