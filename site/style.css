@@ -23,6 +23,16 @@ main, dialog { overflow-wrap: anywhere }
 /* Forms */
 .short-form { max-width: 28rem }
 .choice small { display: block; color: var(--muted-foreground) }
+.picks { display: grid; gap: 0 }
+.picks > label { display: flex; align-items: center; gap: .6rem; width: auto; padding: .55rem .25rem; border-bottom: 1px solid var(--border); cursor: pointer }
+.picks > label:hover { background: var(--muted) }
+.picks > label > input + * { flex: 1 }
+
+/* Changing a feature's state */
+.stage-button { display: inline-flex; align-items: center; gap: .25rem; width: auto; color: var(--muted-foreground) }
+.stage-button:hover { color: var(--foreground) }
+.on-plan > button { margin-top: auto; align-self: start; justify-self: start }
+dialog.stage-sheet { width: min(36rem, 100vw); max-width: 100vw }
 
 /* Signing in */
 .welcome { display: grid; grid-template-columns: repeat(auto-fit, minmax(min(20rem, 100%), 1fr)); gap: 3rem; align-items: center; align-content: center; max-width: 60rem; min-height: 100dvh; margin-inline: auto; padding: 1.5rem }

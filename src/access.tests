@@ -34,7 +34,7 @@ const open_to_visitors = """
 // Each role is refused all but what's listed for it, so a route that's added later is tested too.
 const all_but_reading = """
   /_calls/* except {open_to_visitors} /_calls/account/*
-  /_calls/plans/list /_calls/features/list /_calls/features/one
+  /_calls/plans/list /_calls/features/list /_calls/features/one /_calls/stages/preview
   """
 
 // This is called twice, on one server.
@@ -53,7 +53,7 @@ fn set_up_team(name: Str) -> Customer {
       (leaver, "/_calls/* except {open_to_visitors}"),
       (viewer, all_but_reading),
       (marketer, all_but_reading),
-      (engineer, "{all_but_reading} /_calls/features/*"),
+      (engineer, "{all_but_reading} /_calls/features/* /_calls/stages/*"),
     ],
   }
 }

@@ -14,3 +14,13 @@ pub fn State.remove_feature(edit self, id: Str) {
   @features.remove(id)
   _ = @statuses.remove_range(:under(id))
 }
+
+// A plan where the feature already has that state keeps its old note and author.
+pub fn State.change_stage(edit self, tx: saved_state.Tx, change: StageChange, note: Note) {
+  status = Status { stage: change.stage, note, user_id: tx.user_id, at: tx.now }
+  for plan_id in change.plan_ids {
+    if @saved_stage(change.feature_id, plan_id) != change.stage {
+      @statuses.put((change.feature_id, plan_id), status)
+    }
+  }
+}

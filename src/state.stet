@@ -10,7 +10,8 @@ import server/saved_state
 import server/store
 import ../share/readiness { Stage }
 import ../share/roles { Duty, Role }
-import ./rows { Feature, Plan, Status, UserName }
+import ../share/stage_change { StageChange }
+import ./rows { Feature, Note, Plan, Status, UserName }
 
 pub type State {
   // By user id. Show these to others, and not email addresses.

@@ -2,20 +2,38 @@
 import calls
 import router
 import widgets/dialog
+import ../../share/stage_change { StageChange }
 import ../../src/account
 import ../../src/features { ListedFeature }
 import ./badges { StageBadge }
 import ./byline { Byline }
 import ./feature_forms { FeatureEditor }
 import ./layout { Heading, Shell }
+import ./stage_dialog { StageDialog, starting_from }
 
 view FeatureScreen(id: Text) at "/features/{id}" in Shell {
   live me = await Server.account.me()
   live feature = await Server.features.one(id)
   live may_change = @me.duties.has(:features)
+  live offered_on =
+    @feature.plans.filter(it => it.stage is :trial | :available).map(it => it.plan_id)
+  var changing: StageChange? = none
 
   <Heading title={@feature.details.name} about={@feature.details.description}>
-    if @may_change { <FeatureButtons feature={@feature}/> }
+    if @may_change {
+      <FeatureButtons feature={@feature}/>
+      if not @offered_on.is_empty() {
+        <button
+          on.click={@changing = StageChange {
+            feature_id: id,
+            plan_ids: @offered_on,
+            stage: :withdrawn,
+          }}
+        >
+          "Withdraw…"
+        </button>
+      }
+    }
   </Heading>
   <div class="tiles">
     for on_plan in @feature.plans {
@@ -25,9 +43,21 @@ view FeatureScreen(id: Text) at "/features/{id}" in Shell {
           <span class="end"><StageBadge stage={on_plan.stage}/></span>
         </div>
         <Byline set_by={on_plan.set_by}/>
+        if @may_change {
+          <button
+            class="small"
+            aria-label="Change on {on_plan.plan_name}"
+            on.click={@changing = starting_from(@feature, on_plan)}
+          >
+            "Change…"
+          </button>
+        }
       </div>
     }
   </div>
+  if @changing is some(start) {
+    <StageDialog feature={@feature} start={start} on.close={@changing = none}/>
+  }
 }
 
 view FeatureButtons(feature: ListedFeature) {

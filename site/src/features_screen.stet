@@ -1,12 +1,14 @@
 // A table of every feature's state on every plan.
 import icons { Icon }
 import extra/data_table
+import ../../share/stage_change { StageChange }
 import ../../src/account
 import ../../src/features { ListedFeature }
 import ../../src/plans
 import ./badges { StageBadge }
 import ./feature_forms { NewFeatureDialog }
 import ./layout { Heading, Shell }
+import ./stage_dialog { StageDialog, starting_from }
 
 view FeaturesScreen() at "/features" in Shell {
   live me = await Server.account.me()
@@ -20,6 +22,7 @@ view FeaturesScreen() at "/features" in Shell {
   live table = data_table.table(@listed, feature => feature.id, @columns)
   live may_change = @me.duties.has(:features)
   var is_adding = false
+  var changing: StageChange? = none
 
   <Heading title="Features" about="What the product does today, on each plan. Engineers keep this.">
     if @may_change {
@@ -36,12 +39,27 @@ view FeaturesScreen() at "/features" in Shell {
   <data_table.DataTable table={@table} label="Features" empty="There are no features yet.">
     view cell(feature, field) {
       if feature.plans.first_where(it => it.plan_id == field) is some(on_plan) {
-        <StageBadge stage={on_plan.stage}/>
+        if @may_change {
+          <button
+            class="plain stage-button"
+            aria-label="{feature.details.name} on {on_plan.plan_name}: {on_plan.stage.title}"
+            on.click={@changing = starting_from(feature, on_plan)}
+          >
+            <StageBadge stage={on_plan.stage}/>
+            <Icon name={icons.chevron_down}/>
+          </button>
+        } else {
+          <StageBadge stage={on_plan.stage}/>
+        }
       } else {
         <FeatureName feature={feature}/>
       }
     }
   </data_table.DataTable>
+  if @changing is some(start)
+      and @listed.first_where(it => it.id == start.feature_id) is some(feature) {
+    <StageDialog feature={feature} start={start} on.close={@changing = none}/>
+  }
   if @is_adding { <NewFeatureDialog on.close={@is_adding = false}/> }
 }
 

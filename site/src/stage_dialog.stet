@@ -1,0 +1,117 @@
+// The dialog in which an engineer changes a feature's state, after seeing what that would do.
+import calls
+import widgets/dialog
+import widgets/toasts
+import ../../share/readiness { Stage }
+import ../../share/stage_change { StageChange }
+import ../../src/features { ListedFeature, OnPlan }
+import ../../src/stages { Preview }
+import ./badges { StageBadge }
+import ./layout { Field }
+
+// Returns a start for the dialog that has one plan ticked, and nothing changed yet.
+pub fn starting_from(feature: ListedFeature, on_plan: OnPlan) -> StageChange {
+  StageChange { feature_id: feature.id, plan_ids: [on_plan.plan_id], stage: on_plan.stage }
+}
+
+// It opens with the state and the plans in `start` chosen.
+pub view StageDialog(feature: ListedFeature, start: StageChange, on.close) {
+  var stage = start.stage
+  var ticked = copy start.plan_ids
+  live plan_ids = feature.plans.map(it => it.plan_id).filter(id => @ticked.has(id))
+  live preview = Server.stages.preview(StageChange {
+    feature_id: feature.id,
+    plan_ids: @plan_ids,
+    stage: @stage,
+  })
+
+  <dialog.Sheet
+    side={:right}
+    class="stage-sheet"
+    aria-label="Change {feature.details.name}"
+    on.close={on.close()}
+  >
+    <div class="stack">
+      <h2>{feature.details.name}</h2>
+      <div class="segmented" role="group" aria-label="New state">
+        for choice in Stage.all key choice {
+          <button
+            aria-pressed={@stage == choice}
+            autofocus={choice == start.stage}
+            on.click={@stage = choice}
+          >
+            {choice.title}
+          </button>
+        }
+      </div>
+      <PlanBoxes feature={feature} ticked={edit @ticked}/>
+      if @preview is some(preview) {
+        <Confirmation
+          preview={preview}
+          key={"{@stage.name} {@plan_ids.join(" ")}"}
+          on.close={on.close()}
+        />
+      } else {
+        <p class="muted" role="status">
+          {@preview.failure?.message else "Checking the sentences…"}
+        </p>
+        <button on.click={on.close()}>"Cancel"</button>
+      }
+    </div>
+  </dialog.Sheet>
+}
+
+view PlanBoxes(feature: ListedFeature, edit ticked: List<Text>) {
+  <fieldset class="picks">
+    <legend>"On these plans"</legend>
+    for on_plan in feature.plans {
+      <label>
+        <input
+          type="checkbox"
+          aria-label="On {on_plan.plan_name}"
+          checked={@ticked.has(on_plan.plan_id)}
+          on.change={
+            @ticked.retain(id => id != on_plan.plan_id)
+            if checked { @ticked.push(on_plan.plan_id) }
+          }
+        />
+        <span>{on_plan.plan_name}</span>
+        <small>"now"</small>
+        <StageBadge stage={on_plan.stage}/>
+      </label>
+    }
+  </fieldset>
+}
+
+view Confirmation(preview: Preview, on.close) {
+  live decision = calls.deciding_on(preview)
+  live stage = preview.change.stage
+
+  <form
+    on.submit={
+      done = "{preview.feature_name} is now {@stage.title.lower_ascii()} on {preview.moves.map(it => it.plan_name).join(", ")}."
+      await Server.stages.confirm(@decision.seen, form)
+      toasts.show(done, kind: :success)
+      await on.close()
+    }
+  >
+    if preview.moves.is_empty() {
+      <p class="empty">"Choose a new state, to see what it would do to the sentences."</p>
+    } else {
+      <Field label="A note for the marketers (optional)" name="note" autocomplete="off"/>
+    }
+    <footer>
+      <button type="button" on.click={on.close()}>"Cancel"</button>
+      if not preview.moves.is_empty() {
+        <button class="primary">{verb(@stage)}</button>
+      }
+    </footer>
+  </form>
+}
+
+table verb(stage: Stage) -> Str {
+  :planned   => "Move back to planned"
+  :trial     => "Put it in trial"
+  :available => "Make it available"
+  :withdrawn => "Withdraw it"
+}

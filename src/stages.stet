@@ -1,0 +1,47 @@
+// Changing a feature's state takes two calls. The engineer asks for a preview, and then confirms
+// just what that showed.
+import calls { Seen }
+import server/backend { Tx, User }
+import ../share/readiness { Stage }
+import ../share/stage_change { StageChange }
+import ./rows { Note }
+import ./state { permit, State }
+
+// A plan on which the feature would leave the state `from`. `since` tells that state from an
+// earlier spell in it, so that a late confirmation can't undo someone else's correction.
+pub data Move { key plan_id: Text, plan_name: Text, from: Stage, since: Moment? }
+
+pub data Preview { change: StageChange, feature_name: Text, moves: List<Move> }
+
+export query preview(user: User, db: State, change: StageChange) -> Preview {
+  preview_of(db, user, change)
+}
+
+export mutation confirm(user: User, edit db: State, edit tx: Tx, seen: Seen<Preview>, note: Note) {
+  permit(user, :features)
+  change = seen.value.change
+  seen.check_unchanged(preview_of(db, user, change), message: out_of_date)
+  db.change_stage(tx, change, note)
+}
+
+const out_of_date =
+  "Someone has just changed what this would affect. Read it again before you confirm."
+
+fn preview_of(db: State, user: User, change: StageChange) -> Preview {
+  feature = db.feature(user, change.feature_id)
+  Preview { change, feature_name: feature.name, moves: moves_in(db, user, change) }
+}
+
+fn moves_in(db: State, user: User, change: StageChange) -> List<Move> {
+  var moves = List<Move>()
+  for plan_id in Set.of(change.plan_ids) {
+    plan = db.plan(user, plan_id)
+    from = db.stage(user, change.feature_id, plan_id)
+    since = db.status(user, change.feature_id, plan_id)?.at
+    if from != change.stage {
+      moves.push(Move { plan_id, plan_name: plan.name, from, since })
+    }
+  }
+
+  moves
+}
