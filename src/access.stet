@@ -42,3 +42,22 @@ pub fn State.status(self, _user: User, feature_id: Str, plan_id: Str) -> Status?
 pub fn State.stage(self, _user: User, feature_id: Str, plan_id: Str) -> Stage {
   @saved_stage(feature_id, plan_id)
 }
+
+// Gives the oldest first.
+pub fn State.all_sentences(self, _user: User) -> List<(Text, Sentence)> {
+  @sentences.all().to_list()
+}
+
+pub fn State.sentence(self, _user: User, id: Str) -> Sentence {
+  @sentences.get(id) else fail calls.not_found("That sentence has been deleted.")
+}
+
+pub fn State.verdict(self, _user: User, sentence: Sentence) -> Verdict { @judge(sentence) }
+
+pub fn State.count_on_plan(self, _user: User, plan_id: Str) -> Int {
+  @sentences.count_by(it => it.plan, plan_id)
+}
+
+pub fn State.count_relying_on(self, _user: User, feature_id: Str) -> Int {
+  @sentences.count_by(it => it.feature, feature_id)
+}

@@ -35,6 +35,7 @@ const open_to_visitors = """
 const all_but_reading = """
   /_calls/* except {open_to_visitors} /_calls/account/*
   /_calls/plans/list /_calls/features/list /_calls/features/one /_calls/stages/preview
+  /_calls/sentences/list /_calls/sentences/one
   """
 
 // This is called twice, on one server.
@@ -52,7 +53,7 @@ fn set_up_team(name: Str) -> Customer {
     refused: [
       (leaver, "/_calls/* except {open_to_visitors}"),
       (viewer, all_but_reading),
-      (marketer, all_but_reading),
+      (marketer, "{all_but_reading} /_calls/sentences/*"),
       (engineer, "{all_but_reading} /_calls/features/* /_calls/stages/*"),
     ],
   }

@@ -24,3 +24,9 @@ pub fn State.change_stage(edit self, tx: saved_state.Tx, change: StageChange, no
     }
   }
 }
+
+pub fn State.put_sentence(edit self, id: Str, take sentence: Sentence) {
+  @sentences.put(id, sentence)
+}
+
+pub fn State.remove_sentence(edit self, id: Str) { @sentences.remove(id) }

@@ -72,6 +72,13 @@ export mutation delete(user: User, edit db: State, seen: Seen<ListedFeature>) {
   permit(user, :features)
   id = seen.value.id
   seen.check_unchanged(listed(db, user, id))
+  count = db.count_relying_on(user, id)
+  if count != 0 {
+    fail calls.invalid(
+      "This feature is named by {count.with_noun("sentence", "sentences")}, so it can be withdrawn but not deleted."
+    )
+  }
+
   db.remove_feature(id)
 }
 

@@ -52,6 +52,13 @@ export mutation delete(user: User, edit db: State, seen: Seen<ListedPlan>) {
   permit(user, :plans)
   id = seen.value.id
   seen.check_unchanged(ListedPlan(id, db.plan(user, id)))
+  count = db.count_on_plan(user, id)
+  if count != 0 {
+    fail calls.invalid(
+      "This plan can't be deleted while it's named by {count.with_noun("sentence", "sentences")}."
+    )
+  }
+
   db.remove_plan(id)
 }
 

@@ -7,6 +7,7 @@ import ./features
 import ./people
 import ./plans
 import ./reset
+import ./sentences
 import ./stages
 import ./state { database }
 
@@ -24,6 +25,7 @@ pub fn add(edit router: backend.Router) {
   people.add_routes(edit router)
   plans.add_routes(edit router)
   reset.add_routes(edit router)
+  sentences.add_routes(edit router)
   stages.add_routes(edit router)
   backend.add_sign_out(edit router, database)
   router.background(() => account_mail.send_links(database))

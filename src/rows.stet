@@ -1,5 +1,6 @@
 // The rows that the server saves. A form shows the message that follows each `where`.
-import ../share/readiness { Stage }
+import server/store
+import ../share/readiness { Publication, Stage }
 
 pub type UserName = Text
   where not it.is_blank() and it.char_count() <= 100, "Enter a name of up to 100 characters."
@@ -18,3 +19,27 @@ pub data Feature { name: Name, description: Note }
 
 // A feature's state on one plan, and who last set it. Until someone does, the feature is planned.
 pub data Status { stage: Stage, note: Note, user_id: Text, at: Moment }
+
+pub type Words = Text
+  where not it.is_blank() and it.char_count() <= 280, "Write a sentence of up to 280 characters."
+
+pub type FeatureIds = List<Text> where it.size > 0, "Choose at least one feature that it relies on."
+
+// `revision` goes up with each change, so that a decision made on an older one can be refused.
+pub data Sentence {
+  text: Words,
+  plan_id: Text,
+  feature_ids: FeatureIds,
+  publication: Publication = :draft,
+  author_id: Text,
+  revision: Int = 1,
+}
+
+pub data SentenceIndexes { plan: store.Index<Text>, feature: store.Index<Text> }
+
+pub SentenceIndexes is store.Indexes<Text, Sentence> {
+  fn add_keys(edit self, _id: Text, sentence: Sentence) {
+    @plan.add(sentence.plan_id)
+    for feature_id in sentence.feature_ids { @feature.add(feature_id) }
+  }
+}

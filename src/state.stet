@@ -8,10 +8,10 @@ import server/backend { User }
 import server/members
 import server/saved_state
 import server/store
-import ../share/readiness { Stage }
+import ../share/readiness { Stage, Verdict }
 import ../share/roles { Duty, Role }
 import ../share/stage_change { StageChange }
-import ./rows { Feature, Note, Plan, Status, UserName }
+import ./rows { Feature, Note, Plan, Sentence, SentenceIndexes, Status, UserName }
 
 pub type State {
   // By user id. Show these to others, and not email addresses.
@@ -19,6 +19,7 @@ pub type State {
   plans: store.Table<Text, Plan> = store.Table(),
   features: store.Table<Text, Feature> = store.Table(),
   statuses: store.Table<(Text, Text), Status> = store.Table(),  // by feature id and plan id
+  sentences: store.Table<Text, Sentence, store.InMemory, SentenceIndexes> = store.Table(),
 }
 
 pub State is store.Tables
@@ -45,7 +46,7 @@ pub State is saved_state.Stored {
   // nothing is saved. To add a rule, copy one of these, and test it in state.tests.
   fn rules(before: State, after: State, edit tx: saved_state.Tx) {
     // A new table won't compile until it's listed here. Give it a rule, or write `name: _`.
-    State { names, plans, features, statuses } = after
+    State { names, plans, features, statuses, sentences } = after
     role = roles.with_rank(tx.role)
 
     only_own_name = names.all_changes(before.names, (member_id, _, _) => member_id == tx.user_id)
@@ -67,9 +68,43 @@ pub State is saved_state.Stored {
       role is :engineer | :admin or features_are_unchanged,
     )
     proved require kept_features
+
+    kept_sentences = tx.keeps_rule(
+      "only a marketer or an admin can change a sentence",
+      role is :marketer | :admin or sentences.all_changes(before.sentences, (_, _, _) => false),
+    )
+    proved require kept_sentences
+  }
+
+  // These also run on all the saved rows when a new build starts.
+  fn invariants(before: State, after: State, edit checks: saved_state.Checks) {
+    State { plans, features, sentences, .. } = after
+
+    names_real_rows = sentences.all_changes(before.sentences, (_, _, saved) => {
+      sentence = saved else return true
+      plans.has(sentence.plan_id) and sentence.feature_ids.all(id => features.has(id))
+    })
+
+    kept_real = checks.keeps_rule("a sentence's plan and features exist", names_real_rows)
+    proved require kept_real
+
+    named_rows_stay = plans.all_changes(
+      before.plans,
+      (id, _, _) => plans.has(id) or sentences.count_by(it => it.plan, id) == 0,
+    )
+      and features.all_changes(
+        before.features,
+        (id, _, _) => features.has(id) or sentences.count_by(it => it.feature, id) == 0,
+      )
+    kept_named = checks.keeps_rule("what a sentence names isn't deleted", named_rows_stay)
+    proved require kept_named
   }
 }
 
 fn State.saved_stage(self, feature_id: Str, plan_id: Str) -> Stage {
   @statuses.get((feature_id, plan_id))?.stage else :planned
+}
+
+fn State.judge(self, sentence: Sentence) -> Verdict {
+  readiness.verdict_of(sentence.feature_ids.map(id => @saved_stage(id, sentence.plan_id)))
 }

@@ -1,13 +1,27 @@
 // These tests break each rule in `State.rules` on purpose. The mutations never do, so nothing else
 // would notice if a rule were weakened or removed. The same works for a rule that you add.
 
+// Sync is available on Free, and one draft says so.
+fn sample_state() -> State {
+  var sample = State {}
+  sample.plans.put("free", Plan { name: "Free", price: "" })
+  sample.features.put("sync", Feature { name: "Sync", description: "" })
+  sample.statuses.put(("sync", "free"), status(:available))
+  sample.sentences.put("1", in_sync())
+  sample
+}
+
+fn in_sync() -> Sentence {
+  Sentence { text: "Always in sync.", plan_id: "free", feature_ids: ["sync"], author_id: "mia" }
+}
+
 // Returns whether the rules let `user_id` make this edit.
 fn is_allowed(user_id: Str, role: Int = 0, make_edit: fn(edit State)) -> Bool {
-  before = State {}
+  before = sample_state()
   var after = copy before, tx = saved_state.fake_tx(user_id, Moment.epoch(), role)
   make_edit(edit after)
   saved_state.run_rules(before, after, edit tx)
-  tx.broken_rule is none  // It's an Error, whose text() is the rule's message, or else its name.
+  tx.broken_rule is none
 }
 
 test "only an admin can set someone else's name" {
@@ -33,4 +47,24 @@ test "only an engineer or an admin can change a feature or its state" {
   expect is_allowed("ann", role.rank(), db => db.put_feature("export", feature)) == may
   expect is_allowed("ann", role.rank(), db => db.statuses.put(("sync", "free"), status(:trial)))
     == may
+}
+
+test "only a marketer or an admin can change a sentence" {
+  role = each(Role.all)
+  may = role is :marketer | :admin
+  expect is_allowed("ann", role.rank(), db => db.put_sentence("2", in_sync())) == may
+  expect is_allowed("ann", role.rank(), db => db.remove_sentence("1")) == may
+}
+
+fn admin_may(make_edit: fn(edit State)) -> Bool { is_allowed("ann", Role.admin.rank(), make_edit) }
+
+test "a sentence's plan and features exist" {
+  expect not admin_may(db => db.put_sentence("1", Sentence { ..in_sync(), plan_id: "gone" }))
+  expect not admin_may(db => db.put_sentence("1", Sentence {
+    ..in_sync(),
+    feature_ids: ["sync", "gone"],
+  }))
+
+  expect not admin_may(db => db.remove_plan("free"))
+  expect not admin_may(db => db.remove_feature("sync"))
 }

@@ -1,0 +1,98 @@
+// The sentences that marketers want on the landing page. A verdict is never saved, but worked out
+// whenever it's needed, so it can't fall behind the features' states.
+import calls { Edit, Seen }
+import server/backend { Tx, User }
+import ../share/readiness { Publication, Stage, Verdict }
+import ./account
+import ./features { SetBy }
+import ./rows { FeatureIds, Sentence, Words }
+import ./state { permit, State }
+
+// What a marketer enters.
+pub data Wording { text: Words, plan_id: Text, feature_ids: FeatureIds }
+
+// A feature that a sentence relies on, with its state on the sentence's plan.
+pub data Reliance { key feature_id: Text, name: Text, stage: Stage, set_by: SetBy? }
+
+// `features` has the least ready first.
+pub data ListedSentence {
+  key id: Text,
+  revision: Int,
+  wording: Wording,
+  plan_name: Text,
+  features: List<Reliance>,
+  verdict: Verdict,
+  publication: Publication,
+  author: Text,
+}
+
+fn Wording.new(sentence: Sentence) -> Wording {
+  Wording { text: sentence.text, plan_id: sentence.plan_id, feature_ids: sentence.feature_ids }
+}
+
+pub fn listed(db: State, user: User, id: Str, sentence: Sentence) -> ListedSentence {
+  relied_on = sentence.feature_ids.map(feature_id => Reliance {
+    feature_id,
+    name: db.feature(user, feature_id).name,
+    stage: db.stage(user, feature_id, sentence.plan_id),
+    set_by: features.set_by(db, user, feature_id, sentence.plan_id),
+  })
+
+  ListedSentence {
+    id,
+    revision: sentence.revision,
+    wording: Wording(sentence),
+    plan_name: db.plan(user, sentence.plan_id).name,
+    features: relied_on.sorted_by(it => -Int(it.stage.verdict())),
+    verdict: db.verdict(user, sentence),
+    publication: sentence.publication,
+    author: account.name_of(db, sentence.author_id),
+  }
+}
+
+// Gives the oldest first.
+export query list(user: User, db: State) -> List<ListedSentence> {
+  db.all_sentences(user).map(((id, sentence)) => listed(db, user, id, sentence))
+}
+
+export query one(user: User, db: State, id: Text) -> ListedSentence {
+  listed(db, user, id, db.sentence(user, id))
+}
+
+export mutation add(user: User, edit db: State, edit tx: Tx, wording: Wording) -> Text {
+  permit(user, :sentences)
+  check_references(db, user, wording)
+  Wording { text, plan_id, feature_ids } = wording
+  id = tx.new_id()
+  db.put_sentence(id, Sentence { text, plan_id, feature_ids, author_id: user.id })
+  id
+}
+
+export mutation reword(user: User, edit db: State, id: Text, change: Edit<Wording>) -> Wording {
+  permit(user, :sentences)
+  saved = db.sentence(user, id)
+  wording = change.over(Wording(saved))
+  if wording == Wording(saved) { return wording }
+
+  check_references(db, user, wording)
+  Wording { text, plan_id, feature_ids } = wording
+  reworded = Sentence { ..saved, text, plan_id, feature_ids, revision: saved.revision + 1 }
+  db.put_sentence(id, reworded)
+  wording
+}
+
+export mutation delete(user: User, edit db: State, id: Text, revision: Seen<Int>) {
+  permit(user, :sentences)
+  saved = db.sentence(user, id)
+  revision.check_unchanged(saved.revision)
+  db.remove_sentence(id)
+}
+
+// The plan or a feature may have been deleted while the form was open.
+fn check_references(db: State, user: User, wording: Wording) {
+  _ = db.plan(user, wording.plan_id)
+  for feature_id in wording.feature_ids { _ = db.feature(user, feature_id) }
+  if Set.of(wording.feature_ids).size < wording.feature_ids.size {
+    fail calls.invalid("Choose each feature only once.", field: "feature_ids")
+  }
+}

@@ -1,0 +1,52 @@
+// The people and the product that most scenes start with.
+import calls { Edit }
+import server/scenarios { TestClient }
+import ./account { signed_in }
+import ./features { add_feature }
+import ./people { invited }
+import ./plans { add_plan }
+import ./sentences { ListedSentence, Wording }
+import ./stages { set_stage }
+
+// Mia is a marketer and Eli is an engineer. The rest are the ids of these plans and features:
+//
+//             Free       Paid
+//     Sync    available  available
+//     Export  planned    available
+//     Search  withdrawn  in trial
+pub data Team {
+  admin: TestClient,
+  mia: TestClient,
+  eli: TestClient,
+  free: Text,
+  paid: Text,
+  sync: Text,
+  export: Text,
+  search: Text,
+}
+
+pub fn Team.new() -> Team {
+  (admin, (mia, _), (eli, _)) =
+    (signed_in("admin"), invited("mia", :marketer), invited("eli", :engineer))
+  (free, paid) = (add_plan(admin, "Free"), add_plan(admin, "Paid"))
+  (sync, export, search) =
+    (add_feature(eli, "Sync"), add_feature(eli, "Export"), add_feature(eli, "Search"))
+  set_stage(eli, sync, free, :available)
+  set_stage(eli, sync, paid, :available)
+  set_stage(eli, export, paid, :available)
+  set_stage(eli, search, free, :withdrawn)
+  set_stage(eli, search, paid, :trial)
+  Team { admin, mia, eli, free, paid, sync, export, search }
+}
+
+// Has Mia enter a sentence, and returns its id.
+pub fn Team.write(self, text: Str, plan_id: Str, feature_ids: List<Text>) -> Text {
+  @mia.send(Server.sentences.add(Wording { text, plan_id, feature_ids }))
+}
+
+pub fn Team.sentence(self, id: Str) -> ListedSentence { @mia.send(Server.sentences.one(id)) }
+
+pub fn Team.reword(self, id: Str, text: Str, plan_id: Str, feature_ids: List<Text>) {
+  change = Edit.of(@sentence(id).wording, Wording { text, plan_id, feature_ids })
+  _ = @mia.send(Server.sentences.reword(id, change))
+}
