@@ -53,7 +53,7 @@ fn set_up_team(name: Str) -> Customer {
     refused: [
       (leaver, "/_calls/* except {open_to_visitors}"),
       (viewer, all_but_reading),
-      (marketer, "{all_but_reading} /_calls/sentences/*"),
+      (marketer, "{all_but_reading} /_calls/sentences/* /_calls/publishing/*"),
       (engineer, "{all_but_reading} /_calls/features/* /_calls/stages/*"),
     ],
   }

@@ -6,6 +6,7 @@ import ./account_mail
 import ./features
 import ./people
 import ./plans
+import ./publishing
 import ./reset
 import ./sentences
 import ./stages
@@ -24,6 +25,7 @@ pub fn add(edit router: backend.Router) {
   features.add_routes(edit router)
   people.add_routes(edit router)
   plans.add_routes(edit router)
+  publishing.add_routes(edit router)
   reset.add_routes(edit router)
   sentences.add_routes(edit router)
   stages.add_routes(edit router)

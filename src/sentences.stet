@@ -3,8 +3,10 @@
 import calls { Edit, Seen }
 import server/backend { Tx, User }
 import ../share/readiness { Publication, Stage, Verdict }
+import ../share/reasons
 import ./account
 import ./features { SetBy }
+import ./publishing
 import ./rows { FeatureIds, Sentence, Words }
 import ./state { permit, State }
 
@@ -22,6 +24,7 @@ pub data ListedSentence {
   plan_name: Text,
   features: List<Reliance>,
   verdict: Verdict,
+  reason: Text,
   publication: Publication,
   author: Text,
 }
@@ -45,9 +48,17 @@ pub fn listed(db: State, user: User, id: Str, sentence: Sentence) -> ListedSente
     plan_name: db.plan(user, sentence.plan_id).name,
     features: relied_on.sorted_by(it => -Int(it.stage.verdict())),
     verdict: db.verdict(user, sentence),
+    reason: reason(db, user, sentence),
     publication: sentence.publication,
     author: account.name_of(db, sentence.author_id),
   }
+}
+
+pub fn reason(db: State, user: User, sentence: Sentence) -> Text {
+  named_stages = sentence.feature_ids.map(
+    id => (Text(db.feature(user, id).name), db.stage(user, id, sentence.plan_id))
+  )
+  reasons.explain(db.plan(user, sentence.plan_id).name, named_stages)
 }
 
 // Gives the oldest first.
@@ -77,6 +88,8 @@ export mutation reword(user: User, edit db: State, id: Text, change: Edit<Wordin
   check_references(db, user, wording)
   Wording { text, plan_id, feature_ids } = wording
   reworded = Sentence { ..saved, text, plan_id, feature_ids, revision: saved.revision + 1 }
+  advice = " To save this wording, take the sentence down first."
+  publishing.check_supported(db, user, reworded, advice: advice)
   db.put_sentence(id, reworded)
   wording
 }
@@ -85,6 +98,12 @@ export mutation delete(user: User, edit db: State, id: Text, revision: Seen<Int>
   permit(user, :sentences)
   saved = db.sentence(user, id)
   revision.check_unchanged(saved.revision)
+
+  // Otherwise it would stay on the landing page, with nothing here to watch it.
+  if saved.publication is not :draft {
+    fail calls.invalid("Take this sentence down before you delete it.")
+  }
+
   db.remove_sentence(id)
 }
 

@@ -74,6 +74,26 @@ pub State is saved_state.Stored {
       role is :marketer | :admin or sentences.all_changes(before.sentences, (_, _, _) => false),
     )
     proved require kept_sentences
+
+    // This is about sentences that change. An engineer can still withdraw a feature from under a
+    // published one, which then goes on the marketers' list.
+    is_supported = sentences.all_changes(before.sentences, (_, _, saved) => {
+      sentence = saved else return true
+      after.judge(sentence).allows(sentence.publication)
+    })
+
+    kept_supported =
+      tx.keeps_rule("a sentence is only published as far as its features support it", is_supported)
+    proved require kept_supported
+
+    kept_published = tx.keeps_rule(
+      "a published sentence isn't deleted",
+      sentences.all_changes(
+        before.sentences,
+        (_, was, now) => now is not none or was?.publication == :draft,
+      ),
+    )
+    proved require kept_published
   }
 
   // These also run on all the saved rows when a new build starts.

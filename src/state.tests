@@ -17,7 +17,10 @@ fn in_sync() -> Sentence {
 
 // Returns whether the rules let `user_id` make this edit.
 fn is_allowed(user_id: Str, role: Int = 0, make_edit: fn(edit State)) -> Bool {
-  before = sample_state()
+  is_allowed_from(sample_state(), user_id, role, make_edit)
+}
+
+fn is_allowed_from(before: State, user_id: Str, role: Int, make_edit: fn(edit State)) -> Bool {
   var after = copy before, tx = saved_state.fake_tx(user_id, Moment.epoch(), role)
   make_edit(edit after)
   saved_state.run_rules(before, after, edit tx)
@@ -67,4 +70,30 @@ test "a sentence's plan and features exist" {
 
   expect not admin_may(db => db.remove_plan("free"))
   expect not admin_may(db => db.remove_feature("sync"))
+}
+
+fn may_mark(stage: Stage, publication: readiness.Publication) -> Bool {
+  admin_may(db => {
+    db.statuses.put(("sync", "free"), status(stage))
+    db.put_sentence("1", Sentence { ..in_sync(), publication })
+  })
+}
+
+test "a sentence is only published as far as its features support it" {
+  expect may_mark(:available, :plain) and may_mark(:trial, :labeled)
+  expect not may_mark(:trial, :plain)
+  expect not may_mark(each(:planned, :withdrawn), each(:plain, :labeled))
+}
+
+test "a published sentence isn't deleted, though its feature may be withdrawn" {
+  var before = sample_state()
+  before.put_sentence("1", Sentence { ..in_sync(), publication: each(:plain, :labeled) })
+  admin = Role.admin.rank()
+  expect not is_allowed_from(before, "ann", admin, db => db.remove_sentence("1"))
+  expect is_allowed_from(
+    before,
+    "ann",
+    admin,
+    db => db.statuses.put(("sync", "free"), status(:withdrawn)),
+  )
 }

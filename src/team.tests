@@ -1,10 +1,12 @@
 // The people and the product that most scenes start with.
-import calls { Edit }
+import calls { Edit, Seen }
 import server/scenarios { TestClient }
+import ../share/readiness { Publication }
 import ./account { signed_in }
 import ./features { add_feature }
 import ./people { invited }
 import ./plans { add_plan }
+import ./publishing
 import ./sentences { ListedSentence, Wording }
 import ./stages { set_stage }
 
@@ -49,4 +51,21 @@ pub fn Team.sentence(self, id: Str) -> ListedSentence { @mia.send(Server.sentenc
 pub fn Team.reword(self, id: Str, text: Str, plan_id: Str, feature_ids: List<Text>) {
   change = Edit.of(@sentence(id).wording, Wording { text, plan_id, feature_ids })
   _ = @mia.send(Server.sentences.reword(id, change))
+}
+
+pub fn Team.mark(self, id: Str, publication: Publication) {
+  @mia.send(Server.publishing.mark(id, Seen.of(@sentence(id).revision), publication))
+}
+
+// Has Mia enter a sentence and publish it, and returns its id.
+pub fn Team.publish(
+  self,
+  text: Str,
+  plan_id: Str,
+  feature_ids: List<Text>,
+  publication: Publication = :plain,
+) -> Text {
+  id = @write(text, plan_id, feature_ids)
+  @mark(id, publication)
+  id
 }

@@ -1,0 +1,40 @@
+// Marking a sentence as published, with a trial label or without, and taking it down again.
+import calls { Seen }
+import server/backend { User }
+import ../share/readiness { Publication }
+import ./rows { Sentence }
+import ./sentences
+import ./state { permit, State }
+
+// The verdict on the marketer's screen isn't sent, and plays no part. The sentence is judged again
+// here, in the transaction that saves it.
+export mutation mark(
+  user: User,
+  edit db: State,
+  id: Text,
+  revision: Seen<Int>,
+  publication: Publication,
+) {
+  permit(user, :sentences)
+  saved = db.sentence(user, id)
+  revision.check_unchanged(saved.revision)
+  if publication == saved.publication { return }
+
+  marked = Sentence { ..saved, publication, revision: saved.revision + 1 }
+  check_supported(db, user, marked)
+  db.put_sentence(id, marked)
+}
+
+// Refuses a sentence that would promise too much if it were saved as it is.
+pub fn check_supported(db: State, user: User, sentence: Sentence, advice: Str = "") {
+  // The rules would hold if everything were refused, so this claims exactly what's accepted.
+  claim if db.verdict(user, sentence).allows(sentence.publication) { succeeds } else { fails }
+
+  verdict = db.verdict(user, sentence)
+  if verdict.allows(sentence.publication) { return }
+
+  condition = if verdict is :needs_label { " without a trial label" } else { "" }
+  fail calls.invalid(
+    "That can't be published{condition}. {sentences.reason(db, user, sentence)}{advice}"
+  )
+}
