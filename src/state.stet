@@ -100,11 +100,16 @@ pub State is saved_state.Stored {
   fn invariants(before: State, after: State, edit checks: saved_state.Checks) {
     State { plans, features, sentences, .. } = after
 
-    names_real_rows = sentences.all_changes(before.sentences, (_, _, saved) => {
-      sentence = saved else return true
-      plans.has(sentence.plan_id) and sentence.feature_ids.all(id => features.has(id))
-    })
-
+    names_real_rows = sentences.all_new_values(
+      before.sentences,
+      it => it.plan_id,
+      id => plans.has(id),
+    )
+      and sentences.all_new_values(
+        before.sentences,
+        it => it.feature_ids,
+        ids => ids.all(id => features.has(id)),
+      )
     kept_real = checks.keeps_rule("a sentence's plan and features exist", names_real_rows)
     proved require kept_real
 
