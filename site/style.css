@@ -19,6 +19,11 @@ main, dialog { overflow-wrap: anywhere }
 .titled > a { color: inherit; font-weight: 600; text-decoration: none }
 .titled > a:hover { text-decoration: underline }
 .titled > small { color: var(--muted-foreground); font-weight: 400 }
+.words { font: 1.125rem / 1.35 var(--font-serif); color: var(--foreground); text-decoration: none }
+a.words:hover { text-decoration: underline }
+.plan-tag { color: var(--muted-foreground); font-size: .75rem; font-weight: 600; letter-spacing: .03em }
+.publication { display: inline-flex; align-items: center; gap: .3rem; color: var(--muted-foreground); font-size: .8rem }
+.publication.is-live { color: var(--primary-text); font-weight: 600 }
 
 /* Forms */
 .short-form { max-width: 28rem }

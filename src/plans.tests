@@ -15,7 +15,7 @@ fn names(client: TestClient) -> List<Text> {
 
 test "an admin adds, renames and deletes a plan" with scenarios, test_tabs {
   play(() => {
-    tab = signed_in("admin").open_tab("/")
+    tab = signed_in("admin").open_tab("/plans")
     expect tab.is_visible("There are no price plans yet.")
     tab.type("New plan's name", "Team")
     tab.type("Its price", "$29 a month")
@@ -35,7 +35,7 @@ test "two plans can't have names that look alike" with scenarios, test_tabs {
     admin = signed_in("admin")
     _ = (add_plan(admin, "Free"), add_plan(admin, "Team"))
     expect add_plan(admin, " free") fails e and e.message == "There's already one called Free."
-    tab = admin.open_tab("/")
+    tab = admin.open_tab("/plans")
     tab.click("Edit Team")
     tab.type("Name", "FREE")
     tab.click("Save")
@@ -59,7 +59,7 @@ test "the rest of the team can read the plans, but not change them" with scenari
   play(() => {
     free = add_plan(signed_in("admin"), "Free")
     (ann, _) = invited("ann", each(:viewer, :marketer, :engineer))
-    tab = ann.open_tab("/")
+    tab = ann.open_tab("/plans")
     expect tab.is_visible("Free") and tab.count(css("main button")) == 0
     expect add_plan(ann, "Team") fails e
       and e.message == "Only an admin can change the price plans."

@@ -7,7 +7,8 @@ view AccountScreen() at "/account" in Shell {
   var is_changed = false
 
   <Heading title={@me.name} about="{@me.role.title}. {@me.role.summary}">
-    // A phone's nav has no room for this.
+    // A phone's nav has no room for these.
+    <a class="button narrow-only" href="/plans">"Plans"</a>
     if @me.role is :admin { <a class="button narrow-only" href="/people">"People"</a> }
   </Heading>
   <form

@@ -35,10 +35,13 @@ pub view Shell(children: view()) in Layout {
     <header>
       <a class="brand" href="/"><Icon name={icons.message_square_quote}/>"Can We Say That Yet"</a>
       <nav>
+        <NavLink href="/" section="sentences">
+          <Icon name={icons.text_quote}/>"Sentences"
+        </NavLink>
         <NavLink href="/features" section="features">
           <Icon name={icons.blocks}/>"Features"
         </NavLink>
-        <NavLink href="/" section="">
+        <NavLink href="/plans" section="plans" class="wide-only">
           <Icon name={icons.tags}/>"Plans"
         </NavLink>
         if @me.role is :admin {
@@ -68,7 +71,7 @@ pub view Shell(children: view()) in Layout {
 
 // The link is marked as current on every screen whose path begins with `section`.
 view NavLink(section: Str, children: view(), ...a) {
-  <a aria-current={if (router.segments().first() else "") == section { "page" }} ...>
+  <a aria-current={if (router.segments().first() else "sentences") == section { "page" }} ...>
     children()
   </a>
 }

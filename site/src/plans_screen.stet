@@ -8,7 +8,7 @@ import ../../src/account
 import ../../src/plans { ListedPlan }
 import ./layout { Field, FormButtons, Heading, Shell }
 
-view PlansScreen() at "/" in Shell {
+view PlansScreen() at "/plans" in Shell {
   live me = await Server.account.me()
   live listed = await Server.plans.list()
   live may_change = @me.duties.has(:plans)
