@@ -15,8 +15,11 @@
 /* Pieces that several screens use */
 main, dialog { overflow-wrap: anywhere }
 .tiles { display: grid; grid-template-columns: repeat(auto-fit, minmax(min(16rem, 100%), 1fr)); gap: 1rem }
+.with-aside { display: grid; grid-template-columns: minmax(0, 1fr); gap: 2rem; align-items: start }
+.with-aside > .stack > :is(h2, h3) { margin-top: .75rem }
+@media (width >= 64rem) { .with-aside { grid-template-columns: minmax(0, 1fr) 21rem } }
 .titled { display: grid; gap: .1rem; justify-items: start }
-.titled > a { color: inherit; font-weight: 600; text-decoration: none }
+.titled > a:not(.words) { color: inherit; font-weight: 600; text-decoration: none }
 .titled > a:hover { text-decoration: underline }
 .titled > small { color: var(--muted-foreground); font-weight: 400 }
 .words { font: 1.125rem / 1.35 var(--font-serif); color: var(--foreground); text-decoration: none }

@@ -5,7 +5,8 @@ import widgets/dialog
 import ../../share/stage_change { StageChange }
 import ../../src/account
 import ../../src/features { ListedFeature }
-import ./badges { StageBadge }
+import ../../src/sentences { ListedSentence }
+import ./badges { StageBadge, VerdictBadge }
 import ./byline { Byline }
 import ./feature_forms { FeatureEditor }
 import ./layout { Heading, Shell }
@@ -14,6 +15,7 @@ import ./stage_dialog { StageDialog, starting_from }
 view FeatureScreen(id: Text) at "/features/{id}" in Shell {
   live me = await Server.account.me()
   live feature = await Server.features.one(id)
+  live all_sentences = await Server.sentences.list()
   live may_change = @me.duties.has(:features)
   live offered_on =
     @feature.plans.filter(it => it.stage is :trial | :available).map(it => it.plan_id)
@@ -55,9 +57,32 @@ view FeatureScreen(id: Text) at "/features/{id}" in Shell {
       </div>
     }
   </div>
+  <RelyingSentences relying={@all_sentences.filter(it => it.wording.feature_ids.has(id))}/>
   if @changing is some(start) {
     <StageDialog feature={@feature} start={start} on.close={@changing = none}/>
   }
+}
+
+view RelyingSentences(relying: [ListedSentence]) {
+  live published_first = relying.sorted_by(it => it.publication is :draft)
+
+  <section>
+    <h2>"Sentences that rely on it"</h2>
+    if relying.is_empty() {
+      <p class="empty">"No sentence relies on this feature yet."</p>
+    }
+    <ul class="list relying">
+      for sentence in @published_first {
+        <li>
+          <div class="titled">
+            <a class="words" href="/sentences/{sentence.id}">{sentence.wording.text}</a>
+            <small>"{sentence.plan_name} · {sentence.publication.title}"</small>
+          </div>
+          <VerdictBadge verdict={sentence.verdict}/>
+        </li>
+      }
+    </ul>
+  </section>
 }
 
 view FeatureButtons(feature: ListedFeature) {
