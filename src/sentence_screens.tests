@@ -1,5 +1,5 @@
 // Scenes of the screens for one sentence.
-import test_tabs { css }
+import test_tabs { BrowserTab, css }
 import server/scenarios
 import ./main { play }
 import ./team { Team }
@@ -42,5 +42,73 @@ test "a feature's screen lists the sentences that rely on it" {
     tab = team.eli.open_tab("/features/{team.export}")
     expect tab.texts(css(".relying .words, .relying .badge"))
       == ["Cedar", "True", "Apple", "Unsupported"]
+  })
+}
+
+fn pick_feature(tab: BrowserTab, name: Str) {
+  tab.type("The features that it relies on", name)
+  tab.click(css("[role=option]"))
+}
+
+test "the form gives the verdict while a marketer fills it in" {
+  play(() => {
+    team = Team()
+    tab = team.mia.open_tab("/")
+    tab.click("New sentence")
+    tab.type("Sentence", "Find it anywhere.")
+    tab.type("The plan that it describes", "Paid")
+    tab.click("Save draft")
+    expect tab.is_visible("Choose at least one feature that it relies on.")
+
+    pick_feature(tab, "Sync")
+    expect tab.texts(css(".answer strong")) == ["Yes"]
+    pick_feature(tab, "Search")
+    expect tab.texts(css(".answer strong")) == ["Only with a trial label"]
+    tab.type("The plan that it describes", "Free")
+    expect tab.is_visible("On Free, Search has been withdrawn.")
+
+    tab.click("Save draft")
+    expect tab.is_visible("About the Free plan. Entered by mia.")
+    expect tab.texts(css(".reliances a")) == ["Search", "Sync"]
+  })
+}
+
+test "a refused rewording is explained, and what was typed stays" {
+  play(() => {
+    team = Team()
+    id = team.publish("Export it all.", team.paid, [team.export, team.sync])
+    tab = team.mia.open_tab("/sentences/{id}")
+    tab.click("Reword")
+    tab.type("Sentence", "Free for all.")
+    tab.type("The plan that it describes", "Free")
+    tab.click("Save")
+    expect tab.has_text(css("form"), "take the sentence down first")
+    expect tab.value("Sentence") == "Free for all."
+
+    tab.click(css(".chip:first-child .chip-remove"))  // That chip is Export.
+    tab.click("Save")
+    expect tab.is_visible("“Free for all.”") and tab.is_visible("Published")
+  })
+}
+
+test "of two people who reword a sentence at once, the second is asked what to keep" {
+  play(() => {
+    team = Team()
+    id = team.write("In sync.", team.free, [team.sync])
+    address = "/sentences/{id}/reword"
+    (first, second) = (team.admin.open_tab(address), team.mia.open_tab(address))
+    first.type("Sentence", "Always in sync.")
+    second.type("Sentence", "Never out of step.")
+    first.click("Save")
+    second.click("Save")
+    expect second.has_text(css("form"), "This changed to “Always in sync.” while you were editing")
+    expect team.sentence(id).wording.text == "Always in sync."
+  })
+}
+
+test "an engineer who opens the form is told that it isn't for them" {
+  play(() => {
+    tab = Team().eli.open_tab("/sentences/new")
+    expect tab.is_visible("Only marketers can write or publish sentences.")
   })
 }

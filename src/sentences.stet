@@ -5,7 +5,8 @@ import server/backend { Tx, User }
 import ../share/readiness { Publication, Stage, Verdict }
 import ../share/reasons
 import ./account
-import ./features { SetBy }
+import ./features { ListedFeature, SetBy }
+import ./plans { ListedPlan }
 import ./publishing
 import ./rows { FeatureIds, Sentence, Words }
 import ./state { permit, State }
@@ -68,6 +69,14 @@ export query list(user: User, db: State) -> List<ListedSentence> {
 
 export query one(user: User, db: State, id: Text) -> ListedSentence {
   listed(db, user, id, db.sentence(user, id))
+}
+
+pub data Choices { plans: List<ListedPlan>, features: List<ListedFeature> }
+
+// What a sentence's form offers. Refusing this keeps others from filling in a form for nothing.
+export query choices(user: User, db: State) -> Choices {
+  permit(user, :sentences)
+  Choices { plans: plans.list(user, db), features: features.list(user, db) }
 }
 
 export mutation add(user: User, edit db: State, edit tx: Tx, wording: Wording) -> Text {

@@ -10,6 +10,7 @@ import ./features_screen
 import ./people_screen
 import ./plans_screen
 import ./reset_screens
+import ./sentence_forms
 import ./sentence_screen
 import ./sign_in { Welcome }
 

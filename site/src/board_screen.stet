@@ -1,4 +1,5 @@
 // The first screen, which sorts the sentences by their verdicts.
+import icons { Icon }
 import text_search
 import ../../share/readiness { Verdict }
 import ../../src/account
@@ -29,7 +30,11 @@ view BoardScreen(
   <Heading
     title="Sentences"
     about="Each is only as ready as its least ready feature, on the plan that it describes."
-  />
+  >
+    if @may_write {
+      <a class="button primary" href="/sentences/new"><Icon name={icons.plus}/>"New sentence"</a>
+    }
+  </Heading>
   if @listed.is_empty() {
     <p class="empty">"There are no sentences yet."</p>
   } else {

@@ -63,6 +63,7 @@ pub view RelianceList(relied_on: [Reliance]) {
 view EditButtons(sentence: ListedSentence) {
   live decision = calls.deciding_on(sentence.revision)
 
+  <a class="button ghost small" href="/sentences/{sentence.id}/reword">"Reword"</a>
   if sentence.publication is :draft {
     <button
       class="ghost small"

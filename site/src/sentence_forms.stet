@@ -1,0 +1,148 @@
+// The screens for entering a sentence and for rewording one. Both give the verdict as it's typed.
+import editing { Draft }
+import router
+import text_search
+import widgets/combobox { MultiSelect, Option }
+import ../../share/readiness
+import ../../share/reasons
+import ../../src/features { ListedFeature }
+import ../../src/sentences { Choices, Wording }
+import ./answer { Answer, stages_on, VerdictsByPlan }
+import ./badges { StageBadge }
+import ./layout { FormButtons, Heading, Shell }
+
+view NewSentenceScreen() at "/sentences/new" in Shell {
+  live choices = await Server.sentences.choices()
+  var draft = Draft<Wording>.blank()
+
+  <Heading title="New sentence" about="It starts as a draft, so it doesn't have to be true yet."/>
+  <div class="with-aside">
+    <form
+      class="card"
+      edits={edit @draft}
+      key={1}
+      on.submit={
+        id = await Server.sentences.add(form)
+        router.push("/sentences/{id}")
+      }
+    >
+      <WordingFields draft={edit @draft} choices={@choices}/>
+      <FormButtons submit="Save draft" on.cancel={router.push("/")}/>
+    </form>
+    <LiveAnswer draft={@draft} choices={@choices}/>
+  </div>
+}
+
+view RewordScreen(id: Text) at "/sentences/{id}/reword" in Shell {
+  live choices = await Server.sentences.choices()
+  live sentence = await Server.sentences.one(id)
+  var draft = Draft.of(@sentence.wording)
+
+  <Heading
+    title="Reword a sentence"
+    about={
+      if @sentence.publication is :draft {
+        "It's a draft, so it doesn't have to be true yet."
+      } else {
+        "It's published, so the new wording has to be supported."
+      }
+    }
+  />
+  <div class="with-aside">
+    <form
+      class="card"
+      edits={edit @draft}
+      key={id}
+      on.submit={
+        await Server.sentences.reword(id, form)
+        router.push("/sentences/{id}")
+      }
+    >
+      <WordingFields draft={edit @draft} choices={@choices}/>
+      <FormButtons submit="Save" on.cancel={router.push("/sentences/{id}")}/>
+    </form>
+    <LiveAnswer draft={@draft} choices={@choices}/>
+  </div>
+}
+
+fn chosen_features(draft: Draft<Wording>, choices: Choices) -> List<ListedFeature> {
+  choices.features.filter(feature => draft.feature_ids.any(id => id.value() == feature.id))
+}
+
+view WordingFields(edit draft: Draft<Wording>, choices: Choices) {
+  <div>
+    <label>
+      "Sentence"
+      <textarea
+        class="words"
+        placeholder="Export every report to a spreadsheet."
+        value={edit @draft.text}
+        required
+        autofocus
+      ></textarea>
+    </label>
+  </div>
+  <div>
+    <label>
+      "The plan that it describes"
+      <select value={edit @draft.plan_id} required>
+        <option value="">"Choose a plan"</option>
+        for plan in choices.plans { <option value={plan.id}>{plan.details.name}</option> }
+      </select>
+    </label>
+  </div>
+  <FeaturePicker draft={edit @draft} choices={choices}/>
+}
+
+fn as_option(feature: ListedFeature) -> Option {
+  Option { value: feature.id, label: feature.details.name }
+}
+
+view FeaturePicker(edit draft: Draft<Wording>, choices: Choices) {
+  var typed = ""
+  live matches = choices.features.filter(it => text_search.contains(it.details.name, @typed))
+
+  fn choose(options: [Option]) {
+    @draft.feature_ids.clear()
+    for option in options { @draft.feature_ids.add().set(option.value) }
+  }
+
+  <div class="stack picker">
+    <label for="relied-on">"The features that it relies on"</label>
+    <MultiSelect
+      id="relied-on"
+      placeholder="Add a feature"
+      form-part={edit @draft.feature_ids}
+      chosen={chosen_features(@draft, choices).map(as_option)}
+      options={@matches.map(as_option)}
+      on.search={@typed = value}
+      on.change={choose(value)}
+    >
+      view row(option) {
+        {option.label}
+        feature = @matches.first_where(it => it.id == option.value) else return
+        on_plan = feature.plans.first_where(it => it.plan_id == @draft.plan_id.text()) else return
+        <span class="end"><StageBadge stage={on_plan.stage}/></span>
+      }
+    </MultiSelect>
+  </div>
+}
+
+view LiveAnswer(draft: Draft<Wording>, choices: Choices) {
+  live relied_on = chosen_features(draft, choices)
+
+  <aside class="stack">
+    if choices.plans.first_where(it => it.id == draft.plan_id.text()) is some(plan)
+        and not @relied_on.is_empty() {
+      stages = stages_on(plan.id, @relied_on)
+      <Answer
+        verdict={readiness.verdict_of(stages.map(((_, stage)) => stage))}
+        reason={reasons.explain(plan.details.name, stages)}
+      />
+      <h3>"If we said it of each plan"</h3>
+      <VerdictsByPlan all_plans={choices.plans} relied_on={@relied_on}/>
+    } else {
+      <p class="empty">"Choose a plan and a feature, to see whether we can say that yet."</p>
+    }
+  </aside>
+}
