@@ -16,6 +16,8 @@ pub table Verdict | title: Str {
   unsupported     | "Unsupported"
 }
 
+pub fn Verdict.is_worse_than(self, other: Verdict) -> Bool { Int(self) > Int(other) }
+
 // How a sentence stands on the landing page.
 pub table Publication | title: Str {
   draft               | "Draft"
@@ -37,7 +39,7 @@ pub fn verdict_of(stages: [Stage]) -> Verdict {
     == (stages.size == 0 or any stage in stages { stage is :planned | :withdrawn })
 
   // A sentence is never readier than any one of its features.
-  claim every stage in stages { Int(result) >= Int(stage.verdict()) }
+  claim every stage in stages { not stage.verdict().is_worse_than(result) }
 
   stages.map(stage => stage.verdict()).max_by(verdict => Int(verdict)) else :unsupported
 }

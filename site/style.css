@@ -40,6 +40,7 @@ a.words:hover { text-decoration: underline }
 .stage-button { display: inline-flex; align-items: center; gap: .25rem; width: auto; color: var(--muted-foreground) }
 .stage-button:hover { color: var(--foreground) }
 .on-plan > button { margin-top: auto; align-self: start; justify-self: start }
+.verdict-change { --gap: .4rem; margin-block: .25rem }
 dialog.stage-sheet { width: min(36rem, 100vw); max-width: 100vw }
 
 /* Signing in */

@@ -54,6 +54,11 @@ pub fn State.sentence(self, _user: User, id: Str) -> Sentence {
 
 pub fn State.verdict(self, _user: User, sentence: Sentence) -> Verdict { @judge(sentence) }
 
+// What a sentence's verdict would be if this change were made.
+pub fn State.verdict_after(self, _user: User, change: StageChange, sentence: Sentence) -> Verdict {
+  readiness.verdict_of(sentence.feature_ids.map(id => @stage_after(change, id, sentence.plan_id)))
+}
+
 pub fn State.count_on_plan(self, _user: User, plan_id: Str) -> Int {
   @sentences.count_by(it => it.plan, plan_id)
 }

@@ -2,7 +2,7 @@
 // just what that showed.
 import calls { Seen }
 import server/backend { Tx, User }
-import ../share/readiness { Stage }
+import ../share/readiness { Publication, Stage, Verdict }
 import ../share/stage_change { StageChange }
 import ./rows { Note }
 import ./state { permit, State }
@@ -11,7 +11,23 @@ import ./state { permit, State }
 // earlier spell in it, so that a late confirmation can't undo someone else's correction.
 pub data Move { key plan_id: Text, plan_name: Text, from: Stage, since: Moment? }
 
-pub data Preview { change: StageChange, feature_name: Text, moves: List<Move> }
+// A sentence whose verdict would change.
+pub data Affected {
+  key id: Text,
+  text: Text,
+  plan_name: Text,
+  publication: Publication,
+  before: Verdict,
+  after: Verdict,
+}
+
+// `weakened` has the published sentences that would be less ready than they are.
+pub data Preview {
+  change: StageChange,
+  feature_name: Text,
+  moves: List<Move>,
+  weakened: List<Affected>,
+}
 
 export query preview(user: User, db: State, change: StageChange) -> Preview {
   preview_of(db, user, change)
@@ -29,7 +45,12 @@ const out_of_date =
 
 fn preview_of(db: State, user: User, change: StageChange) -> Preview {
   feature = db.feature(user, change.feature_id)
-  Preview { change, feature_name: feature.name, moves: moves_in(db, user, change) }
+  Preview {
+    change,
+    feature_name: feature.name,
+    moves: moves_in(db, user, change),
+    weakened: weakened_by(db, user, change),
+  }
 }
 
 fn moves_in(db: State, user: User, change: StageChange) -> List<Move> {
@@ -44,4 +65,23 @@ fn moves_in(db: State, user: User, change: StageChange) -> List<Move> {
   }
 
   moves
+}
+
+fn weakened_by(db: State, user: User, change: StageChange) -> List<Affected> {
+  var weakened = List<Affected>()
+  for (id, sentence) in db.all_sentences(user) {
+    (before, after) = (db.verdict(user, sentence), db.verdict_after(user, change, sentence))
+    if sentence.publication is :draft or not after.is_worse_than(before) { continue }
+
+    weakened.push(Affected {
+      id,
+      text: sentence.text,
+      plan_name: db.plan(user, sentence.plan_id).name,
+      publication: sentence.publication,
+      before,
+      after,
+    })
+  }
+
+  weakened
 }

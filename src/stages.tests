@@ -1,10 +1,13 @@
+import tasks
 import test_tabs { css }
-import server/scenarios { TestClient }
+import server/scenarios { TestClient, becomes_true }
 import ./account { signed_in }
 import ./features { add_feature }
 import ./main { play }
 import ./people { invited }
 import ./plans { add_plan }
+import ./publishing
+import ./team { Team }
 
 pub fn previewed(client: TestClient, feature_id: Str, plan_id: Str, stage: Stage) -> Seen<Preview> {
   Seen.of(client.send(Server.stages.preview(StageChange {
@@ -89,5 +92,80 @@ test "a state can't be set for a plan or a feature that doesn't exist" with scen
     var forged = copy previewed(admin, sync, free, :trial).value
     forged.change = StageChange { feature_id, plan_ids: [plan_id], stage: :trial }
     expect admin.send(Server.stages.confirm(Seen.of(forged), "")) fails e and e.kind is :not_found
+  })
+}
+
+test "before a withdrawal, an engineer sees just the published sentences that it would weaken"
+    with scenarios, test_tabs {
+  play(() => {
+    team = Team()
+    _ = team.publish("Plain", team.paid, [team.export, team.sync])
+    _ = team.publish("Labeled", team.paid, [team.search, team.sync], publication: :labeled)
+    _ = team.write("Draft", team.paid, [team.sync])
+    _ = team.publish("Other plan", team.free, [team.sync])
+    _ = team.publish("Other feature", team.paid, [team.export])
+
+    tab = team.eli.open_tab("/features")
+    tab.click("Sync on Paid: Available")
+    tab.click("Withdrawn")
+    expect tab.is_visible("2 published sentences would stop being true.")
+    expect tab.texts(css(".weakened .words, .weakened .badge"))
+      == ["Plain", "True", "Unsupported", "Labeled", "Needs a trial label", "Unsupported"]
+    tab.click("On Free")
+    expect tab.texts(css(".weakened .words")) == ["Plain", "Labeled", "Other plan"]
+
+    // A step back to a trial is previewed too.
+    tab.click("In trial")
+    expect tab.texts(css(".weakened .words")) == ["Plain", "Other plan"]
+    tab.click("Cancel")
+    expect stages_of(team.eli, team.sync) == [:available, :available]
+  })
+}
+
+test "a sentence that's published while the engineer reads the preview stops their first press"
+    with scenarios, test_tabs {
+  play(() => {
+    team = Team()
+    tab = team.eli.open_tab("/features/{team.sync}")
+    tab.click("Withdraw…")
+    expect tab.is_visible("No published sentence would stop being true.")
+    _ = team.publish("Just in.", team.paid, [team.sync])
+    expect becomes_true(5s, () => tab.texts(css(".weakened .words")) == ["Just in."])
+
+    tab.click("Withdraw it")
+    expect tab.has_text(css("body"), "has changed since")
+    expect stages_of(team.eli, team.sync) == [:available, :available]
+    tab.click("Withdraw it")
+    expect stages_of(team.eli, team.sync) == [:withdrawn, :withdrawn]
+  })
+}
+
+test "the server refuses a preview that lacks a published sentence, but not one that lacks a draft"
+    with scenarios {
+  play(() => {
+    team = Team()
+    confirming = Server.stages.confirm(previewed(team.eli, team.sync, team.paid, :withdrawn), "")
+    id = team.publish("Just in.", team.paid, [team.sync])
+    expect team.eli.send(confirming) fails e and e.message == out_of_date
+    team.mark(id, :draft)
+    team.eli.send(confirming)
+  })
+}
+
+test "when a publication races a withdrawal, exactly one of them goes through" with scenarios {
+  play(() => {
+    team = Team()
+    id = team.write("In sync.", team.paid, [team.sync])
+    seen = previewed(team.eli, team.sync, team.paid, :withdrawn)
+    simulate(only: [], () => {
+      replies = tasks.map_index(2, i => match i {
+        0 => team.mia.post_call(Server.publishing.mark(id, Seen.of(1), :plain))
+        else => team.eli.post_call(Server.stages.confirm(seen, ""))
+      })
+
+      expect replies.count(reply => reply.status() == 200) == 1
+      sentence = team.sentence(id)
+      expect (sentence.publication, sentence.verdict) is (:plain, :holds) | (:draft, :unsupported)
+    })
   })
 }

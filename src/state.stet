@@ -130,6 +130,11 @@ fn State.saved_stage(self, feature_id: Str, plan_id: Str) -> Stage {
   @statuses.get((feature_id, plan_id))?.stage else :planned
 }
 
+fn State.stage_after(self, change: StageChange, feature_id: Str, plan_id: Str) -> Stage {
+  is_changed = feature_id == change.feature_id and change.plan_ids.has(plan_id)
+  if is_changed { change.stage } else { @saved_stage(feature_id, plan_id) }
+}
+
 fn State.judge(self, sentence: Sentence) -> Verdict {
   readiness.verdict_of(sentence.feature_ids.map(id => @saved_stage(id, sentence.plan_id)))
 }

@@ -7,6 +7,7 @@ import ../../share/stage_change { StageChange }
 import ../../src/features { ListedFeature, OnPlan }
 import ../../src/stages { Preview }
 import ./badges { StageBadge }
+import ./consequences { Consequences }
 import ./layout { Field }
 
 // Returns a start for the dialog that has one plan ticked, and nothing changed yet.
@@ -98,12 +99,15 @@ view Confirmation(preview: Preview, on.close) {
     if preview.moves.is_empty() {
       <p class="empty">"Choose a new state, to see what it would do to the sentences."</p>
     } else {
+      <Consequences preview={preview}/>
       <Field label="A note for the marketers (optional)" name="note" autocomplete="off"/>
     }
     <footer>
       <button type="button" on.click={on.close()}>"Cancel"</button>
       if not preview.moves.is_empty() {
-        <button class="primary">{verb(@stage)}</button>
+        <button class={if preview.weakened.is_empty() { "primary" } else { "danger" }}>
+          {verb(@stage)}
+        </button>
       }
     </footer>
   </form>
