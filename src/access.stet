@@ -56,7 +56,7 @@ pub fn State.verdict(self, _user: User, sentence: Sentence) -> Verdict { @judge(
 
 // What a sentence's verdict would be if this change were made.
 pub fn State.verdict_after(self, _user: User, change: StageChange, sentence: Sentence) -> Verdict {
-  readiness.verdict_of(sentence.feature_ids.map(id => @stage_after(change, id, sentence.plan_id)))
+  @judge_after(change, sentence)
 }
 
 pub fn State.count_on_plan(self, _user: User, plan_id: Str) -> Int {

@@ -17,8 +17,22 @@ pub fn State.remove_feature(edit self, id: Str) {
 
 // A plan where the feature already has that state keeps its old note and author.
 pub fn State.change_stage(edit self, tx: saved_state.Tx, change: StageChange, note: Note) {
+  // It does just what a preview expects, and touches no other feature, plan or sentence.
+  claim every feature_id: Text, plan_id: Text {
+    @saved_stage(feature_id, plan_id) == (old self).stage_after(change, feature_id, plan_id)
+  }
+
+  claim every sentence: Sentence { @judge(sentence) == (old self).judge_after(change, sentence) }
+  claim identical(self, State { ..old self, statuses: @statuses })
+
   status = Status { stage: change.stage, note, user_id: tx.user_id, at: tx.now }
-  for plan_id in change.plan_ids {
+  for done, plan_id in change.plan_ids {
+    invariant every feature: Text, plan: Text {
+      is_done = feature == change.feature_id and change.plan_ids[..done].has(plan)
+      @saved_stage(feature, plan)
+        == if is_done { change.stage } else { (old self).saved_stage(feature, plan) }
+    }
+
     if @saved_stage(change.feature_id, plan_id) != change.stage {
       @statuses.put((change.feature_id, plan_id), status)
     }

@@ -4,7 +4,7 @@ import calls { Seen }
 import server/backend { Tx, User }
 import ../share/readiness { Publication, Stage, Verdict }
 import ../share/stage_change { StageChange }
-import ./rows { Note }
+import ./rows { Note, Sentence }
 import ./state { permit, State }
 
 // A plan on which the feature would leave the state `from`. `since` tells that state from an
@@ -34,6 +34,16 @@ export query preview(user: User, db: State, change: StageChange) -> Preview {
 }
 
 export mutation confirm(user: User, edit db: State, edit tx: Tx, seen: Seen<Preview>, note: Note) {
+  // Every published sentence that ends up less ready was in the preview that the engineer saw.
+  claim if succeeds {
+    every (id, sentence) in db.all_sentences(user) {
+      if sentence.publication is not :draft
+          and db.verdict(user, sentence).is_worse_than((old db).verdict(user, sentence)) {
+        any shown in seen.value.weakened { shown.id == id and shown.text == sentence.text }
+      }
+    }
+  }
+
   permit(user, :features)
   change = seen.value.change
   seen.check_unchanged(preview_of(db, user, change), message: out_of_date)
@@ -68,20 +78,32 @@ fn moves_in(db: State, user: User, change: StageChange) -> List<Move> {
 }
 
 fn weakened_by(db: State, user: User, change: StageChange) -> List<Affected> {
+  claim if succeeds {
+    every (id, sentence) in db.all_sentences(user) {
+      if would_weaken(db, user, change, sentence) {
+        any shown in result { shown.id == id and shown.text == sentence.text }
+      }
+    }
+  }
+
   var weakened = List<Affected>()
   for (id, sentence) in db.all_sentences(user) {
-    (before, after) = (db.verdict(user, sentence), db.verdict_after(user, change, sentence))
-    if sentence.publication is :draft or not after.is_worse_than(before) { continue }
+    if not would_weaken(db, user, change, sentence) { continue }
 
     weakened.push(Affected {
       id,
       text: sentence.text,
       plan_name: db.plan(user, sentence.plan_id).name,
       publication: sentence.publication,
-      before,
-      after,
+      before: db.verdict(user, sentence),
+      after: db.verdict_after(user, change, sentence),
     })
   }
 
   weakened
+}
+
+fn would_weaken(db: State, user: User, change: StageChange, sentence: Sentence) -> Bool {
+  sentence.publication is not :draft
+    and db.verdict_after(user, change, sentence).is_worse_than(db.verdict(user, sentence))
 }

@@ -136,5 +136,18 @@ fn State.stage_after(self, change: StageChange, feature_id: Str, plan_id: Str) -
 }
 
 fn State.judge(self, sentence: Sentence) -> Verdict {
+  // The rules and the mutations both call this, so these claims go back to the saved rows.
+  claim (result is :holds) == every id in sentence.feature_ids {
+    @statuses.row((id, sentence.plan_id))?.stage == :available
+  }
+
+  claim (result is not :unsupported) == every id in sentence.feature_ids {
+    @statuses.row((id, sentence.plan_id))?.stage is some(:available | :trial)
+  }
+
   readiness.verdict_of(sentence.feature_ids.map(id => @saved_stage(id, sentence.plan_id)))
+}
+
+fn State.judge_after(self, change: StageChange, sentence: Sentence) -> Verdict {
+  readiness.verdict_of(sentence.feature_ids.map(id => @stage_after(change, id, sentence.plan_id)))
 }
