@@ -11,6 +11,7 @@
 /* The frame */
 .me { display: flex; align-items: center; gap: .6rem; min-width: 0; color: inherit; text-decoration: none; line-height: 1.25 }
 .me small { display: block }
+.nav-count { margin-inline-start: auto; min-width: 1.25rem; padding-inline: .3rem; border-radius: 1rem; background: var(--destructive); color: var(--background); font-size: .75rem; font-weight: 700; line-height: 1.25rem; text-align: center }
 
 /* Pieces that several screens use */
 main, dialog { overflow-wrap: anywhere }

@@ -35,7 +35,7 @@ const open_to_visitors = """
 const all_but_reading = """
   /_calls/* except {open_to_visitors} /_calls/account/*
   /_calls/plans/list /_calls/features/list /_calls/features/one /_calls/stages/preview
-  /_calls/sentences/list /_calls/sentences/one
+  /_calls/sentences/list /_calls/sentences/one /_calls/corrections/*
   """
 
 // This is called twice, on one server.

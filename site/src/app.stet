@@ -5,6 +5,7 @@ import site
 import ./layout { Layout }
 import ./account_screen
 import ./board_screen
+import ./corrections_screen
 import ./feature_screen
 import ./features_screen
 import ./people_screen

@@ -25,6 +25,7 @@ view BoardScreen(
   live all_plans = await Server.plans.list()
   live listed = await Server.sentences.list()
   live may_write = @me.duties.has(:sentences)
+  live to_correct = @listed.count(it => not it.verdict.allows(it.publication))
   live shown = @listed.filter(it => is_match(it, @search, @plan, @showing)).reversed()
 
   <Heading
@@ -35,6 +36,15 @@ view BoardScreen(
       <a class="button primary" href="/sentences/new"><Icon name={icons.plus}/>"New sentence"</a>
     }
   </Heading>
+  if @to_correct > 0 {
+    <p class="alert danger row">
+      <Icon name={icons.triangle_alert}/>
+      "The landing page promises more than the product does."
+      <a class="end" href="/corrections">
+        "Correct {@to_correct.with_noun("published sentence", "published sentences")}"
+      </a>
+    </p>
+  }
   if @listed.is_empty() {
     <p class="empty">"There are no sentences yet."</p>
   } else {

@@ -5,6 +5,7 @@ import router
 import widgets/dialog
 import widgets/toasts
 import ../../src/account
+import ../../src/corrections
 import ./sign_in { SignInAgain }
 
 // Goes around every screen.
@@ -27,6 +28,7 @@ pub view Doorway(children: view()) in Layout { <main class="flow narrow">childre
 // Goes around the screens that need an account.
 pub view Shell(children: view()) in Layout {
   live me = await Server.account.me()
+  live to_correct = await Server.corrections.count()
 
   // A verdict can change at any moment, by someone else's hand.
   task live { await Server.follow_changes() }
@@ -37,6 +39,10 @@ pub view Shell(children: view()) in Layout {
       <nav>
         <NavLink href="/" section="sentences">
           <Icon name={icons.text_quote}/>"Sentences"
+        </NavLink>
+        <NavLink href="/corrections" section="corrections">
+          <Icon name={icons.triangle_alert}/>"To correct"
+          if @to_correct > 0 { <span class="nav-count">"{@to_correct}"</span> }
         </NavLink>
         <NavLink href="/features" section="features">
           <Icon name={icons.blocks}/>"Features"
