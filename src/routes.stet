@@ -9,6 +9,7 @@ import ./people
 import ./plans
 import ./publishing
 import ./reset
+import ./sample
 import ./sentences
 import ./stages
 import ./state { database }
@@ -29,6 +30,7 @@ pub fn add(edit router: backend.Router) {
   plans.add_routes(edit router)
   publishing.add_routes(edit router)
   reset.add_routes(edit router)
+  sample.add_routes(edit router)
   sentences.add_routes(edit router)
   stages.add_routes(edit router)
   backend.add_sign_out(edit router, database)

@@ -6,6 +6,7 @@ import ../../src/account
 import ../../src/plans
 import ../../src/sentences { ListedSentence }
 import ./badges { verdict_tone, VerdictIcon }
+import ./first_steps { FirstSteps }
 import ./layout { Heading, Shell }
 import ./sentence_card { SentenceCard }
 
@@ -46,7 +47,7 @@ view BoardScreen(
     </p>
   }
   if @listed.is_empty() {
-    <p class="empty">"There are no sentences yet."</p>
+    <FirstSteps me={@me}/>
   } else {
     <div class="row filters">
       <input
