@@ -15,6 +15,7 @@
 
 /* Pieces that several screens use */
 main, dialog { overflow-wrap: anywhere }
+main > .alert { width: auto; max-width: none }
 .tiles { display: grid; grid-template-columns: repeat(auto-fit, minmax(min(16rem, 100%), 1fr)); gap: 1rem }
 .with-aside { display: grid; grid-template-columns: minmax(0, 1fr); gap: 2rem; align-items: start }
 .with-aside > .stack > :is(h2, h3) { margin-top: .75rem }
@@ -23,6 +24,7 @@ main, dialog { overflow-wrap: anywhere }
 .titled > a:not(.words) { color: inherit; font-weight: 600; text-decoration: none }
 .titled > a:hover { text-decoration: underline }
 .titled > small { color: var(--muted-foreground); font-weight: 400 }
+.titled > .badge { margin-top: .4rem }
 .words { font: 1.125rem / 1.35 var(--font-serif); color: var(--foreground); text-decoration: none }
 a.words:hover { text-decoration: underline }
 .plan-tag { color: var(--muted-foreground); font-size: .75rem; font-weight: 600; letter-spacing: .03em }
@@ -32,6 +34,7 @@ a.words:hover { text-decoration: underline }
 /* Forms */
 .short-form { max-width: 28rem }
 .choice small { display: block; color: var(--muted-foreground) }
+.picker { --gap: .4rem }
 .picks { display: grid; gap: 0 }
 .picks > label { display: flex; align-items: center; gap: .6rem; width: auto; padding: .55rem .25rem; border-bottom: 1px solid var(--border); cursor: pointer }
 .picks > label:hover { background: var(--muted) }

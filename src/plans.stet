@@ -1,6 +1,7 @@
 // The price plans, which admins keep.
 import calls { Edit, Seen }
 import server/backend { Tx, User }
+import ../share/ordering
 import ./naming
 import ./rows { Name, Plan, Price }
 import ./state { permit, State }
@@ -43,9 +44,7 @@ export mutation update(
 // Puts a plan just before another, or else last.
 export mutation move(user: User, edit db: State, id: Text, before: Text?) {
   permit(user, :plans)
-  var order = ids_in_order(db, user).filter(other => other != id)
-  order.insert(order.find_where(other => before == other) else order.size, id)
-  arrange(edit db, user, order)
+  arrange(edit db, user, ordering.moved(ids_in_order(db, user), id, before))
 }
 
 export mutation delete(user: User, edit db: State, seen: Seen<ListedPlan>) {

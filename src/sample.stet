@@ -17,8 +17,8 @@ table SamplePlan | title: Str | price: Str {
 }
 
 table SampleFeature | title: Str       | description: Str {
-  transcripts       | "Transcripts"    | "Turns a recorded call into text."
-  summaries         | "Summaries"      | "Lists a call's decisions and tasks."
+  transcripts       | "Transcription"  | "Turns a recorded call into text."
+  summaries         | "Call summary"   | "Lists a call's decisions and tasks."
   search            | "Search"         | "Finds words in every past call."
   translation       | "Translation"    | "Live captions in 12 languages."
   calendar          | "Calendar sync"  | "Joins the calls in your calendar."

@@ -41,8 +41,8 @@ test "an engineer sets a state on the plans that they tick, and no others"
     tab = eli.open_tab("/features")
     tab.click("Sync on Team: Planned")
     tab.click("In trial")
-    tab.click("On Business")
     tab.type("A note for the marketers (optional)", "Until May")
+    tab.click("On Business")
     tab.click("Put it in trial")
     expect tab.texts(css("td .badge"))
       == ["Planned", "Planned", "Planned", "Planned", "In trial", "In trial"]

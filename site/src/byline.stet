@@ -5,9 +5,9 @@ import ../../src/features { SetBy }
 pub view Byline(set_by: SetBy?) {
   <small class="muted byline">
     if set_by is some(author) {
-      "Set by {author.name} "
+      "Set by {author.name} · "
       <RelativeTime at={author.at} is_past={true}/>
-      if not author.note.is_blank() { ": “{author.note}”" }
+      if not author.note.is_blank() { <span class="note">"“{author.note}”"</span> }
     } else {
       "No engineer has set this yet."
     }

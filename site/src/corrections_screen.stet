@@ -15,7 +15,7 @@ view CorrectionsScreen() at "/corrections" in Shell {
 
   <Heading
     title="To correct"
-    about="Published sentences that promise too much. Marketers change the landing page, and then record that here."
+    about="These promise too much. Change the landing page, and then record that here."
   />
   if @listed.overpromising.is_empty() {
     <div class="empty">
@@ -43,17 +43,15 @@ view CorrectionsScreen() at "/corrections" in Shell {
 }
 
 view Correction(sentence: ListedSentence, may_correct: Bool) {
-  live causes = sentence.features.filter(it => not it.stage.verdict().allows(sentence.publication))
+  live causes = sentence.features.filter(it => it.stage.verdict() == sentence.verdict)
 
-  <article class="card stack">
-    <div class="row">
-      <div class="titled">
-        <small class="plan-tag">"{sentence.plan_name} · {sentence.publication.title}"</small>
-        <a class="words" href="/sentences/{sentence.id}">{sentence.wording.text}</a>
-      </div>
-      <span class="end"><VerdictBadge verdict={sentence.verdict}/></span>
+  <article class="card correction">
+    <div class="titled">
+      <small class="plan-tag">"{sentence.plan_name} · {sentence.publication.title}"</small>
+      <a class="words" href="/sentences/{sentence.id}">{sentence.wording.text}</a>
+      <VerdictBadge verdict={sentence.verdict}/>
     </div>
-    if not @causes.is_empty() { <RelianceList relied_on={@causes}/> }
+    <RelianceList relied_on={@causes}/>
     if may_correct {
       <div class="row">
         <PublishButtons sentence={sentence}/>

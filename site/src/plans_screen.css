@@ -1,2 +1,2 @@
-.plan-row { flex: 1 }
+.plan-row { flex: 1; padding-block: .5rem }
 .plan-name { display: grid }

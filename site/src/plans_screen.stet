@@ -4,6 +4,7 @@ import editing { Draft }
 import icons { Icon }
 import extra/sortable { Sortable }
 import widgets/dialog
+import ../../share/ordering
 import ../../src/account
 import ../../src/plans { ListedPlan }
 import ./layout { Field, FormButtons, Heading, Shell }
@@ -17,25 +18,40 @@ view PlansScreen() at "/plans" in Shell {
     title="Price plans"
     about="Each sentence describes one of these, and each feature has a state on every one."
   />
-  if @listed.is_empty() {
-    <p class="empty">"There are no price plans yet."</p>
-  } else if @may_change {
-    <Sortable
-      items={@listed}
-      id={plan => plan.id}
-      name={plan => plan.details.name}
-      label="Price plans"
-      by_handle_only={true}
-      on.move={Server.plans.move(value.id, value.before)}
-    >
-      view row(plan) { <PlanRow plan={plan}/> }
-    </Sortable>
-  } else {
-    <ul class="list">
-      for plan in @listed { <li><PlanName plan={plan}/></li> }
-    </ul>
-  }
-  if @may_change { <NewPlanForm/> }
+  <div class="with-aside">
+    if @listed.is_empty() {
+      <p class="empty">"There are no price plans yet."</p>
+    } else if @may_change {
+      <div><SortablePlans listed={@listed}/></div>
+    } else {
+      <ul class="list">
+        for plan in @listed { <li><PlanName plan={plan}/></li> }
+      </ul>
+    }
+    if @may_change { <NewPlanForm/> }
+  </div>
+}
+
+view SortablePlans(listed: [ListedPlan]) {
+  // A plan stays where it was dropped while the move is being saved.
+  live shown = with_moves(listed, Server.plans.move.pending.map(it => (it.args.id, it.args.before)))
+
+  <Sortable
+    items={@shown}
+    id={plan => plan.id}
+    name={plan => plan.details.name}
+    label="Price plans"
+    by_handle_only={true}
+    on.move={Server.plans.move(value.id, value.before)}
+  >
+    view row(plan) { <PlanRow plan={plan}/> }
+  </Sortable>
+}
+
+fn with_moves(listed: [ListedPlan], moves: [(Text, Text?)]) -> List<ListedPlan> {
+  var order = listed.map(plan => plan.id)
+  for (id, before) in moves { order = ordering.moved(order, id, before) }
+  order.filter_map(id => listed.first_where(plan => plan.id == id))
 }
 
 view PlanName(plan: ListedPlan) {

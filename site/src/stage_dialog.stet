@@ -18,6 +18,7 @@ pub fn starting_from(feature: ListedFeature, on_plan: OnPlan) -> StageChange {
 // It opens with the state and the plans in `start` chosen.
 pub view StageDialog(feature: ListedFeature, start: StageChange, on.close) {
   var stage = start.stage
+  var note = ""
   var ticked = copy start.plan_ids
   live plan_ids = feature.plans.map(it => it.plan_id).filter(id => @ticked.has(id))
   live preview = Server.stages.preview(StageChange {
@@ -33,7 +34,7 @@ pub view StageDialog(feature: ListedFeature, start: StageChange, on.close) {
     on.close={on.close()}
   >
     <div class="stack">
-      <h2>{feature.details.name}</h2>
+      <h2>"Change the state of {feature.details.name}"</h2>
       <div class="segmented" role="group" aria-label="New state">
         for choice in Stage.all key choice {
           <button
@@ -49,6 +50,7 @@ pub view StageDialog(feature: ListedFeature, start: StageChange, on.close) {
       if @preview is some(preview) {
         <Confirmation
           preview={preview}
+          note={edit @note}
           key={"{@stage.name} {@plan_ids.join(" ")}"}
           on.close={on.close()}
         />
@@ -84,7 +86,7 @@ view PlanBoxes(feature: ListedFeature, edit ticked: List<Text>) {
   </fieldset>
 }
 
-view Confirmation(preview: Preview, on.close) {
+view Confirmation(preview: Preview, edit note: Text, on.close) {
   live decision = calls.deciding_on(preview)
   live stage = preview.change.stage
 
@@ -100,7 +102,12 @@ view Confirmation(preview: Preview, on.close) {
       <p class="empty">"Choose a new state, to see what it would do to the sentences."</p>
     } else {
       <Consequences preview={preview}/>
-      <Field label="A note for the marketers (optional)" name="note" autocomplete="off"/>
+      <Field
+        label="A note for the marketers (optional)"
+        name="note"
+        value={edit @note}
+        autocomplete="off"
+      />
     }
     <footer>
       <button type="button" on.click={on.close()}>"Cancel"</button>
