@@ -3,7 +3,7 @@ import calls { Seen }
 import server/backend { User }
 import ../share/readiness { Publication }
 import ./rows { Sentence }
-import ./sentences
+import ./sentences { ListedSentence }
 import ./state { permit, State }
 
 // The verdict on the marketer's screen isn't sent, and plays no part. The sentence is judged again
@@ -23,6 +23,23 @@ export mutation mark(
   marked = Sentence { ..saved, publication, revision: saved.revision + 1 }
   check_supported(db, user, marked)
   db.put_sentence(id, marked)
+}
+
+// Gives the published sentences as text for the landing page, as they'd be once corrected.
+export query supported_text(user: User, db: State) -> Text {
+  published = sentences.list(user, db).filter(it => it.publication is not :draft)
+  sections = db.all_plans(user).map(((plan_id, plan)) => {
+    lines = published.filter(it => it.wording.plan_id == plan_id).filter_map(supported_line)
+    ([Text(plan.name)] + lines).join("\n")
+  })
+
+  sections.join("\n\n")
+}
+
+fn supported_line(sentence: ListedSentence) -> Text? {
+  if sentence.verdict is :unsupported { return none }
+  has_label = sentence.verdict is :needs_label or sentence.publication is :labeled
+  if has_label { "- {sentence.wording.text} (in trial)" } else { "- {sentence.wording.text}" }
 }
 
 // Refuses a sentence that would promise too much if it were saved as it is.

@@ -47,6 +47,9 @@ pub view Shell(children: view()) in Layout {
         <NavLink href="/features" section="features">
           <Icon name={icons.blocks}/>"Features"
         </NavLink>
+        <NavLink href="/landing-page" section="landing-page">
+          <Icon name={icons.globe}/>"Landing page"
+        </NavLink>
         <NavLink href="/plans" section="plans" class="wide-only">
           <Icon name={icons.tags}/>"Plans"
         </NavLink>

@@ -1,0 +1,60 @@
+// The published sentences, laid out by plan as a pricing page would have them.
+import icons { Icon }
+import widgets/toasts
+import ../../src/plans { ListedPlan }
+import ../../src/publishing
+import ../../src/sentences { ListedSentence }
+import ./layout { Heading, Shell }
+
+view LandingPageScreen() at "/landing-page" in Shell {
+  live all_plans = await Server.plans.list()
+  live listed = await Server.sentences.list()
+  live published = @listed.filter(it => it.publication is not :draft)
+  live text = await Server.publishing.supported_text()
+
+  fn copy_text() {
+    if await Clipboard.write(@text) {
+      toasts.show("Copied, with trial labels, and without anything unsupported.", kind: :success)
+    } else {
+      toasts.show("This browser wouldn't copy the text.", kind: :error)
+    }
+  }
+
+  <Heading title="Landing page" about="What we're telling customers now, plan by plan.">
+    <button class="primary" disabled={@published.is_empty()} on.click={await copy_text()}>
+      <Icon name={icons.clipboard}/>"Copy what we can say"
+    </button>
+  </Heading>
+  if @all_plans.is_empty() { <p class="empty">"There are no price plans yet."</p> }
+  <div class="tiles">
+    for plan in @all_plans {
+      <PlanCard plan={plan} promises={@published.filter(it => it.wording.plan_id == plan.id)}/>
+    }
+  </div>
+}
+
+view PlanCard(plan: ListedPlan, promises: [ListedSentence]) {
+  <div class="card plan-card">
+    <h2>{plan.details.name}</h2>
+    <p class="muted price">{plan.details.price}</p>
+    if promises.is_empty() { <p class="empty">"Nothing is published about this plan."</p> }
+    <ul>
+      for sentence in promises { <Promise sentence={sentence}/> }
+    </ul>
+  </div>
+}
+
+view Promise(sentence: ListedSentence) {
+  live is_wrong = not sentence.verdict.allows(sentence.publication)
+
+  <li class.is-wrong={@is_wrong}>
+    <span class="mark">
+      <Icon name={if @is_wrong { icons.triangle_alert } else { icons.check }}/>
+    </span>
+    <div class="titled">
+      <a class="words" href="/sentences/{sentence.id}">{sentence.wording.text}</a>
+      if sentence.publication is :labeled { <span class="badge warning">"In trial"</span> }
+      if @is_wrong { <span class="danger problem">{sentence.reason}</span> }
+    </div>
+  </li>
+}

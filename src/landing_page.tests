@@ -1,0 +1,28 @@
+// Scenes of the screen that lays out what's published.
+import test_tabs { css }
+import server/scenarios
+import ./main { play }
+import ./stages { set_stage }
+import ./team { Team }
+
+test "the landing page has what's published, and its copy has only what we can say"
+    with scenarios, test_tabs {
+  play(() => {
+    team = Team()
+    _ = team.publish("Apple", team.paid, [team.export])
+    _ = team.publish("Birch", team.free, [team.sync])
+    _ = team.publish("Cedar", team.paid, [team.search], publication: :labeled)
+    _ = team.publish("Damson", team.paid, [team.sync])
+    _ = team.write("Draft", team.paid, [team.sync])
+    set_stage(team.eli, team.export, team.paid, :withdrawn)
+    set_stage(team.eli, team.sync, team.free, :trial)
+
+    tab = team.mia.open_tab("/landing-page")
+    expect tab.texts(css(".plan-card h2, .words, .badge, .problem")) == [
+      "Free", "Birch", "On Free, Sync is in trial.",
+      "Paid", "Apple", "On Paid, Export has been withdrawn.", "Cedar", "In trial", "Damson",
+    ]
+    tab.click("Copy what we can say")
+    expect tab.copied() == "Free\n- Birch (in trial)\n\nPaid\n- Cedar (in trial)\n- Damson"
+  })
+}
