@@ -1,14 +1,23 @@
+import calls { Seen }
 import server/access_test { Customer }
-import server/scenarios { anonymous }
+import server/scenarios { TestClient, anonymous }
 import server/two_worlds
 import ./account { signed_in }
+import ./features { add_feature }
 import ./main { play }
 import ./people { invited }
+import ./plans { add_plan }
+import ./publishing
+import ./sentences { Wording }
+import ./stages { set_stage }
+import ./team { Team }
 
 // The team shares one register, so what this checks is the roles. It finds each export by itself.
 test "each route refuses the roles that it isn't for" with scenarios {
   set_time_limit(5m)
-  access_test.run(play, set_up_team, [:shared("/*")])
+
+  // The sample only loads into an empty register, so sample.tests tries each role on it instead.
+  access_test.run(play, set_up_team, [:shared("/*"), :untested("/_calls/sample/load")])
 }
 
 // This plays a scene twice, changing only a secret, and fails if any route then sends an outsider
@@ -23,6 +32,18 @@ test "only an admin can tell what someone's email address is" with scenarios {
       () => admin.post_call(Server.people.invite("Ann", "ann@example.com", :viewer)),
       () => admin.post_call(Server.people.invite("Ann", "amy@example.com", :viewer)),
     )
+  })
+}
+
+test "a visitor can't tell what's in the register" with scenarios {
+  set_time_limit(5m)
+  two_worlds.run(play, worlds => {
+    team = Team()
+    wording = Wording { text: "Coming soon.", plan_id: team.free, feature_ids: [team.export] }
+    _ = worlds.secretly(owner: team.mia, outsiders: [anonymous()], () => {
+      set_stage(team.eli, add_feature(team.eli, "Teleport"), add_plan(team.admin, "Gold"), :trial)
+      team.mia.post_call(Server.sentences.add(wording))
+    })
   })
 }
 
@@ -45,6 +66,7 @@ fn set_up_team(name: Str) -> Customer {
   (viewer, _) = invited(name)
   (marketer, _) = invited("marketer-{name}", :marketer)
   (engineer, _) = invited("engineer-{name}", :engineer)
+  publish_one(admin, name)
   (leaver, leaver_id) = invited("left-{name}", :admin)
   admin.send(Server.people.set_disabled(leaver_id, true))
   Customer {
@@ -58,4 +80,16 @@ fn set_up_team(name: Str) -> Customer {
       (engineer, "{all_but_reading} /_calls/features/* /_calls/stages/*"),
     ],
   }
+}
+
+// This gives the test some requests that work, for it to copy.
+fn publish_one(admin: TestClient, name: Str) {
+  (plan_id, feature_id) = (add_plan(admin, name), add_feature(admin, name))
+  set_stage(admin, feature_id, plan_id, :available)
+  wording = Wording { text: name, plan_id, feature_ids: [feature_id] }
+  admin.send(Server.publishing.mark(admin.send(Server.sentences.add(wording)), Seen.of(1), :plain))
+
+  // These are spare, so they can be deleted.
+  _ = admin.send(Server.sentences.add(wording))
+  _ = (add_plan(admin, "spare {name}"), add_feature(admin, "spare {name}"))
 }

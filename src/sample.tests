@@ -27,3 +27,11 @@ test "the first steps are ticked off, and the sample isn't offered once they've 
     expect not tab.is_visible("Load the sample")
   })
 }
+
+test "nobody else can load the sample" {
+  play(() => {
+    (ann, _) = invited("ann", each(:viewer, :marketer, :engineer))
+    expect ann.send(Server.sample.load()) fails e and e.kind is :forbidden
+    expect scenarios.anonymous().send(Server.sample.load()) fails e and e.kind is :signed_out
+  })
+}
