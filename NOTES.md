@@ -26,3 +26,4 @@ Who may see and do what:
 7. A published sentence that promises too much is on the marketers' list until it's corrected or comes true again.
 8. A sentence always names a plan that exists, and at least one feature, each of which exists.
 9. Nobody outside the team learns anything about what's in the register.
+10. Nobody can edit the history, or add to it in someone else's name.

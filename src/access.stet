@@ -66,3 +66,18 @@ pub fn State.count_on_plan(self, _user: User, plan_id: Str) -> Int {
 pub fn State.count_relying_on(self, _user: User, feature_id: Str) -> Int {
   @sentences.count_by(it => it.feature, feature_id)
 }
+
+pub fn State.history_of(
+  self,
+  _user: User,
+  subject_id: Str,
+) -> store.Iter<Text, Entry, store.InMemory, store.ByIndex<Text>> {
+  from self
+  claim not result.has_started
+
+  @history.all_with_key(it => it.about, subject_id)
+}
+
+pub fn State.has_subject(self, _user: User, id: Str) -> Bool {
+  @sentences.has(id) or @features.has(id) or @plans.has(id)
+}

@@ -57,7 +57,7 @@ const all_but_reading = """
   /_calls/* except {open_to_visitors} /_calls/account/*
   /_calls/plans/list /_calls/features/list /_calls/features/one /_calls/stages/preview
   /_calls/sentences/list /_calls/sentences/one /_calls/corrections/*
-  /_calls/publishing/supported_text
+  /_calls/publishing/supported_text /_calls/history/page
   """
 
 // This is called twice, on one server.

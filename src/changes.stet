@@ -44,3 +44,7 @@ pub fn State.put_sentence(edit self, id: Str, take sentence: Sentence) {
 }
 
 pub fn State.remove_sentence(edit self, id: Str) { @sentences.remove(id) }
+
+pub fn State.record(edit self, edit tx: saved_state.Tx, take event: Event) {
+  @history.insert(tx.new_id(), Entry { user_id: tx.user_id, at: tx.now, event })
+}

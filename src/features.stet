@@ -6,7 +6,7 @@ import server/backend { Tx, User }
 import ../share/readiness { Stage }
 import ./account
 import ./naming
-import ./rows { Feature, Name, Note }
+import ./rows { Event, Feature, Name, Note }
 import ./state { permit, State }
 
 pub data FeatureDetails { name: Name, description: Note }
@@ -53,22 +53,29 @@ export mutation add(user: User, edit db: State, edit tx: Tx, details: FeatureDet
   permit(user, :features)
   id = tx.new_id()
   save(edit db, user, id, details)
+  db.record(edit tx, event("added", id, details.name))
   id
 }
 
 export mutation update(
   user: User,
   edit db: State,
+  edit tx: Tx,
   id: Text,
   change: Edit<FeatureDetails>,
 ) -> FeatureDetails {
   permit(user, :features)
-  details = change.over(listed(db, user, id).details)
+  saved = listed(db, user, id).details
+  details = change.over(saved)
   save(edit db, user, id, details)
+  db.record(
+    edit tx,
+    event("edited", id, details.name, detail: naming.change_from(saved.name, details.name)),
+  )
   details
 }
 
-export mutation delete(user: User, edit db: State, seen: Seen<ListedFeature>) {
+export mutation delete(user: User, edit db: State, edit tx: Tx, seen: Seen<ListedFeature>) {
   permit(user, :features)
   id = seen.value.id
   seen.check_unchanged(listed(db, user, id))
@@ -80,6 +87,11 @@ export mutation delete(user: User, edit db: State, seen: Seen<ListedFeature>) {
   }
 
   db.remove_feature(id)
+  db.record(edit tx, event("deleted", id, seen.value.details.name))
+}
+
+pub fn event(action: Str, id: Str, name: Str, detail: Str = "") -> Event {
+  Event { area: :features, subject_id: id, action, subject: name, detail }
 }
 
 fn save(edit db: State, user: User, id: Str, details: FeatureDetails) {

@@ -10,3 +10,8 @@ pub fn check_unused(name: Str, id: Str, rows: [(Text, Text)]) {
     }
   }
 }
+
+// What the history says about an edit, which is nothing unless it changed the name.
+pub fn change_from(old_name: Str, new_name: Str) -> Text {
+  if old_name == new_name { "" } else { "It was called {old_name}." }
+}

@@ -3,7 +3,7 @@ import calls { Edit, Seen }
 import server/backend { Tx, User }
 import ../share/ordering
 import ./naming
-import ./rows { Name, Plan, Price }
+import ./rows { Event, Name, Plan, Price }
 import ./state { permit, State }
 
 pub data PlanDetails { name: Name, price: Price }
@@ -24,12 +24,14 @@ export mutation add(user: User, edit db: State, edit tx: Tx, details: PlanDetail
   order = ids_in_order(db, user) + [id]
   db.put_plan(id, Plan { name: details.name, price: details.price })
   arrange(edit db, user, order)
+  db.record(edit tx, event("added", id, details.name))
   id
 }
 
 export mutation update(
   user: User,
   edit db: State,
+  edit tx: Tx,
   id: Text,
   change: Edit<PlanDetails>,
 ) -> PlanDetails {
@@ -38,6 +40,10 @@ export mutation update(
   details = change.over(ListedPlan(id, saved).details)
   check_name(db, user, id, details.name)
   db.put_plan(id, Plan { ..saved, name: details.name, price: details.price })
+  db.record(
+    edit tx,
+    event("edited", id, details.name, detail: naming.change_from(saved.name, details.name)),
+  )
   details
 }
 
@@ -47,7 +53,7 @@ export mutation move(user: User, edit db: State, id: Text, before: Text?) {
   arrange(edit db, user, ordering.moved(ids_in_order(db, user), id, before))
 }
 
-export mutation delete(user: User, edit db: State, seen: Seen<ListedPlan>) {
+export mutation delete(user: User, edit db: State, edit tx: Tx, seen: Seen<ListedPlan>) {
   permit(user, :plans)
   id = seen.value.id
   seen.check_unchanged(ListedPlan(id, db.plan(user, id)))
@@ -59,6 +65,11 @@ export mutation delete(user: User, edit db: State, seen: Seen<ListedPlan>) {
   }
 
   db.remove_plan(id)
+  db.record(edit tx, event("deleted", id, seen.value.details.name))
+}
+
+fn event(verb: Str, id: Str, name: Str, detail: Str = "") -> Event {
+  Event { area: :plans, subject_id: id, action: "{verb} the plan", subject: name, detail }
 }
 
 fn ids_in_order(db: State, user: User) -> List<Text> { db.all_plans(user).map(((id, _)) => id) }

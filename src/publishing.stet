@@ -1,6 +1,6 @@
 // Marking a sentence as published, with a trial label or without, and taking it down again.
 import calls { Seen }
-import server/backend { User }
+import server/backend { Tx, User }
 import ../share/readiness { Publication }
 import ./rows { Sentence }
 import ./sentences { ListedSentence }
@@ -11,6 +11,7 @@ import ./state { permit, State }
 export mutation mark(
   user: User,
   edit db: State,
+  edit tx: Tx,
   id: Text,
   revision: Seen<Int>,
   publication: Publication,
@@ -23,6 +24,13 @@ export mutation mark(
   marked = Sentence { ..saved, publication, revision: saved.revision + 1 }
   check_supported(db, user, marked)
   db.put_sentence(id, marked)
+  db.record(edit tx, sentences.event(db, user, action(publication), id, marked))
+}
+
+table action(publication: Publication) -> Str {
+  :draft   => "took down"
+  :plain   => "published"
+  :labeled => "published, with a trial label,"
 }
 
 // Gives the published sentences as text for the landing page, as they'd be once corrected.

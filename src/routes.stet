@@ -5,6 +5,7 @@ import ./account
 import ./account_mail
 import ./corrections
 import ./features
+import ./history
 import ./people
 import ./plans
 import ./publishing
@@ -26,6 +27,7 @@ pub fn add(edit router: backend.Router) {
   account.add_routes(edit router)
   corrections.add_routes(edit router)
   features.add_routes(edit router)
+  history.add_routes(edit router)
   people.add_routes(edit router)
   plans.add_routes(edit router)
   publishing.add_routes(edit router)

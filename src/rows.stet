@@ -1,6 +1,7 @@
 // The rows that the server saves. A form shows the message that follows each `where`.
 import server/store
 import ../share/readiness { Publication, Stage }
+import ../share/roles { Duty }
 
 pub type UserName = Text
   where not it.is_blank() and it.char_count() <= 100, "Enter a name of up to 100 characters."
@@ -41,5 +42,20 @@ pub SentenceIndexes is store.Indexes<Text, Sentence> {
   fn add_keys(edit self, _id: Text, sentence: Sentence) {
     @plan.add(sentence.plan_id)
     for feature_id in sentence.feature_ids { @feature.add(feature_id) }
+  }
+}
+
+// Something that was done, in the words of the time, so that it outlasts a renaming or a deletion.
+// It's read after its author's name, as in "added" and then "Search".
+pub data Event { area: Duty, subject_id: Text, action: Text, subject: Text, detail: Text }
+
+pub data Entry { user_id: Text, at: Moment, event: Event }
+pub data EntryIndexes { about: store.Index<Text> }
+
+// Every entry is also under "", so that the whole history is read as one subject's is.
+pub EntryIndexes is store.Indexes<Text, Entry> {
+  fn add_keys(edit self, _id: Text, entry: Entry) {
+    @about.add(entry.event.subject_id)
+    @about.add("")
   }
 }

@@ -8,6 +8,7 @@ import ./features { FeatureDetails }
 import ./plans { PlanDetails }
 import ./publishing
 import ./sentences { Wording }
+import ./stages
 import ./state { permit, State }
 
 table SamplePlan | title: Str | price: Str {
@@ -80,7 +81,8 @@ fn Ids.add_product(edit self, user: User, edit db: State, edit tx: Tx) {
     details = FeatureDetails { name: feature.title, description: feature.description }
     @features.push(features.add(user, edit db, edit tx, details))
     for plan in SamplePlan.all {
-      db.change_stage(tx, @change(feature, plan, stage_of(feature, plan)), "")
+      preview = stages.preview(user, db, @change(feature, plan, stage_of(feature, plan)))
+      stages.confirm(user, edit db, edit tx, Seen.of(preview), "")
     }
   }
 }
@@ -94,6 +96,6 @@ fn Ids.add_sentences(self, user: User, edit db: State, edit tx: Tx) {
       feature_ids,
     })
 
-    publishing.mark(user, edit db, id, Seen.of(1), publication)
+    publishing.mark(user, edit db, edit tx, id, Seen.of(1), publication)
   }
 }

@@ -8,7 +8,7 @@ import ./account
 import ./features { ListedFeature, SetBy }
 import ./plans { ListedPlan }
 import ./publishing
-import ./rows { FeatureIds, Sentence, Words }
+import ./rows { Event, FeatureIds, Sentence, Words }
 import ./state { permit, State }
 
 // What a marketer enters.
@@ -84,11 +84,19 @@ export mutation add(user: User, edit db: State, edit tx: Tx, wording: Wording) -
   check_references(db, user, wording)
   Wording { text, plan_id, feature_ids } = wording
   id = tx.new_id()
-  db.put_sentence(id, Sentence { text, plan_id, feature_ids, author_id: user.id })
+  sentence = Sentence { text, plan_id, feature_ids, author_id: user.id }
+  db.put_sentence(id, sentence)
+  db.record(edit tx, event(db, user, "entered", id, sentence))
   id
 }
 
-export mutation reword(user: User, edit db: State, id: Text, change: Edit<Wording>) -> Wording {
+export mutation reword(
+  user: User,
+  edit db: State,
+  edit tx: Tx,
+  id: Text,
+  change: Edit<Wording>,
+) -> Wording {
   permit(user, :sentences)
   saved = db.sentence(user, id)
   wording = change.over(Wording(saved))
@@ -100,10 +108,11 @@ export mutation reword(user: User, edit db: State, id: Text, change: Edit<Wordin
   advice = " To save this wording, take the sentence down first."
   publishing.check_supported(db, user, reworded, advice: advice)
   db.put_sentence(id, reworded)
+  db.record(edit tx, event(db, user, "reworded a sentence as", id, reworded))
   wording
 }
 
-export mutation delete(user: User, edit db: State, id: Text, revision: Seen<Int>) {
+export mutation delete(user: User, edit db: State, edit tx: Tx, id: Text, revision: Seen<Int>) {
   permit(user, :sentences)
   saved = db.sentence(user, id)
   revision.check_unchanged(saved.revision)
@@ -114,6 +123,13 @@ export mutation delete(user: User, edit db: State, id: Text, revision: Seen<Int>
   }
 
   db.remove_sentence(id)
+  db.record(edit tx, event(db, user, "deleted", id, saved))
+}
+
+pub fn event(db: State, user: User, action: Str, id: Str, sentence: Sentence) -> Event {
+  names = sentence.feature_ids.map(feature_id => Text(db.feature(user, feature_id).name))
+  detail = "On {db.plan(user, sentence.plan_id).name}, relying on {names.join(", ")}."
+  Event { area: :sentences, subject_id: id, action, subject: "“{sentence.text}”", detail }
 }
 
 // The plan or a feature may have been deleted while the form was open.

@@ -4,7 +4,8 @@ import calls { Seen }
 import server/backend { Tx, User }
 import ../share/readiness { Publication, Stage, Verdict }
 import ../share/stage_change { StageChange }
-import ./rows { Note, Sentence }
+import ./features
+import ./rows { Event, Note, Sentence }
 import ./state { permit, State }
 
 // A plan on which the feature would leave the state `from`. `since` tells that state from an
@@ -48,6 +49,20 @@ export mutation confirm(user: User, edit db: State, edit tx: Tx, seen: Seen<Prev
   change = seen.value.change
   seen.check_unchanged(preview_of(db, user, change), message: out_of_date)
   db.change_stage(tx, change, note)
+  if not seen.value.moves.is_empty() { db.record(edit tx, event(seen.value, note)) }
+}
+
+fn event(confirmed: Preview, note: Str) -> Event {
+  change = confirmed.change
+  var parts =
+    confirmed.moves.map(move => "{move.plan_name}: {move.from.title} → {change.stage.title}.")
+  if not note.is_blank() { parts.push("“{note}”") }
+  features.event(
+    "changed the state of",
+    change.feature_id,
+    confirmed.feature_name,
+    detail: parts.join(" "),
+  )
 }
 
 const out_of_date =

@@ -11,7 +11,9 @@ import server/store
 import ../share/readiness { Stage, Verdict }
 import ../share/roles { Duty, Role }
 import ../share/stage_change { StageChange }
-import ./rows { Feature, Note, Plan, Sentence, SentenceIndexes, Status, UserName }
+import ./rows {
+  Entry, EntryIndexes, Event, Feature, Note, Plan, Sentence, SentenceIndexes, Status, UserName,
+}
 
 pub type State {
   // By user id. Show these to others, and not email addresses.
@@ -20,6 +22,7 @@ pub type State {
   features: store.Table<Text, Feature> = store.Table(),
   statuses: store.Table<(Text, Text), Status> = store.Table(),  // by feature id and plan id
   sentences: store.Table<Text, Sentence, store.InMemory, SentenceIndexes> = store.Table(),
+  history: store.Table<Text, Entry, store.InMemory, EntryIndexes> = store.Table(),
 }
 
 pub State is store.Tables
@@ -46,7 +49,7 @@ pub State is saved_state.Stored {
   // nothing is saved. To add a rule, copy one of these, and test it in state.tests.
   fn rules(before: State, after: State, edit tx: saved_state.Tx) {
     // A new table won't compile until it's listed here. Give it a rule, or write `name: _`.
-    State { names, plans, features, statuses, sentences } = after
+    State { names, plans, features, statuses, sentences, history } = after
     role = roles.with_rank(tx.role)
 
     only_own_name = names.all_changes(before.names, (member_id, _, _) => member_id == tx.user_id)
@@ -94,6 +97,15 @@ pub State is saved_state.Stored {
       ),
     )
     proved require kept_published
+
+    kept_history = tx.keeps_rule(
+      "the history is only added to, in one's own name",
+      history.all_changes(
+        before.history,
+        (_, was, now) => was is none and now?.user_id == tx.user_id,
+      ),
+    )
+    proved require kept_history
   }
 
   // These also run on all the saved rows when a new build starts.

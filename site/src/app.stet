@@ -8,6 +8,7 @@ import ./board_screen
 import ./corrections_screen
 import ./feature_screen
 import ./features_screen
+import ./history_screen
 import ./landing_page_screen
 import ./people_screen
 import ./plans_screen

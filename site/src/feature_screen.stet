@@ -5,10 +5,12 @@ import widgets/dialog
 import ../../share/stage_change { StageChange }
 import ../../src/account
 import ../../src/features { ListedFeature }
+import ../../src/history
 import ../../src/sentences { ListedSentence }
 import ./badges { StageBadge, VerdictBadge }
 import ./byline { Byline }
 import ./feature_forms { FeatureEditor }
+import ./history_screen { History }
 import ./layout { Heading, Shell }
 import ./stage_dialog { StageDialog, starting_from }
 
@@ -16,6 +18,7 @@ view FeatureScreen(id: Text) at "/features/{id}" in Shell {
   live me = await Server.account.me()
   live feature = await Server.features.one(id)
   live all_sentences = await Server.sentences.list()
+  live changes = await Server.history.page(id, "")
   live may_change = @me.duties.has(:features)
   live offered_on =
     @feature.plans.filter(it => it.stage is :trial | :available).map(it => it.plan_id)
@@ -58,6 +61,10 @@ view FeatureScreen(id: Text) at "/features/{id}" in Shell {
     }
   </div>
   <RelyingSentences relying={@all_sentences.filter(it => it.wording.feature_ids.has(id))}/>
+  <section>
+    <h2>"History"</h2>
+    <History page={@changes} about={id}/>
+  </section>
   if @changing is some(start) {
     <StageDialog feature={@feature} start={start} on.close={@changing = none}/>
   }

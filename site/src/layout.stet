@@ -50,6 +50,9 @@ pub view Shell(children: view()) in Layout {
         <NavLink href="/landing-page" section="landing-page">
           <Icon name={icons.globe}/>"Landing page"
         </NavLink>
+        <NavLink href="/history" section="history">
+          <Icon name={icons.clock}/>"History"
+        </NavLink>
         <NavLink href="/plans" section="plans" class="wide-only">
           <Icon name={icons.tags}/>"Plans"
         </NavLink>

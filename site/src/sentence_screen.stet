@@ -4,11 +4,13 @@ import router
 import widgets/dialog
 import ../../src/account
 import ../../src/features
+import ../../src/history
 import ../../src/plans
 import ../../src/sentences { ListedSentence, Reliance }
 import ./answer { Answer, VerdictsByPlan }
 import ./badges { PublicationMark, StageBadge }
 import ./byline { Byline }
+import ./history_screen { History }
 import ./layout { Shell }
 import ./sentence_card { PublishButtons }
 
@@ -17,6 +19,7 @@ view SentenceScreen(id: Text) at "/sentences/{id}" in Shell {
   live sentence = await Server.sentences.one(id)
   live all_plans = await Server.plans.list()
   live all_features = await Server.features.list()
+  live changes = await Server.history.page(id, "")
   live relied_on = @all_features.filter(it => @sentence.wording.feature_ids.has(it.id))
 
   <title>{@sentence.wording.text}</title>
@@ -37,6 +40,8 @@ view SentenceScreen(id: Text) at "/sentences/{id}" in Shell {
       </div>
       <h2>"What it relies on"</h2>
       <RelianceList relied_on={@sentence.features}/>
+      <h2>"History"</h2>
+      <History page={@changes} about={id}/>
     </div>
     <aside class="stack">
       <Answer verdict={@sentence.verdict} reason={@sentence.reason}/>

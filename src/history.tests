@@ -1,0 +1,71 @@
+import calls { Edit, Seen }
+import test_tabs { css }
+import server/scenarios
+import ./features { FeatureDetails }
+import ./main { play }
+import ./sentences
+import ./stages { set_stage }
+import ./team { Team }
+
+with scenarios, test_tabs
+
+test "a sentence's history shows a feature that was quietly dropped from it" {
+  play(() => {
+    team = Team()
+    id = team.publish("Export it.", team.paid, [team.export, team.sync])
+    _ = team.write("Another.", team.free, [team.sync])
+    team.reword(id, "Export it.", team.paid, [team.sync])
+    team.mark(id, :draft)
+    tab = team.eli.open_tab("/sentences/{id}")
+    expect tab.texts(css(".history p")) == [
+      "mia took down “Export it.”",
+      "On Paid, relying on Sync.",
+      "mia reworded a sentence as “Export it.”",
+      "On Paid, relying on Sync.",
+      "mia published “Export it.”",
+      "On Paid, relying on Export, Sync.",
+      "mia entered “Export it.”",
+      "On Paid, relying on Export, Sync.",
+    ]
+  })
+}
+
+test "a feature's history has its changes of state and of name" {
+  play(() => {
+    team = Team()
+    set_stage(team.eli, team.export, team.paid, :withdrawn, note: "It loses rows.")
+    set_stage(team.eli, team.export, team.paid, :withdrawn)
+    renaming = Edit.of(
+      FeatureDetails { name: "Export", description: "" },
+      FeatureDetails { name: "CSV", description: "" },
+    )
+    _ = team.admin.send(Server.features.update(team.export, renaming))
+    expect team.mia.open_tab("/features/{team.export}").texts(css(".history p")) == [
+      "Admin edited CSV",
+      "It was called Export.",
+      "eli changed the state of Export",
+      "Paid: Available → Withdrawn. “It loses rows.”",
+      "eli changed the state of Export",
+      "Paid: Planned → Available.",
+      "eli added Export",
+    ]
+  })
+}
+
+test "the history outlives what's deleted, and goes on over pages" {
+  play(() => {
+    team = Team()  // That makes ten entries.
+    for number in 1..=11 {
+      team.mia.send(
+        Server.sentences.delete(team.write("{number}", team.free, [team.sync]), Seen.of(1))
+      )
+    }
+
+    tab = team.mia.open_tab("/history")
+    summaries = tab.texts(css(".summary"))
+    expect summaries.size == 30 and summaries[0] == "mia deleted “11”"
+    expect tab.count(css(".summary a")) == 8
+    tab.click("Older changes")
+    expect tab.texts(css(".summary")) == ["Admin added the plan Paid", "Admin added the plan Free"]
+  })
+}
