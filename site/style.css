@@ -11,7 +11,8 @@
 /* The frame */
 .me { display: flex; align-items: center; gap: .6rem; min-width: 0; color: inherit; text-decoration: none; line-height: 1.25 }
 .me small { display: block }
-.nav-count { margin-inline-start: auto; min-width: 1.25rem; padding-inline: .3rem; border-radius: 1rem; background: var(--destructive); color: var(--background); font-size: .75rem; font-weight: 700; line-height: 1.25rem; text-align: center }
+nav a:has(.nav-count) { position: relative }
+.nav-count { position: absolute; top: .375rem; inset-inline-end: .375rem; min-width: 1.25rem; padding-inline: .3rem; border-radius: 1rem; background: var(--destructive); color: var(--background); font-size: .75rem; font-weight: 700; line-height: 1.25rem; text-align: center }
 
 /* Pieces that several screens use */
 main, dialog { overflow-wrap: anywhere }
@@ -20,7 +21,7 @@ main > .alert { width: auto; max-width: none }
 .with-aside { display: grid; grid-template-columns: minmax(0, 1fr); gap: 2rem; align-items: start }
 .with-aside > .stack > :is(h2, h3) { margin-top: .75rem }
 @media (width >= 64rem) { .with-aside { grid-template-columns: minmax(0, 1fr) 21rem } }
-.titled { display: grid; gap: .1rem; justify-items: start }
+.titled { display: grid; gap: .1rem; justify-items: start; align-content: start }
 .titled > a:not(.words) { color: inherit; font-weight: 600; text-decoration: none }
 .titled > a:hover { text-decoration: underline }
 .titled > small { color: var(--muted-foreground); font-weight: 400 }

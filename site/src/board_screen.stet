@@ -39,7 +39,7 @@ view BoardScreen(
   </Heading>
   if @to_correct > 0 {
     <p class="alert danger row">
-      <Icon name={icons.triangle_alert}/>
+      <Icon name={icons.triangle_alert} class="wide-only"/>
       "The landing page promises more than the product does."
       <a class="end" href="/corrections">
         "Correct {@to_correct.with_noun("published sentence", "published sentences")}"
@@ -53,7 +53,7 @@ view BoardScreen(
       <input
         type="search"
         aria-label="Search"
-        placeholder="Search sentences and features"
+        placeholder="Search words or features"
         value={edit @search}
       />
       <select aria-label="Plan" value={edit @plan}>
