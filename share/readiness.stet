@@ -72,3 +72,8 @@ pub table Verdict.best_publication(self) -> Publication {
 claim every verdict: Verdict {
   verdict.allows(verdict.best_publication()) and verdict.allows(:draft)
 }
+
+// The claim about previews relies on this order.
+claim Verdict.unsupported.is_worse_than(:needs_label)
+  and Verdict.unsupported.is_worse_than(:holds)
+  and Verdict.needs_label.is_worse_than(:holds)

@@ -45,6 +45,9 @@ pub fn State.stage(self, _user: User, feature_id: Str, plan_id: Str) -> Stage {
 
 // Gives the oldest first.
 pub fn State.all_sentences(self, _user: User) -> List<(Text, Sentence)> {
+  // The claims about previews and corrections rely on this leaving none out.
+  claim result == @sentences.entries()
+
   @sentences.all().to_list()
 }
 
@@ -52,7 +55,11 @@ pub fn State.sentence(self, _user: User, id: Str) -> Sentence {
   @sentences.get(id) else fail calls.not_found("That sentence has been deleted.")
 }
 
-pub fn State.verdict(self, _user: User, sentence: Sentence) -> Verdict { @judge(sentence) }
+pub fn State.verdict(self, _user: User, sentence: Sentence) -> Verdict {
+  claim result == @judge(sentence)
+
+  @judge(sentence)
+}
 
 // What a sentence's verdict would be if this change were made.
 pub fn State.verdict_after(self, _user: User, change: StageChange, sentence: Sentence) -> Verdict {

@@ -97,3 +97,15 @@ test "a published sentence isn't deleted, though its feature may be withdrawn" {
     db => db.statuses.put(("sync", "free"), status(:withdrawn)),
   )
 }
+
+test "the history is only added to, in one's own name" {
+  event = Event { area: :plans, subject_id: "free", action: "added", subject: "Free", detail: "" }
+  entry = Entry { user_id: "ann", at: Moment.epoch(), event }
+  var before = sample_state()
+  before.history.put("1", Entry { ..entry, user_id: "bo" })
+  admin = Role.admin.rank()
+  expect is_allowed_from(before, "ann", admin, db => db.history.put("2", entry))
+  expect not is_allowed_from(before, "bo", admin, db => db.history.put("2", entry))
+  expect not is_allowed_from(before, "ann", admin, db => db.history.put("1", entry))
+  expect not is_allowed_from(before, "bo", admin, db => db.history.remove("1"))
+}
