@@ -27,3 +27,19 @@ Who may see and do what:
 8. A sentence always names a plan that exists, and at least one feature, each of which exists.
 9. Nobody outside the team learns anything about what's in the register.
 10. Nobody can edit the history, or add to it in someone else's name.
+
+## Other rules
+- Nobody joins by themselves. An admin invites each person, with one role.
+- Any marketer can change any sentence, and any engineer any feature.
+- A new feature starts as planned on every plan, and so does every feature on a new plan.
+- A feature can go from any state to any other. Every such change is previewed, and not only a withdrawal.
+- A confirmation is refused if its preview has gone out of date, and the engineer is shown the new one.
+- A withdrawal doesn't take sentences down. They stay marked published, since they're still on the landing page.
+- A trial label that's no longer needed is pointed out, but isn't counted as something to correct.
+- The list to correct is shown in the app, and isn't mailed.
+- A published sentence has to be taken down before it's deleted.
+- The text that's copied for the landing page leaves out unsupported sentences, and adds any trial label that's missing.
+- Two plans, or two features, can't have names that differ only in case or in the spaces around them.
+- A sentence can have 280 characters, a plan's or a feature's name or a price 60, and a description or a note 300.
+- The history has each change to a sentence, a feature or a plan, apart from the plans' order.
+- An admin can load the sample only into an empty register.
