@@ -41,6 +41,8 @@ test "the board sorts the sentences, counts them, and says what holds each back"
       "On Free, Search has been withdrawn.",
       "On Free, Export is only planned.",
     ]
+    expect tab.texts(css(".column-unsupported .chips .badge"))
+      == ["Search (Withdrawn)", "Export (Planned)", "Sync (Available)"]
     expect tab.count(css(".column-unsupported button")) == 0
   })
 }

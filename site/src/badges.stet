@@ -20,7 +20,7 @@ pub view StageBadge(stage: Stage, label: Str? = none) {
     }
     if label is some(name) {
       {name}
-      <span class="sr-only">": {stage.title}"</span>
+      <span class="sr-only">"({stage.title})"</span>
     } else {
       {stage.title}
     }
