@@ -1,13 +1,15 @@
 // These tests break each rule in `State.rules` on purpose. The mutations never do, so nothing else
-// would notice if a rule were weakened or removed. The same works for a rule that you add.
+// would notice if a rule were weakened or removed. Each names the rule that it expects to break, so
+// that one rule can't hide the loss of another. The same works for a rule that you add.
+import ../share/readiness { Publication }
 
-// Sync is available on Free, and one draft says so.
-fn sample_state() -> State {
+// Sync is available on Free, and one sentence says so.
+fn sample_state(publication: Publication = :draft) -> State {
   var sample = State {}
   sample.plans.put("free", Plan { name: "Free", price: "" })
   sample.features.put("sync", Feature { name: "Sync", description: "" })
   sample.statuses.put(("sync", "free"), status(:available))
-  sample.sentences.put("1", in_sync())
+  sample.sentences.put("1", Sentence { ..in_sync(), publication })
   sample
 }
 
@@ -15,97 +17,105 @@ fn in_sync() -> Sentence {
   Sentence { text: "Always in sync.", plan_id: "free", feature_ids: ["sync"], author_id: "mia" }
 }
 
-// Returns whether the rules let `user_id` make this edit.
-fn is_allowed(user_id: Str, role: Int = 0, make_edit: fn(edit State)) -> Bool {
-  is_allowed_from(sample_state(), user_id, role, make_edit)
-}
-
-fn is_allowed_from(before: State, user_id: Str, role: Int, make_edit: fn(edit State)) -> Bool {
-  var after = copy before, tx = saved_state.fake_tx(user_id, Moment.epoch(), role)
-  make_edit(edit after)
-  saved_state.run_rules(before, after, edit tx)
-  tx.broken_rule is none
-}
-
-test "only an admin can set someone else's name" {
-  expect is_allowed("ann", current => current.names.put("ann", "Ann"))
-  expect not is_allowed("bo", current => current.names.put("ann", "Ann"))
-  expect is_allowed("bo", Role.admin.rank(), current => current.names.put("ann", "Ann"))
-}
-
-test "only an admin can change the plans" {
-  role = each(Role.all)
-  plan = Plan { name: "Team", price: "" }
-  expect is_allowed("ann", role.rank(), db => db.put_plan("team", plan)) == (role is :admin)
-}
-
 fn status(stage: Stage) -> Status {
   Status { stage, note: "", user_id: "eli", at: Moment.epoch() }
 }
 
+fn entry_about(area: Duty, subject_id: Str) -> Entry {
+  event = Event { area, subject_id, action: "changed", subject: "it", detail: "" }
+  Entry { user_id: "ann", at: Moment.epoch(), event }
+}
+
+// Returns the rule that stops Ann from making this edit, or none if she may.
+fn broken_rule(before: State, role: Role, make_edit: fn(edit State)) -> Text? {
+  var after = copy before, tx = saved_state.fake_tx("ann", Moment.epoch(), role.rank())
+  make_edit(edit after)
+  saved_state.run_rules(before, after, edit tx)
+  tx.broken_rule.map(rule => Text(rule.text()))
+}
+
+fn stops(role: Role, make_edit: fn(edit State)) -> Text? {
+  broken_rule(sample_state(), role, make_edit)
+}
+
+fn unless(is_allowed: Bool, rule: Str) -> Text? {
+  if is_allowed { none } else { rule }
+}
+
+test "only an admin can set someone else's name" {
+  role = each(Role.all)
+  expect stops(role, db => db.names.put("ann", "Ann")) is none
+  expect stops(role, db => db.names.put("bo", "Bo"))
+    == unless(role is :admin, "only an admin can set someone else's name")
+}
+
+test "only an admin can change the plans" {
+  role = each(Role.all)
+  expect stops(role, db => db.put_plan("team", Plan { name: "Team", price: "" }))
+    == unless(role is :admin, "only an admin can change the plans")
+}
+
 test "only an engineer or an admin can change a feature or its state" {
   role = each(Role.all)
-  may = role is :engineer | :admin
+  rule = "only an engineer or an admin can change a feature or its state"
+  expected = unless(role is :engineer | :admin, rule)
   feature = Feature { name: "Export", description: "" }
-  expect is_allowed("ann", role.rank(), db => db.put_feature("export", feature)) == may
-  expect is_allowed("ann", role.rank(), db => db.statuses.put(("sync", "free"), status(:trial)))
-    == may
+  expect stops(role, db => db.put_feature("export", feature)) == expected
+  expect stops(role, db => db.statuses.put(("sync", "free"), status(:trial))) == expected
 }
 
 test "only a marketer or an admin can change a sentence" {
   role = each(Role.all)
-  may = role is :marketer | :admin
-  expect is_allowed("ann", role.rank(), db => db.put_sentence("2", in_sync())) == may
-  expect is_allowed("ann", role.rank(), db => db.remove_sentence("1")) == may
+  expected = unless(role is :marketer | :admin, "only a marketer or an admin can change a sentence")
+  expect stops(role, db => db.put_sentence("2", in_sync())) == expected
+  expect stops(role, db => db.remove_sentence("1")) == expected
 }
-
-fn admin_may(make_edit: fn(edit State)) -> Bool { is_allowed("ann", Role.admin.rank(), make_edit) }
 
 test "a sentence's plan and features exist" {
-  expect not admin_may(db => db.put_sentence("1", Sentence { ..in_sync(), plan_id: "gone" }))
-  expect not admin_may(db => db.put_sentence("1", Sentence {
-    ..in_sync(),
-    feature_ids: ["sync", "gone"],
-  }))
-
-  expect not admin_may(db => db.remove_plan("free"))
-  expect not admin_may(db => db.remove_feature("sync"))
+  wrong = each(
+    Sentence { ..in_sync(), plan_id: "gone" },
+    Sentence { ..in_sync(), feature_ids: ["sync", "gone"] },
+  )
+  expect stops(:admin, db => db.put_sentence("1", wrong)) == "a sentence's plan and features exist"
 }
 
-fn may_mark(stage: Stage, publication: readiness.Publication) -> Bool {
-  admin_may(db => {
+test "what a sentence names isn't deleted" {
+  rule = "what a sentence names isn't deleted"
+  expect stops(:admin, db => db.remove_plan("free")) == rule
+  expect stops(:admin, db => db.remove_feature("sync")) == rule
+}
+
+fn stops_marking(stage: Stage, publication: Publication) -> Text? {
+  stops(:admin, db => {
     db.statuses.put(("sync", "free"), status(stage))
     db.put_sentence("1", Sentence { ..in_sync(), publication })
   })
 }
 
 test "a sentence is only published as far as its features support it" {
-  expect may_mark(:available, :plain) and may_mark(:trial, :labeled)
-  expect not may_mark(:trial, :plain)
-  expect not may_mark(each(:planned, :withdrawn), each(:plain, :labeled))
+  rule = "a sentence is only published as far as its features support it"
+  expect stops_marking(:available, :plain) is none and stops_marking(:trial, :labeled) is none
+  expect stops_marking(:trial, :plain) == rule
+  expect stops_marking(each(:planned, :withdrawn), each(:plain, :labeled)) == rule
 }
 
 test "a published sentence isn't deleted, though its feature may be withdrawn" {
-  var before = sample_state()
-  before.put_sentence("1", Sentence { ..in_sync(), publication: each(:plain, :labeled) })
-  admin = Role.admin.rank()
-  expect not is_allowed_from(before, "ann", admin, db => db.remove_sentence("1"))
-  expect is_allowed_from(
-    before,
-    "ann",
-    admin,
-    db => db.statuses.put(("sync", "free"), status(:withdrawn)),
-  )
+  before = sample_state(publication: each(:plain, :labeled))
+  expect broken_rule(before, :admin, db => db.remove_sentence("1"))
+    == "a published sentence isn't deleted"
+  expect broken_rule(before, :admin, db => db.statuses.put(("sync", "free"), status(:withdrawn)))
+    is none
 }
 
 test "the history is only added to, in one's own name" {
-  event = Event { area: :plans, subject_id: "free", action: "added", subject: "Free", detail: "" }
-  entry = Entry { user_id: "ann", at: Moment.epoch(), event }
+  rule = "the history is only added to, in one's own name"
+  own = entry_about(:plans, "free")
+  other = Entry { ..own, user_id: "bo" }
   var before = sample_state()
-  before.history.put("1", Entry { ..entry, user_id: "bo" })
-  admin = Role.admin.rank()
-  expect is_allowed_from(before, "ann", admin, db => db.history.put("2", entry))
-  expect not is_allowed_from(before, "bo", admin, db => db.history.put("2", entry))
-  expect not is_allowed_from(before, "ann", admin, db => db.history.put("1", entry))
-  expect not is_allowed_from(before, "bo", admin, db => db.history.remove("1"))
+  before.history.put("by ann", own)
+  before.history.put("by bo", other)
+  expect broken_rule(before, :admin, db => db.history.put("new", own)) is none
+  expect broken_rule(before, :admin, db => db.history.put("new", other)) == rule
+  expect broken_rule(before, :admin, db => db.history.put("by bo", own)) == rule
+  expect broken_rule(before, :admin, db => db.history.remove("by ann")) == rule
 }
