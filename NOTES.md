@@ -27,6 +27,7 @@ Who may see and do what:
 8. A sentence always names a plan that exists, and at least one feature, each of which exists.
 9. Nobody outside the team learns anything about what's in the register.
 10. Nobody can edit the history, or add to it in someone else's name.
+11. The history has each change to a sentence, a feature or a plan, apart from the plans' order.
 
 ## Other rules
 - Nobody joins by themselves. An admin invites each person, with one role.
@@ -41,5 +42,4 @@ Who may see and do what:
 - The text that's copied for the landing page leaves out unsupported sentences, and adds any trial label that's missing.
 - Two plans, or two features, can't have names that differ only in case or in the spaces around them.
 - A sentence can have 280 characters, a plan's or a feature's name or a price 60, and a description or a note 300.
-- The history has each change to a sentence, a feature or a plan, apart from the plans' order.
 - An admin can load the sample only into an empty register.

@@ -3,9 +3,25 @@ part of state
 
 pub fn State.put_plan(edit self, id: Str, take plan: Plan) { @plans.put(id, plan) }
 
+pub fn State.arrange_plans(edit self, user: User, order: [Text]) {
+  for position, id in order {
+    invariant every any_id: Text {
+      is_same_plan((old self).plans.row(any_id), @plans.row(any_id))
+    }
+
+    @plans.put(id, Plan { ..@plan(user, id), position })
+  }
+}
+
 pub fn State.remove_plan(edit self, id: Str) {
   @plans.remove(id)
-  for feature_id in @features.all().keys() { @statuses.remove((feature_id, id)) }
+  for feature_id in @features.all().keys() {
+    invariant every feature: Text, plan: Text {
+      plan == id or @statuses.row((feature, plan)) == (old self).statuses.row((feature, plan))
+    }
+
+    @statuses.remove((feature_id, id))
+  }
 }
 
 pub fn State.put_feature(edit self, id: Str, take feature: Feature) { @features.put(id, feature) }
@@ -24,6 +40,10 @@ pub fn State.change_stage(edit self, tx: saved_state.Tx, change: StageChange, no
 
   claim every sentence: Sentence { @judge(sentence) == (old self).judge_after(change, sentence) }
   claim identical(self, State { ..old self, statuses: @statuses })
+  claim every feature_id: Text, plan_id: Text {
+    @saved_stage(feature_id, plan_id) != (old self).saved_stage(feature_id, plan_id)
+      or @statuses.row((feature_id, plan_id)) == (old self).statuses.row((feature_id, plan_id))
+  }
 
   status = Status { stage: change.stage, note, user_id: tx.user_id, at: tx.now }
   for done, plan_id in change.plan_ids {
@@ -31,6 +51,11 @@ pub fn State.change_stage(edit self, tx: saved_state.Tx, change: StageChange, no
       is_done = feature == change.feature_id and change.plan_ids[..done].has(plan)
       @saved_stage(feature, plan)
         == if is_done { change.stage } else { (old self).saved_stage(feature, plan) }
+    }
+
+    invariant every feature: Text, plan: Text {
+      @saved_stage(feature, plan) != (old self).saved_stage(feature, plan)
+        or @statuses.row((feature, plan)) == (old self).statuses.row((feature, plan))
     }
 
     if @saved_stage(change.feature_id, plan_id) != change.stage {

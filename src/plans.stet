@@ -23,7 +23,7 @@ export mutation add(user: User, edit db: State, edit tx: Tx, details: PlanDetail
   check_name(db, user, id, details.name)
   order = ids_in_order(db, user) + [id]
   db.put_plan(id, Plan { name: details.name, price: details.price })
-  arrange(edit db, user, order)
+  db.arrange_plans(user, order)
   db.record(edit tx, event("added", id, details.name))
   id
 }
@@ -50,7 +50,7 @@ export mutation update(
 // Puts a plan just before another, or else last.
 export mutation move(user: User, edit db: State, id: Text, before: Text?) {
   permit(user, :plans)
-  arrange(edit db, user, ordering.moved(ids_in_order(db, user), id, before))
+  db.arrange_plans(user, ordering.moved(ids_in_order(db, user), id, before))
 }
 
 export mutation delete(user: User, edit db: State, edit tx: Tx, seen: Seen<ListedPlan>) {
@@ -73,10 +73,6 @@ fn event(verb: Str, id: Str, name: Str, detail: Str = "") -> Event {
 }
 
 fn ids_in_order(db: State, user: User) -> List<Text> { db.all_plans(user).map(((id, _)) => id) }
-
-fn arrange(edit db: State, user: User, order: [Text]) {
-  for position, id in order { db.put_plan(id, Plan { ..db.plan(user, id), position }) }
-}
 
 fn check_name(db: State, user: User, id: Str, name: Str) {
   naming.check_unused(name, id, db.all_plans(user).map(((other, plan)) => (other, Text(plan.name))))

@@ -59,7 +59,9 @@ export mutation load(user: User, edit db: State, edit tx: Tx) {
 
   var ids = Ids {}
   ids.add_product(user, edit db, edit tx)
+  spec with_product = db
   ids.add_sentences(user, edit db, edit tx)
+  proof state.stays_recorded(old db, with_product, db)
 }
 
 // The ids that the sample's plans and features were saved under, in the order of their tables.
@@ -70,7 +72,11 @@ fn Ids.change(self, feature: SampleFeature, plan: SamplePlan, stage: Stage) -> S
 }
 
 fn Ids.add_product(edit self, user: User, edit db: State, edit tx: Tx) {
+  claim if succeeds { db.is_recorded_since(old db) }
+
   for plan in SamplePlan.all {
+    invariant db.is_recorded_since(old db)
+
     @plans.push(plans.add(user, edit db, edit tx, PlanDetails {
       name: plan.title,
       price: plan.price,
@@ -78,17 +84,27 @@ fn Ids.add_product(edit self, user: User, edit db: State, edit tx: Tx) {
   }
 
   for feature in SampleFeature.all {
+    invariant db.is_recorded_since(old db)
+
     details = FeatureDetails { name: feature.title, description: feature.description }
     @features.push(features.add(user, edit db, edit tx, details))
     for plan in SamplePlan.all {
+      invariant db.is_recorded_since(old db)
+
       preview = stages.preview(user, db, @change(feature, plan, stage_of(feature, plan)))
+      spec earlier = db
       stages.confirm(user, edit db, edit tx, Seen.of(preview), "")
+      proof state.stays_recorded(old db, earlier, db)
     }
   }
 }
 
 fn Ids.add_sentences(self, user: User, edit db: State, edit tx: Tx) {
+  claim if succeeds { db.is_recorded_since(old db) }
+
   for (plan, publication, text, relied_on) in sample_sentences {
+    invariant db.is_recorded_since(old db)
+
     feature_ids = relied_on.map(feature => @features[Int(feature)])
     id = sentences.add(user, edit db, edit tx, Wording {
       text,

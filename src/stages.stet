@@ -45,6 +45,8 @@ export mutation confirm(user: User, edit db: State, edit tx: Tx, seen: Seen<Prev
     }
   }
 
+  claim if succeeds { db.is_recorded_since(old db) }
+
   permit(user, :features)
   change = seen.value.change
   seen.check_unchanged(preview_of(db, user, change), message: out_of_date)
@@ -79,8 +81,19 @@ fn preview_of(db: State, user: User, change: StageChange) -> Preview {
 }
 
 fn moves_in(db: State, user: User, change: StageChange) -> List<Move> {
+  claim if succeeds {
+    result.is_empty() == every plan_id in change.plan_ids {
+      db.stage(user, change.feature_id, plan_id) == change.stage
+    }
+  }
+
   var moves = List<Move>()
-  for plan_id in Set.of(change.plan_ids) {
+  plan_ids = Set.of(change.plan_ids)
+  for plan_id in plan_ids {
+    invariant moves.is_empty() == every id in change.plan_ids {
+      _rest.has(id) or db.stage(user, change.feature_id, id) == change.stage
+    }
+
     plan = db.plan(user, plan_id)
     from = db.stage(user, change.feature_id, plan_id)
     since = db.status(user, change.feature_id, plan_id)?.at

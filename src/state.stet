@@ -2,6 +2,7 @@
 // synced to a log on disk before the reply is sent.
 part access
 part changes
+part specs
 
 import calls
 import server/backend { User }
@@ -106,6 +107,12 @@ pub State is saved_state.Stored {
       ),
     )
     proved require kept_history
+
+    kept_recorded = tx.keeps_rule(
+      "each change to a sentence, a feature or a plan is in the history",
+      after.has_recorded_changes(before),
+    )
+    proved require kept_recorded
   }
 
   // These also run on all the saved rows when a new build starts.
@@ -136,6 +143,33 @@ pub State is saved_state.Stored {
     kept_named = checks.keeps_rule("what a sentence names isn't deleted", named_rows_stay)
     proved require kept_named
   }
+}
+
+// Whether each row that has changed since `before` has a new entry in the history.
+fn State.has_recorded_changes(self, before: State) -> Bool {
+  claim if @is_recorded_since(before) { result }
+
+  @sentences.all_changes(before.sentences, (id, _, _) => @has_recorded(before, :sentences, id))
+    and @features.all_changes(before.features, (id, _, _) => @has_recorded(before, :features, id))
+    and @plans.all_changes(before.plans, (id, was, now) => {
+      is_same_plan(was, now) or @has_recorded(before, :plans, id)
+    })
+    and @statuses.all_changes(before.statuses, ((feature_id, plan_id), _, _) => {
+      // The entry for a deleted plan stands for the states that went with it.
+      @has_recorded(before, :features, feature_id)
+        or (not @plans.has(plan_id) and @has_recorded(before, :plans, plan_id))
+    })
+}
+
+fn State.has_recorded(self, before: State, area: Duty, subject_id: Str) -> Bool {
+  not @history.all_changes(before.history, (_, _, entry) => {
+    not (entry is some(added) and added.event.area == area and added.event.subject_id == subject_id)
+  })
+}
+
+// A plan's place in the order doesn't count.
+fn is_same_plan(was: Plan?, now: Plan?) -> Bool {
+  was.map(it => Plan { ..it, position: 0 }) == now.map(it => Plan { ..it, position: 0 })
 }
 
 fn State.saved_stage(self, feature_id: Str, plan_id: Str) -> Stage {

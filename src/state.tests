@@ -34,8 +34,18 @@ fn broken_rule(before: State, role: Role, make_edit: fn(edit State)) -> Text? {
   tx.broken_rule.map(rule => Text(rule.text()))
 }
 
+// The same for an edit of the sample, which is recorded in the history as a mutation's would be.
 fn stops(role: Role, make_edit: fn(edit State)) -> Text? {
-  broken_rule(sample_state(), role, make_edit)
+  broken_rule(sample_state(), role, db => {
+    make_edit(edit db)
+    for id in ["1", "2"] { db.add_entry(:sentences, id) }
+    for id in ["sync", "export"] { db.add_entry(:features, id) }
+    for id in ["free", "team"] { db.add_entry(:plans, id) }
+  })
+}
+
+fn State.add_entry(edit self, area: Duty, subject_id: Str) {
+  @history.insert("{@history.size()}", entry_about(area, subject_id))
 }
 
 fn unless(is_allowed: Bool, rule: Str) -> Text? {
@@ -103,8 +113,10 @@ test "a published sentence isn't deleted, though its feature may be withdrawn" {
   before = sample_state(publication: each(:plain, :labeled))
   expect broken_rule(before, :admin, db => db.remove_sentence("1"))
     == "a published sentence isn't deleted"
-  expect broken_rule(before, :admin, db => db.statuses.put(("sync", "free"), status(:withdrawn)))
-    is none
+  expect broken_rule(before, :admin, db => {
+    db.statuses.put(("sync", "free"), status(:withdrawn))
+    db.add_entry(:features, "sync")
+  }) is none
 }
 
 test "the history is only added to, in one's own name" {
@@ -118,4 +130,77 @@ test "the history is only added to, in one's own name" {
   expect broken_rule(before, :admin, db => db.history.put("new", other)) == rule
   expect broken_rule(before, :admin, db => db.history.put("by bo", own)) == rule
   expect broken_rule(before, :admin, db => db.history.remove("by ann")) == rule
+}
+
+type SampleEdit =
+  | add_sentence
+  | reword
+  | publish
+  | delete_sentence
+  | add_feature
+  | rename_feature
+  | delete_feature
+  | set_state
+  | clear_state
+  | add_plan
+  | rename_plan
+  | reprice
+  | delete_plan
+
+// Where the history has to record each edit.
+table SampleEdit.subject(self) -> (Duty, Str) {
+  :add_sentence                            => (:sentences, "2")
+  :reword or :publish or :delete_sentence  => (:sentences, "1")
+  :add_feature                             => (:features, "export")
+  :rename_feature or :delete_feature       => (:features, "spare")
+  :set_state or :clear_state               => (:features, "sync")
+  :add_plan                                => (:plans, "team")
+  :rename_plan or :reprice or :delete_plan => (:plans, "spare")
+}
+
+fn State.make(edit self, change: SampleEdit) {
+  match change {
+    :add_sentence => @put_sentence("2", in_sync())
+    :reword => @put_sentence("1", Sentence { ..in_sync(), text: "Mostly in sync." })
+    :publish => @put_sentence("1", Sentence { ..in_sync(), publication: :plain })
+    :delete_sentence => @remove_sentence("1")
+    :add_feature => @put_feature("export", Feature { name: "Export", description: "" })
+    :rename_feature => @put_feature("spare", Feature { name: "Renamed", description: "" })
+    :delete_feature => @remove_feature("spare")
+    :set_state => @statuses.put(("sync", "free"), status(:trial))
+    :clear_state => @statuses.remove(("sync", "free"))
+    :add_plan => @put_plan("team", Plan { name: "Team", price: "" })
+    :rename_plan => @put_plan("spare", Plan { name: "Renamed", price: "" })
+    :reprice => @put_plan("spare", Plan { name: "Spare", price: "$5" })
+    :delete_plan => @remove_plan("spare")
+  }
+}
+
+test "each change needs a new entry in the history, about what was changed" {
+  rule = "each change to a sentence, a feature or a plan is in the history"
+  change = each(SampleEdit.all)
+  (area, id) = change.subject()
+  var before = sample_state()
+  before.put_plan("spare", Plan { name: "Spare", price: "" })
+  before.put_feature("spare", Feature { name: "Spare", description: "" })
+  before.statuses.put(("sync", "spare"), status(:trial))
+  before.statuses.put(("spare", "free"), status(:trial))
+  before.add_entry(area, id)  // An earlier entry doesn't count.
+  expect broken_rule(before, :admin, db => db.make(change)) == rule
+
+  for entry_area in Duty.all {
+    for entry_id in [id, "free"] {
+      outcome = broken_rule(before, :admin, db => {
+        db.make(change)
+        db.add_entry(entry_area, entry_id)
+      })
+
+      expect outcome == unless(entry_area == area and entry_id == id, rule)
+    }
+  }
+}
+
+test "the plans' order isn't in the history" {
+  moved = Plan { name: "Free", price: "", position: 3 }
+  expect broken_rule(sample_state(), :admin, db => db.put_plan("free", moved)) is none
 }
