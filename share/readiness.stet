@@ -73,7 +73,8 @@ claim every verdict: Verdict {
   verdict.allows(verdict.best_publication()) and verdict.allows(:draft)
 }
 
-// The claim about previews relies on this order.
-claim Verdict.unsupported.is_worse_than(:needs_label)
-  and Verdict.unsupported.is_worse_than(:holds)
-  and Verdict.needs_label.is_worse_than(:holds)
+// The claims about previews rely on this being just the order of readiness.
+claim every before: Verdict, after: Verdict {
+  after.is_worse_than(before)
+    == ((before, after) is (:holds, :needs_label | :unsupported) | (:needs_label, :unsupported))
+}

@@ -46,7 +46,7 @@ pub fn State.stage(self, _user: User, feature_id: Str, plan_id: Str) -> Stage {
 // Gives the oldest first.
 pub fn State.all_sentences(self, _user: User) -> List<(Text, Sentence)> {
   // The claims about previews and corrections rely on this leaving none out.
-  claim result == @sentences.entries()
+  claim result == @sentence_rows()
 
   @sentences.all().to_list()
 }
@@ -56,13 +56,15 @@ pub fn State.sentence(self, _user: User, id: Str) -> Sentence {
 }
 
 pub fn State.verdict(self, _user: User, sentence: Sentence) -> Verdict {
-  claim result == @judge(sentence)
+  claim result == @right_verdict(sentence)
 
   @judge(sentence)
 }
 
 // What a sentence's verdict would be if this change were made.
 pub fn State.verdict_after(self, _user: User, change: StageChange, sentence: Sentence) -> Verdict {
+  claim result == @right_verdict_after(change, sentence)
+
   @judge_after(change, sentence)
 }
 

@@ -38,7 +38,10 @@ pub fn State.change_stage(edit self, tx: saved_state.Tx, change: StageChange, no
     @saved_stage(feature_id, plan_id) == (old self).stage_after(change, feature_id, plan_id)
   }
 
-  claim every sentence: Sentence { @judge(sentence) == (old self).judge_after(change, sentence) }
+  claim every sentence: Sentence {
+    @right_verdict(sentence) == (old self).right_verdict_after(change, sentence)
+  }
+
   claim identical(self, State { ..old self, statuses: @statuses })
   claim every feature_id: Text, plan_id: Text {
     @saved_stage(feature_id, plan_id) != (old self).saved_stage(feature_id, plan_id)

@@ -1,6 +1,39 @@
 // What claims in other files say about the saved rows, which are private. None of this is built.
 part of state
 
+// ## Rows
+
+pub spec fn State.sentence_rows(self) -> [(Text, Sentence)] { @sentences.entries() }
+pub spec fn State.sentence_row(self, id: Str) -> Sentence? { @sentences.row(id) }
+pub spec fn State.plan_row(self, id: Str) -> Plan? { @plans.row(id) }
+pub spec fn State.feature_row(self, id: Str) -> Feature? { @features.row(id) }
+
+pub spec fn State.stage_in_rows(self, feature_id: Str, plan_id: Str) -> Stage {
+  if @statuses.row((feature_id, plan_id)) is some(status) { status.stage } else { :planned }
+}
+
+// ## Verdicts
+// These are rule 1 of NOTES.md. They call none of the code, so that they can't share its mistakes.
+
+spec fn least_ready(feature_ids: [Text], stage_of: fn(Text) -> Stage) -> Verdict {
+  if every id in feature_ids { stage_of(id) is :available } { return :holds }
+  if any id in feature_ids { stage_of(id) is :planned | :withdrawn } { return :unsupported }
+  :needs_label
+}
+
+pub spec fn State.right_verdict(self, sentence: Sentence) -> Verdict {
+  least_ready(sentence.feature_ids, id => @stage_in_rows(id, sentence.plan_id))
+}
+
+pub spec fn State.right_verdict_after(self, change: StageChange, sentence: Sentence) -> Verdict {
+  least_ready(sentence.feature_ids, id => {
+    is_changed = id == change.feature_id and change.plan_ids.has(sentence.plan_id)
+    if is_changed { change.stage } else { @stage_in_rows(id, sentence.plan_id) }
+  })
+}
+
+// ## The history
+
 // Whether the history has only grown since `before`, and has a new entry for each row that changed.
 pub spec fn State.is_recorded_since(self, before: State) -> Bool {
   @history.has_same_origin(before.history) and every id: Text {

@@ -31,20 +31,64 @@ pub data Preview {
 }
 
 export query preview(user: User, db: State, change: StageChange) -> Preview {
+  claim if succeeds {
+    result.change == change and is_right(db, change, result.weakened)
+  }
+
   preview_of(db, user, change)
+}
+
+// A preview lists just the published sentences that would be less ready, oldest first, and all that
+// it says of each is right.
+spec fn is_right(db: State, change: StageChange, shown: [Affected]) -> Bool {
+  expected = db.sentence_rows().filter(((_, sentence)) => is_weakened(db, change, sentence))
+  shown.size == expected.size
+    and every i, (id, sentence) in expected { describes(db, change, shown[i], id, sentence) }
+}
+
+spec fn is_weakened(db: State, change: StageChange, sentence: Sentence) -> Bool {
+  sentence.publication is not :draft
+    and db.right_verdict_after(change, sentence).is_worse_than(db.right_verdict(sentence))
+}
+
+spec fn describes(
+  db: State,
+  change: StageChange,
+  shown: Affected,
+  id: Str,
+  sentence: Sentence,
+) -> Bool {
+  shown.id == id
+    and shown.text == sentence.text
+    and db.plan_row(sentence.plan_id)?.name == shown.plan_name
+    and shown.publication == sentence.publication
+    and shown.before == db.right_verdict(sentence)
+    and shown.after == db.right_verdict_after(change, sentence)
 }
 
 export mutation confirm(user: User, edit db: State, edit tx: Tx, seen: Seen<Preview>, note: Note) {
   // Every published sentence that ends up less ready was in the preview that the engineer saw.
   claim if succeeds {
-    every (id, sentence) in db.all_sentences(user) {
+    every (id, sentence) in db.sentence_rows() {
       if sentence.publication is not :draft
-          and db.verdict(user, sentence).is_worse_than((old db).verdict(user, sentence)) {
+          and db.right_verdict(sentence).is_worse_than((old db).right_verdict(sentence)) {
         any shown in seen.value.weakened { shown.id == id and shown.text == sentence.text }
       }
     }
   }
 
+  // Nor did the preview cry wolf. What it said of each sentence is what then happened.
+  claim if succeeds {
+    every shown in seen.value.weakened {
+      db.sentence_row(shown.id) is some(sentence)
+        and sentence.publication is not :draft
+        and shown.before == (old db).right_verdict(sentence)
+        and shown.after == db.right_verdict(sentence)
+        and shown.after.is_worse_than(shown.before)
+    }
+  }
+
+  claim if succeeds { is_right(old db, seen.value.change, seen.value.weakened) }
   claim if succeeds { db.is_recorded_since(old db) }
 
   permit(user, :features)
@@ -106,19 +150,11 @@ fn moves_in(db: State, user: User, change: StageChange) -> List<Move> {
 }
 
 fn weakened_by(db: State, user: User, change: StageChange) -> List<Affected> {
-  claim if succeeds {
-    every (id, sentence) in db.all_sentences(user) {
-      if would_weaken(db, user, change, sentence) {
-        any shown in result { shown.id == id and shown.text == sentence.text }
-      }
-    }
-  }
+  claim if succeeds { is_right(db, change, result) }
 
-  var weakened = List<Affected>()
-  for (id, sentence) in db.all_sentences(user) {
-    if not would_weaken(db, user, change, sentence) { continue }
-
-    weakened.push(Affected {
+  db.all_sentences(user)
+    .filter(((_, sentence)) => would_weaken(db, user, change, sentence))
+    .map(((id, sentence)) => Affected {
       id,
       text: sentence.text,
       plan_name: db.plan(user, sentence.plan_id).name,
@@ -126,9 +162,6 @@ fn weakened_by(db: State, user: User, change: StageChange) -> List<Affected> {
       before: db.verdict(user, sentence),
       after: db.verdict_after(user, change, sentence),
     })
-  }
-
-  weakened
 }
 
 fn would_weaken(db: State, user: User, change: StageChange, sentence: Sentence) -> Bool {
