@@ -40,6 +40,14 @@ pub data SentenceIndexes { plan: store.Index<Text>, feature: store.Index<Text> }
 
 pub SentenceIndexes is store.Indexes<Text, Sentence> {
   fn add_keys(edit self, _id: Text, sentence: Sentence) {
+    claim every id: Text {
+      @plan.has(id) == ((old self).plan.has(id) or id == sentence.plan_id)
+    }
+
+    claim every id: Text {
+      @feature.has(id) == ((old self).feature.has(id) or sentence.feature_ids.has(id))
+    }
+
     @plan.add(sentence.plan_id)
     for feature_id in sentence.feature_ids { @feature.add(feature_id) }
   }

@@ -12,6 +12,21 @@ pub spec fn State.stage_in_rows(self, feature_id: Str, plan_id: Str) -> Stage {
   if @statuses.row((feature_id, plan_id)) is some(status) { status.stage } else { :planned }
 }
 
+// Rule 8 of NOTES.md, for one sentence and then for all of them.
+pub spec fn State.has_rows_for(self, plan_id: Str, feature_ids: [Text]) -> Bool {
+  @plans.row(plan_id) is not none and every id in feature_ids { @features.row(id) is not none }
+}
+
+pub spec fn State.is_valid(self) -> Bool {
+  every id: Text {
+    if @sentences.row(id) is some(sentence) {
+      @has_rows_for(sentence.plan_id, sentence.feature_ids)
+    }
+  }
+}
+
+pub proof fn new_state_is_valid() { claim State {}.is_valid() }
+
 // ## Verdicts
 // These are rule 1 of NOTES.md. They call none of the code, so that they can't share its mistakes.
 

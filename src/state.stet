@@ -142,6 +142,9 @@ pub State is saved_state.Stored {
       )
     kept_named = checks.keeps_rule("what a sentence names isn't deleted", named_rows_stay)
     proved require kept_named
+
+    // Those two look at the rows that changed, and at an index. Together they cover every sentence.
+    proved require if before.is_valid() and checks.have_passed() { after.is_valid() }
   }
 }
 
