@@ -76,3 +76,13 @@ pub fn State.remove_sentence(edit self, id: Str) { @sentences.remove(id) }
 pub fn State.record(edit self, edit tx: saved_state.Tx, take event: Event) {
   @history.insert(tx.new_id(), Entry { user_id: tx.user_id, at: tx.now, event })
 }
+
+// This vouches that the user has seen these sentences, so main.stet lets only `confirm` call it.
+pub fn State.record_confirmation(
+  edit self,
+  edit tx: saved_state.Tx,
+  take event: Event,
+  take warned_of: List<Text>,
+) {
+  @history.insert(tx.new_id(), Entry { user_id: tx.user_id, at: tx.now, event, warned_of })
+}

@@ -57,7 +57,9 @@ pub SentenceIndexes is store.Indexes<Text, Sentence> {
 // It's read after its author's name, as in "added" and then "Search".
 pub data Event { area: Duty, subject_id: Text, action: Text, subject: Text, detail: Text }
 
-pub data Entry { user_id: Text, at: Moment, event: Event }
+// For a change of state, `warned_of` has the ids of the sentences in the preview that was
+// confirmed.
+pub data Entry { user_id: Text, at: Moment, event: Event, warned_of: List<Text> = [] }
 pub data EntryIndexes { about: store.Index<Text> }
 
 // Every entry is also under "", so that the whole history is read as one subject's is.

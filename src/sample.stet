@@ -53,7 +53,10 @@ const sample_sentences: List<(SamplePlan, Publication, Text, List<SampleFeature>
 
 export mutation load(user: User, edit db: State, edit tx: Tx) {
   permit(user, :plans)
-  if not (db.all_plans(user).is_empty() and db.all_features(user).is_empty()) {
+  is_empty = db.all_plans(user).is_empty()
+    and db.all_features(user).is_empty()
+    and db.all_sentences(user).is_empty()
+  if not is_empty {
     fail calls.invalid("The sample can only be loaded into an empty register.")
   }
 

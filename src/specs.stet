@@ -72,6 +72,20 @@ spec fn State.has_new_entry(self, before: State, area: Duty, subject_id: Str) ->
   }
 }
 
+// Whether a new entry warned of each published sentence that's less ready than it was in `before`.
+pub spec fn State.was_warned_since(self, before: State) -> Bool {
+  @history.has_same_origin(before.history) and every (id, sentence) in before.sentence_rows() {
+    if sentence.publication is not :draft
+        and @right_verdict(sentence).is_worse_than(before.right_verdict(sentence)) {
+      any entry_id: Text {
+        before.history.row(entry_id) is none
+          and @history.row(entry_id) is some(entry)
+          and entry.warned_of.has(id)
+      }
+    }
+  }
+}
+
 pub proof fn stays_recorded(first: State, second: State, third: State) {
   require second.is_recorded_since(first) and third.is_recorded_since(second)
   claim third.is_recorded_since(first)

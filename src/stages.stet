@@ -90,12 +90,15 @@ export mutation confirm(user: User, edit db: State, edit tx: Tx, seen: Seen<Prev
 
   claim if succeeds { is_right(old db, seen.value.change, seen.value.weakened) }
   claim if succeeds { db.is_recorded_since(old db) }
+  claim if succeeds { db.was_warned_since(old db) }
 
   permit(user, :features)
   change = seen.value.change
   seen.check_unchanged(preview_of(db, user, change), message: out_of_date)
   db.change_stage(tx, change, note)
-  if not seen.value.moves.is_empty() { db.record(edit tx, event(seen.value, note)) }
+  if seen.value.moves.is_empty() { return }
+
+  db.record_confirmation(edit tx, event(seen.value, note), seen.value.weakened.map(it => it.id))
 }
 
 fn event(confirmed: Preview, note: Str) -> Event {

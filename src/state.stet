@@ -113,6 +113,12 @@ pub State is saved_state.Stored {
       after.has_recorded_changes(before),
     )
     proved require kept_recorded
+
+    kept_warned = tx.keeps_rule(
+      "a published sentence is only weakened by someone who was warned of it",
+      after.has_warned_of_all_weakened(before),
+    )
+    proved require kept_warned
   }
 
   // These also run on all the saved rows when a new build starts.
@@ -148,6 +154,20 @@ pub State is saved_state.Stored {
   }
 }
 
+// Whether each published sentence that's less ready than in `before` is in a new entry's warning.
+fn State.has_warned_of_all_weakened(self, before: State) -> Bool {
+  claim if @was_warned_since(before) { result }
+
+  // This spares most changes the walk, since only a feature's state can weaken a sentence.
+  if @statuses.all_changes(before.statuses, (_, _, _) => false) { return true }
+
+  before.sentences.all().to_list().all(((id, sentence)) => {
+    sentence.publication is :draft
+      or not @judge(sentence).is_worse_than(before.judge(sentence))
+      or @has_added(before, entry => entry.warned_of.has(id))
+  })
+}
+
 // Whether each row that has changed since `before` has a new entry in the history.
 fn State.has_recorded_changes(self, before: State) -> Bool {
   claim if @is_recorded_since(before) { result }
@@ -165,8 +185,13 @@ fn State.has_recorded_changes(self, before: State) -> Bool {
 }
 
 fn State.has_recorded(self, before: State, area: Duty, subject_id: Str) -> Bool {
-  not @history.all_changes(before.history, (_, _, entry) => {
-    not (entry is some(added) and added.event.area == area and added.event.subject_id == subject_id)
+  @has_added(before, entry => entry.event.area == area and entry.event.subject_id == subject_id)
+}
+
+// Whether the history has such an entry that it didn't have in `before`.
+fn State.has_added(self, before: State, is_wanted: fn(Entry) -> Bool) -> Bool {
+  not @history.all_changes(before.history, (_, _, now) => {
+    not (now is some(entry) and is_wanted(entry))
   })
 }
 
@@ -186,6 +211,7 @@ fn State.stage_after(self, change: StageChange, feature_id: Str, plan_id: Str) -
 
 fn State.judge(self, sentence: Sentence) -> Verdict {
   // The rules and the mutations both call this, so these claims go back to the saved rows.
+  claim result == @right_verdict(sentence)
   claim (result is :holds) == every id in sentence.feature_ids {
     @statuses.row((id, sentence.plan_id))?.stage == :available
   }

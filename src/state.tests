@@ -109,14 +109,62 @@ test "a sentence is only published as far as its features support it" {
   expect stops_marking(each(:planned, :withdrawn), each(:plain, :labeled)) == rule
 }
 
+// Records a change to Sync, by someone who was shown these sentences.
+fn State.add_warning(edit self, warned_of: List<Text>) {
+  @history.insert("{@history.size()}", Entry { ..entry_about(:features, "sync"), warned_of })
+}
+
 test "a published sentence isn't deleted, though its feature may be withdrawn" {
   before = sample_state(publication: each(:plain, :labeled))
   expect broken_rule(before, :admin, db => db.remove_sentence("1"))
     == "a published sentence isn't deleted"
   expect broken_rule(before, :admin, db => {
     db.statuses.put(("sync", "free"), status(:withdrawn))
-    db.add_entry(:features, "sync")
+    db.add_warning(["1"])
   }) is none
+}
+
+const warning_rule = "a published sentence is only weakened by someone who was warned of it"
+
+test "a warning is needed just when a published sentence becomes less ready" {
+  (publication, from, to) = (each(Publication.all), each(Stage.all), each(Stage.all))
+  var before = sample_state(publication: publication)
+  before.statuses.put(("sync", "free"), status(from))
+  is_weakened = publication is not :draft
+    and ((from, to) is (:available, :trial) | (:available | :trial, :planned | :withdrawn))
+
+  outcome = broken_rule(before, :engineer, db => {
+    db.statuses.put(("sync", "free"), status(to))
+    db.add_entry(:features, "sync")
+  })
+
+  expect outcome == unless(not is_weakened, warning_rule)
+}
+
+test "a warning has to be new, and to name every sentence, even if a state is just removed" {
+  var before = sample_state(publication: :plain)
+  before.put_sentence("2", Sentence { ..in_sync(), publication: :labeled })
+  before.add_warning(["1", "2"])
+  warnings: List<List<Text>> = [[], ["1"], ["2"], ["1", "2"]]
+  for warned_of in warnings {
+    outcome = broken_rule(before, :engineer, db => {
+      db.statuses.remove(("sync", "free"))
+      db.add_warning(warned_of)
+    })
+
+    expect outcome == unless(warned_of.size == 2, warning_rule)
+  }
+}
+
+test "taking a sentence down in the same change doesn't spare the warning" {
+  outcome = broken_rule(sample_state(publication: :plain), :admin, db => {
+    db.statuses.put(("sync", "free"), status(:withdrawn))
+    db.put_sentence("1", in_sync())
+    db.add_entry(:features, "sync")
+    db.add_entry(:sentences, "1")
+  })
+
+  expect outcome == warning_rule
 }
 
 test "the history is only added to, in one's own name" {
