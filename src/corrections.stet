@@ -9,22 +9,66 @@ import ./state { State }
 pub data Corrections { overpromising: List<ListedSentence>, too_modest: List<ListedSentence> }
 
 export query list(user: User, db: State) -> Corrections {
+  claim if succeeds {
+    sentences.shows_all(result.overpromising, db, to_correct(db))
+  }
+
+  claim if succeeds {
+    sentences.shows_all(result.too_modest, db, needlessly_labeled(db))
+  }
+
+  claim if db.is_valid() { succeeds }
+
+  // Marketers hear of each sentence that promises a feature which customers can't simply use.
+  claim if succeeds {
+    every (id, sentence) in db.sentence_rows() {
+      every feature_id in sentence.feature_ids {
+        stage = db.stage_in_rows(feature_id, sentence.plan_id)
+        sentence.publication is :draft
+          or stage is :available
+          or (stage is :trial and sentence.publication is :labeled)
+          or any shown in result.overpromising { shown.id == id }
+      }
+    }
+  }
+
   Corrections {
     overpromising: overpromising(db, user)
       .map(((id, saved)) => sentences.listed(db, user, id, saved)),
-    too_modest: sentences.list(user, db)
-      .filter(it => it.publication is :labeled and it.verdict is :holds),
+    too_modest: too_modest(db, user).map(((id, saved)) => sentences.listed(db, user, id, saved)),
   }
 }
 
-export query count(user: User, db: State) -> Int { overpromising(db, user).size }
+export query count(user: User, db: State) -> Int {
+  claim succeeds and result == to_correct(db).size
 
-fn overpromising(db: State, user: User) -> List<(Text, Sentence)> {
-  claim result == db.all_sentences(user).filter(((_, sentence)) => {
-    (sentence.publication, db.verdict(user, sentence)) is (:plain | :labeled, :unsupported)
+  overpromising(db, user).size
+}
+
+spec fn to_correct(db: State) -> [(Text, Sentence)] {
+  db.sentence_rows().filter(((_, sentence)) => {
+    (sentence.publication, db.right_verdict(sentence)) is (:plain | :labeled, :unsupported)
       | (:plain, :needs_label)
   })
+}
+
+spec fn needlessly_labeled(db: State) -> [(Text, Sentence)] {
+  db.sentence_rows().filter(
+    ((_, sentence)) => sentence.publication is :labeled and db.right_verdict(sentence) is :holds
+  )
+}
+
+fn overpromising(db: State, user: User) -> List<(Text, Sentence)> {
+  claim result == to_correct(db)
 
   db.all_sentences(user)
     .filter(((_, sentence)) => not db.verdict(user, sentence).allows(sentence.publication))
+}
+
+fn too_modest(db: State, user: User) -> List<(Text, Sentence)> {
+  claim result == needlessly_labeled(db)
+
+  db.all_sentences(user).filter(
+    ((_, sentence)) => sentence.publication is :labeled and db.verdict(user, sentence) is :holds
+  )
 }

@@ -34,7 +34,34 @@ fn Wording.new(sentence: Sentence) -> Wording {
   Wording { text: sentence.text, plan_id: sentence.plan_id, feature_ids: sentence.feature_ids }
 }
 
+// Whether this says what's saved, with the right verdict and the right state for each feature.
+pub spec fn ListedSentence.shows(self, db: State, id: Str, sentence: Sentence) -> Bool {
+  @id == id
+    and @revision == sentence.revision
+    and @wording.is_of(sentence)
+    and db.plan_row(sentence.plan_id)?.name == @plan_name
+    and @publication == sentence.publication
+    and @verdict == db.right_verdict(sentence)
+    and is_permutation(@features.map(it => it.feature_id), sentence.feature_ids)
+    and every it in @features {
+      it.stage == db.stage_in_rows(it.feature_id, sentence.plan_id)
+    }
+}
+
+spec fn Wording.is_of(self, sentence: Sentence) -> Bool {
+  @text == sentence.text and @plan_id == sentence.plan_id and @feature_ids == sentence.feature_ids
+}
+
+// Whether `listing` shows just these rows, in the same order.
+pub spec fn shows_all(listing: [ListedSentence], db: State, rows: [(Text, Sentence)]) -> Bool {
+  listing.size == rows.size
+    and every i, (id, sentence) in rows { listing[i].shows(db, id, sentence) }
+}
+
 pub fn listed(db: State, user: User, id: Str, sentence: Sentence) -> ListedSentence {
+  claim if succeeds { result.shows(db, id, sentence) }
+  claim if db.has_rows_for(sentence.plan_id, sentence.feature_ids) { succeeds }
+
   relied_on = sentence.feature_ids.map(feature_id => Reliance {
     feature_id,
     name: db.feature(user, feature_id).name,
@@ -64,10 +91,19 @@ pub fn reason(db: State, user: User, sentence: Sentence) -> Text {
 
 // Gives the oldest first.
 export query list(user: User, db: State) -> List<ListedSentence> {
+  claim if succeeds { shows_all(result, db, db.sentence_rows()) }
+  claim if db.is_valid() { succeeds }
+
   db.all_sentences(user).map(((id, sentence)) => listed(db, user, id, sentence))
 }
 
 export query one(user: User, db: State, id: Text) -> ListedSentence {
+  claim if succeeds {
+    db.sentence_row(id) is some(sentence) and result.shows(db, id, sentence)
+  }
+
+  claim if db.is_valid() and db.sentence_row(id) is not none { succeeds }
+
   listed(db, user, id, db.sentence(user, id))
 }
 
