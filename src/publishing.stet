@@ -2,6 +2,7 @@
 import calls { Seen }
 import server/backend { Tx, User }
 import ../share/readiness { Publication }
+import ../share/roles
 import ./rows { Sentence }
 import ./sentences { ListedSentence }
 import ./state { permit, State }
@@ -16,6 +17,28 @@ export mutation mark(
   revision: Seen<Int>,
   publication: Publication,
 ) {
+  // It accepts just the marks that it should.
+  claim if (old db).is_valid() {
+    succeeds
+      == (roles.with_rank(user.role) is :marketer | :admin
+        and (old db).sentence_row(id) is some(saved)
+        and saved.revision == revision.value
+        and (publication == saved.publication or (old db).right_verdict(saved).allows(publication)))
+  }
+
+  // It saves the mark that was asked for, and a change puts older screens out of date.
+  claim if succeeds {
+    (old db).sentence_row(id) is some(saved)
+      and db.sentence_row(id)
+        == if publication == saved.publication {
+          saved
+        } else {
+          Sentence { ..saved, publication, revision: saved.revision + 1 }
+        }
+  }
+
+  claim db.differs_only_in_sentence(old db, id)
+
   permit(user, :sentences)
   saved = db.sentence(user, id)
   revision.check_unchanged(saved.revision)

@@ -4,6 +4,7 @@ import calls { Edit, Seen }
 import server/backend { Tx, User }
 import ../share/readiness { Publication, Stage, Verdict }
 import ../share/reasons
+import ../share/roles
 import ./account
 import ./features { ListedFeature, SetBy }
 import ./plans { ListedPlan }
@@ -50,6 +51,16 @@ pub spec fn ListedSentence.shows(self, db: State, id: Str, sentence: Sentence) -
 
 spec fn Wording.is_of(self, sentence: Sentence) -> Bool {
   @text == sentence.text and @plan_id == sentence.plan_id and @feature_ids == sentence.feature_ids
+}
+
+// Whether its plan and features exist, and it names no feature twice.
+spec fn Wording.fits(self, db: State) -> Bool {
+  db.has_rows_for(@plan_id, @feature_ids) and @feature_ids.all_distinct(id => id)
+}
+
+spec fn Wording.may_replace(self, saved: Sentence, db: State) -> Bool {
+  reworded = Sentence { ..saved, plan_id: @plan_id, feature_ids: @feature_ids }
+  @fits(db) and db.right_verdict(reworded).allows(saved.publication)
 }
 
 // Whether `listing` shows just these rows, in the same order.
@@ -116,6 +127,14 @@ export query choices(user: User, db: State) -> Choices {
 }
 
 export mutation add(user: User, edit db: State, edit tx: Tx, wording: Wording) -> Text {
+  claim succeeds == (roles.with_rank(user.role) is :marketer | :admin and wording.fits(old db))
+  claim if succeeds {
+    db.sentence_row(result) is some(added)
+      and wording.is_of(added)
+      and added.publication is :draft
+      and db.differs_only_in_sentence(old db, result)
+  }
+
   permit(user, :sentences)
   check_references(db, user, wording)
   Wording { text, plan_id, feature_ids } = wording
@@ -133,6 +152,29 @@ export mutation reword(
   id: Text,
   change: Edit<Wording>,
 ) -> Wording {
+  // It accepts just the wordings that it should. `over` fails if the form is out of date.
+  claim if (old db).is_valid() {
+    succeeds
+      == (roles.with_rank(user.role) is :marketer | :admin
+        and (old db).sentence_row(id) is some(saved)
+        and change.over(Wording(saved)) returns typed
+        and (typed.is_of(saved) or typed.may_replace(saved, old db)))
+  }
+
+  // It saves what was typed, and leaves the sentence as published as it was.
+  claim if succeeds {
+    (old db).sentence_row(id) is some(saved)
+      and change.over(Wording(saved)) returns typed
+      and result == typed
+      and db.sentence_row(id) is some(now)
+      and typed.is_of(now)
+      and now.publication == saved.publication
+      and now.author_id == saved.author_id
+      and (now == saved or now.revision > saved.revision)
+  }
+
+  claim db.differs_only_in_sentence(old db, id)
+
   permit(user, :sentences)
   saved = db.sentence(user, id)
   wording = change.over(Wording(saved))
@@ -163,6 +205,8 @@ export mutation delete(user: User, edit db: State, edit tx: Tx, id: Text, revisi
 }
 
 pub fn event(db: State, user: User, action: Str, id: Str, sentence: Sentence) -> Event {
+  claim if db.has_rows_for(sentence.plan_id, sentence.feature_ids) { succeeds }
+
   names = sentence.feature_ids.map(feature_id => Text(db.feature(user, feature_id).name))
   detail = "On {db.plan(user, sentence.plan_id).name}, relying on {names.join(", ")}."
   Event { area: :sentences, subject_id: id, action, subject: "“{sentence.text}”", detail }
@@ -170,6 +214,8 @@ pub fn event(db: State, user: User, action: Str, id: Str, sentence: Sentence) ->
 
 // The plan or a feature may have been deleted while the form was open.
 fn check_references(db: State, user: User, wording: Wording) {
+  claim succeeds == wording.fits(db)
+
   _ = db.plan(user, wording.plan_id)
   for feature_id in wording.feature_ids { _ = db.feature(user, feature_id) }
   if Set.of(wording.feature_ids).size < wording.feature_ids.size {

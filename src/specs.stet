@@ -12,6 +12,19 @@ pub spec fn State.stage_in_rows(self, feature_id: Str, plan_id: Str) -> Stage {
   if @statuses.row((feature_id, plan_id)) is some(status) { status.stage } else { :planned }
 }
 
+// Whether the register is as it was in `before`, apart from one sentence and the history.
+pub spec fn State.differs_only_in_sentence(self, before: State, id: Str) -> Bool {
+  identical(self, State { ..before, sentences: @sentences, history: @history })
+    and every other: Text {
+      other == id or @sentences.row(other) == before.sentences.row(other)
+    }
+}
+
+// The same, apart from the features' states and the history.
+pub spec fn State.differs_only_in_stages(self, before: State) -> Bool {
+  identical(self, State { ..before, statuses: @statuses, history: @history })
+}
+
 // Rule 8 of NOTES.md, for one sentence and then for all of them.
 pub spec fn State.has_rows_for(self, plan_id: Str, feature_ids: [Text]) -> Bool {
   @plans.row(plan_id) is not none and every id in feature_ids { @features.row(id) is not none }

@@ -3,6 +3,7 @@
 import calls { Seen }
 import server/backend { Tx, User }
 import ../share/readiness { Publication, Stage, Verdict }
+import ../share/roles
 import ../share/stage_change { StageChange }
 import ./features
 import ./rows { Event, Note, Sentence }
@@ -89,6 +90,24 @@ export mutation confirm(user: User, edit db: State, edit tx: Tx, seen: Seen<Prev
   }
 
   claim if succeeds { is_right(old db, seen.value.change, seen.value.weakened) }
+
+  // It accepts an engineer's preview that's up to date, and changes just the states that it named.
+  claim if roles.with_rank(user.role) is :engineer | :admin
+      and preview_of(old db, user, seen.value.change) returns current
+      and current == seen.value {
+    succeeds
+  }
+
+  claim if succeeds {
+    asked = seen.value.change
+    db.differs_only_in_stages(old db) and every feature_id: Text, plan_id: Text {
+      is_named = feature_id == asked.feature_id and asked.plan_ids.has(plan_id)
+      db.stage_in_rows(feature_id, plan_id)
+        == if is_named { asked.stage } else { (old db).stage_in_rows(feature_id, plan_id) }
+    }
+  }
+
+  // The proofs of `State.rules` use these.
   claim if succeeds { db.is_recorded_since(old db) }
   claim if succeeds { db.was_warned_since(old db) }
 
