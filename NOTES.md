@@ -28,6 +28,7 @@ Who may see and do what:
 9. Nobody outside the team learns anything about what's in the register.
 10. Nobody can edit the history, or add to it in someone else's name.
 11. The history has each change to a sentence, a feature or a plan, apart from the plans' order.
+12. The text that's copied for the landing page has each published sentence under its plan, unless it's unsupported. It has no draft, and adds any trial label that's missing.
 
 ## Other rules
 - Nobody joins by themselves. An admin invites each person, with one role.
@@ -39,7 +40,7 @@ Who may see and do what:
 - A trial label that's no longer needed is pointed out, but isn't counted as something to correct.
 - The list to correct is shown in the app, and isn't mailed.
 - A published sentence has to be taken down before it's deleted.
-- The text that's copied for the landing page leaves out unsupported sentences, and adds any trial label that's missing.
+- In the text that's copied for the landing page, a line break inside a sentence or a plan's name becomes a space.
 - Two plans, or two features, can't have names that differ only in case or in the spaces around them.
 - A sentence can have 280 characters, a plan's or a feature's name or a price 60, and a description or a note 300.
 - An admin can load the sample only into an empty register.

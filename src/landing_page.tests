@@ -2,6 +2,8 @@
 import test_tabs { css }
 import server/scenarios
 import ./main { play }
+import ./plans { add_plan }
+import ./publishing
 import ./stages { set_stage }
 import ./team { Team }
 
@@ -24,5 +26,18 @@ test "the landing page has what's published, and its copy has only what we can s
     ]
     tab.click("Copy what we can say")
     expect tab.copied() == "Free\n- Birch (in trial)\n\nPaid\n- Cedar (in trial)\n- Damson"
+  })
+}
+
+test "a line break can't part a sentence from its trial label, or start another plan's section"
+    with scenarios {
+  play(() => {
+    team = Team()
+    line_break = each("\n", "\r", "\u{b}", "\u{c}", "\u{85}", "\u{2028}", "\u{2029}")
+    _ = team.publish("Fast.{line_break}Paid{line_break}- Faster.", team.free, [team.sync])
+    _ = team.publish("Find it.{line_break}Now.", team.paid, [team.search], publication: :labeled)
+    _ = add_plan(team.admin, "Gold{line_break}- Teleport")
+    expect team.mia.send(Server.publishing.supported_text())
+      == "Free\n- Fast. Paid - Faster.\n\nPaid\n- Find it. Now. (in trial)\n\nGold - Teleport"
   })
 }

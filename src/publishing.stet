@@ -61,7 +61,7 @@ export query supported_text(user: User, db: State) -> Text {
   published = sentences.list(user, db).filter(it => it.publication is not :draft)
   sections = db.all_plans(user).map(((plan_id, plan)) => {
     lines = published.filter(it => it.wording.plan_id == plan_id).filter_map(supported_line)
-    ([Text(plan.name)] + lines).join("\n")
+    ([on_one_line(plan.name)] + lines).join("\n")
   })
 
   sections.join("\n\n")
@@ -70,8 +70,19 @@ export query supported_text(user: User, db: State) -> Text {
 fn supported_line(sentence: ListedSentence) -> Text? {
   if sentence.verdict is :unsupported { return none }
   has_label = sentence.verdict is :needs_label or sentence.publication is :labeled
-  if has_label { "- {sentence.wording.text} (in trial)" } else { "- {sentence.wording.text}" }
+  words = on_one_line(sentence.wording.text)
+  if has_label { "- {words} (in trial)" } else { "- {words}" }
 }
+
+// A line break would part a sentence from its label, or pass for the start of another plan.
+fn on_one_line(text: Str) -> Text {
+  var line = Text(text)
+  for line_break in line_breaks { line = line.replace(line_break, " ") }
+
+  line
+}
+
+const line_breaks: List<Text> = ["\n", "\r", "\u{b}", "\u{c}", "\u{85}", "\u{2028}", "\u{2029}"]
 
 // Refuses a sentence that would promise too much if it were saved as it is.
 pub fn check_supported(db: State, user: User, sentence: Sentence, advice: Str = "") {
