@@ -22,6 +22,9 @@ table refusal(duty: Duty) -> Str {
 // sign-in can make, so an export that's open to visitors has nothing to pass for one.
 
 pub fn State.all_plans(self, _user: User) -> List<(Text, Plan)> {
+  claim is_permutation(result, @plan_rows())
+  claim every i in 1..result.size { result[i - 1].1.position <= result[i].1.position }
+
   @plans.all().to_list().sorted_by(((_, plan)) => plan.position)
 }
 

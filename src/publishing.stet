@@ -1,10 +1,12 @@
 // Marking a sentence as published, with a trial label or without, and taking it down again.
+part landing_page_text
+
 import calls { Seen }
 import server/backend { Tx, User }
 import ../share/readiness { Publication }
 import ../share/roles
-import ./rows { Sentence }
-import ./sentences { ListedSentence }
+import ./rows { Plan, Sentence }
+import ./sentences
 import ./state { permit, State }
 
 // The verdict on the marketer's screen isn't sent, and plays no part. The sentence is judged again
@@ -55,34 +57,6 @@ table action(publication: Publication) -> Str {
   :plain   => "published"
   :labeled => "published, with a trial label,"
 }
-
-// Gives the published sentences as text for the landing page, as they'd be once corrected.
-export query supported_text(user: User, db: State) -> Text {
-  published = sentences.list(user, db).filter(it => it.publication is not :draft)
-  sections = db.all_plans(user).map(((plan_id, plan)) => {
-    lines = published.filter(it => it.wording.plan_id == plan_id).filter_map(supported_line)
-    ([on_one_line(plan.name)] + lines).join("\n")
-  })
-
-  sections.join("\n\n")
-}
-
-fn supported_line(sentence: ListedSentence) -> Text? {
-  if sentence.verdict is :unsupported { return none }
-  has_label = sentence.verdict is :needs_label or sentence.publication is :labeled
-  words = on_one_line(sentence.wording.text)
-  if has_label { "- {words} (in trial)" } else { "- {words}" }
-}
-
-// A line break would part a sentence from its label, or pass for the start of another plan.
-fn on_one_line(text: Str) -> Text {
-  var line = Text(text)
-  for line_break in line_breaks { line = line.replace(line_break, " ") }
-
-  line
-}
-
-const line_breaks: List<Text> = ["\n", "\r", "\u{b}", "\u{c}", "\u{85}", "\u{2028}", "\u{2029}"]
 
 // Refuses a sentence that would promise too much if it were saved as it is.
 pub fn check_supported(db: State, user: User, sentence: Sentence, advice: Str = "") {

@@ -5,6 +5,7 @@ part of state
 
 pub spec fn State.sentence_rows(self) -> [(Text, Sentence)] { @sentences.entries() }
 pub spec fn State.sentence_row(self, id: Str) -> Sentence? { @sentences.row(id) }
+pub spec fn State.plan_rows(self) -> [(Text, Plan)] { @plans.entries() }
 pub spec fn State.plan_row(self, id: Str) -> Plan? { @plans.row(id) }
 pub spec fn State.feature_row(self, id: Str) -> Feature? { @features.row(id) }
 
