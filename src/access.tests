@@ -2,7 +2,9 @@ import calls { Seen }
 import server/access_test { Customer }
 import server/scenarios { TestClient, anonymous }
 import server/two_worlds
+import ../share/stage_change { StageChange }
 import ./account { signed_in }
+import ./corrections
 import ./features { add_feature }
 import ./main { play }
 import ./people { invited }
@@ -44,6 +46,25 @@ test "a visitor can't tell what's in the register" with scenarios {
       set_stage(team.eli, add_feature(team.eli, "Teleport"), add_plan(team.admin, "Gold"), :trial)
       team.mia.post_call(Server.sentences.add(wording))
     })
+  })
+}
+
+test "a visitor can't tell that a sentence is published, or that it needs correcting"
+    with scenarios {
+  set_time_limit(5m)
+  two_worlds.run(play, worlds => {
+    team = Team()
+    id = team.write("Export it all.", team.paid, [team.export])
+    visitor = anonymous()
+    _ = worlds.secretly(owner: team.mia, outsiders: [copy visitor], () => {
+      team.mark(id, :plain)
+      set_stage(team.eli, team.export, team.paid, :trial)
+      team.mia.post_call(Server.corrections.list())
+    })
+
+    // A preview has too many inputs for the test to find the ones that would tell.
+    change = StageChange { feature_id: team.export, plan_ids: [team.paid], stage: :withdrawn }
+    expect visitor.post_call(Server.stages.preview(change)).status() == 401
   })
 }
 

@@ -18,6 +18,12 @@ export query me(user: User, db: State) -> Me {
 // Lets the sign-in form explain why nobody can get into a server that was started with no admin.
 export query has_accounts(_user: User?, db: State) -> Bool by anyone { db.names.size() > 0 }
 
+// That's the only query that a visitor may call, and nothing in the register affects its answer.
+pub proof fn visitors_learn_nothing(one: State, other: State) {
+  require identical(one.names, other.names)
+  claim has_accounts(none, one) == has_accounts(none, other)
+}
+
 export mutation sign_in(edit session: Session, email: Text, password: Password) by anyone {
   safe to repeat
 
