@@ -29,7 +29,18 @@ pub fn set_by(db: State, user: User, feature_id: Str, plan_id: Str) -> SetBy? {
   SetBy { name: account.name_of(db, status.user_id), at: status.at, note: status.note }
 }
 
+// A sentence's form works out its verdict from these states, while it's being typed.
+spec fn ListedFeature.has_right_stages(self, db: State) -> Bool {
+  @plans.size == db.plan_rows().size
+    and (every (plan_id, _) in db.plan_rows() {
+      any it in @plans { it.plan_id == plan_id }
+    })
+    and every it in @plans { it.stage == db.stage_in_rows(@id, it.plan_id) }
+}
+
 fn listed(db: State, user: User, id: Str) -> ListedFeature {
+  claim if succeeds { result.id == id and result.has_right_stages(db) }
+
   Feature { name, description } = db.feature(user, id)
   plans = db.all_plans(user).map(((plan_id, plan)) => OnPlan {
     plan_id,
@@ -43,11 +54,17 @@ fn listed(db: State, user: User, id: Str) -> ListedFeature {
 
 // Gives the features in the order of their names.
 export query list(user: User, db: State) -> List<ListedFeature> {
+  claim succeeds and every feature in result { feature.has_right_stages(db) }
+
   features = db.all_features(user).map(((id, _)) => listed(db, user, id))
   features.sorted_by(feature => unicode.name_key(feature.details.name))
 }
 
-export query one(user: User, db: State, id: Text) -> ListedFeature { listed(db, user, id) }
+export query one(user: User, db: State, id: Text) -> ListedFeature {
+  claim if succeeds { result.id == id and result.has_right_stages(db) }
+
+  listed(db, user, id)
+}
 
 export mutation add(user: User, edit db: State, edit tx: Tx, details: FeatureDetails) -> Text {
   permit(user, :features)
