@@ -1,0 +1,75 @@
+// Two people act on the same rows at once. stages.tests has a publication that races a withdrawal.
+import calls { Edit, Seen }
+import tasks
+import server/scenarios
+import ./features
+import ./main { play }
+import ./publishing
+import ./sentences { Wording }
+import ./stages { previewed }
+import ./team { Team }
+
+with scenarios
+
+// Does both at once, expects exactly one to go through, and returns whether that was the first.
+fn first_wins(first: fn() -> Int, second: fn() -> Int) -> Bool {
+  statuses = tasks.map_index(2, i => if i == 0 { first() } else { second() })
+  expect statuses.count(status => status == 200) == 1
+
+  // A 500 would mean that a mutation missed the clash, and left it to `State.rules`.
+  expect statuses.count(status => 400 <= status < 500) == 1
+  statuses[0] == 200
+}
+
+test "a published sentence can't come to rely on a feature as that's withdrawn" {
+  play(() => {
+    team = Team()
+    id = team.publish("In sync.", team.paid, [team.sync])
+    typed = Wording { text: "Export it.", plan_id: team.paid, feature_ids: [team.export] }
+    rewording = Server.sentences.reword(id, Edit.of(team.sentence(id).wording, typed))
+    withdrawal = Server.stages.confirm(previewed(team.eli, team.export, team.paid, :withdrawn), "")
+    simulate(only: [], () => {
+      is_reworded = first_wins(
+        () => team.mia.post_call(rewording).status(),
+        () => team.eli.post_call(withdrawal).status(),
+      )
+
+      sentence = team.sentence(id)
+      expect (sentence.wording == typed) == is_reworded and sentence.verdict is :holds
+    })
+  })
+}
+
+test "a sentence can't name a feature as that's deleted" {
+  play(() => {
+    team = Team()
+    wording = Wording { text: "Export it.", plan_id: team.paid, feature_ids: [team.export] }
+    deletion = Server.features.delete(Seen.of(team.eli.send(Server.features.one(team.export))))
+    simulate(only: [], () => {
+      is_entered = first_wins(
+        () => team.mia.post_call(Server.sentences.add(wording)).status(),
+        () => team.eli.post_call(deletion).status(),
+      )
+
+      counts =
+        (team.mia.send(Server.sentences.list()).size, team.mia.send(Server.features.list()).size)
+      expect counts == if is_entered { (1, 3) } else { (0, 2) }
+    })
+  })
+}
+
+test "a draft can't be deleted as a colleague publishes it" {
+  play(() => {
+    team = Team()
+    id = team.write("In sync.", team.paid, [team.sync])
+    simulate(only: [], () => {
+      is_published = first_wins(
+        () => team.mia.post_call(Server.publishing.mark(id, Seen.of(1), :plain)).status(),
+        () => team.admin.post_call(Server.sentences.delete(id, Seen.of(1))).status(),
+      )
+
+      left = team.mia.send(Server.sentences.list()).map(it => it.publication)
+      expect left == if is_published { [:plain] } else { [] }
+    })
+  })
+}
