@@ -104,14 +104,11 @@ export mutation delete(user: User, edit db: State, edit tx: Tx, seen: Seen<Liste
   }
 
   db.remove_feature(id)
+  db.record(edit tx, event("deleted", id, seen.value.details.name))
 
   // Its states go with it, but no sentence relied on them, so there's nothing to warn of.
   prove every (_, sentence) in db.sentence_rows() { not sentence.feature_ids.has(id) }
-  prove every (_, sentence) in db.sentence_rows() {
-    db.right_verdict(sentence) == (old db).right_verdict(sentence)
-  }
-
-  db.record(edit tx, event("deleted", id, seen.value.details.name))
+  proof state.needs_no_warning(old db, db)
 }
 
 pub fn event(action: Str, id: Str, name: Str, detail: Str = "") -> Event {

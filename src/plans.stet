@@ -66,6 +66,10 @@ export mutation delete(user: User, edit db: State, edit tx: Tx, seen: Seen<Liste
 
   db.remove_plan(id)
   db.record(edit tx, event("deleted", id, seen.value.details.name))
+
+  // Its features' states go with it, but no sentence named it, so there's nothing to warn of.
+  prove every (_, sentence) in db.sentence_rows() { sentence.plan_id != id }
+  proof state.needs_no_warning(old db, db)
 }
 
 fn event(verb: Str, id: Str, name: Str, detail: Str = "") -> Event {

@@ -86,21 +86,35 @@ spec fn State.has_new_entry(self, before: State, area: Duty, subject_id: Str) ->
   }
 }
 
-// Whether a new entry warned of each published sentence that's less ready than it was in `before`.
+// The ids of the published sentences that are less ready than they were in `before`.
+pub spec fn State.weakened_since(self, before: State) -> [Text] {
+  weakened = before.sentence_rows().filter(((_, sentence)) => {
+    sentence.publication is not :draft
+      and @right_verdict(sentence).is_worse_than(before.right_verdict(sentence))
+  })
+
+  weakened.map(((id, _)) => id)
+}
+
+// Whether a new entry warned of those sentences, if there are any.
 pub spec fn State.was_warned_since(self, before: State) -> Bool {
-  @history.has_same_origin(before.history) and every (id, sentence) in before.sentence_rows() {
-    if sentence.publication is not :draft
-        and @right_verdict(sentence).is_worse_than(before.right_verdict(sentence)) {
-      any entry_id: Text {
-        before.history.row(entry_id) is none
-          and @history.row(entry_id) is some(entry)
-          and entry.warned_of.has(id)
-      }
-    }
+  ids = @weakened_since(before)
+  has_warning = any id: Text {
+    before.history.row(id) is none and @history.row(id)?.warned_of == ids
   }
+
+  @history.has_same_origin(before.history) and (ids.size == 0 or has_warning)
 }
 
 pub proof fn stays_recorded(first: State, second: State, third: State) {
   require second.is_recorded_since(first) and third.is_recorded_since(second)
   claim third.is_recorded_since(first)
+}
+
+pub proof fn needs_no_warning(before: State, after: State) {
+  require every (_, sentence) in before.sentence_rows() {
+    after.right_verdict(sentence) == before.right_verdict(sentence)
+  }
+
+  claim after.weakened_since(before).size == 0
 }

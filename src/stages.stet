@@ -115,9 +115,15 @@ export mutation confirm(user: User, edit db: State, edit tx: Tx, seen: Seen<Prev
   change = seen.value.change
   seen.check_unchanged(preview_of(db, user, change), message: out_of_date)
   db.change_stage(tx, change, note)
+  warned_of = seen.value.weakened.map(it => it.id)
+  prove db.weakened_since(old db)
+    == (old db).sentence_rows()
+      .filter(((_, sentence)) => is_weakened(old db, change, sentence))
+      .map(((id, _)) => id)
+  prove db.weakened_since(old db) == warned_of
   if seen.value.moves.is_empty() { return }
 
-  db.record_confirmation(edit tx, event(seen.value, note), seen.value.weakened.map(it => it.id))
+  db.record_confirmation(edit tx, event(seen.value, note), warned_of)
 }
 
 fn event(confirmed: Preview, note: Str) -> Event {

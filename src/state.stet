@@ -155,18 +155,20 @@ pub State is saved_state.Stored {
   }
 }
 
-// Whether each published sentence that's less ready than in `before` is in a new entry's warning.
+// Whether a new entry warned of just the published sentences that are less ready than in `before`.
 fn State.has_warned_of_all_weakened(self, before: State) -> Bool {
   claim if @was_warned_since(before) { result }
 
   // This spares most changes the walk, since only a feature's state can weaken a sentence.
   if @statuses.all_changes(before.statuses, (_, _, _) => false) { return true }
 
-  before.sentences.all().to_list().all(((id, sentence)) => {
-    sentence.publication is :draft
-      or not @judge(sentence).is_worse_than(before.judge(sentence))
-      or @has_added(before, entry => entry.warned_of.has(id))
+  weakened = before.sentences.all().to_list().filter(((_, sentence)) => {
+    sentence.publication is not :draft and @judge(sentence).is_worse_than(before.judge(sentence))
   })
+
+  ids = weakened.map(((id, _)) => id)
+  prove ids == @weakened_since(before)
+  ids.is_empty() or @has_added(before, entry => entry.warned_of == ids)
 }
 
 // Whether each row that has changed since `before` has a new entry in the history.
