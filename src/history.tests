@@ -3,6 +3,7 @@ import test_tabs { css }
 import server/scenarios
 import ./features { FeatureDetails }
 import ./main { play }
+import ./people
 import ./sentences
 import ./stages { set_stage }
 import ./team { Team }
@@ -67,5 +68,22 @@ test "the history outlives what's deleted, and goes on over pages" {
     expect tab.count(css(".summary a")) == 8
     tab.click("Older changes")
     expect tab.texts(css(".summary")) == ["Admin added the plan Paid", "Admin added the plan Free"]
+  })
+}
+
+// An entry keeps its author's id, so changing their name would be a way to edit it.
+test "an admin can't rename or remove the author of an entry, who is still named once they've left" {
+  play(() => {
+    team = Team()
+    id = team.write("In sync.", team.free, [team.sync])
+    mia = team.admin.send(Server.people.list()).first_where(it => it.name == "mia")
+      else panic("Mia is on the team")
+    expect team.admin.send(Server.people.invite("eli", mia.email, :marketer)) fails e
+      and e.kind is :invalid
+    expect team.admin.send(Server.people.withdraw(mia.id)) fails e and e.kind is :invalid
+    team.admin.send(Server.people.set_disabled(mia.id, true))
+    expect team.admin.send(Server.people.invite("eli", mia.email, :marketer)) fails e
+      and e.kind is :invalid
+    expect team.admin.send(Server.history.page(id, "")).entries.map(it => it.author) == ["mia"]
   })
 }

@@ -36,6 +36,12 @@ export query preview(user: User, db: State, change: StageChange) -> Preview {
     result.change == change and is_right(db, change, result.weakened)
   }
 
+  claim if db.is_valid() {
+    succeeds
+      == (db.feature_row(change.feature_id) is not none
+        and every id in change.plan_ids { db.plan_row(id) is not none })
+  }
+
   preview_of(db, user, change)
 }
 
@@ -116,11 +122,14 @@ export mutation confirm(user: User, edit db: State, edit tx: Tx, seen: Seen<Prev
   seen.check_unchanged(preview_of(db, user, change), message: out_of_date)
   db.change_stage(tx, change, note)
   warned_of = seen.value.weakened.map(it => it.id)
+
+  // The sentences that have been weakened are the ones that the preview said would be.
   prove db.weakened_since(old db)
     == (old db).sentence_rows()
       .filter(((_, sentence)) => is_weakened(old db, change, sentence))
       .map(((id, _)) => id)
   prove db.weakened_since(old db) == warned_of
+
   if seen.value.moves.is_empty() { return }
 
   db.record_confirmation(edit tx, event(seen.value, note), warned_of)
