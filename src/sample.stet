@@ -76,9 +76,12 @@ fn Ids.change(self, feature: SampleFeature, plan: SamplePlan, stage: Stage) -> S
 
 fn Ids.add_product(edit self, user: User, edit db: State, edit tx: Tx) {
   claim if succeeds { db.is_recorded_since(old db) }
+  claim if succeeds { db.has_new_entries_only_by(old db, tx.user_id) }
+  claim if succeeds { db.sentence_rows() == (old db).sentence_rows() }
 
   for plan in SamplePlan.all {
     invariant db.is_recorded_since(old db)
+    invariant db.has_new_entries_only_by(old db, tx.user_id)
 
     @plans.push(plans.add(user, edit db, edit tx, PlanDetails {
       name: plan.title,
@@ -88,11 +91,13 @@ fn Ids.add_product(edit self, user: User, edit db: State, edit tx: Tx) {
 
   for feature in SampleFeature.all {
     invariant db.is_recorded_since(old db)
+    invariant db.has_new_entries_only_by(old db, tx.user_id)
 
     details = FeatureDetails { name: feature.title, description: feature.description }
     @features.push(features.add(user, edit db, edit tx, details))
     for plan in SamplePlan.all {
       invariant db.is_recorded_since(old db)
+      invariant db.has_new_entries_only_by(old db, tx.user_id)
 
       preview = stages.preview(user, db, @change(feature, plan, stage_of(feature, plan)))
       spec earlier = db
@@ -103,10 +108,16 @@ fn Ids.add_product(edit self, user: User, edit db: State, edit tx: Tx) {
 }
 
 fn Ids.add_sentences(self, user: User, edit db: State, edit tx: Tx) {
+  proved require db.sentence_rows().size == 0
   claim if succeeds { db.is_recorded_since(old db) }
+  claim if succeeds { db.has_new_entries_only_by(old db, tx.user_id) }
+  claim if succeeds { db.is_valid() and db.supports_every_sentence() }
 
   for (plan, publication, text, relied_on) in sample_sentences {
     invariant db.is_recorded_since(old db)
+    invariant db.has_new_entries_only_by(old db, tx.user_id)
+    invariant db.is_valid()
+    invariant db.supports_every_sentence()
 
     feature_ids = relied_on.map(feature => @features[Int(feature)])
     id = sentences.add(user, edit db, edit tx, Wording {

@@ -61,6 +61,15 @@ pub spec fn State.right_verdict_after(self, change: StageChange, sentence: Sente
   })
 }
 
+// Whether there's nothing to correct.
+pub spec fn State.supports_every_sentence(self) -> Bool {
+  every id: Text {
+    if @sentences.row(id) is some(sentence) {
+      @right_verdict(sentence).allows(sentence.publication)
+    }
+  }
+}
+
 // ## The history
 
 // Whether the history has only grown since `before`, and has a new entry for each row that changed.
@@ -74,6 +83,12 @@ pub spec fn State.is_recorded_since(self, before: State) -> Bool {
         @statuses.row((id, plan_id)) == before.statuses.row((id, plan_id))
           or @has_new_entry(before, :features, id)
       }
+  }
+}
+
+pub spec fn State.has_new_entries_only_by(self, before: State, user_id: Str) -> Bool {
+  every id: Text {
+    @history.row(id) == before.history.row(id) or @history.row(id)?.user_id == user_id
   }
 }
 
