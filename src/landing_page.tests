@@ -1,6 +1,6 @@
 // Scenes of the screen that lays out what's published.
 import test_tabs { css }
-import server/scenarios
+import server/scenarios { wait }
 import ./main { play }
 import ./plans { add_plan }
 import ./publishing
@@ -39,5 +39,24 @@ test "a line break can't part a sentence from its trial label, or start another 
     _ = add_plan(team.admin, "Gold{line_break}- Teleport")
     expect team.mia.send(Server.publishing.supported_text())
       == "Free\n- Fast. Paid - Faster.\n\nPaid\n- Find it. Now. (in trial)\n\nGold - Teleport"
+  })
+}
+
+test "a screen that still shows a sentence as true doesn't copy it once it's unsupported"
+    with scenarios, test_tabs {
+  play(() => {
+    team = Team()
+    _ = team.publish("Apple", team.paid, [team.export])
+    _ = team.publish("Birch", team.paid, [team.sync])
+    tab = team.mia.open_tab("/landing-page")
+    tab.set_network(:offline)
+    set_stage(team.eli, team.export, team.paid, :withdrawn)
+    tab.click("Copy what we can say")
+    wait(1m)
+    expect tab.copied() is none
+
+    tab.set_network(:ok)
+    tab.click("Copy what we can say")
+    expect tab.copied() == "Free\n\nPaid\n- Birch"
   })
 }
