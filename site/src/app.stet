@@ -2,6 +2,7 @@
 // import that file here.
 import calls { CallError }
 import site
+import ../../src/publishing
 import ./layout { Layout }
 import ./account_screen
 import ./board_screen
@@ -16,6 +17,10 @@ import ./reset_screens
 import ./sentence_forms
 import ./sentence_screen
 import ./sign_in { Welcome }
+
+// A screen can be out of date, and what's copied from here is pasted for customers to read. So it's
+// only ever the text that the server has sent since the press.
+claim before Clipboard.write(text) { Server.publishing.supported_text() returned text }
 
 // The page's settings, which an ordinary app leaves as they are.
 const config = site.Config {}
