@@ -28,7 +28,7 @@ Who may see and do what:
 9. Nobody outside the team learns anything about what's in the register.
 10. Nobody can edit the history, or add to it in someone else's name.
 11. The history has each change to a sentence, a feature or a plan, apart from the plans' order.
-12. The text that's copied for the landing page has each published sentence under its plan, unless it's unsupported. It has no draft, and adds any trial label that's missing.
+12. The text that's copied for the landing page has each published sentence under its plan, unless it's unsupported. It has no draft, and adds any trial label that's missing. That holds even from a screen that's out of date.
 
 ## Other rules
 - Nobody joins by themselves. An admin invites each person, with one role.

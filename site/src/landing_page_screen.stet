@@ -1,5 +1,6 @@
 // The published sentences, laid out by plan as a pricing page would have them.
 import icons { Icon }
+import widgets/dialog
 import widgets/toasts
 import ../../src/plans { ListedPlan }
 import ../../src/publishing
@@ -10,13 +11,14 @@ view LandingPageScreen() at "/landing-page" in Shell {
   live all_plans = await Server.plans.list()
   live listed = await Server.sentences.list()
   live published = @listed.filter(it => it.publication is not :draft)
-  live text = await Server.publishing.supported_text()
+  var uncopied: Text? = none
 
   fn copy_text() {
-    if await Clipboard.write(@text) {
+    text = await Server.publishing.supported_text()
+    if await Clipboard.write(text) {
       toasts.show("Copied, with trial labels, and without anything unsupported.", kind: :success)
     } else {
-      toasts.show("This browser wouldn't copy the text.", kind: :error)
+      @uncopied = text
     }
   }
 
@@ -31,6 +33,21 @@ view LandingPageScreen() at "/landing-page" in Shell {
       <PlanCard plan={plan} promises={@published.filter(it => it.wording.plan_id == plan.id)}/>
     }
   </div>
+  if @uncopied is some(text) { <CopyByHand text={text} on.close={@uncopied = none}/> }
+}
+
+// Some browsers won't copy once the page has waited for the server, or at all without HTTPS.
+view CopyByHand(text: Str, on.close) {
+  <dialog.Dialog aria-label="Copy the text" on.close={on.close()}>
+    <div class="stack">
+      <h2>"Copy the text"</h2>
+      <label>
+        "This browser wouldn't copy it, so select it here."
+        <textarea rows="12" value={text} readonly autofocus></textarea>
+      </label>
+      <button on.click={on.close()}>"Done"</button>
+    </div>
+  </dialog.Dialog>
 }
 
 view PlanCard(plan: ListedPlan, promises: [ListedSentence]) {
