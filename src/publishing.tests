@@ -52,6 +52,19 @@ test "rewording a published sentence can't make it promise too much" with scenar
   })
 }
 
+test "a published sentence that has become unsupported isn't accepted again as it stands"
+    with scenarios {
+  play(() => {
+    team = Team()
+    id = team.publish("Export it all.", team.paid, [team.export])
+    set_stage(team.eli, team.export, team.paid, :withdrawn)
+    refusal = "That can't be published. On Paid, Export has been withdrawn."
+    expect team.mark(id, :plain) fails e and e.message == refusal
+    expect team.reword(id, "Export it all.", team.paid, [team.export]) fails e
+      and e.message.starts_with(refusal)
+  })
+}
+
 test "a sentence that a colleague has reworded isn't published unread" with scenarios {
   play(() => {
     team = Team()
