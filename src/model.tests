@@ -94,7 +94,7 @@ fn Model.mark(edit self, team: Team, at: Int, publication: Publication) {
   new = Promise { ..@promises[at], publication }
   is_change = new != @promises[at]
   is_refused = team.mark(new.id, publication) fails _
-  expect is_refused == (is_change and @says_too_much(new))
+  expect is_refused == @says_too_much(new)
   if is_refused or not is_change { return }
 
   @promises[at] = new

@@ -25,8 +25,11 @@ export mutation mark(
       == (roles.with_rank(user.role) is :marketer | :admin
         and (old db).sentence_row(id) is some(saved)
         and saved.revision == revision.value
-        and (publication == saved.publication or (old db).right_verdict(saved).allows(publication)))
+        and (old db).right_verdict(saved).allows(publication))
   }
+
+  // A marketer is never told yes while the sentence promises too much.
+  claim if succeeds { db.supports(id) }
 
   // It saves the mark that was asked for, and a change puts older screens out of date.
   claim if succeeds {

@@ -158,8 +158,11 @@ export mutation reword(
       == (roles.with_rank(user.role) is :marketer | :admin
         and (old db).sentence_row(id) is some(saved)
         and change.over(Wording(saved)) returns typed
-        and (typed.is_of(saved) or typed.may_replace(saved, old db)))
+        and typed.may_replace(saved, old db))
   }
+
+  // A marketer is never told yes while the sentence promises too much.
+  claim if succeeds { db.supports(id) }
 
   // It saves what was typed, and leaves the sentence as published as it was.
   claim if succeeds {

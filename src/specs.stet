@@ -61,13 +61,17 @@ pub spec fn State.right_verdict_after(self, change: StageChange, sentence: Sente
   })
 }
 
-// Whether there's nothing to correct.
-pub spec fn State.supports_every_sentence(self) -> Bool {
-  every id: Text {
-    if @sentences.row(id) is some(sentence) {
-      @right_verdict(sentence).allows(sentence.publication)
-    }
+// Whether that sentence needs no correcting.
+pub spec fn State.supports(self, id: Str) -> Bool {
+  if @sentences.row(id) is some(sentence) {
+    @right_verdict(sentence).allows(sentence.publication)
+  } else {
+    true
   }
+}
+
+pub spec fn State.supports_every_sentence(self) -> Bool {
+  every id: Text { @supports(id) }
 }
 
 // ## The history
