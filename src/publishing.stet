@@ -47,10 +47,10 @@ export mutation mark(
   permit(user, :sentences)
   saved = db.sentence(user, id)
   revision.check_unchanged(saved.revision)
-  if publication == saved.publication { return }
-
   marked = Sentence { ..saved, publication, revision: saved.revision + 1 }
   check_supported(db, user, marked)
+  if publication == saved.publication { return }
+
   db.put_sentence(id, marked)
   db.record(edit tx, sentences.event(db, user, action(publication), id, marked))
 }

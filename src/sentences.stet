@@ -181,13 +181,13 @@ export mutation reword(
   permit(user, :sentences)
   saved = db.sentence(user, id)
   wording = change.over(Wording(saved))
-  if wording == Wording(saved) { return wording }
-
   check_references(db, user, wording)
   Wording { text, plan_id, feature_ids } = wording
   reworded = Sentence { ..saved, text, plan_id, feature_ids, revision: saved.revision + 1 }
   advice = " To save this wording, take the sentence down first."
   publishing.check_supported(db, user, reworded, advice: advice)
+  if wording == Wording(saved) { return wording }
+
   db.put_sentence(id, reworded)
   db.record(edit tx, event(db, user, "reworded a sentence as", id, reworded))
   wording
