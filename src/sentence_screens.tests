@@ -1,6 +1,6 @@
 // Scenes of the screens for one sentence.
 import test_tabs { BrowserTab, css }
-import server/scenarios
+import server/scenarios { wait }
 import ./main { play }
 import ./team { Team }
 import ./sentences
@@ -103,6 +103,24 @@ test "of two people who reword a sentence at once, the second is asked what to k
     second.click("Save")
     expect second.has_text(css("form"), "This changed to “Always in sync.” while you were editing")
     expect team.sentence(id).wording.text == "Always in sync."
+  })
+}
+
+test "a draft that's published while it's being reworded stops the first save, and keeps the typing" {
+  play(() => {
+    team = Team()
+    id = team.write("In sync.", team.free, [team.sync])
+    tab = team.admin.open_tab("/sentences/{id}/reword")
+    tab.type("Sentence", "Half an idea")
+    team.mark(id, :plain)
+    wait(5s)
+    tab.click("Save")
+    expect team.sentence(id).wording.text == "In sync."
+    expect tab.has_text(css("form"), "has changed since")
+      and tab.has_text(css("hgroup"), "published")
+
+    tab.click("Save")
+    expect team.sentence(id).wording.text == "Half an idea"
   })
 }
 
