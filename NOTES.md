@@ -39,6 +39,7 @@ Who may see and do what:
 - A withdrawal doesn't take sentences down. They stay marked published, since they're still on the landing page.
 - A trial label that's no longer needed is pointed out, but isn't counted as something to correct.
 - The list to correct is shown in the app, and isn't mailed.
+- A rewording is stopped once if the sentence has been published, labeled or taken down since its form was opened.
 - A published sentence has to be taken down before it's deleted.
 - In the text that's copied for the landing page, a line break inside a sentence or a plan's name becomes a space.
 - Two plans, or two features, can't have names that differ only in case or in the spaces around them.

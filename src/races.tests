@@ -26,7 +26,8 @@ test "a published sentence can't come to rely on a feature as that's withdrawn" 
     team = Team()
     id = team.publish("In sync.", team.paid, [team.sync])
     typed = Wording { text: "Export it.", plan_id: team.paid, feature_ids: [team.export] }
-    rewording = Server.sentences.reword(id, Edit.of(team.sentence(id).wording, typed))
+    rewording =
+      Server.sentences.reword(id, Seen.of(:plain), Edit.of(team.sentence(id).wording, typed))
     withdrawal = Server.stages.confirm(previewed(team.eli, team.export, team.paid, :withdrawn), "")
     simulate(only: [], () => {
       is_reworded = first_wins(

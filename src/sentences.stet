@@ -145,11 +145,13 @@ export mutation add(user: User, edit db: State, edit tx: Tx, wording: Wording) -
   id
 }
 
+// `publication` is what the form showed, so that words meant for a draft don't end up published.
 export mutation reword(
   user: User,
   edit db: State,
   edit tx: Tx,
   id: Text,
+  publication: Seen<Publication>,
   change: Edit<Wording>,
 ) -> Wording {
   // It accepts just the wordings that it should. `over` fails if the form is out of date.
@@ -157,6 +159,7 @@ export mutation reword(
     succeeds
       == (roles.with_rank(user.role) is :marketer | :admin
         and (old db).sentence_row(id) is some(saved)
+        and saved.publication == publication.value
         and change.over(Wording(saved)) returns typed
         and typed.may_replace(saved, old db))
   }
@@ -180,6 +183,7 @@ export mutation reword(
 
   permit(user, :sentences)
   saved = db.sentence(user, id)
+  publication.check_unchanged(saved.publication)
   wording = change.over(Wording(saved))
   check_references(db, user, wording)
   Wording { text, plan_id, feature_ids } = wording

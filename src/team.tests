@@ -49,8 +49,9 @@ pub fn Team.write(self, text: Str, plan_id: Str, feature_ids: List<Text>) -> Tex
 pub fn Team.sentence(self, id: Str) -> ListedSentence { @mia.send(Server.sentences.one(id)) }
 
 pub fn Team.reword(self, id: Str, text: Str, plan_id: Str, feature_ids: List<Text>) {
-  change = Edit.of(@sentence(id).wording, Wording { text, plan_id, feature_ids })
-  _ = @mia.send(Server.sentences.reword(id, change))
+  shown = @sentence(id)
+  change = Edit.of(shown.wording, Wording { text, plan_id, feature_ids })
+  _ = @mia.send(Server.sentences.reword(id, Seen.of(shown.publication), change))
 }
 
 pub fn Team.mark(self, id: Str, publication: Publication) {

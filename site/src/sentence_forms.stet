@@ -1,4 +1,5 @@
 // The screens for entering a sentence and for rewording one. Both give the verdict as it's typed.
+import calls
 import editing { Draft }
 import router
 import text_search
@@ -36,6 +37,7 @@ view NewSentenceScreen() at "/sentences/new" in Shell {
 view RewordScreen(id: Text) at "/sentences/{id}/reword" in Shell {
   live choices = await Server.sentences.choices()
   live sentence = await Server.sentences.one(id)
+  live decision = calls.deciding_on(@sentence.publication)
   var draft = Draft.of(@sentence.wording)
 
   <Heading
@@ -54,7 +56,7 @@ view RewordScreen(id: Text) at "/sentences/{id}/reword" in Shell {
       edits={edit @draft}
       key={id}
       on.submit={
-        await Server.sentences.reword(id, form)
+        await Server.sentences.reword(id, @decision.seen, form)
         router.push("/sentences/{id}")
       }
     >
