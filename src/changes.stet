@@ -67,6 +67,10 @@ pub fn State.change_stage(edit self, tx: saved_state.Tx, change: StageChange, no
   }
 }
 
+pub fn State.insert_sentence(edit self, id: Str, take sentence: Sentence) {
+  @sentences.insert(id, sentence)
+}
+
 pub fn State.put_sentence(edit self, id: Str, take sentence: Sentence) {
   @sentences.put(id, sentence)
 }

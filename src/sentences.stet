@@ -140,7 +140,7 @@ export mutation add(user: User, edit db: State, edit tx: Tx, wording: Wording) -
   Wording { text, plan_id, feature_ids } = wording
   id = tx.new_id()
   sentence = Sentence { text, plan_id, feature_ids, author_id: user.id }
-  db.put_sentence(id, sentence)
+  db.insert_sentence(id, sentence)
   db.record(edit tx, event(db, user, "entered", id, sentence))
   id
 }

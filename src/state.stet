@@ -100,6 +100,16 @@ pub State is saved_state.Stored {
     )
     proved require kept_published
 
+    // A screen's buttons send the revision that it showed, so that nothing is published unread.
+    kept_revised = tx.keeps_rule(
+      "each change to a sentence raises its revision",
+      sentences.all_changes(before.sentences, (_, was, now) => {
+        (some(earlier), some(later)) = (was, now) else return true
+        later.revision > earlier.revision
+      }),
+    )
+    proved require kept_revised
+
     kept_history = tx.keeps_rule(
       "the history is only added to, in one's own name",
       history.all_changes(

@@ -17,6 +17,8 @@ fn in_sync() -> Sentence {
   Sentence { text: "Always in sync.", plan_id: "free", feature_ids: ["sync"], author_id: "mia" }
 }
 
+fn revised() -> Sentence { Sentence { ..in_sync(), revision: 2 } }
+
 fn status(stage: Stage) -> Status {
   Status { stage, note: "", user_id: "eli", at: Moment.epoch() }
 }
@@ -83,8 +85,8 @@ test "only a marketer or an admin can change a sentence" {
 
 test "a sentence's plan and features exist" {
   wrong = each(
-    Sentence { ..in_sync(), plan_id: "gone" },
-    Sentence { ..in_sync(), feature_ids: ["sync", "gone"] },
+    Sentence { ..revised(), plan_id: "gone" },
+    Sentence { ..revised(), feature_ids: ["sync", "gone"] },
   )
   expect stops(:admin, db => db.put_sentence("1", wrong)) == "a sentence's plan and features exist"
 }
@@ -98,7 +100,7 @@ test "what a sentence names isn't deleted" {
 fn stops_marking(stage: Stage, publication: Publication) -> Text? {
   stops(:admin, db => {
     db.statuses.put(("sync", "free"), status(stage))
-    db.put_sentence("1", Sentence { ..in_sync(), publication })
+    db.put_sentence("1", Sentence { ..revised(), publication })
   })
 }
 
@@ -107,6 +109,15 @@ test "a sentence is only published as far as its features support it" {
   expect stops_marking(:available, :plain) is none and stops_marking(:trial, :labeled) is none
   expect stops_marking(:trial, :plain) == rule
   expect stops_marking(each(:planned, :withdrawn), each(:plain, :labeled)) == rule
+}
+
+test "each change to a sentence raises its revision" {
+  revision = each(0, 1, 2)
+  expect stops(:marketer, db => db.put_sentence("1", Sentence {
+    ..in_sync(),
+    text: "New.",
+    revision,
+  })) == unless(revision == 2, "each change to a sentence raises its revision")
 }
 
 // Records a change to Sync, by someone who was shown these sentences.
@@ -159,7 +170,7 @@ test "a warning has to be new, and to name every sentence, even if a state is ju
 test "taking a sentence down in the same change doesn't spare the warning" {
   outcome = broken_rule(sample_state(publication: :plain), :admin, db => {
     db.statuses.put(("sync", "free"), status(:withdrawn))
-    db.put_sentence("1", in_sync())
+    db.put_sentence("1", revised())
     db.add_entry(:features, "sync")
     db.add_entry(:sentences, "1")
   })
@@ -209,8 +220,8 @@ table SampleEdit.subject(self) -> (Duty, Str) {
 fn State.make(edit self, change: SampleEdit) {
   match change {
     :add_sentence => @put_sentence("2", in_sync())
-    :reword => @put_sentence("1", Sentence { ..in_sync(), text: "Mostly in sync." })
-    :publish => @put_sentence("1", Sentence { ..in_sync(), publication: :plain })
+    :reword => @put_sentence("1", Sentence { ..revised(), text: "Mostly in sync." })
+    :publish => @put_sentence("1", Sentence { ..revised(), publication: :plain })
     :delete_sentence => @remove_sentence("1")
     :add_feature => @put_feature("export", Feature { name: "Export", description: "" })
     :rename_feature => @put_feature("spare", Feature { name: "Renamed", description: "" })
