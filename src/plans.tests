@@ -43,6 +43,15 @@ test "two plans can't have names that look alike" with scenarios, test_tabs {
   })
 }
 
+test "a second space in a plan's name doesn't make it another name" with scenarios {
+  play(() => {
+    admin = signed_in("admin")
+    _ = add_plan(admin, "Team Plus")
+    expect add_plan(admin, "Team  Plus") fails e
+      and e.message == "There's already one called Team Plus."
+  })
+}
+
 test "plans stay in the order that an admin puts them in" with scenarios {
   play(() => {
     admin = signed_in("admin")
