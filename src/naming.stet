@@ -5,10 +5,18 @@ import unicode
 // Refuses `name` for the row `id` if another has it. `rows` has each row's id and name.
 pub fn check_unused(name: Str, id: Str, rows: [(Text, Text)]) {
   for (other_id, other_name) in rows {
-    if other_id != id and unicode.name_key(other_name) == unicode.name_key(name) {
+    if other_id != id and look_alike(other_name, name) {
       fail calls.invalid("There's already one called {other_name}.", field: "name")
     }
   }
+}
+
+pub fn look_alike(one: Str, other: Str) -> Bool { as_read(one) == as_read(other) }
+
+// A browser draws any run of spaces or line breaks as one space, and some characters not at all.
+fn as_read(name: Str) -> Text {
+  visible = unicode.split_where(name, unicode.is_default_ignorable).join("")
+  unicode.name_key(unicode.words(visible).join(" "))
 }
 
 // What the history says about an edit, which is nothing unless it changed the name.
