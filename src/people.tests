@@ -1,5 +1,5 @@
 import test_tabs
-import server/scenarios { TestClient, anonymous, checkpoint }
+import server/scenarios { TestClient, anonymous, checkpoint, kill, start }
 import ./account { mailed_code, signed_in }
 import ./main { play }
 import ./people
@@ -61,5 +61,41 @@ test "an admin can disable another, even the first, but not themselves" with sce
     ann.send(Server.people.set_disabled(id_of(ann, "admin"), true))
     expect first.send(Server.people.list()) fails e and e.kind is :signed_out
     expect ann.send(Server.people.set_disabled(ann_id, true)) fails e and e.kind is :forbidden
+  })
+}
+
+test "nobody is invited under the name of someone else, even one who has left" with scenarios {
+  play(() => {
+    ((_, mia_id), admin) = (invited("mia", :marketer), signed_in("admin"))
+    admin.send(Server.people.set_disabled(mia_id, each(false, true)))
+    expect admin.send(
+      Server.people.invite(each("mia", "Mia "), "other@example.com", :marketer)
+    ) fails e and e.message == "There's already one called mia."
+    expect admin.send(Server.people.list()).size == 2
+  })
+}
+
+test "an invitation can be sent again under any free name, and its old one is then free"
+    with scenarios {
+  play(() => {
+    admin = signed_in("admin")
+    for name in ["Ann", "Ann", "Anne"] {
+      admin.send(Server.people.invite(name, "ann@example.com", :viewer))
+    }
+
+    admin.send(Server.people.invite("Ann", "other@example.com", :viewer))
+    expect admin.send(Server.people.list()).map(it => it.name) == ["Admin", "Anne", "Ann"]
+  })
+}
+
+test "each admin that the settings add has a name of their own" with scenarios {
+  play(() => {
+    for name in ["second", "third"] {
+      kill()
+      start(["ADMIN_EMAIL={name}@example.com"])
+    }
+
+    expect signed_in("third").send(Server.people.list()).map(it => it.name)
+      == ["Admin", "Admin 2", "Admin 3"]
   })
 }
