@@ -12,6 +12,7 @@ import server/store
 import ../share/readiness { Stage, Verdict }
 import ../share/roles { Duty, Role }
 import ../share/stage_change { StageChange }
+import ./naming
 import ./rows {
   Entry, EntryIndexes, Event, Feature, Note, Plan, Sentence, SentenceIndexes, Status, UserName,
 }
@@ -59,6 +60,18 @@ pub State is saved_state.Stored {
       only_own_name or tx.role >= Role.admin.rank(),
     )
     proved require kept_names
+
+    // The history shows who did something by their name alone.
+    kept_distinct = tx.keeps_rule(
+      "nobody is given a name that looks like someone else's",
+      names.all_changes(before.names, (member_id, _, now) => {
+        name = now else return true
+        names.all()
+          .to_list()
+          .all(((id, other)) => id == member_id or not naming.look_alike(other, name))
+      }),
+    )
+    proved require kept_distinct
 
     kept_plans = tx.keeps_rule(
       "only an admin can change the plans",

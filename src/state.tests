@@ -61,6 +61,19 @@ test "only an admin can set someone else's name" {
     == unless(role is :admin, "only an admin can set someone else's name")
 }
 
+test "nobody is given a name that looks like someone else's" {
+  rule = "nobody is given a name that looks like someone else's"
+  var before = sample_state()
+  before.names.put("bo", "Bo Li")
+  before.names.put("cy", "Cy")
+  expect broken_rule(before, :admin, db => db.names.put(each("ann", "cy"), "bo  li")) == rule
+  expect broken_rule(before, :admin, db => db.names.put("bo", "BO LI")) is none
+
+  // An earlier release let two people share a name, and that mustn't stop anything else.
+  before.names.put("di", "Cy")
+  expect broken_rule(before, :admin, db => db.names.put("ann", "Ann")) is none
+}
+
 test "only an admin can change the plans" {
   role = each(Role.all)
   expect stops(role, db => db.put_plan("team", Plan { name: "Team", price: "" }))
