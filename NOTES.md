@@ -42,6 +42,7 @@ Who may see and do what:
 - A rewording is stopped once if the sentence has been published, labeled or taken down since its form was opened.
 - A published sentence has to be taken down before it's deleted.
 - In the text that's copied for the landing page, a line break inside a sentence or a plan's name becomes a space.
-- Two plans, or two features, can't have names that differ only in case, in spacing or in invisible characters.
+- Two plans, two features or two people can't have names that differ only in case, in spacing or in invisible characters. Someone who has been disabled keeps theirs.
+- The admins that ADMIN_EMAIL adds are called Admin, Admin 2 and so on.
 - A sentence can have 280 characters, a plan's or a feature's name or a price 60, and a description or a note 300.
 - An admin can load the sample only into an empty register.

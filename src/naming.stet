@@ -1,9 +1,12 @@
-// People pick plans and features by name, so two of a kind mustn't look alike.
+// Plans, features and people are told apart by name, so two of a kind mustn't look alike.
 import calls
 import unicode
 
 // Refuses `name` for the row `id` if another has it. `rows` has each row's id and name.
 pub fn check_unused(name: Str, id: Str, rows: [(Text, Text)]) {
+  claim succeeds
+    == every (other_id, other) in rows { other_id == id or not look_alike(other, name) }
+
   for (other_id, other_name) in rows {
     if other_id != id and look_alike(other_name, name) {
       fail calls.invalid("There's already one called {other_name}.", field: "name")

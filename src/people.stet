@@ -11,6 +11,7 @@ import ./account
 import ./account_mail
 import ../share/roles
 import ../share/roles { Role }
+import ./naming
 import ./rows { UserName }
 import ./state { database, State }
 
@@ -22,8 +23,26 @@ pub fn add_first_admin() {
     "ADMIN_PASSWORD",
     database,
     Role.admin.rank(),
-    (draft, admin) => { draft.state.names.insert(admin.id, "Admin") },
+    (draft, admin) => {
+      draft.state.names.insert(admin.id, next_admin_name(draft.state))
+    },
   )
+}
+
+// Returns the first of "Admin", "Admin 2" and so on that nobody has.
+fn next_admin_name(db: State) -> UserName {
+  taken = all_names(db)
+  var name = "Admin", number = 1
+  while taken.any(((_, other)) => naming.look_alike(other, name)) {
+    number += 1
+    name = "Admin {number}"
+  }
+
+  name
+}
+
+fn all_names(db: State) -> List<(Text, Text)> {
+  db.names.all().to_list().map(((id, name)) => (id, Text(name)))
 }
 
 pub data Person {
@@ -65,6 +84,9 @@ Invitation is backend.Change {
     member = password_reset.invite(edit tx, @email, members.as_staff(staff), database)
     members.set_role(edit tx, member.id, @role.rank(), members.as_staff(staff), database)
     db.names.put(member.id, @name)
+
+    // A refusal undoes all of the above, and no mail is sent.
+    naming.check_unused(@name, member.id, all_names(db))
   }
 }
 

@@ -68,10 +68,13 @@ test "nobody is invited under the name of someone else, even one who has left" w
   play(() => {
     ((_, mia_id), admin) = (invited("mia", :marketer), signed_in("admin"))
     admin.send(Server.people.set_disabled(mia_id, each(false, true)))
+    since = checkpoint()
     expect admin.send(
       Server.people.invite(each("mia", "Mia "), "other@example.com", :marketer)
     ) fails e and e.message == "There's already one called mia."
     expect admin.send(Server.people.list()).size == 2
+    scenarios.wait(1m)
+    expect since.outgoing_calls("MAIL other@example.com").is_empty()
   })
 }
 
