@@ -132,6 +132,13 @@ pub State is saved_state.Stored {
     )
     proved require kept_history
 
+    // This isn't proved, since it rests on the sign-in, which keeps out anyone who's only invited.
+    authors_keep_names = names.all_changes(before.names, (member_id, was, _) => {
+      was is none or before.history.all().values().all(entry => entry.user_id != member_id)
+    })
+
+    tx.guard_rule("the author of an entry keeps their name", authors_keep_names)
+
     kept_recorded = tx.keeps_rule(
       "each change to a sentence, a feature or a plan is in the history",
       after.has_recorded_changes(before),

@@ -204,6 +204,18 @@ test "the history is only added to, in one's own name" {
   expect broken_rule(before, :admin, db => db.history.remove("by ann")) == rule
 }
 
+test "the author of an entry keeps their name" {
+  rule = "the author of an entry keeps their name"
+  var before = sample_state()
+  before.names.put("ann", "Ann")
+  before.names.put("bo", "Bo")
+  before.add_entry(:plans, "free")
+  expect broken_rule(before, each(Role.all), db => db.names.put("ann", "Cy")) == rule
+  expect broken_rule(before, :admin, db => db.names.remove("ann")) == rule
+  expect broken_rule(before, :admin, db => db.names.put("bo", "Cy")) is none
+  expect broken_rule(before, :admin, db => db.names.remove("bo")) is none
+}
+
 type SampleEdit =
   | add_sentence
   | reword
