@@ -55,6 +55,7 @@ fn listed(db: State, user: User, id: Str) -> ListedFeature {
 // Gives the features in the order of their names.
 export query list(user: User, db: State) -> List<ListedFeature> {
   claim succeeds and every feature in result { feature.has_right_stages(db) }
+  claim succeeds and is_permutation(result.map(it => it.id), db.feature_rows().map(((id, _)) => id))
 
   features = db.all_features(user).map(((id, _)) => listed(db, user, id))
   features.sorted_by(feature => unicode.name_key(feature.details.name))

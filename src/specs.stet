@@ -7,6 +7,7 @@ pub spec fn State.sentence_rows(self) -> [(Text, Sentence)] { @sentences.entries
 pub spec fn State.sentence_row(self, id: Str) -> Sentence? { @sentences.row(id) }
 pub spec fn State.plan_rows(self) -> [(Text, Plan)] { @plans.entries() }
 pub spec fn State.plan_row(self, id: Str) -> Plan? { @plans.row(id) }
+pub spec fn State.feature_rows(self) -> [(Text, Feature)] { @features.entries() }
 pub spec fn State.feature_row(self, id: Str) -> Feature? { @features.row(id) }
 
 pub spec fn State.stage_in_rows(self, feature_id: Str, plan_id: Str) -> Stage {
