@@ -1,6 +1,8 @@
 // Scenes of the screens for one sentence.
+import calls { Seen }
 import test_tabs { BrowserTab, css }
 import server/scenarios { wait }
+import ./features
 import ./main { play }
 import ./team { Team }
 import ./sentences
@@ -70,6 +72,28 @@ test "the form gives the verdict while a marketer fills it in" {
     tab.click("Save draft")
     expect tab.is_visible("About the Free plan. Entered by mia.")
     expect tab.texts(css(".reliances a")) == ["Search", "Sync"]
+  })
+}
+
+fn delete_feature(team: Team, id: Str) {
+  team.eli.send(Server.features.delete(Seen.of(team.eli.send(Server.features.one(id)))))
+}
+
+test "a chosen feature that's deleted doesn't turn the answer to yes, and can be removed" {
+  play(() => {
+    team = Team()
+    tab = team.mia.open_tab("/sentences/new")
+    tab.type("Sentence", "Find it anywhere.")
+    tab.type("The plan that it describes", "Free")
+    for name in ["Sync", "Search"] { pick_feature(tab, name) }
+    delete_feature(team, team.search)
+    wait(5s)
+    expect tab.texts(css(".answer strong, .answer p"))
+      == ["No", "A feature that it relies on has been deleted."]
+
+    tab.click("Remove: Deleted feature")
+    tab.click("Save draft")
+    expect tab.texts(css(".reliances a")) == ["Sync"]
   })
 }
 
