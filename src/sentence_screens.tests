@@ -75,6 +75,9 @@ test "the form gives the verdict while a marketer fills it in" {
   })
 }
 
+// What becomes of a feature while a form is open.
+type Fate = left_out | chosen | deleted
+
 fn delete_feature(team: Team, id: Str) {
   team.eli.send(Server.features.delete(Seen.of(team.eli.send(Server.features.one(id)))))
 }
@@ -94,6 +97,34 @@ test "a chosen feature that's deleted doesn't turn the answer to yes, and can be
     tab.click("Remove: Deleted feature")
     tab.click("Save draft")
     expect tab.texts(css(".reliances a")) == ["Sync"]
+  })
+}
+
+test "each form shows every feature that's chosen, and says yes only if all of them are available" {
+  set_time_limit(2m)
+  play(() => {
+    team = Team()
+    rewording = "/sentences/{team.write("In sync.", team.paid, [team.sync])}/reword"
+    is_new = each(true, false)
+    tab = team.mia.open_tab(if is_new { "/sentences/new" } else { rewording })
+    tab.type("The plan that it describes", "Paid")
+    if is_new { pick_feature(tab, "Sync") }
+
+    // On Paid, Export is available and Search is in trial.
+    (export, search) = (each(Fate.all), each(Fate.all))
+    others = [("Export", team.export, export), ("Search", team.search, search)]
+    for (name, _, fate) in others {
+      if fate is not :left_out { pick_feature(tab, name) }
+    }
+
+    for (_, id, fate) in others {
+      if fate is :deleted { delete_feature(team, id) }
+    }
+
+    wait(5s)
+    expect tab.count(css(".chip")) == 1 + [export, search].count(it => it is not :left_out)
+    expect tab.is_visible("Yes") == (export is not :deleted and search is :left_out)
+    if [export, search].has(:deleted) { expect not tab.is_visible("True") }
   })
 }
 
