@@ -71,6 +71,13 @@ fn chosen_features(draft: Draft<Wording>, choices: Choices) -> List<ListedFeatur
   choices.features.filter(feature => draft.feature_ids.any(id => id.value() == feature.id))
 }
 
+// A feature can be deleted after it's chosen. It stays in the draft until the marketer removes it.
+fn deleted_ids(draft: Draft<Wording>, choices: Choices) -> List<Text> {
+  draft.feature_ids
+    .map(id => Text(id.text()))
+    .filter(id => not choices.features.any(it => it.id == id))
+}
+
 view WordingFields(edit draft: Draft<Wording>, choices: Choices) {
   <div>
     <label>
@@ -103,6 +110,8 @@ fn as_option(feature: ListedFeature) -> Option {
 view FeaturePicker(edit draft: Draft<Wording>, choices: Choices) {
   var typed = ""
   live matches = choices.features.filter(it => text_search.contains(it.details.name, @typed))
+  live chips = chosen_features(@draft, choices).map(as_option)
+    + deleted_ids(@draft, choices).map(id => Option { value: id, label: "Deleted feature" })
 
   fn choose(options: [Option]) {
     @draft.feature_ids.clear()
@@ -115,7 +124,7 @@ view FeaturePicker(edit draft: Draft<Wording>, choices: Choices) {
       id="relied-on"
       placeholder="Add a feature"
       form-part={edit @draft.feature_ids}
-      chosen={chosen_features(@draft, choices).map(as_option)}
+      chosen={@chips}
       options={@matches.map(as_option)}
       on.search={@typed = value}
       on.change={choose(value)}
@@ -134,7 +143,9 @@ view LiveAnswer(draft: Draft<Wording>, choices: Choices) {
   live relied_on = chosen_features(draft, choices)
 
   <aside class="stack">
-    if choices.plans.first_where(it => it.id == draft.plan_id.text()) is some(plan)
+    if not deleted_ids(draft, choices).is_empty() {
+      <Answer verdict={:unsupported} reason="A feature that it relies on has been deleted."/>
+    } else if choices.plans.first_where(it => it.id == draft.plan_id.text()) is some(plan)
         and not @relied_on.is_empty() {
       stages = stages_on(plan.id, @relied_on)
       <Answer
