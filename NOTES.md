@@ -5,6 +5,9 @@
 - **Who keeps the price plans?** Only an admin. A marketer who could rename plans could swap two names, and so change which features each seems to have.
 - **What is the state of a feature that a plan will never get?** The brief has four states, so it stays "planned", and a sentence that relies on it there is unsupported.
 - **May a sentence that needs a trial label be published?** Yes, but only with the label.
+- **May a marketer clear a correction by changing only a sentence's features or plan?** Today they may, since they might have named the wrong ones. But "Export it." then stays published as true once Export is withdrawn and dropped from it, and only the history shows that. The alternative is to make them take it down first, or to have an engineer agree.
+- **Should renaming a plan or a feature, or changing a price, be previewed?** Today it isn't, and no verdict changes. So "for free" stays true when the Free plan gets a price, and the history says only that the plan was edited. The alternative is to show the published sentences first, or put them on the marketers' list.
+- **Should the text for the landing page name a plan that has nothing published?** Today it names every plan, including one that hasn't been announced. The alternative is to leave those out.
 
 ## Rules that must always hold
 Who may see and do what:
@@ -21,12 +24,12 @@ Who may see and do what:
 2. A marketer can't change a feature or its state.
 3. An unsupported sentence can't be marked published, even from a screen that still shows it as true.
 4. A sentence that relies on a feature in trial can't be marked published without a trial label.
-5. Rewording a published sentence is no way around rules 3 and 4.
+5. Rewording a published sentence is no way around rules 3 and 4. It's judged by the plan and the features that it then names.
 6. Nobody withdraws a feature without being shown every published sentence that would stop being true.
 7. A published sentence that promises too much is on the marketers' list until it's corrected or comes true again.
 8. A sentence always names a plan that exists, and at least one feature, each of which exists.
 9. Nobody outside the team learns anything about what's in the register.
-10. Nobody can edit the history, or add to it in someone else's name.
+10. Nobody can edit the history, rename the author of an entry, or add to it in someone else's name.
 11. The history has each change to a sentence, a feature or a plan, apart from the plans' order.
 12. The text that's copied for the landing page has each published sentence under its plan, unless it's unsupported. It has no draft, and adds any trial label that's missing. That holds even from a screen that's out of date.
 
@@ -40,6 +43,8 @@ Who may see and do what:
 - A trial label that's no longer needed is pointed out, but isn't counted as something to correct.
 - The list to correct is shown in the app, and isn't mailed.
 - A rewording is stopped once if the sentence has been published, labeled or taken down since its form was opened.
+- If a feature is deleted after it's been chosen in a sentence's form, the answer is No until the marketer removes it.
+- If a browser won't copy the text for the landing page, it's shown to be copied by hand.
 - A published sentence has to be taken down before it's deleted.
 - In the text that's copied for the landing page, a line break inside a sentence or a plan's name becomes a space.
 - Two plans, two features or two people can't have names that differ only in case, in spacing or in invisible characters. Someone who has been disabled keeps theirs.
