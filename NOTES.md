@@ -1,10 +1,6 @@
 # Notes
 
 ## Open questions
-- **May an admin do a marketer's and an engineer's work?** The brief has no admin. Here they may, since a startup's founder often does both. Nobody else has both jobs.
-- **Who keeps the price plans?** Only an admin. A marketer who could rename plans could swap two names, and so change which features each seems to have.
-- **What is the state of a feature that a plan will never get?** The brief has four states, so it stays "planned", and a sentence that relies on it there is unsupported.
-- **May a sentence that needs a trial label be published?** Yes, but only with the label.
 - **May a marketer clear a correction by changing only a sentence's features or plan?** Today they may, since they might have named the wrong ones. But "Export it." then stays published as true once Export is withdrawn and dropped from it, and only the history shows that. The alternative is to make them take it down first, or to have an engineer agree.
 - **Should renaming a plan or a feature, or changing a price, be previewed?** Today it isn't, and no verdict changes. So "for free" stays true when the Free plan gets a price, and the history says only that the plan was edited. The alternative is to show the published sentences first, or put them on the marketers' list.
 - **Should the text for the landing page name a plan that has nothing published?** Today it names every plan, including one that hasn't been announced. The alternative is to leave those out.
@@ -20,10 +16,12 @@ Who may see and do what:
 | An engineer | yes | no | yes | no |
 | An admin | yes | yes | yes | yes |
 
+So only an admin does both a marketer's and an engineer's work, and only an admin keeps the price plans.
+
 1. A sentence is only as ready as its least ready feature on the plan that it names. It's true if they're all available, unsupported if any is planned or withdrawn, and otherwise needs a trial label.
 2. A marketer can't change a feature or its state.
 3. An unsupported sentence can't be marked published, even from a screen that still shows it as true.
-4. A sentence that relies on a feature in trial can't be marked published without a trial label.
+4. A sentence that needs a trial label can be marked published, but only with the label.
 5. Rewording a published sentence is no way around rules 3 and 4. It's judged by the plan and the features that it then names.
 6. Nobody withdraws a feature without being shown every published sentence that would stop being true.
 7. A published sentence that promises too much is on the marketers' list until it's corrected or comes true again.
@@ -37,6 +35,7 @@ Who may see and do what:
 - Nobody joins by themselves. An admin invites each person, with one role.
 - Any marketer can change any sentence, and any engineer any feature.
 - A new feature starts as planned on every plan, and so does every feature on a new plan.
+- A feature that a plan will never get stays planned on it, so a sentence that relies on it there is unsupported.
 - A feature can go from any state to any other. Every such change is previewed, and not only a withdrawal.
 - A confirmation is refused if its preview has gone out of date, and the engineer is shown the new one.
 - A withdrawal doesn't take sentences down. They stay marked published, since they're still on the landing page.
