@@ -3,7 +3,9 @@ import calls { Edit, Seen }
 import server/scenarios { TestClient }
 import ../share/readiness { Publication }
 import ./account { signed_in }
+import ./corrections
 import ./features { add_feature }
+import ./history { ListedEntry }
 import ./people { invited }
 import ./plans { add_plan }
 import ./publishing
@@ -69,4 +71,12 @@ pub fn Team.publish(
   id = @write(text, plan_id, feature_ids)
   @mark(id, publication)
   id
+}
+
+// The latest entries in the history, newest first.
+pub fn Team.entries(self) -> List<ListedEntry> { @mia.send(Server.history.page("", "")).entries }
+
+// The ids of the sentences to correct.
+pub fn Team.to_correct(self) -> List<Text> {
+  @mia.send(Server.corrections.list()).overpromising.map(it => it.id)
 }
