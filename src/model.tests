@@ -16,9 +16,11 @@ type Plan = free | paid
 type Feature = sync | export | search
 type Slot = Int where 0 <= it < 4  // This picks a sentence, so that steps often meet on one.
 
+type Retyping = untouched | shouted | new_words
+
 type Step =
   | write(Plan, Feature, Feature)
-  | reword(Slot, Plan, Feature, Feature)
+  | reword(Slot, Retyping, Plan, Feature, Feature)
   | mark(Slot, Publication)
   | delete(Slot)
   | set_stage(Feature, Plan, Plan, Stage)
@@ -79,12 +81,29 @@ fn Model.write(edit self, team: Team, plan: Plan, features: List<Feature>) {
   @entry_count += 1
 }
 
-fn Model.reword(edit self, team: Team, at: Int, plan: Plan, features: List<Feature>) {
-  new = Promise { ..@promises[at], text: "Reworded {@entry_count}", plan, features }
+fn Model.reword(
+  edit self,
+  team: Team,
+  at: Int,
+  retyping: Retyping,
+  plan: Plan,
+  features: List<Feature>,
+) {
+  was = copy @promises[at]
+  text = match retyping {
+    :untouched => was.text
+    :shouted => "{was.text.upper_ascii()} "
+    :new_words => "Reworded {@entry_count}"
+  }
+
+  new = Promise { ..was, text, plan, features }
+  drops_quietly = was.publication is not :draft
+    and retyping is not :new_words
+    and was.features.any(it => not features.has(it))
   is_refused =
     team.reword(new.id, new.text, plan_id(team, plan), feature_ids(team, features)) fails _
-  expect is_refused == @says_too_much(new)
-  if is_refused { return }
+  expect is_refused == (drops_quietly or @says_too_much(new))
+  if is_refused or new == was { return }
 
   @promises[at] = new
   @entry_count += 1
@@ -138,8 +157,8 @@ fn Model.take_step(edit self, team: Team, step: Step) {
   count = @promises.size
   match step {
     :write(plan, first, second) => @write(team, plan, one_or_two(first, second))
-    :reword(slot, plan, first, second) => if count > 0 {
-      @reword(team, slot % count, plan, one_or_two(first, second))
+    :reword(slot, retyping, plan, first, second) => if count > 0 {
+      @reword(team, slot % count, retyping, plan, one_or_two(first, second))
     }
     :mark(slot, publication) => if count > 0 { @mark(team, slot % count, publication) }
     :delete(slot) => if count > 0 { @delete(team, slot % count) }

@@ -41,3 +41,25 @@ test "only a name that reads the same is taken" (
 }
 
 expect not is_refused("to go", "togo") and not is_refused("cafe", "café")
+
+test "a sentence's words are the same just if they have the same letters" (
+  words: List<Word>,
+  others: List<Word>,
+  first: Spelling,
+  second: Spelling,
+) {
+  expect are_same_words(first.write(words), second.write(words))
+  expect are_same_words(first.write(words), second.write(others))
+    == (words.map(it => it.name).join("") == others.map(it => it.name).join(""))
+}
+
+test "nothing blank makes new words, wherever it's put" {
+  words = "Export it."
+  for blank in gaps + unseen + ["\u{7}", "\u{7f}", "\u{2800}", "\u{3164}"] {
+    for at in 0..=words.size {
+      expect are_same_words(words, "{words.first_bytes(at)}{blank}{words.bytes[at..].utf8_lossy()}")
+    }
+  }
+}
+
+expect not are_same_words("Export it.", "Export it!") and not are_same_words("For $5.", "For $6.")

@@ -104,6 +104,18 @@ pub State is saved_state.Stored {
       tx.keeps_rule("a sentence is only published as far as its features support it", is_supported)
     proved require kept_supported
 
+    // Otherwise dropping a withdrawn feature would clear a correction, and leave the promise.
+    kept_reliances = tx.keeps_rule(
+      "a published sentence doesn't lose a feature while its words stay the same",
+      sentences.all_changes(before.sentences, (_, was, now) => {
+        (some(earlier), some(later)) = (was, now) else return true
+        earlier.publication is :draft
+          or earlier.feature_ids.all(id => later.feature_ids.has(id))
+          or not naming.are_same_words(earlier.text, later.text)
+      }),
+    )
+    proved require kept_reliances
+
     kept_published = tx.keeps_rule(
       "a published sentence isn't deleted",
       sentences.all_changes(

@@ -124,6 +124,24 @@ test "a sentence is only published as far as its features support it" {
   expect stops_marking(each(:planned, :withdrawn), each(:plain, :labeled)) == rule
 }
 
+test "a published sentence doesn't lose a feature while its words stay the same" {
+  rule = "a published sentence doesn't lose a feature while its words stay the same"
+  (publication, text) = (each(Publication.all), each("Always in sync.", "ALWAYS in  sync.", "New."))
+  var before = sample_state(publication: publication)
+  before.put_feature("export", Feature { name: "Export", description: "" })
+  before.statuses.put(("export", "free"), status(:available))
+  choices: List<List<Text>> = [["sync"], ["export", "sync"], ["export"]]
+  for feature_ids in choices {
+    outcome = broken_rule(before, :admin, db => {
+      db.put_sentence("1", Sentence { ..revised(), text, feature_ids, publication })
+      db.add_entry(:sentences, "1")
+    })
+
+    expect outcome
+      == unless(publication is :draft or text == "New." or feature_ids.has("sync"), rule)
+  }
+}
+
 test "each change to a sentence raises its revision" {
   revision = each(0, 1, 2)
   expect stops(:marketer, db => db.put_sentence("1", Sentence {
