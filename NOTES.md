@@ -1,7 +1,6 @@
 # Notes
 
 ## Open questions
-- **May a marketer clear a correction by changing only a sentence's features or plan?** Today they may, since they might have named the wrong ones. But "Export it." then stays published as true once Export is withdrawn and dropped from it, and only the history shows that. The alternative is to make them take it down first, or to have an engineer agree.
 - **Should renaming a plan or a feature, or changing a price, be previewed?** Today it isn't, and no verdict changes. So "for free" stays true when the Free plan gets a price, and the history says only that the plan was edited. The alternative is to show the published sentences first, or put them on the marketers' list.
 - **Should the text for the landing page name a plan that has nothing published?** Today it names every plan, including one that hasn't been announced. The alternative is to leave those out.
 
@@ -30,6 +29,7 @@ So only an admin does both a marketer's and an engineer's work, and only an admi
 10. Nobody can edit the history, rename the author of an entry, or add to it in someone else's name.
 11. The history has each change to a sentence, a feature or a plan, apart from the plans' order.
 12. The text that's copied for the landing page has each published sentence under its plan, unless it's unsupported. It has no draft, and adds any trial label that's missing. That holds even from a screen that's out of date.
+13. A published sentence never loses a feature while its words stay the same, whatever that feature's state and whoever saves. Words that differ only in case, in spacing or in invisible characters are the same.
 
 ## Other rules
 - Nobody joins by themselves. An admin invites each person, with one role.
@@ -41,6 +41,8 @@ So only an admin does both a marketer's and an engineer's work, and only an admi
 - A withdrawal doesn't take sentences down. They stay marked published, since they're still on the landing page.
 - A trial label that's no longer needed is pointed out, but isn't counted as something to correct.
 - The list to correct is shown in the app, and isn't mailed.
+- In a sentence's words no space counts at all, so "Export it ." and "Exportit." are the same words as "Export it.".
+- A rewording that's refused for dropping features names them, and so does the history's entry for one that's saved.
 - A rewording is stopped once if the sentence has been published, labeled or taken down since its form was opened.
 - If a feature is deleted after it's been chosen in a sentence's form, the answer is No until the marketer removes it.
 - If a browser won't copy the text for the landing page, it's shown to be copied by hand.

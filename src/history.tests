@@ -10,19 +10,19 @@ import ./team { Team }
 
 with scenarios, test_tabs
 
-test "a sentence's history shows a feature that was quietly dropped from it" {
+test "a sentence's history shows a feature that was dropped from it" {
   play(() => {
     team = Team()
     id = team.publish("Export it.", team.paid, [team.export, team.sync])
     _ = team.write("Another.", team.free, [team.sync])
-    team.reword(id, "Export it.", team.paid, [team.sync])
+    team.reword(id, "Sync it.", team.paid, [team.sync])
     team.mark(id, :draft)
     tab = team.eli.open_tab("/sentences/{id}")
     expect tab.texts(css(".history p")) == [
-      "mia took down “Export it.”",
+      "mia took down “Sync it.”",
       "On Paid, relying on Sync.",
-      "mia reworded a sentence as “Export it.”",
-      "On Paid, relying on Sync.",
+      "mia reworded a sentence as “Sync it.”",
+      "On Paid, relying on Sync. Dropped Export.",
       "mia published “Export it.”",
       "On Paid, relying on Export, Sync.",
       "mia entered “Export it.”",

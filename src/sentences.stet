@@ -7,6 +7,7 @@ import ../share/reasons
 import ../share/roles
 import ./account
 import ./features { ListedFeature, SetBy }
+import ./naming
 import ./plans { ListedPlan }
 import ./publishing
 import ./rows { Event, FeatureIds, Sentence, Words }
@@ -60,7 +61,10 @@ spec fn Wording.fits(self, db: State) -> Bool {
 
 spec fn Wording.may_replace(self, saved: Sentence, db: State) -> Bool {
   reworded = Sentence { ..saved, plan_id: @plan_id, feature_ids: @feature_ids }
-  @fits(db) and db.right_verdict(reworded).allows(saved.publication)
+  may_drop = saved.publication is :draft or not naming.are_same_words(saved.text, @text)
+  @fits(db)
+    and db.right_verdict(reworded).allows(saved.publication)
+    and (may_drop or every id in saved.feature_ids { @feature_ids.has(id) })
 }
 
 // Whether `listing` shows just these rows, in the same order.
@@ -188,13 +192,25 @@ export mutation reword(
   check_references(db, user, wording)
   Wording { text, plan_id, feature_ids } = wording
   reworded = Sentence { ..saved, text, plan_id, feature_ids, revision: saved.revision + 1 }
+  dropped = dropped_names(db, user, saved, reworded)
+  if not dropped.is_empty() and saved.publication is not :draft and naming.are_same_words(saved.text, text) {
+    fail calls.invalid(
+      "A published sentence can't drop {dropped.join(" and ")} and keep its words. Change the words, or take the sentence down first."
+    )
+  }
+
   advice = " To save this wording, take the sentence down first."
   publishing.check_supported(db, user, reworded, advice: advice)
   if wording == Wording(saved) { return wording }
 
   db.put_sentence(id, reworded)
-  db.record(edit tx, event(db, user, "reworded a sentence as", id, reworded))
+  db.record(edit tx, event(db, user, "reworded a sentence as", id, reworded, dropped: dropped))
   wording
+}
+
+fn dropped_names(db: State, user: User, saved: Sentence, reworded: Sentence) -> List<Text> {
+  dropped_ids = saved.feature_ids.filter(id => not reworded.feature_ids.has(id))
+  dropped_ids.map(id => Text(db.feature(user, id).name))
 }
 
 export mutation delete(user: User, edit db: State, edit tx: Tx, id: Text, revision: Seen<Int>) {
@@ -211,11 +227,12 @@ export mutation delete(user: User, edit db: State, edit tx: Tx, id: Text, revisi
   db.record(edit tx, event(db, user, "deleted", id, saved))
 }
 
-pub fn event(db: State, user: User, action: Str, id: Str, sentence: Sentence) -> Event {
+pub fn event(db: State, user: User, action: Str, id: Str, sentence: Sentence, dropped: [Text] = []) -> Event {
   claim if db.has_rows_for(sentence.plan_id, sentence.feature_ids) { succeeds }
 
   names = sentence.feature_ids.map(feature_id => Text(db.feature(user, feature_id).name))
-  detail = "On {db.plan(user, sentence.plan_id).name}, relying on {names.join(", ")}."
+  var detail = "On {db.plan(user, sentence.plan_id).name}, relying on {names.join(", ")}."
+  if not dropped.is_empty() { detail.add(" Dropped {dropped.join(", ")}.") }
   Event { area: :sentences, subject_id: id, action, subject: "“{sentence.text}”", detail }
 }
 
