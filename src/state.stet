@@ -162,6 +162,17 @@ pub State is saved_state.Stored {
       after.has_warned_of_all_weakened(before),
     )
     proved require kept_warned
+
+    kept_shown = tx.keeps_rule(
+      "a plan is only renamed or repriced by someone who was shown what's published on it",
+      plans.all_changes(before.plans, (id, was, now) => {
+        was is none
+          or now is none
+          or is_same_plan(was, now)
+          or after.has_shown_published(before, id)
+      }),
+    )
+    proved require kept_shown
   }
 
   // These also run on all the saved rows when a new build starts.
@@ -211,6 +222,16 @@ fn State.has_warned_of_all_weakened(self, before: State) -> Bool {
   ids = weakened.map(((id, _)) => id)
   prove ids == @weakened_since(before)
   ids.is_empty() or @has_added(before, entry => entry.warned_of == ids)
+}
+
+// Whether a new entry about this plan warned of just the sentences that were published on it.
+fn State.has_shown_published(self, before: State, plan_id: Str) -> Bool {
+  ids = before.sentences.all()
+    .to_list()
+    .filter(((_, sentence)) => sentence.plan_id == plan_id and sentence.publication is not :draft)
+    .map(((id, _)) => id)
+  ids.is_empty()
+    or @has_added(before, entry => entry.event.subject_id == plan_id and entry.warned_of == ids)
 }
 
 // Whether each row that has changed since `before` has a new entry in the history.

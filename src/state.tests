@@ -209,6 +209,28 @@ test "taking a sentence down in the same change doesn't spare the warning" {
   expect outcome == warning_rule
 }
 
+const shown_rule =
+  "a plan is only renamed or repriced by someone who was shown what's published on it"
+
+test "a plan's new name or price needs a new warning, of just what's published on it" {
+  var before = sample_state(publication: :plain)
+  before.put_plan("team", Plan { name: "Team", price: "" })
+  before.put_sentence("2", Sentence { ..in_sync(), publication: :labeled })
+  before.put_sentence("3", in_sync())
+  before.put_sentence("4", Sentence { ..in_sync(), plan_id: "team", publication: :plain })
+  before.history.put("earlier", Entry { ..entry_about(:plans, "free"), warned_of: ["1", "2"] })
+  plan = each(Plan { name: "Starter", price: "" }, Plan { name: "Free", price: "$5" })
+  warnings: List<List<Text>> = [[], ["1"], ["2"], ["1", "2"], ["1", "2", "3"], ["1", "2", "4"]]
+  for warned_of in warnings {
+    outcome = broken_rule(before, :admin, db => {
+      db.put_plan("free", plan)
+      db.history.put("new", Entry { ..entry_about(:plans, "free"), warned_of })
+    })
+
+    expect outcome == unless(warned_of == ["1", "2"], shown_rule)
+  }
+}
+
 test "the history is only added to, in one's own name" {
   rule = "the history is only added to, in one's own name"
   own = entry_about(:plans, "free")
@@ -304,5 +326,6 @@ test "each change needs a new entry in the history, about what was changed" {
 
 test "the plans' order isn't in the history" {
   moved = Plan { name: "Free", price: "", position: 3 }
-  expect broken_rule(sample_state(), :admin, db => db.put_plan("free", moved)) is none
+  before = sample_state(publication: each(Publication.all))
+  expect broken_rule(before, :admin, db => db.put_plan("free", moved)) is none
 }
