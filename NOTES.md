@@ -1,7 +1,6 @@
 # Notes
 
 ## Open questions
-- **Should renaming a plan or a feature, or changing a price, be previewed?** Today it isn't, and no verdict changes. So "for free" stays true when the Free plan gets a price, and the history says only that the plan was edited. The alternative is to show the published sentences first, or put them on the marketers' list.
 - **Should the text for the landing page name a plan that has nothing published?** Today it names every plan, including one that hasn't been announced. The alternative is to leave those out.
 
 ## Rules that must always hold
@@ -30,6 +29,7 @@ So only an admin does both a marketer's and an engineer's work, and only an admi
 11. The history has each change to a sentence, a feature or a plan, apart from the plans' order.
 12. The text that's copied for the landing page has each published sentence under its plan, unless it's unsupported. It has no draft, and adds any trial label that's missing. That holds even from a screen that's out of date.
 13. A published sentence never loses a feature while its words stay the same, whatever that feature's state and whoever saves. Words that differ only in case, in spacing or in invisible characters are the same.
+14. Nobody changes a plan's name or price without being shown every sentence that's published on it, even from a screen that's out of date.
 
 ## Other rules
 - Nobody joins by themselves. An admin invites each person, with one role.
@@ -38,6 +38,9 @@ So only an admin does both a marketer's and an engineer's work, and only an admi
 - A feature that a plan will never get stays planned on it, so a sentence that relies on it there is unsupported.
 - A feature can go from any state to any other. Every such change is previewed, and not only a withdrawal.
 - A confirmation is refused if its preview has gone out of date, and the engineer is shown the new one.
+- A plan's form lists what's published on it, so saving takes no extra step. A new name or price is refused if those sentences or their words have changed, and the admin is shown the new list. A change of label or of features doesn't count.
+- The history gives a plan's old and new price, or says that there was or is none. A blank price is none.
+- A plan's new name or price changes no verdict, and puts nothing on the list to correct. Renaming a feature has no preview.
 - A withdrawal doesn't take sentences down. They stay marked published, since they're still on the landing page.
 - A trial label that's no longer needed is pointed out, but isn't counted as something to correct.
 - The list to correct is shown in the app, and isn't mailed.

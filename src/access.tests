@@ -76,8 +76,8 @@ const open_to_visitors = """
 // Each role is refused all but what's listed for it, so a route that's added later is tested too.
 const all_but_reading = """
   /_calls/* except {open_to_visitors} /_calls/account/*
-  /_calls/plans/list /_calls/features/list /_calls/features/one /_calls/stages/preview
-  /_calls/sentences/list /_calls/sentences/one /_calls/corrections/*
+  /_calls/plans/list /_calls/plans/published /_calls/features/list /_calls/features/one
+  /_calls/stages/preview /_calls/sentences/list /_calls/sentences/one /_calls/corrections/*
   /_calls/publishing/supported_text /_calls/history/page
   """
 

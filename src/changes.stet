@@ -1,6 +1,8 @@
 // The only ways to edit the register's tables. `State.rules` checks whatever they do.
 part of state
 
+pub fn State.insert_plan(edit self, id: Str, take plan: Plan) { @plans.insert(id, plan) }
+
 pub fn State.put_plan(edit self, id: Str, take plan: Plan) { @plans.put(id, plan) }
 
 pub fn State.arrange_plans(edit self, user: User, order: [Text]) {
@@ -81,7 +83,7 @@ pub fn State.record(edit self, edit tx: saved_state.Tx, take event: Event) {
   @history.insert(tx.new_id(), Entry { user_id: tx.user_id, at: tx.now, event })
 }
 
-// This vouches that the user has seen these sentences, so main.stet lets only `confirm` call it.
+// This vouches that the user has seen these sentences, so main.stet limits who may call it.
 pub fn State.record_confirmation(
   edit self,
   edit tx: saved_state.Tx,

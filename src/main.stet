@@ -13,15 +13,16 @@ import server/earlier_pages
 import server/http
 import server/saved_state
 import ./people
+import ./plans
 import ./routes
 import ./sample
 import ./stages
 import ./state { database }
 
-// `State.rules` only lets a published sentence be weakened if the history says that the user was
-// warned. Only a confirmation can say so, and its preview has to come from the browser. The sample
-// confirms its own, but it starts with no sentences.
-claim never uses state.State.record_confirmation except [stages.confirm]
+// `State.rules` only lets a published sentence be weakened, or its plan be renamed or repriced, if
+// the history says that the user was warned. Only these two can say so, and what they were shown has
+// to come from the browser. The sample confirms its own previews, but it starts with no sentences.
+claim never uses state.State.record_confirmation except [stages.confirm, plans.update]
 claim never uses calls.Seen.of except [sample.load]
 
 fn main() {

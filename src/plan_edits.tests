@@ -1,10 +1,11 @@
 // An admin sees what's published on a plan before they change its name or its price.
+import calls { Edit, Seen }
 import test_tabs { BrowserTab, css }
 import server/scenarios
 import ./launch { Launch }
 import ./main { play }
 import ./team { Team }
-import ./plans
+import ./plans { PlanDetails }
 import ./sentences
 
 with scenarios, test_tabs
@@ -59,16 +60,99 @@ test "a sentence that's published during a renaming stops the first save, and th
     expect shown(tab) == ["Export it.", "Sync for free."]
 
     is_hearing = each(false, true)
-    if not is_hearing { tab.set_network(:hold_streams) }
+    if not is_hearing { tab.set_network(:offline) }
     _ = team.publish("Search it.", team.free, [team.search])
     scenarios.wait(2s)
     expect shown(tab).has("Search it.") == is_hearing
     tab.click("Save")
-    expect plan_names(team)[0] == "Free" and tab.count(css(".form-error")) == 1
+    tab.set_network(:ok)  // The page then sends the save again, with the list that it showed.
+    scenarios.wait(10s)
+    expect plan_names(team)[0] == "Free"
+    expect tab.has_text(
+      css(".form-error"),
+      if is_hearing { "has changed since" } else { "what's published on this plan" },
+    )
     expect shown(tab) == ["Export it.", "Sync for free.", "Search it."]
     expect tab.value("Name") == "Starter"
 
     tab.click("Save")
     expect plan_names(team)[0] == "Starter" and team.entries()[0].detail == "It was called Free."
+  })
+}
+
+// What a marketer does between an admin's reading the list and saving.
+table Meanwhile     | changes_list: Bool {
+  publish           | true
+  take_down         | true
+  reword            | true
+  move_away         | true
+  move_here         | true
+  swap              | true
+  label             | false
+  add_feature       | false
+  write_draft       | false
+  publish_elsewhere | false
+}
+
+fn act(launch: Launch, meanwhile: Meanwhile, elsewhere: Str) {
+  Launch { team, sync_for_free, .. } = launch
+  match meanwhile {
+    :publish => _ = team.publish("Search it.", team.free, [team.search])
+    :take_down => team.mark(sync_for_free, :draft)
+    :reword => team.reword(sync_for_free, "Sync for FREE.", team.free, [team.sync])
+    :move_away => team.reword(sync_for_free, "Sync for free.", team.paid, [team.sync])
+    :move_here => team.reword(elsewhere, "Elsewhere.", team.free, [team.sync])
+    :swap => {
+      team.mark(sync_for_free, :draft)
+      _ = team.publish("Sync for free.", team.free, [team.sync])
+    }
+    :label => team.mark(sync_for_free, :labeled)
+    :add_feature =>
+      team.reword(sync_for_free, "Sync for free.", team.free, [team.sync, team.search])
+    :write_draft => _ = team.write("A draft.", team.free, [team.sync])
+    :publish_elsewhere => _ = team.publish("Search it.", team.paid, [team.search])
+  }
+}
+
+test "the server refuses a new name or price just if the sentences or their words have changed" {
+  set_time_limit(2m)
+  play(() => {
+    launch = Launch()
+    team = launch.team
+    elsewhere = team.publish("Elsewhere.", team.paid, [team.sync])
+    seen = Seen.of(team.admin.send(Server.plans.published(team.free)))
+    meanwhile = each(Meanwhile.all)
+    act(launch, meanwhile, elsewhere)
+
+    was = PlanDetails { name: "Free", price: "$0" }
+    typed = each(PlanDetails { ..was, name: "Starter" }, PlanDetails { ..was, price: "$5" })
+    saving = Server.plans.update(team.free, seen, Edit.of(was, typed))
+    expect (team.admin.send(saving) fails e and e.code == "changed_elsewhere")
+      == meanwhile.changes_list
+    expect team.admin.send(Server.plans.list())[0].details
+      == if meanwhile.changes_list { was } else { typed }
+  })
+}
+
+test "an outage while a plan is being edited loses neither the list nor the typing" {
+  play(() => {
+    tab = Launch().team.admin.open_tab("/plans")
+    tab.click("Edit Free")
+    tab.type("Price", "$5")
+    tab.set_network(:offline)
+    tab.click("Save")
+    scenarios.wait(2m)
+    expect tab.value("Price") == "$5" and shown(tab) == ["Export it.", "Sync for free."]
+  })
+}
+
+test "a plan can't be saved until its sentences have been fetched" {
+  play(() => {
+    tab = Launch().team.admin.open_tab("/plans")
+    tab.set_network(:offline)
+    tab.click("Edit Free")
+    scenarios.wait(1m)
+    expect tab.is_visible("The server can't be reached. Please try again.")
+      and not tab.is_visible("Save")
   })
 }

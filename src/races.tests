@@ -4,6 +4,7 @@ import tasks
 import server/scenarios
 import ./features
 import ./main { play }
+import ./plans { PlanDetails }
 import ./publishing
 import ./sentences { Wording }
 import ./stages { previewed }
@@ -71,6 +72,31 @@ test "a draft can't be deleted as a colleague publishes it" {
 
       left = team.mia.send(Server.sentences.list()).map(it => it.publication)
       expect left == if is_published { [:plain] } else { [] }
+    })
+  })
+}
+
+test "a price that changes as a sentence is published on that plan has to change first" {
+  play(() => {
+    team = Team()
+    id = team.write("Sync for free.", team.free, [team.sync])
+    change =
+      Edit.of(PlanDetails { name: "Free", price: "" }, PlanDetails { name: "Free", price: "$5" })
+    repricing = Server.plans.update(
+      team.free,
+      Seen.of(team.admin.send(Server.plans.published(team.free))),
+      change,
+    )
+    simulate(only: [], () => {
+      statuses = tasks.map_index(2, i => match i {
+        0 => team.mia.post_call(Server.publishing.mark(id, Seen.of(1), :plain)).status()
+        else => team.admin.post_call(repricing).status()
+      })
+
+      latest = team.entries()[..2].map(it => it.action)
+      is_repriced = statuses[1] == 200
+      expect statuses == [200, if is_repriced { 200 } else { 400 }]
+      expect latest == ["published", if is_repriced { "edited the plan" } else { "entered" }]
     })
   })
 }

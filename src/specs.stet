@@ -22,6 +22,12 @@ pub spec fn State.differs_only_in_sentence(self, before: State, id: Str) -> Bool
     }
 }
 
+// The same, apart from one plan and the history.
+pub spec fn State.differs_only_in_plan(self, before: State, id: Str) -> Bool {
+  identical(self, State { ..before, plans: @plans, history: @history })
+    and every other: Text { other == id or @plans.row(other) == before.plans.row(other) }
+}
+
 // The same, apart from the features' states and the history.
 pub spec fn State.differs_only_in_stages(self, before: State) -> Bool {
   identical(self, State { ..before, statuses: @statuses, history: @history })
@@ -120,7 +126,10 @@ pub spec fn State.weakened_since(self, before: State) -> [Text] {
 pub spec fn State.was_warned_since(self, before: State) -> Bool {
   ids = @weakened_since(before)
   has_warning = any id: Text {
-    before.history.row(id) is none and @history.row(id)?.warned_of == ids
+    before.history.row(id) is none
+      and @history.row(id) is some(entry)
+      and entry.event.area is :features
+      and entry.warned_of == ids
   }
 
   @history.has_same_origin(before.history) and (ids.size == 0 or has_warning)

@@ -221,7 +221,7 @@ fn State.has_warned_of_all_weakened(self, before: State) -> Bool {
 
   ids = weakened.map(((id, _)) => id)
   prove ids == @weakened_since(before)
-  ids.is_empty() or @has_added(before, entry => entry.warned_of == ids)
+  ids.is_empty() or @has_added(before, entry => entry.event.area is :features and entry.warned_of == ids)
 }
 
 // Whether a new entry about this plan warned of just the sentences that were published on it.

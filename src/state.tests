@@ -198,6 +198,17 @@ test "a warning has to be new, and to name every sentence, even if a state is ju
   }
 }
 
+test "being shown a plan's sentences doesn't stand for a warning that they'd be weakened" {
+  outcome = broken_rule(sample_state(publication: :plain), :admin, db => {
+    db.put_plan("free", Plan { name: "Free", price: "$5" })
+    db.history.put("shown", Entry { ..entry_about(:plans, "free"), warned_of: ["1"] })
+    db.statuses.put(("sync", "free"), status(:withdrawn))
+    db.add_entry(:features, "sync")
+  })
+
+  expect outcome == warning_rule
+}
+
 test "taking a sentence down in the same change doesn't spare the warning" {
   outcome = broken_rule(sample_state(publication: :plain), :admin, db => {
     db.statuses.put(("sync", "free"), status(:withdrawn))

@@ -6,7 +6,7 @@ import extra/sortable { Sortable }
 import widgets/dialog
 import ../../share/ordering
 import ../../src/account
-import ../../src/plans { ListedPlan }
+import ../../src/plans { ListedPlan, PublishedSentence }
 import ./layout { Field, FormButtons, Heading, Shell }
 
 view PlansScreen() at "/plans" in Shell {
@@ -108,21 +108,43 @@ view NewPlanForm() {
 }
 
 view PlanEditor(plan: ListedPlan, on.close) {
-  var draft = Draft.of(plan.details)
+  live published = Server.plans.published(plan.id)
 
   <dialog.Dialog aria-label="Edit the plan" on.close={on.close()}>
-    <form
-      edits={edit @draft}
-      key={plan.id}
-      on.submit={
-        await Server.plans.update(plan.id, form)
-        on.close()
-      }
-    >
-      <h2>"Edit the plan"</h2>
-      <Field label="Name" value={edit @draft.name} required/>
-      <Field label="Price" value={edit @draft.price}/>
-      <FormButtons submit="Save" on.cancel={on.close()}/>
-    </form>
+    if @published is some(published) {
+      <PlanForm plan={plan} published={published} on.close={on.close()}/>
+    } else {
+      <div class="stack">
+        <p class="muted" role="status">{@published.failure?.message else "Checking the sentences…"}</p>
+        <button on.click={on.close()}>"Cancel"</button>
+      </div>
+    }
   </dialog.Dialog>
+}
+
+view PlanForm(plan: ListedPlan, published: List<PublishedSentence>, on.close) {
+  live decision = calls.deciding_on(published)
+  var draft = Draft.of(plan.details)
+
+  <form
+    edits={edit @draft}
+    key={plan.id}
+    on.submit={
+      await Server.plans.update(plan.id, @decision.seen, form)
+      await on.close()
+    }
+  >
+    <h2>"Edit the plan"</h2>
+    <Field label="Name" value={edit @draft.name} required autofocus/>
+    <Field label="Price" value={edit @draft.price}/>
+    if not published.is_empty() {
+      <p class="alert warning" role="status">
+        "{published.size.with_noun("sentence is", "sentences are")} published on this plan. Check the words against a new name or price, since the app can't."
+      </p>
+      <ul class="list">
+        for sentence in published { <li><p class="words">{sentence.text}</p></li> }
+      </ul>
+    }
+    <FormButtons submit="Save" on.cancel={on.close()}/>
+  </form>
 }
