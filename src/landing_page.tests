@@ -1,6 +1,7 @@
 // Scenes of the screen that lays out what's published.
 import test_tabs { css }
 import server/scenarios { wait }
+import ./launch { Launch }
 import ./main { play }
 import ./plans { add_plan }
 import ./publishing
@@ -58,5 +59,34 @@ test "a screen that still shows a sentence as true doesn't copy it once it's uns
     tab.set_network(:ok)
     tab.click("Copy what we can say")
     expect tab.copied() == "Free\n\nPaid\n- Birch"
+  })
+}
+
+const nothing_to_say = "There's nothing we can say yet."
+const copied_notice = "Copied, with trial labels, and without anything unsupported."
+
+test "the copy leaves out each plan with nothing under it, though the screen shows them all"
+    with scenarios, test_tabs {
+  play(() => {
+    Launch { team, enterprise, .. } = Launch()
+    tab = team.mia.open_tab("/landing-page")
+    tab.click("Copy what we can say")
+    expect tab.copied() == "Free\n- Export it.\n- Sync for free." and tab.is_visible(copied_notice)
+
+    _ = team.publish("Search it.", enterprise, [team.search])
+    tab.click("Copy what we can say")
+    expect tab.copied() == "Free\n- Export it.\n- Sync for free.\n\nEnterprise\n- Search it."
+
+    set_stage(team.eli, team.sync, team.free, :withdrawn)
+    tab.click("Copy what we can say")
+    expect tab.copied() == "Enterprise\n- Search it." and not tab.is_visible(nothing_to_say)
+
+    set_stage(team.eli, team.search, enterprise, :withdrawn)
+    wait(1m)  // The earlier notices go.
+    tab.set_clipboard("Something else")
+    tab.click("Copy what we can say")
+    expect tab.copied() == "Something else"
+    expect tab.is_visible(nothing_to_say) and not tab.is_visible(copied_notice)
+    expect tab.texts(css(".plan-card h2")) == ["Free", "Team", "Enterprise"]
   })
 }
