@@ -70,14 +70,24 @@ spec fn right_line(db: State, sentence: Sentence) -> [u8] {
 
 // ## What a customer must never read
 
-// Each line is blank, or a plan's name, or a whole promise that the product keeps.
+// Each line is blank, or the name of a plan that's been announced, or a whole promise that the
+// product keeps.
 spec fn misleads_nobody(db: State, text: [u8]) -> Bool {
   every line in text.parts('\n') {
     line.size == 0
       or (any id: Text {
-        db.plan_row(id) is some(plan) and line == on_one_line(plan.name).bytes
+        db.plan_row(id) is some(plan) and line == on_one_line(plan.name).bytes and is_announced(db, id)
       })
       or any (_, sentence) in db.sentence_rows() { is_kept_promise(db, sentence, line) }
+  }
+}
+
+// Some sentence about this plan is published, and customers can at least try what it relies on.
+spec fn is_announced(db: State, plan_id: Str) -> Bool {
+  any (_, sentence) in db.sentence_rows() {
+    sentence.plan_id == plan_id
+      and sentence.publication is not :draft
+      and every id in sentence.feature_ids { db.stage_in_rows(id, plan_id) is :available | :trial }
   }
 }
 

@@ -46,7 +46,7 @@ fn Model.says_too_much(self, promise: Promise) -> Bool {
   }
 }
 
-fn Model.section(self, plan: Plan, name: Str) -> Text {
+fn Model.section(self, plan: Plan, name: Str) -> Text? {
   var lines: List<Text> = [name]
   for promise in @promises {
     if promise.plan != plan or promise.publication is :draft { continue }
@@ -57,7 +57,7 @@ fn Model.section(self, plan: Plan, name: Str) -> Text {
     }
   }
 
-  lines.join("\n")
+  if lines.size > 1 { lines.join("\n") } else { none }
 }
 
 fn plan_id(team: Team, plan: Plan) -> Text { [team.free, team.paid][Int(plan)] }
@@ -182,8 +182,8 @@ fn Model.compare(self, reader: TestClient) {
   expect found.overpromising.map(it => it.id) == to_correct
   expect found.too_modest.map(it => it.id) == too_modest.map(it => it.id)
   expect reader.send(Server.corrections.count()) == to_correct.size
-  expect reader.send(Server.publishing.supported_text())
-    == "{@section(:free, "Free")}\n\n{@section(:paid, "Paid")}"
+  sections = [@section(:free, "Free"), @section(:paid, "Paid")].filter_map(it => it)
+  expect reader.send(Server.publishing.supported_text()) == sections.join("\n\n")
   expect reader.send(Server.history.page("", "")).entries.size == @entry_count
 }
 
