@@ -37,9 +37,11 @@ test "a line break can't part a sentence from its trial label, or start another 
     line_break = each("\n", "\r", "\u{b}", "\u{c}", "\u{85}", "\u{2028}", "\u{2029}")
     _ = team.publish("Fast.{line_break}Paid{line_break}- Faster.", team.free, [team.sync])
     _ = team.publish("Find it.{line_break}Now.", team.paid, [team.search], publication: :labeled)
-    _ = add_plan(team.admin, "Gold{line_break}- Teleport")
+    gold = add_plan(team.admin, "Gold{line_break}- Teleport")
+    set_stage(team.eli, team.sync, gold, :available)
+    _ = team.publish("In sync.", gold, [team.sync])
     expect team.mia.send(Server.publishing.supported_text())
-      == "Free\n- Fast. Paid - Faster.\n\nPaid\n- Find it. Now. (in trial)\n\nGold - Teleport"
+      == "Free\n- Fast. Paid - Faster.\n\nPaid\n- Find it. Now. (in trial)\n\nGold - Teleport\n- In sync."
   })
 }
 
@@ -58,7 +60,7 @@ test "a screen that still shows a sentence as true doesn't copy it once it's uns
 
     tab.set_network(:ok)
     tab.click("Copy what we can say")
-    expect tab.copied() == "Free\n\nPaid\n- Birch"
+    expect tab.copied() == "Paid\n- Birch"
   })
 }
 

@@ -1,20 +1,45 @@
 // The text that's copied for the landing page, which is what customers end up reading.
 part of publishing
 
-// Gives the published sentences under their plans' names, as they'd be once corrected.
-export query supported_text(user: User, db: State) -> Text {
-  claim succeeds
-    and result == db.all_plans(user).map(((id, plan)) => right_section(db, id, plan)).join("\n\n")
-  claim succeeds and misleads_nobody(db, result)
+// Gives the published sentences under their plans' names, as they'd be once corrected, or none if
+// there's nothing that we can say.
+export query supported_text(user: User, db: State) -> Text? {
+  spec announced = db.all_plans(user).filter(((id, _)) => is_announced(db, id))
+  claim succeeds and (result is none) == (announced.size == 0)
+  claim if succeeds and result is some(text) {
+    text == announced.map(((id, plan)) => right_section(db, id, plan)).join("\n\n")
+  }
+
+  claim if succeeds and result is some(text) { misleads_nobody(db, text) }
 
   rows = db.all_sentences(user)
-  sections = db.all_plans(user).map(((id, plan)) => section(db, user, id, plan, rows))
+  plans = db.all_plans(user)
+  prove every (id, plan) in plans { db.plan_row(id) == plan }
+  named = plans.filter(((id, _)) => has_something_to_say(db, user, id, rows))
+  prove every (id, plan) in named { db.plan_row(id) == plan and is_announced(db, id) }
+  prove named == announced
+  if named.is_empty() { return none }
+
+  sections = named.map(((id, plan)) => section(db, user, id, plan, rows))
+  prove sections == named.map(((id, plan)) => right_section(db, id, plan))
   proof joining_misleads_nobody(db, sections)
   sections.join("\n\n")
 }
 
+fn has_something_to_say(db: State, user: User, plan_id: Str, rows: [(Text, Sentence)]) -> Bool {
+  proved require rows == db.sentence_rows()
+  claim result == is_announced(db, plan_id)
+
+  rows.any(((_, sentence)) => {
+    sentence.plan_id == plan_id
+      and sentence.publication is not :draft
+      and db.verdict(user, sentence) is not :unsupported
+  })
+}
+
 fn section(db: State, user: User, plan_id: Str, plan: Plan, rows: [(Text, Sentence)]) -> Text {
   proved require rows == db.sentence_rows() and db.plan_row(plan_id) == plan
+  proved require is_announced(db, plan_id)
   claim result == right_section(db, plan_id, plan)
   claim misleads_nobody(db, result)
 
@@ -66,6 +91,11 @@ spec fn right_line(db: State, sentence: Sentence) -> [u8] {
     (:plain, :holds) => "\n- {words}".bytes
     (:labeled, _) | (_, :needs_label) => "\n- {words} (in trial)".bytes
   }
+}
+
+// So the text names a plan exactly when it has a sentence under it.
+pub proof fn is_announced_just_if_it_has_a_line(db: State, plan_id: Str, plan: Plan) {
+  claim is_announced(db, plan_id) == (right_section(db, plan_id, plan) != on_one_line(plan.name).bytes)
 }
 
 // ## What a customer must never read

@@ -183,7 +183,8 @@ fn Model.compare(self, reader: TestClient) {
   expect found.too_modest.map(it => it.id) == too_modest.map(it => it.id)
   expect reader.send(Server.corrections.count()) == to_correct.size
   sections = [@section(:free, "Free"), @section(:paid, "Paid")].filter_map(it => it)
-  expect reader.send(Server.publishing.supported_text()) == sections.join("\n\n")
+  expect reader.send(Server.publishing.supported_text())
+    == if sections.is_empty() { none } else { sections.join("\n\n") }
   expect reader.send(Server.history.page("", "")).entries.size == @entry_count
 }
 

@@ -20,7 +20,7 @@ import ./sign_in { Welcome }
 
 // A screen can be out of date, and what's copied from here is pasted for customers to read. So it's
 // only ever the text that the server has sent since the press.
-claim before Clipboard.write(text) { Server.publishing.supported_text() returned text }
+claim before Clipboard.write(text) { Server.publishing.supported_text() returned some(text) }
 
 // The page's settings, which an ordinary app leaves as they are.
 const config = site.Config {}

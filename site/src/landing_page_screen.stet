@@ -14,7 +14,11 @@ view LandingPageScreen() at "/landing-page" in Shell {
   var uncopied: Text? = none
 
   fn copy_text() {
-    text = await Server.publishing.supported_text()
+    text = await Server.publishing.supported_text() else {
+      toasts.show("There's nothing we can say yet.")
+      return
+    }
+
     if await Clipboard.write(text) {
       toasts.show("Copied, with trial labels, and without anything unsupported.", kind: :success)
     } else {
