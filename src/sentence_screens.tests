@@ -3,6 +3,7 @@ import calls { Seen }
 import test_tabs { BrowserTab, css }
 import server/scenarios { wait }
 import ./features
+import ./launch { Launch }
 import ./main { play }
 import ./team { Team }
 import ./sentences
@@ -158,6 +159,21 @@ test "of two people who reword a sentence at once, the second is asked what to k
     second.click("Save")
     expect second.has_text(css("form"), "This changed to “Always in sync.” while you were editing")
     expect team.sentence(id).wording.text == "Always in sync."
+  })
+}
+
+test "of two people who change a sentence's features at once, the second sees what's now saved" {
+  play(() => {
+    Launch { team, sync_for_free, .. } = Launch()
+    address = "/sentences/{sync_for_free}/reword"
+    (first, second) = (team.admin.open_tab(address), team.mia.open_tab(address))
+    pick_feature(first, "Export")
+    pick_feature(second, "Search")
+    first.click("Save")
+    second.click("Save")
+    expect second.is_visible("Keep mine") and second.is_visible("Use theirs")
+    expect second.is_visible("As it's saved now, it relies on Export and Sync.")
+    expect team.sentence(sync_for_free).wording.feature_ids == [team.sync, team.export]
   })
 }
 
