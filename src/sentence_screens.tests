@@ -48,7 +48,7 @@ test "a feature's screen lists the sentences that rely on it" {
   })
 }
 
-fn pick_feature(tab: BrowserTab, name: Str) {
+pub fn pick_feature(tab: BrowserTab, name: Str) {
   tab.type("The features that it relies on", name)
   tab.click(css("[role=option]"))
 }

@@ -4,10 +4,10 @@ import server/scenarios { TestClient }
 import ../share/readiness { Publication }
 import ./account { signed_in }
 import ./corrections
-import ./features { add_feature }
+import ./features { add_feature, FeatureDetails }
 import ./history { ListedEntry }
 import ./people { invited }
-import ./plans { add_plan }
+import ./plans { add_plan, PlanDetails }
 import ./publishing
 import ./sentences { ListedSentence, Wording }
 import ./stages { set_stage }
@@ -71,6 +71,17 @@ pub fn Team.publish(
   id = @write(text, plan_id, feature_ids)
   @mark(id, publication)
   id
+}
+
+pub fn Team.edit_plan(self, id: Str, typed: PlanDetails) {
+  shown = @admin.send(Server.plans.list()).first_where(it => it.id == id) else panic("no such plan")
+  seen = Seen.of(@admin.send(Server.plans.published(id)))
+  _ = @admin.send(Server.plans.update(id, seen, Edit.of(shown.details, typed)))
+}
+
+pub fn Team.edit_feature(self, id: Str, typed: FeatureDetails) {
+  shown = @eli.send(Server.features.one(id))
+  _ = @eli.send(Server.features.update(id, Edit.of(shown.details, typed)))
 }
 
 // The latest entries in the history, newest first.
