@@ -47,6 +47,7 @@ So only an admin does both a marketer's and an engineer's work, and only an admi
 - In a sentence's words no space counts at all, so "Export it ." and "Exportit." are the same words as "Export it.".
 - A rewording that's refused for dropping features names them, and so does the history's entry for one that's saved.
 - A rewording is stopped once if the sentence has been published, labeled or taken down since its form was opened.
+- While a rewording's features differ from the saved ones, the form names those that are saved now. So they're seen before choosing between two rewordings that clash.
 - If a feature is deleted after it's been chosen in a sentence's form, the answer is No until the marketer removes it.
 - The copied text has its plans in order, with one blank line between them. If it would have none, a press leaves the clipboard alone and says that there's nothing we can say yet. The button is disabled while nothing at all is published.
 - If a browser won't copy the text for the landing page, it's shown to be copied by hand.

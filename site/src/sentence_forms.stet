@@ -7,7 +7,7 @@ import widgets/combobox { MultiSelect, Option }
 import ../../share/readiness
 import ../../share/reasons
 import ../../src/features { ListedFeature }
-import ../../src/sentences { Choices, Wording }
+import ../../src/sentences { Choices, ListedSentence, Wording }
 import ./answer { Answer, stages_on, VerdictsByPlan }
 import ./badges { StageBadge }
 import ./layout { FormButtons, Heading, Shell }
@@ -61,10 +61,19 @@ view RewordScreen(id: Text) at "/sentences/{id}/reword" in Shell {
       }
     >
       <WordingFields draft={edit @draft} choices={@choices}/>
+      <SavedFeatures sentence={@sentence} draft={@draft}/>
       <FormButtons submit="Save" on.cancel={router.push("/sentences/{id}")}/>
     </form>
     <LiveAnswer draft={@draft} choices={@choices}/>
   </div>
+}
+
+// When two rewordings clash, the form quotes the other's words and plan, but not their features.
+view SavedFeatures(sentence: ListedSentence, draft: Draft<Wording>) {
+  if draft.feature_ids.map(id => Text(id.text())) != sentence.wording.feature_ids {
+    names = sentence.features.map(it => it.name).sorted()
+    <p class="saved-now" role="status">"As it's saved now, it relies on {names.join(" and ")}."</p>
+  }
 }
 
 fn chosen_features(draft: Draft<Wording>, choices: Choices) -> List<ListedFeature> {
