@@ -2,8 +2,10 @@ import calls { Edit, Seen }
 import test_tabs { css }
 import server/scenarios
 import ./features { FeatureDetails }
+import ./launch { Launch }
 import ./main { play }
 import ./people
+import ./sentence_screens { pick_feature }
 import ./sentences
 import ./stages { set_stage }
 import ./team { Team }
@@ -50,6 +52,42 @@ test "a feature's history has its changes of state and of name" {
       "Paid: Planned → Available.",
       "eli added Export",
     ]
+  })
+}
+
+test "saving a plan or a feature unchanged succeeds, and adds nothing to the history" {
+  play(() => {
+    team = Launch().team
+    (plans, feature) = (team.admin.open_tab("/plans"), team.eli.open_tab("/features/{team.sync}"))
+    plans.click("Edit Free")
+    feature.click("Edit")
+
+    // With no new name or price, it doesn't matter what's been published meanwhile.
+    if each(false, true) { _ = team.publish("Search it.", team.free, [team.search]) }
+    scenarios.wait(2s)
+    entries = team.entries()
+    for tab in [plans, feature] {
+      tab.click("Save")
+      expect not tab.is_visible("Save") and team.entries() == entries
+    }
+
+    feature.click("Edit")
+    feature.type("What it does", "Keeps devices in step.")
+    feature.click("Save")
+    expect team.entries().size == entries.size + 1
+    expect (team.entries()[0].action, team.entries()[0].subject) == ("edited", "Sync")
+  })
+}
+
+test "removing a sentence's feature and choosing it again adds nothing to the history" {
+  play(() => {
+    Launch { team, export_it, .. } = Launch()
+    entries = team.entries()
+    tab = team.mia.open_tab("/sentences/{export_it}/reword")
+    tab.click("Remove: Export")
+    pick_feature(tab, "Export")
+    tab.click("Save")
+    expect tab.address() == "/sentences/{export_it}" and team.entries() == entries
   })
 }
 
