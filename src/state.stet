@@ -157,6 +157,15 @@ pub State is saved_state.Stored {
     )
     proved require kept_recorded
 
+    kept_truthful = tx.keeps_rule(
+      "each new entry in the history is about something that changed",
+      history.all_changes(before.history, (_, _, now) => {
+        entry = now else return true
+        after.has_changed(before, entry.event.area, entry.event.subject_id)
+      }),
+    )
+    proved require kept_truthful
+
     kept_warned = tx.keeps_rule(
       "a published sentence is only weakened by someone who was warned of it",
       after.has_warned_of_all_weakened(before),
@@ -221,7 +230,8 @@ fn State.has_warned_of_all_weakened(self, before: State) -> Bool {
 
   ids = weakened.map(((id, _)) => id)
   prove ids == @weakened_since(before)
-  ids.is_empty() or @has_added(before, entry => entry.event.area is :features and entry.warned_of == ids)
+  ids.is_empty()
+    or @has_added(before, entry => entry.event.area is :features and entry.warned_of == ids)
 }
 
 // Whether a new entry about this plan warned of just the sentences that were published on it.
@@ -259,6 +269,23 @@ fn State.has_added(self, before: State, is_wanted: fn(Entry) -> Bool) -> Bool {
   not @history.all_changes(before.history, (_, _, now) => {
     not (now is some(entry) and is_wanted(entry))
   })
+}
+
+fn State.has_changed(self, before: State, area: Duty, id: Str) -> Bool {
+  match area {
+    :sentences => not is_same_sentence(before.sentences.get(id), @sentences.get(id))
+    :features => before.features.get(id) != @features.get(id)
+      or not @statuses.all_changes(before.statuses, ((feature_id, _), _, _) => feature_id != id)
+    :plans => not is_same_plan(before.plans.get(id), @plans.get(id))
+  }
+}
+
+// A sentence's revision doesn't count, and nor does the order of its features.
+fn is_same_sentence(was: Sentence?, now: Sentence?) -> Bool {
+  (some(earlier), some(later)) = (was, now) else return was == now
+  later == Sentence { ..earlier, feature_ids: later.feature_ids, revision: later.revision }
+    and earlier.feature_ids.all(id => later.feature_ids.has(id))
+    and later.feature_ids.all(id => earlier.feature_ids.has(id))
 }
 
 // A plan's place in the order doesn't count.

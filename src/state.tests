@@ -38,12 +38,19 @@ fn broken_rule(before: State, role: Role, make_edit: fn(edit State)) -> Text? {
 
 // The same for an edit of the sample, which is recorded in the history as a mutation's would be.
 fn stops(role: Role, make_edit: fn(edit State)) -> Text? {
-  broken_rule(sample_state(), role, db => {
+  before = sample_state()
+  broken_rule(before, role, db => {
     make_edit(edit db)
-    for id in ["1", "2"] { db.add_entry(:sentences, id) }
-    for id in ["sync", "export"] { db.add_entry(:features, id) }
-    for id in ["free", "team"] { db.add_entry(:plans, id) }
+    db.record_changes(before)
   })
+}
+
+fn State.record_changes(edit self, before: State) {
+  for area in Duty.all {
+    for id in ["1", "2", "sync", "export", "free", "team"] {
+      if @has_changed(before, area, id) { @add_entry(area, id) }
+    }
+  }
 }
 
 fn State.add_entry(edit self, area: Duty, subject_id: Str) {
@@ -132,6 +139,7 @@ test "a published sentence doesn't lose a feature while its words stay the same"
   before.statuses.put(("export", "free"), status(:available))
   choices: List<List<Text>> = [["sync"], ["export", "sync"], ["export"]]
   for feature_ids in choices {
+    if text == in_sync().text and feature_ids == ["sync"] { continue }  // That's no change.
     outcome = broken_rule(before, :admin, db => {
       db.put_sentence("1", Sentence { ..revised(), text, feature_ids, publication })
       db.add_entry(:sentences, "1")
@@ -177,7 +185,7 @@ test "a warning is needed just when a published sentence becomes less ready" {
 
   outcome = broken_rule(before, :engineer, db => {
     db.statuses.put(("sync", "free"), status(to))
-    db.add_entry(:features, "sync")
+    db.record_changes(before)
   })
 
   expect outcome == unless(not is_weakened, warning_rule)
@@ -249,7 +257,11 @@ test "the history is only added to, in one's own name" {
   var before = sample_state()
   before.history.put("by ann", own)
   before.history.put("by bo", other)
-  expect broken_rule(before, :admin, db => db.history.put("new", own)) is none
+  expect broken_rule(before, :admin, db => {
+    db.put_plan("free", Plan { name: "Starter", price: "" })
+    db.history.put("new", own)
+  }) is none
+
   expect broken_rule(before, :admin, db => db.history.put("new", other)) == rule
   expect broken_rule(before, :admin, db => db.history.put("by bo", own)) == rule
   expect broken_rule(before, :admin, db => db.history.remove("by ann")) == rule
@@ -333,6 +345,29 @@ test "each change needs a new entry in the history, about what was changed" {
       expect outcome == unless(entry_area == area and entry_id == id, rule)
     }
   }
+}
+
+test "each new entry in the history is about something that changed" {
+  rule = "each new entry in the history is about something that changed"
+  var before = sample_state()
+  before.put_feature("export", Feature { name: "Export", description: "" })
+  before.put_sentence("1", Sentence { ..in_sync(), feature_ids: ["sync", "export"] })
+  (area, id) = each((Duty.sentences, "1"), (Duty.features, "sync"), (Duty.plans, "free"))
+  outcome = broken_rule(before, :admin, db => {
+    match area {
+      :sentences => db.put_sentence(id, Sentence { ..revised(), feature_ids: ["export", "sync"] })
+      :features => db.put_feature(id, Feature { name: "Sync", description: "" })
+      :plans => db.put_plan(id, Plan { name: "Free", price: "", position: 3 })
+    }
+
+    db.add_entry(area, id)
+
+    // A real change to something else is no excuse.
+    db.statuses.put(("export", "free"), status(:trial))
+    db.add_entry(:features, "export")
+  })
+
+  expect outcome == rule
 }
 
 test "the plans' order isn't in the history" {
