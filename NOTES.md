@@ -26,7 +26,7 @@ So only an admin does both a marketer's and an engineer's work, and only an admi
 8. A sentence always names a plan that exists, and at least one feature, each of which exists.
 9. Nobody outside the team learns anything about what's in the register.
 10. Nobody can edit the history, rename the author of an entry, or add to it in someone else's name.
-11. The history has each change to a sentence, a feature or a plan, apart from the plans' order.
+11. The history has each change to a sentence, a feature or a plan, apart from the plans' order, and no entry for an edit that never happened.
 12. The text that's copied for the landing page has each published sentence under its plan, unless it's unsupported. It names a plan exactly when it has a sentence under it, has no draft, and adds any trial label that's missing. That holds even from a screen that's out of date.
 13. A published sentence never loses a feature while its words stay the same, whatever that feature's state and whoever saves. Words that differ only in case, in spacing or in invisible characters are the same.
 14. Nobody changes a plan's name or price without being shown every sentence that's published on it, even from a screen that's out of date.
@@ -51,6 +51,7 @@ So only an admin does both a marketer's and an engineer's work, and only an admi
 - If a feature is deleted after it's been chosen in a sentence's form, the answer is No until the marketer removes it.
 - The copied text has its plans in order, with one blank line between them. If it would have none, a press leaves the clipboard alone and says that there's nothing we can say yet. The button is disabled while nothing at all is published.
 - If a browser won't copy the text for the landing page, it's shown to be copied by hand.
+- Saving a plan or a feature unchanged succeeds, even if what's published has changed or its name looks like another's. A rewording that only reorders the features counts as unchanged.
 - A published sentence has to be taken down before it's deleted.
 - In the text that's copied for the landing page, a line break inside a sentence or a plan's name becomes a space.
 - Two plans, two features or two people can't have names that differ only in case, in spacing or in invisible characters. Someone who has been disabled keeps theirs.

@@ -26,6 +26,10 @@ pub fn State.remove_plan(edit self, id: Str) {
   }
 }
 
+pub fn State.insert_feature(edit self, id: Str, take feature: Feature) {
+  @features.insert(id, feature)
+}
+
 pub fn State.put_feature(edit self, id: Str, take feature: Feature) { @features.put(id, feature) }
 
 pub fn State.remove_feature(edit self, id: Str) {
@@ -45,6 +49,7 @@ pub fn State.change_stage(edit self, tx: saved_state.Tx, change: StageChange, no
   }
 
   claim identical(self, State { ..old self, statuses: @statuses })
+  claim @statuses.has_same_origin((old self).statuses)
   claim every feature_id: Text, plan_id: Text {
     @saved_stage(feature_id, plan_id) != (old self).saved_stage(feature_id, plan_id)
       or @statuses.row((feature_id, plan_id)) == (old self).statuses.row((feature_id, plan_id))

@@ -4,6 +4,7 @@ import fields
 import unicode
 import server/backend { Tx, User }
 import ../share/readiness { Stage }
+import ../share/roles
 import ./account
 import ./naming
 import ./rows { Event, Feature, Name, Note }
@@ -70,7 +71,8 @@ export query one(user: User, db: State, id: Text) -> ListedFeature {
 export mutation add(user: User, edit db: State, edit tx: Tx, details: FeatureDetails) -> Text {
   permit(user, :features)
   id = tx.new_id()
-  save(edit db, user, id, details)
+  check_name(db, user, id, details.name)
+  db.insert_feature(id, Feature { name: details.name, description: details.description })
   db.record(edit tx, event("added", id, details.name))
   id
 }
@@ -82,10 +84,21 @@ export mutation update(
   id: Text,
   change: Edit<FeatureDetails>,
 ) -> FeatureDetails {
+  // Saving it unchanged succeeds, and adds nothing.
+  claim if roles.with_rank(user.role) is :engineer | :admin
+      and (old db).feature_row(id) is some(was)
+      and change.over(FeatureDetails { name: was.name, description: was.description }) returns typed
+      and typed.name == was.name and typed.description == was.description {
+    succeeds and identical(db, old db)
+  }
+
   permit(user, :features)
   saved = listed(db, user, id).details
   details = change.over(saved)
-  save(edit db, user, id, details)
+  if details == saved { return details }
+
+  check_name(db, user, id, details.name)
+  db.put_feature(id, Feature { name: details.name, description: details.description })
   db.record(
     edit tx,
     event("edited", id, details.name, detail: naming.change_from(saved.name, details.name)),
@@ -116,8 +129,7 @@ pub fn event(action: Str, id: Str, name: Str, detail: Str = "") -> Event {
   Event { area: :features, subject_id: id, action, subject: name, detail }
 }
 
-fn save(edit db: State, user: User, id: Str, details: FeatureDetails) {
+fn check_name(db: State, user: User, id: Str, name: Str) {
   names = db.all_features(user).map(((other, feature)) => (other, Text(feature.name)))
-  naming.check_unused(details.name, id, names)
-  db.put_feature(id, Feature { name: details.name, description: details.description })
+  naming.check_unused(name, id, names)
 }

@@ -103,7 +103,8 @@ fn Model.reword(
   is_refused =
     team.reword(new.id, new.text, plan_id(team, plan), feature_ids(team, features)) fails _
   expect is_refused == (drops_quietly or @says_too_much(new))
-  if is_refused or new == was { return }
+  is_same = (text, plan) == (was.text, was.plan) and Set.of(features) == Set.of(was.features)
+  if is_refused or is_same { return }
 
   @promises[at] = new
   @entry_count += 1

@@ -74,6 +74,14 @@ export mutation update(
     succeeds
   }
 
+  // Saving it unchanged succeeds, whatever has been published meanwhile, and adds nothing.
+  claim if roles.with_rank(user.role) is :admin
+      and (old db).plan_row(id) is some(saved)
+      and change.over(ListedPlan(id, saved).details) returns typed
+      and typed == ListedPlan(id, saved).details {
+    succeeds and identical(db, old db)
+  }
+
   // It saves what was typed. No sentence or state changes, and so no verdict does.
   claim if succeeds {
     (old db).plan_row(id) is some(saved)
@@ -85,6 +93,8 @@ export mutation update(
   permit(user, :plans)
   saved = db.plan(user, id)
   details = change.over(ListedPlan(id, saved).details)
+  if details == ListedPlan(id, saved).details { return details }
+
   check_name(db, user, id, details.name)
   seen.check_unchanged(published(user, db, id), message: out_of_date)
   db.put_plan(id, Plan { ..saved, name: details.name, price: details.price })

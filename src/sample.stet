@@ -77,11 +77,13 @@ fn Ids.change(self, feature: SampleFeature, plan: SamplePlan, stage: Stage) -> S
 fn Ids.add_product(edit self, user: User, edit db: State, edit tx: Tx) {
   claim if succeeds { db.is_recorded_since(old db) }
   claim if succeeds { db.has_new_entries_only_by(old db, tx.user_id) }
+  claim if succeeds { db.has_new_entries_only_about_rows(old db) }
   claim if succeeds { db.sentence_rows() == (old db).sentence_rows() }
 
   for plan in SamplePlan.all {
     invariant db.is_recorded_since(old db)
     invariant db.has_new_entries_only_by(old db, tx.user_id)
+    invariant db.has_new_entries_only_about_rows(old db)
 
     @plans.push(plans.add(user, edit db, edit tx, PlanDetails {
       name: plan.title,
@@ -92,12 +94,14 @@ fn Ids.add_product(edit self, user: User, edit db: State, edit tx: Tx) {
   for feature in SampleFeature.all {
     invariant db.is_recorded_since(old db)
     invariant db.has_new_entries_only_by(old db, tx.user_id)
+    invariant db.has_new_entries_only_about_rows(old db)
 
     details = FeatureDetails { name: feature.title, description: feature.description }
     @features.push(features.add(user, edit db, edit tx, details))
     for plan in SamplePlan.all {
       invariant db.is_recorded_since(old db)
       invariant db.has_new_entries_only_by(old db, tx.user_id)
+      invariant db.has_new_entries_only_about_rows(old db)
 
       preview = stages.preview(user, db, @change(feature, plan, stage_of(feature, plan)))
       spec earlier = db
@@ -111,11 +115,13 @@ fn Ids.add_sentences(self, user: User, edit db: State, edit tx: Tx) {
   proved require db.sentence_rows().size == 0
   claim if succeeds { db.is_recorded_since(old db) }
   claim if succeeds { db.has_new_entries_only_by(old db, tx.user_id) }
+  claim if succeeds { db.has_new_entries_only_about_rows(old db) }
   claim if succeeds { db.is_valid() and db.supports_every_sentence() }
 
   for (plan, publication, text, relied_on) in sample_sentences {
     invariant db.is_recorded_since(old db)
     invariant db.has_new_entries_only_by(old db, tx.user_id)
+    invariant db.has_new_entries_only_about_rows(old db)
     invariant db.is_valid()
     invariant db.supports_every_sentence()
 

@@ -36,6 +36,14 @@ fn Wording.new(sentence: Sentence) -> Wording {
   Wording { text: sentence.text, plan_id: sentence.plan_id, feature_ids: sentence.feature_ids }
 }
 
+// The form shows features by name, so a marketer can't have meant to change just their order.
+fn Wording.leaves_unchanged(self, saved: Sentence) -> Bool {
+  @text == saved.text
+    and @plan_id == saved.plan_id
+    and @feature_ids.all(id => saved.feature_ids.has(id))
+    and saved.feature_ids.all(id => @feature_ids.has(id))
+}
+
 // Whether this says what's saved, with the right verdict and the right state for each feature.
 pub spec fn ListedSentence.shows(self, db: State, id: Str, sentence: Sentence) -> Bool {
   @id == id
@@ -52,6 +60,12 @@ pub spec fn ListedSentence.shows(self, db: State, id: Str, sentence: Sentence) -
 
 spec fn Wording.is_of(self, sentence: Sentence) -> Bool {
   @text == sentence.text and @plan_id == sentence.plan_id and @feature_ids == sentence.feature_ids
+}
+
+spec fn Wording.reorders(self, sentence: Sentence) -> Bool {
+  @text == sentence.text
+    and @plan_id == sentence.plan_id
+    and every id: Text { @feature_ids.has(id) == sentence.feature_ids.has(id) }
 }
 
 // Whether its plan and features exist, and it names no feature twice.
@@ -171,13 +185,14 @@ export mutation reword(
   // A marketer is never told yes while the sentence promises too much.
   claim if succeeds { db.supports(id) }
 
-  // It saves what was typed, and leaves the sentence as published as it was.
+  // It saves what was typed, unless that only reorders the features, and leaves the sentence as
+  // published as it was.
   claim if succeeds {
     (old db).sentence_row(id) is some(saved)
       and change.over(Wording(saved)) returns typed
-      and result == typed
       and db.sentence_row(id) is some(now)
-      and typed.is_of(now)
+      and result.is_of(now)
+      and (result == typed or (now == saved and typed.reorders(saved)))
       and now.publication == saved.publication
       and now.author_id == saved.author_id
       and (now == saved or now.revision > saved.revision)
@@ -201,7 +216,7 @@ export mutation reword(
 
   advice = " To save this wording, take the sentence down first."
   publishing.check_supported(db, user, reworded, advice: advice)
-  if wording == Wording(saved) { return wording }
+  if wording.leaves_unchanged(saved) { return Wording(saved) }
 
   db.put_sentence(id, reworded)
   db.record(edit tx, event(db, user, "reworded a sentence as", id, reworded, dropped: dropped))

@@ -103,6 +103,19 @@ pub spec fn State.has_new_entries_only_by(self, before: State, user_id: Str) -> 
   }
 }
 
+// Whether each entry that's new since `before` is about a row that's there now.
+pub spec fn State.has_new_entries_only_about_rows(self, before: State) -> Bool {
+  every id: Text {
+    if before.history.row(id) is none and @history.row(id) is some(entry) {
+      match entry.event.area {
+        :sentences => @sentences.row(entry.event.subject_id) is not none
+        :features => @features.row(entry.event.subject_id) is not none
+        :plans => @plans.row(entry.event.subject_id) is not none
+      }
+    }
+  }
+}
+
 spec fn State.has_new_entry(self, before: State, area: Duty, subject_id: Str) -> Bool {
   any id: Text {
     before.history.row(id) is none

@@ -130,7 +130,9 @@ view PlanForm(plan: ListedPlan, published: List<PublishedSentence>, on.close) {
     edits={edit @draft}
     key={plan.id}
     on.submit={
-      await Server.plans.update(plan.id, @decision.seen, form)
+      // allow(unchecked-edit): with no new name or price, there's no decision to stop.
+      seen = if @draft.value() == plan.details { calls.Seen.of(published) } else { @decision.seen }
+      await Server.plans.update(plan.id, seen, form)
       await on.close()
     }
   >
