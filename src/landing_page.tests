@@ -1,6 +1,7 @@
 // Scenes of the screen that lays out what's published.
 import test_tabs { css }
 import server/scenarios { wait }
+import ../site/src/copier { Copier }
 import ./launch { Launch }
 import ./main { play }
 import ./plans { add_plan }
@@ -90,5 +91,23 @@ test "the copy leaves out each plan with nothing under it, though the screen sho
     expect tab.copied() == "Something else"
     expect tab.is_visible(nothing_to_say) and not tab.is_visible(copied_notice)
     expect tab.texts(css(".plan-card h2")) == ["Free", "Team", "Enterprise"]
+  })
+}
+
+type RefusingCopier {}
+
+RefusingCopier is Copier {
+  fn write(self, _text: Str) -> Copier.write { :refused }
+}
+
+test "if the browser won't copy the text, it's shown to be copied by hand"
+    with scenarios, test_tabs, Copier = RefusingCopier {} {
+  play(() => {
+    tab = Launch().team.mia.open_tab("/landing-page")
+    tab.click("Copy what we can say")
+    expect tab.is_visible("Copy the text") and not tab.is_visible(copied_notice)
+    expect tab.value(css("dialog textarea")) == "Free\n- Export it.\n- Sync for free."
+    tab.click("Done")
+    expect not tab.is_visible("Copy the text")
   })
 }

@@ -3,6 +3,7 @@
 import calls { CallError }
 import site
 import ../../src/publishing
+import ./copier { BrowserCopier, Copier }
 import ./layout { Layout }
 import ./account_screen
 import ./board_screen
@@ -20,7 +21,10 @@ import ./sign_in { Welcome }
 
 // A screen can be out of date, and what's copied from here is pasted for customers to read. So it's
 // only ever the text that the server has sent since the press.
-claim before Clipboard.write(text) { Server.publishing.supported_text() returned some(text) }
+claim before Copier.write(text) { Server.publishing.supported_text() returned some(text) }
+claim never uses Clipboard.write except [BrowserCopier.write]
+
+with Copier = BrowserCopier {}
 
 // The page's settings, which an ordinary app leaves as they are.
 const config = site.Config {}

@@ -5,6 +5,7 @@ import widgets/toasts
 import ../../src/plans { ListedPlan }
 import ../../src/publishing
 import ../../src/sentences { ListedSentence }
+import ./copier { Copier }
 import ./layout { Heading, Shell }
 
 view LandingPageScreen() at "/landing-page" in Shell {
@@ -19,7 +20,7 @@ view LandingPageScreen() at "/landing-page" in Shell {
       return
     }
 
-    if await Clipboard.write(text) {
+    if await Copier.write(text) is :copied {
       toasts.show("Copied, with trial labels, and without anything unsupported.", kind: :success)
     } else {
       @uncopied = text
