@@ -38,7 +38,7 @@ So only an admin does both a marketer's and an engineer's work, and only an admi
 - A feature that a plan will never get stays planned on it, so a sentence that relies on it there is unsupported.
 - A feature can go from any state to any other. Every such change is previewed, and not only a withdrawal.
 - A confirmation is refused if its preview has gone out of date, and the engineer is shown the new one.
-- A plan's form lists what's published on it, so saving takes no extra step. A new name or price is refused if those sentences or their words have changed, and the admin is shown the new list. A change of label or of features doesn't count.
+- A plan's form lists what's published on it, so saving takes no extra step. A new name or price is refused if those sentences or their words have changed, and the admin is shown the new list. A change of label or of features doesn't count. The list is sent back with the save, so it has to fit in a request, which holds about 6,000 sentences of 280 letters.
 - The history gives a plan's old and new price, or says that there was or is none. A blank price is none.
 - A plan's new name or price changes no verdict, and puts nothing on the list to correct. Renaming a feature has no preview.
 - A withdrawal doesn't take sentences down. They stay marked published, since they're still on the landing page.

@@ -88,7 +88,8 @@ export mutation update(
   claim if roles.with_rank(user.role) is :engineer | :admin
       and (old db).feature_row(id) is some(was)
       and change.over(FeatureDetails { name: was.name, description: was.description }) returns typed
-      and typed.name == was.name and typed.description == was.description {
+      and typed.name == was.name
+      and typed.description == was.description {
     succeeds and identical(db, old db)
   }
 

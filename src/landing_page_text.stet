@@ -14,7 +14,6 @@ export query supported_text(user: User, db: State) -> Text? {
 
   rows = db.all_sentences(user)
   plans = db.all_plans(user)
-  prove every (id, plan) in plans { db.plan_row(id) == plan }
   named = plans.filter(((id, _)) => has_something_to_say(db, user, id, rows))
   prove every (id, plan) in named { db.plan_row(id) == plan and is_announced(db, id) }
   prove named == announced
@@ -95,7 +94,8 @@ spec fn right_line(db: State, sentence: Sentence) -> [u8] {
 
 // So the text names a plan exactly when it has a sentence under it.
 pub proof fn is_announced_just_if_it_has_a_line(db: State, plan_id: Str, plan: Plan) {
-  claim is_announced(db, plan_id) == (right_section(db, plan_id, plan) != on_one_line(plan.name).bytes)
+  claim is_announced(db, plan_id)
+    == (right_section(db, plan_id, plan) != on_one_line(plan.name).bytes)
 }
 
 // ## What a customer must never read
@@ -106,7 +106,9 @@ spec fn misleads_nobody(db: State, text: [u8]) -> Bool {
   every line in text.parts('\n') {
     line.size == 0
       or (any id: Text {
-        db.plan_row(id) is some(plan) and line == on_one_line(plan.name).bytes and is_announced(db, id)
+        db.plan_row(id) is some(plan)
+          and line == on_one_line(plan.name).bytes
+          and is_announced(db, id)
       })
       or any (_, sentence) in db.sentence_rows() { is_kept_promise(db, sentence, line) }
   }

@@ -20,8 +20,9 @@ import ./stages
 import ./state { database }
 
 // `State.rules` only lets a published sentence be weakened, or its plan be renamed or repriced, if
-// the history says that the user was warned. Only these two can say so, and what they were shown has
-// to come from the browser. The sample confirms its own previews, but it starts with no sentences.
+// the history says that the user was warned. Only these two can say so, and what they were shown
+// has to come from the browser. The sample confirms its own previews, but it starts with no
+// sentences.
 claim never uses state.State.record_confirmation except [stages.confirm, plans.update]
 claim never uses calls.Seen.of except [sample.load]
 

@@ -57,8 +57,8 @@ pub SentenceIndexes is store.Indexes<Text, Sentence> {
 // It's read after its author's name, as in "added" and then "Search".
 pub data Event { area: Duty, subject_id: Text, action: Text, subject: Text, detail: Text }
 
-// For a change of state or an edit of a plan, `warned_of` has the ids of the sentences that the user
-// was shown first.
+// For a change of state or an edit of a plan, `warned_of` has the ids of the sentences that the
+// user was shown first.
 pub data Entry { user_id: Text, at: Moment, event: Event, warned_of: List<Text> = [] }
 pub data EntryIndexes { about: store.Index<Text> }
 

@@ -208,7 +208,9 @@ export mutation reword(
   Wording { text, plan_id, feature_ids } = wording
   reworded = Sentence { ..saved, text, plan_id, feature_ids, revision: saved.revision + 1 }
   dropped = dropped_names(db, user, saved, reworded)
-  if not dropped.is_empty() and saved.publication is not :draft and naming.are_same_words(saved.text, text) {
+  if not dropped.is_empty()
+      and saved.publication is not :draft
+      and naming.are_same_words(saved.text, text) {
     fail calls.invalid(
       "A published sentence can't drop {dropped.join(" and ")} and keep its words. Change the words, or take the sentence down first."
     )
@@ -242,7 +244,14 @@ export mutation delete(user: User, edit db: State, edit tx: Tx, id: Text, revisi
   db.record(edit tx, event(db, user, "deleted", id, saved))
 }
 
-pub fn event(db: State, user: User, action: Str, id: Str, sentence: Sentence, dropped: [Text] = []) -> Event {
+pub fn event(
+  db: State,
+  user: User,
+  action: Str,
+  id: Str,
+  sentence: Sentence,
+  dropped: [Text] = [],
+) -> Event {
   claim if db.has_rows_for(sentence.plan_id, sentence.feature_ids) { succeeds }
 
   names = sentence.feature_ids.map(feature_id => Text(db.feature(user, feature_id).name))

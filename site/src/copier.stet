@@ -1,6 +1,9 @@
-// The clipboard is behind a port of our own, since that's the only way for a test to have it refuse.
+// The clipboard is behind a port of our own, since that's the only way for a test to have it
+// refuse.
 
-pub port Copier { write(text: Str) within forever -> copied | refused }
+pub port Copier {
+  write(text: Str) within forever -> copied | refused
+}
 
 pub data BrowserCopier {}
 

@@ -115,7 +115,9 @@ view PlanEditor(plan: ListedPlan, on.close) {
       <PlanForm plan={plan} published={published} on.close={on.close()}/>
     } else {
       <div class="stack">
-        <p class="muted" role="status">{@published.failure?.message else "Checking the sentences…"}</p>
+        <p class="muted" role="status">
+          {@published.failure?.message else "Checking the sentences…"}
+        </p>
         <button on.click={on.close()}>"Cancel"</button>
       </div>
     }
