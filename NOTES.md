@@ -6,7 +6,7 @@ None.
 ## Rules that must always hold
 Who may see and do what:
 
-| | Read the register | Write and publish sentences | Keep features and their states | Keep plans and people |
+| | Read the register | Write and publish sentences | Keep features, their states and announcements | Keep plans and people |
 |-|-|-|-|-|
 | A visitor | no | no | no | no |
 | A viewer | yes | no | no | no |
@@ -26,10 +26,14 @@ So only an admin does both a marketer's and an engineer's work, and only an admi
 8. A sentence always names a plan that exists, and at least one feature, each of which exists.
 9. Nobody outside the team learns anything about what's in the register.
 10. Nobody can edit the history, rename the author of an entry, or add to it in someone else's name.
-11. The history has each change to a sentence, a feature or a plan, apart from the plans' order, and no entry for an edit that never happened.
+11. The history has each change to a sentence, a feature, an announcement or a plan, apart from the plans' order, and no entry for an edit that never happened.
 12. The text that's copied for the landing page has each published sentence under its plan, unless it's unsupported. It names a plan exactly when it has a sentence under it, has no draft, and adds any trial label that's missing. That holds even from a screen that's out of date.
 13. A published sentence never loses a feature while its words stay the same, whatever that feature's state and whoever saves. Words that differ only in case, in spacing or in invisible characters are the same.
 14. Nobody changes a plan's name or price without being shown every sentence that's published on it, even from a screen that's out of date.
+15. Nobody publishes a sentence, or rewords a published one, into relying on an announced withdrawal without being shown its date, even from a screen that's out of date. Confirming overrides no other refusal.
+16. Every published sentence that relies on an announced withdrawal is on exactly one list: to correct, or to correct soon.
+17. Only engineers and admins change announcements. No announcement changes a state, a verdict or the copied text, even when its date comes.
+18. A feature has at most one announcement on each plan, and only while it's available or in trial there.
 
 ## Other rules
 - Nobody joins by themselves. An admin invites each person, with one role.
@@ -43,7 +47,6 @@ So only an admin does both a marketer's and an engineer's work, and only an admi
 - A plan's new name or price changes no verdict, and puts nothing on the list to correct. Renaming a feature has no preview.
 - A withdrawal doesn't take sentences down. They stay marked published, since they're still on the landing page.
 - A trial label that's no longer needed is pointed out, but isn't counted as something to correct.
-- The list to correct is shown in the app, and isn't mailed.
 - In a sentence's words no space counts at all, so "Export it ." and "Exportit." are the same words as "Export it.".
 - A rewording that's refused for dropping features names them, and so does the history's entry for one that's saved.
 - A rewording is stopped once if the sentence has been published, labeled or taken down since its form was opened.
@@ -58,3 +61,22 @@ So only an admin does both a marketer's and an engineer's work, and only an admi
 - The admins that ADMIN_EMAIL adds are called Admin, Admin 2 and so on.
 - A sentence can have 280 characters, a plan's or a feature's name or a price 60, and a description or a note 300.
 - An admin can load the sample only into an empty register.
+- On a phone, the sentences are shown one verdict at a time, under tabs that count them.
+
+### Announcements
+- An announcement names a feature, at least one plan and a date, and may have a note. The date is today or later in the server's time zone, and from the next day it's shown as overdue. If the feature is planned or withdrawn on any of the plans, all of it is refused.
+- Announcing first shows the published sentences that rely on the feature on those plans. It's refused if they, their words or those plans' announcements have since changed, and the new ones are shown. That list is sent back, as a plan's is, so it too has to fit in a request.
+- Announcing again replaces the date, the note and the author. A plan that already has that date and note is left as it is, and out of the entry and the mail.
+- An announcement is called off plan by plan, and not if it has changed since it was shown.
+- The history records announcing, replacing and calling off, with the plans and the old and new dates.
+- Becoming withdrawn or planned ends an announcement on that plan for good, as does deleting the feature or the plan. That has no entry or mail of its own. Moving between trial and available keeps it.
+- The date is shown beside the feature's state, and on the card, page and form of each sentence that relies on it on that plan, drafts included.
+- To correct soon goes by each sentence's earliest date, and then the oldest sentence comes first. The navigation counts it separately. A sentence on it can also be among the labels that can come off.
+- Publishing a draft asks about each announcement that it relies on, and rewording a published sentence about each that's new to it, by a new feature or plan. Nothing else asks. The history's entry gives the features and dates accepted.
+- That confirmation is refused if the features or the dates are no longer the ones shown, even if one has just been called off. The present ones are shown, and what was typed stays. A new note doesn't count.
+
+### Mail
+- Each marketer and admin, apart from whoever made the change, gets one mail when an announcement that a published sentence relies on is made, replaced or called off. They also get one when a change of state leaves a sentence from its preview needing correction.
+- A mail has the change as the history gives it, with any date and note, then just those sentences' words and plans as they were at the time, and a link to To correct.
+- It's for those who had one of those roles at the change. It's dropped for anyone who, when it's sent, is disabled, is only invited or has neither role.
+- Mail that's failing or not set up stops no change. It waits, through restarts and with no time limit, until it can be sent. It's dated by its change, since it may arrive out of order.
