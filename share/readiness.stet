@@ -9,6 +9,9 @@ pub table Stage | title: Str {
   withdrawn     | "Withdrawn"
 }
 
+// Whether customers can use the feature, so that there's something to withdraw.
+pub fn Stage.is_offered(self) -> Bool { self is :trial | :available }
+
 // These are in order, from the most ready to the least.
 pub table Verdict | title: Str {
   holds           | "True"

@@ -46,6 +46,10 @@ pub fn State.stage(self, _user: User, feature_id: Str, plan_id: Str) -> Stage {
   @saved_stage(feature_id, plan_id)
 }
 
+pub fn State.announcement(self, _user: User, feature_id: Str, plan_id: Str) -> Announcement? {
+  @announcements.get((feature_id, plan_id))
+}
+
 // Gives the oldest first.
 pub fn State.all_sentences(self, _user: User) -> List<(Text, Sentence)> {
   // The claims about previews and corrections rely on this leaving none out.

@@ -7,6 +7,7 @@ import ./account { signed_in }
 import ./corrections
 import ./features { add_feature }
 import ./main { play }
+import ./notice { announce, call_off, march }
 import ./people { invited }
 import ./plans { add_plan }
 import ./publishing
@@ -78,7 +79,7 @@ const all_but_reading = """
   /_calls/* except {open_to_visitors} /_calls/account/*
   /_calls/plans/list /_calls/plans/published /_calls/features/list /_calls/features/one
   /_calls/stages/preview /_calls/sentences/list /_calls/sentences/one /_calls/corrections/*
-  /_calls/publishing/supported_text /_calls/history/page
+  /_calls/publishing/supported_text /_calls/history/page /_calls/announcements/preview
   """
 
 // This is called twice, on one server.
@@ -98,7 +99,7 @@ fn set_up_team(name: Str) -> Customer {
       (leaver, "/_calls/* except {open_to_visitors}"),
       (viewer, all_but_reading),
       (marketer, "{all_but_reading} /_calls/sentences/* /_calls/publishing/*"),
-      (engineer, "{all_but_reading} /_calls/features/* /_calls/stages/*"),
+      (engineer, "{all_but_reading} /_calls/features/* /_calls/stages/* /_calls/announcements/*"),
     ],
   }
 }
@@ -109,6 +110,9 @@ fn publish_one(admin: TestClient, name: Str) {
   set_stage(admin, feature_id, plan_id, :available)
   wording = Wording { text: name, plan_id, feature_ids: [feature_id] }
   admin.send(Server.publishing.mark(admin.send(Server.sentences.add(wording)), Seen.of(1), :plain))
+  announce(admin, feature_id, [plan_id], march(10))
+  call_off(admin, feature_id, plan_id)
+  announce(admin, feature_id, [plan_id], march(15))
 
   // These are spare, so they can be deleted.
   _ = admin.send(Server.sentences.add(wording))

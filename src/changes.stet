@@ -23,6 +23,7 @@ pub fn State.remove_plan(edit self, id: Str) {
     }
 
     @statuses.remove((feature_id, id))
+    @announcements.remove((feature_id, id))
   }
 }
 
@@ -35,9 +36,11 @@ pub fn State.put_feature(edit self, id: Str, take feature: Feature) { @features.
 pub fn State.remove_feature(edit self, id: Str) {
   @features.remove(id)
   _ = @statuses.remove_range(:under(id))
+  _ = @announcements.remove_range(:under(id))
 }
 
-// A plan where the feature already has that state keeps its old note and author.
+// A plan where the feature already has that state keeps its old note and author. An announcement
+// ends where the feature stops being offered.
 pub fn State.change_stage(edit self, tx: saved_state.Tx, change: StageChange, note: Note) {
   // It does just what a preview expects, and touches no other feature, plan or sentence.
   claim every feature_id: Text, plan_id: Text {
@@ -48,7 +51,7 @@ pub fn State.change_stage(edit self, tx: saved_state.Tx, change: StageChange, no
     @right_verdict(sentence) == (old self).right_verdict_after(change, sentence)
   }
 
-  claim identical(self, State { ..old self, statuses: @statuses })
+  claim identical(self, State { ..old self, statuses: @statuses, announcements: @announcements })
   claim @statuses.has_same_origin((old self).statuses)
   claim every feature_id: Text, plan_id: Text {
     @saved_stage(feature_id, plan_id) != (old self).saved_stage(feature_id, plan_id)
@@ -70,8 +73,22 @@ pub fn State.change_stage(edit self, tx: saved_state.Tx, change: StageChange, no
 
     if @saved_stage(change.feature_id, plan_id) != change.stage {
       @statuses.put((change.feature_id, plan_id), status)
+      if not change.stage.is_offered() { @announcements.remove((change.feature_id, plan_id)) }
     }
   }
+}
+
+pub fn State.put_announcement(
+  edit self,
+  feature_id: Str,
+  plan_id: Str,
+  take announcement: Announcement,
+) {
+  @announcements.put((feature_id, plan_id), announcement)
+}
+
+pub fn State.remove_announcement(edit self, feature_id: Str, plan_id: Str) {
+  @announcements.remove((feature_id, plan_id))
 }
 
 pub fn State.insert_sentence(edit self, id: Str, take sentence: Sentence) {

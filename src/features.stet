@@ -1,33 +1,49 @@
 // The product's features, which engineers keep. stages.stet changes their states.
 import calls { Edit, Seen }
 import fields
+import time
 import unicode
 import server/backend { Tx, User }
 import ../share/readiness { Stage }
 import ../share/roles
 import ./account
 import ./naming
-import ./rows { Event, Feature, Name, Note }
+import ./rows { Announcement, Event, Feature, Name, Note }
 import ./state { permit, State }
 
 pub data FeatureDetails { name: Name, description: Note }
 
-// Who last set a state, and the reason that they gave.
+// Who last set a state or made an announcement, and the reason that they gave.
 pub data SetBy { name: Text, at: Moment, note: Text }
 
-pub data OnPlan { key plan_id: Text, plan_name: Text, stage: Stage, set_by: SetBy? }
+// When a feature is to be withdrawn from a plan.
+pub data Announced { date: time.Date, set_by: SetBy }
+
+pub data OnPlan {
+  key plan_id: Text,
+  plan_name: Text,
+  stage: Stage,
+  set_by: SetBy?,
+  announced: Announced?,
+}
 
 // `plans` has every plan, in order.
 pub data ListedFeature { key id: Text, details: FeatureDetails, plans: List<OnPlan> }
 
 pub FeatureDetails is fields.Fields
 pub SetBy is fields.Fields
+pub Announced is fields.Fields
 pub OnPlan is fields.Fields
 pub ListedFeature is fields.Fields
 
 pub fn set_by(db: State, user: User, feature_id: Str, plan_id: Str) -> SetBy? {
   status = try db.status(user, feature_id, plan_id)
   SetBy { name: account.name_of(db, status.user_id), at: status.at, note: status.note }
+}
+
+pub fn announced(db: State, user: User, feature_id: Str, plan_id: Str) -> Announced? {
+  Announcement { date, note, user_id, at } = try db.announcement(user, feature_id, plan_id)
+  Announced { date, set_by: SetBy { name: account.name_of(db, user_id), at, note } }
 }
 
 // A sentence's form works out its verdict from these states, while it's being typed.
@@ -48,6 +64,7 @@ fn listed(db: State, user: User, id: Str) -> ListedFeature {
     plan_name: plan.name,
     stage: db.stage(user, id, plan_id),
     set_by: set_by(db, user, id, plan_id),
+    announced: announced(db, user, id, plan_id),
   })
 
   ListedFeature { id, details: FeatureDetails { name, description }, plans }
@@ -128,6 +145,11 @@ export mutation delete(user: User, edit db: State, edit tx: Tx, seen: Seen<Liste
 
 pub fn event(action: Str, id: Str, name: Str, detail: Str = "") -> Event {
   Event { area: :features, subject_id: id, action, subject: name, detail }
+}
+
+// Adds any note that the engineer gave to the detail of an entry.
+pub fn with_note(detail: Str, note: Str) -> Text {
+  if note.is_blank() { detail } else { "{detail} “{note}”" }
 }
 
 fn check_name(db: State, user: User, id: Str, name: Str) {

@@ -1,4 +1,5 @@
 // The rows that the server saves. A form shows the message that follows each `where`.
+import time
 import server/store
 import ../share/readiness { Publication, Stage }
 import ../share/roles { Duty }
@@ -20,6 +21,9 @@ pub data Feature { name: Name, description: Note }
 
 // A feature's state on one plan, and who last set it. Until someone does, the feature is planned.
 pub data Status { stage: Stage, note: Note, user_id: Text, at: Moment }
+
+// An engineer's notice that a feature will be withdrawn from one plan. Nothing happens on the date.
+pub data Announcement { date: time.Date, note: Note, user_id: Text, at: Moment }
 
 pub type Words = Text
   where not it.is_blank() and it.char_count() <= 280, "Write a sentence of up to 280 characters."

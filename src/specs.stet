@@ -28,9 +28,14 @@ pub spec fn State.differs_only_in_plan(self, before: State, id: Str) -> Bool {
     and every other: Text { other == id or @plans.row(other) == before.plans.row(other) }
 }
 
-// The same, apart from the features' states and the history.
+// The same, apart from the features' states, their announcements and the history.
 pub spec fn State.differs_only_in_stages(self, before: State) -> Bool {
-  identical(self, State { ..before, statuses: @statuses, history: @history })
+  identical(self, State {
+    ..before,
+    statuses: @statuses,
+    announcements: @announcements,
+    history: @history,
+  })
 }
 
 // Rule 8 of NOTES.md, for one sentence and then for all of them.
@@ -91,7 +96,8 @@ pub spec fn State.is_recorded_since(self, before: State) -> Bool {
       and (@features.row(id) == before.features.row(id) or @has_new_entry(before, :features, id))
       and (is_same_plan(before.plans.row(id), @plans.row(id)) or @has_new_entry(before, :plans, id))
       and every plan_id: Text {
-        @statuses.row((id, plan_id)) == before.statuses.row((id, plan_id))
+        (@statuses.row((id, plan_id)) == before.statuses.row((id, plan_id))
+            and @announcements.row((id, plan_id)) == before.announcements.row((id, plan_id)))
           or @has_new_entry(before, :features, id)
       }
   }

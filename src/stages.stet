@@ -137,14 +137,12 @@ export mutation confirm(user: User, edit db: State, edit tx: Tx, seen: Seen<Prev
 
 fn event(confirmed: Preview, note: Str) -> Event {
   change = confirmed.change
-  var parts =
-    confirmed.moves.map(move => "{move.plan_name}: {move.from.title} → {change.stage.title}.")
-  if not note.is_blank() { parts.push("“{note}”") }
+  parts = confirmed.moves.map(move => "{move.plan_name}: {move.from.title} → {change.stage.title}.")
   features.event(
     "changed the state of",
     change.feature_id,
     confirmed.feature_name,
-    detail: parts.join(" "),
+    detail: features.with_note(parts.join(" "), note),
   )
 }
 

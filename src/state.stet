@@ -14,7 +14,8 @@ import ../share/roles { Duty, Role }
 import ../share/stage_change { StageChange }
 import ./naming
 import ./rows {
-  Entry, EntryIndexes, Event, Feature, Note, Plan, Sentence, SentenceIndexes, Status, UserName,
+  Announcement, Entry, EntryIndexes, Event, Feature, Note, Plan, Sentence, SentenceIndexes, Status,
+  UserName,
 }
 
 pub type State {
@@ -23,6 +24,7 @@ pub type State {
   plans: store.Table<Text, Plan> = store.Table(),
   features: store.Table<Text, Feature> = store.Table(),
   statuses: store.Table<(Text, Text), Status> = store.Table(),  // by feature id and plan id
+  announcements: store.Table<(Text, Text), Announcement> = store.Table(),  // by the same
   sentences: store.Table<Text, Sentence, store.InMemory, SentenceIndexes> = store.Table(),
   history: store.Table<Text, Entry, store.InMemory, EntryIndexes> = store.Table(),
 }
@@ -51,7 +53,7 @@ pub State is saved_state.Stored {
   // nothing is saved. To add a rule, copy one of these, and test it in state.tests.
   fn rules(before: State, after: State, edit tx: saved_state.Tx) {
     // A new table won't compile until it's listed here. Give it a rule, or write `name: _`.
-    State { names, plans, features, statuses, sentences, history } = after
+    State { names, plans, features, statuses, announcements, sentences, history } = after
     role = roles.with_rank(tx.role)
 
     only_own_name = names.all_changes(before.names, (member_id, _, _) => member_id == tx.user_id)
@@ -86,6 +88,21 @@ pub State is saved_state.Stored {
       role is :engineer | :admin or features_are_unchanged,
     )
     proved require kept_features
+
+    kept_announcements = tx.keeps_rule(
+      "only an engineer or an admin can change an announcement",
+      role is :engineer | :admin
+        or announcements.all_changes(before.announcements, (_, _, _) => false),
+    )
+    proved require kept_announcements
+
+    // Otherwise an old one would come back when its feature did.
+    kept_offered = tx.keeps_rule(
+      "a withdrawal is only announced while the feature is available or in trial",
+      announcements.all_changes(before.announcements, (key, _, _) => after.may_stay_announced(key))
+        and statuses.all_changes(before.statuses, (key, _, _) => after.may_stay_announced(key)),
+    )
+    proved require kept_offered
 
     kept_sentences = tx.keeps_rule(
       "only a marketer or an admin can change a sentence",
@@ -253,11 +270,18 @@ fn State.has_recorded_changes(self, before: State) -> Bool {
     and @plans.all_changes(before.plans, (id, was, now) => {
       is_same_plan(was, now) or @has_recorded(before, :plans, id)
     })
-    and @statuses.all_changes(before.statuses, ((feature_id, plan_id), _, _) => {
-      // The entry for a deleted plan stands for the states that went with it.
-      @has_recorded(before, :features, feature_id)
-        or (not @plans.has(plan_id) and @has_recorded(before, :plans, plan_id))
-    })
+    and @statuses.all_changes(before.statuses, (key, _, _) => @has_recorded_on_plan(before, key))
+    and @announcements.all_changes(
+      before.announcements,
+      (key, _, _) => @has_recorded_on_plan(before, key),
+    )
+}
+
+// The entry for a deleted plan stands for the states and the announcements that went with it.
+fn State.has_recorded_on_plan(self, before: State, key: (Text, Text)) -> Bool {
+  (feature_id, plan_id) = key
+  @has_recorded(before, :features, feature_id)
+    or (not @plans.has(plan_id) and @has_recorded(before, :plans, plan_id))
 }
 
 fn State.has_recorded(self, before: State, area: Duty, subject_id: Str) -> Bool {
@@ -276,6 +300,7 @@ fn State.has_changed(self, before: State, area: Duty, id: Str) -> Bool {
     :sentences => not is_same_sentence(before.sentences.get(id), @sentences.get(id))
     :features => before.features.get(id) != @features.get(id)
       or not @statuses.all_changes(before.statuses, ((feature_id, _), _, _) => feature_id != id)
+      or not @announcements.all_changes(before.announcements, (key, _, _) => key.0 != id)
     :plans => not is_same_plan(before.plans.get(id), @plans.get(id))
   }
 }
@@ -291,6 +316,10 @@ fn is_same_sentence(was: Sentence?, now: Sentence?) -> Bool {
 // A plan's place in the order doesn't count.
 fn is_same_plan(was: Plan?, now: Plan?) -> Bool {
   was.map(it => Plan { ..it, position: 0 }) == now.map(it => Plan { ..it, position: 0 })
+}
+
+fn State.may_stay_announced(self, key: (Text, Text)) -> Bool {
+  not @announcements.has(key) or @statuses.get(key)?.stage is some(:available | :trial)
 }
 
 fn State.saved_stage(self, feature_id: Str, plan_id: Str) -> Stage {

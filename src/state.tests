@@ -1,6 +1,7 @@
 // These tests break each rule in `State.rules` on purpose. The mutations never do, so nothing else
 // would notice if a rule were weakened or removed. Each names the rule that it expects to break, so
 // that one rule can't hide the loss of another. The same works for a rule that you add.
+import time
 import ../share/readiness { Publication }
 
 // Sync is available on Free, and one sentence says so.
@@ -21,6 +22,11 @@ fn revised() -> Sentence { Sentence { ..in_sync(), revision: 2 } }
 
 fn status(stage: Stage) -> Status {
   Status { stage, note: "", user_id: "eli", at: Moment.epoch() }
+}
+
+fn announcement(day: time.Day = 15) -> Announcement {
+  date = time.Date.of(2027, 3, day) else panic("March has 31 days")
+  Announcement { date, note: "", user_id: "eli", at: Moment.epoch() }
 }
 
 fn entry_about(area: Duty, subject_id: Str) -> Entry {
@@ -94,6 +100,44 @@ test "only an engineer or an admin can change a feature or its state" {
   feature = Feature { name: "Export", description: "" }
   expect stops(role, db => db.put_feature("export", feature)) == expected
   expect stops(role, db => db.statuses.put(("sync", "free"), status(:trial))) == expected
+}
+
+test "only an engineer or an admin can change an announcement" {
+  role = each(Role.all)
+  var before = sample_state()
+  if each(false, true) {
+    before.put_announcement("sync", "free", announcement(day: 10))
+  }
+
+  is_called_off = before.announcements.size() > 0 and each(false, true)
+  outcome = broken_rule(before, role, db => {
+    db.put_announcement("sync", "free", announcement())
+    if is_called_off { db.remove_announcement("sync", "free") }
+    db.record_changes(before)
+  })
+
+  expect outcome
+    == unless(role is :engineer | :admin, "only an engineer or an admin can change an announcement")
+}
+
+test "a withdrawal is only announced while the feature is available or in trial" {
+  rule = "a withdrawal is only announced while the feature is available or in trial"
+  (stage, is_announced_first) = (each(Stage.all), each(false, true))
+  var before = sample_state()
+  if is_announced_first {
+    before.put_announcement("sync", "free", announcement())
+  } else {
+    before.statuses.put(("sync", "free"), status(stage))
+  }
+
+  outcome = broken_rule(before, :engineer, db => {
+    db.put_announcement("sync", "free", announcement())
+    db.statuses.put(("sync", "free"), status(stage))
+    db.record_changes(before)
+  })
+
+  expect outcome == unless(stage is :available | :trial, rule)
+  expect stops(:engineer, db => db.put_announcement("sync", "gone", announcement())) == rule
 }
 
 test "only a marketer or an admin can change a sentence" {
@@ -289,6 +333,8 @@ type SampleEdit =
   | delete_feature
   | set_state
   | clear_state
+  | announce
+  | call_off
   | add_plan
   | rename_plan
   | reprice
@@ -301,6 +347,7 @@ table SampleEdit.subject(self) -> (Duty, Str) {
   :add_feature                             => (:features, "export")
   :rename_feature or :delete_feature       => (:features, "spare")
   :set_state or :clear_state               => (:features, "sync")
+  :announce or :call_off                   => (:features, "sync")
   :add_plan                                => (:plans, "team")
   :rename_plan or :reprice or :delete_plan => (:plans, "spare")
 }
@@ -316,6 +363,8 @@ fn State.make(edit self, change: SampleEdit) {
     :delete_feature => @remove_feature("spare")
     :set_state => @statuses.put(("sync", "free"), status(:trial))
     :clear_state => @statuses.remove(("sync", "free"))
+    :announce => @put_announcement("sync", "free", announcement())
+    :call_off => @remove_announcement("sync", "spare")
     :add_plan => @put_plan("team", Plan { name: "Team", price: "" })
     :rename_plan => @put_plan("spare", Plan { name: "Renamed", price: "" })
     :reprice => @put_plan("spare", Plan { name: "Spare", price: "$5" })
@@ -332,6 +381,7 @@ test "each change needs a new entry in the history, about what was changed" {
   before.put_feature("spare", Feature { name: "Spare", description: "" })
   before.statuses.put(("sync", "spare"), status(:trial))
   before.statuses.put(("spare", "free"), status(:trial))
+  before.put_announcement("sync", "spare", announcement())
   before.add_entry(area, id)  // An earlier entry doesn't count.
   expect broken_rule(before, :admin, db => db.make(change)) == rule
 

@@ -1,0 +1,8 @@
+// An announcement's date reads the same on a screen, in the history and in a mail.
+import time
+
+pub fn in_words(date: time.Date) -> Text {
+  "{date.day} {time.month_names[date.month - 1]} {date.year}"
+}
+
+expect in_words(time.Date { year: 2027, month: 12, day: 1 }) == "1 December 2027"

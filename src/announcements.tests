@@ -1,0 +1,169 @@
+import server/scenarios { kill, start, wait }
+import ./account { signed_in }
+import ./corrections
+import ./main { play }
+import ./notice { Notice, dates_of, latest_entry, march, shown_to }
+import ./people { invited }
+import ./plans
+import ./publishing
+import ./sentences
+import ./stages { set_stage, stages_of }
+
+with scenarios
+
+test "an announcement shows what relies on it, adds one entry, and changes nothing else" {
+  play(() => {
+    Notice { team, a, .. } = Notice()
+    (text, entries) = (team.mia.send(Server.publishing.supported_text()), team.entries())
+    plan_ids: List<Text> = [team.free, team.paid]
+    expect shown_to(team.eli, team.export, plan_ids).value.relying
+      == [Relying { id: a, text: "Export it.", plan_id: team.free, plan_name: "Free" }]
+
+    for _ in 0..2 {
+      notice.announce(team.eli, team.export, plan_ids, march(15), note: "Too costly to run.")
+      expect team.entries()[1..] == entries
+      expect latest_entry(team)
+        == "eli announced the withdrawal of Export. Free: 15 March 2027. Team: 15 March 2027. “Too costly to run.”"
+    }
+
+    for days in [0h, 720h] {
+      wait(days)
+      mia = signed_in("mia")
+      expect mia.send(Server.features.one(team.export)).plans.map(it => it.announced?.date)
+        == [march(15), march(15), none]
+      expect stages_of(mia, team.export) == [:available, :available, :available]
+      expect mia.send(Server.sentences.list()).map(it => it.verdict) == [:holds; 4]
+      expect mia.send(Server.publishing.supported_text()) == text
+      expect mia.send(Server.corrections.count()) == 0
+    }
+  })
+}
+
+test "replacing and calling off go plan by plan, and the history has the old and new dates" {
+  play(() => {
+    Notice { team, enterprise, .. } = Notice()
+    notice.announce(team.eli, team.search, [team.paid], march(10))
+    notice.announce(team.eli, team.search, [team.paid], march(20))
+    expect latest_entry(team)
+      == "eli changed the announced withdrawal of Search. Team: 10 March 2027 → 20 March 2027."
+
+    // Team's is repeated, so it's still Eli's.
+    notice.announce(team.admin, team.search, [enterprise, team.paid, enterprise], march(20))
+    expect latest_entry(team)
+      == "Admin announced the withdrawal of Search. Enterprise: 20 March 2027."
+    expect team.mia.send(Server.features.one(team.search)).plans
+        .map(it => it.announced?.set_by.name)
+      == [none, "eli", "Admin"]
+
+    notice.announce(team.eli, team.search, [team.paid], march(20), note: "Slow.")
+    expect latest_entry(team)
+      == "eli changed the announced withdrawal of Search. Team: still 20 March 2027. “Slow.”"
+    notice.call_off(team.eli, team.search, team.paid)
+    expect latest_entry(team)
+      == "eli called off the withdrawal of Search. Team: it was for 20 March 2027. “Slow.”"
+    expect dates_of(team, team.search) == [none, none, march(20)]
+  })
+}
+
+test "a past date, the wrong role or a plan that lacks the feature refuses all of it" {
+  play(() => {
+    Notice { team, enterprise, .. } = Notice()
+    set_stage(team.eli, team.export, enterprise, each(:withdrawn, :planned))
+    (entries, yesterday) = (team.entries(), time.Date { year: 2027, month: 2, day: 28 })
+    expect notice.announce(team.eli, team.export, [team.free], yesterday) fails e
+      and e.message == "Choose today, 1 March 2027, or a later date."
+    for client in [team.mia, invited("vi").0] {
+      expect notice.announce(client, team.export, [team.free], march(15)) fails e
+        and e.kind is :forbidden
+    }
+
+    expect notice.announce(team.eli, team.export, [team.free, enterprise], march(15)) fails e
+      and e.message
+        == "It isn't available or in trial on Enterprise, so there's nothing to withdraw there."
+    expect notice.announce(team.eli, team.export, [], march(15)) fails e
+      and e.message == "Choose at least one plan."
+    expect dates_of(team, team.export) == [none, none, none] and team.entries() == entries
+
+    notice.announce(team.eli, team.export, [team.free], march(1))
+    expect notice.call_off(team.mia, team.export, team.free) fails e and e.kind is :forbidden
+    expect dates_of(team, team.export) == [march(1), none, none]
+  })
+}
+
+test "today is the server's, and not Greenwich's" {
+  play(() => {
+    Notice { team, .. } = Notice()
+
+    // At 09:00 on 1 March in UTC, it's still February ten hours west, and 2 March sixteen east.
+    (zone, today) =
+      each(("TZ=WEST10", time.Date { year: 2027, month: 2, day: 28 }), ("TZ=EAST-16", march(2)))
+    start([zone])
+    yesterday = today.plus_days(-1) else panic("there's such a day")
+    expect notice.announce(team.eli, team.export, [team.free], yesterday) fails e
+      and e.field == "date"
+    notice.announce(team.eli, team.export, [team.free], today)
+  })
+}
+
+type Meanwhile = published | reworded | taken_down | replaced | noted | called_off
+
+test "an announcement is refused if its sentences or the earlier announcement have changed" {
+  play(() => {
+    Notice { team, a, d, .. } = Notice()
+    notice.announce(team.eli, team.export, [team.paid], march(10))
+    seen = shown_to(team.eli, team.export, [team.free, team.paid])
+    match each(Meanwhile.all) {
+      :published => team.mark(d, :plain)
+      :reworded => team.reword(a, "Export it all.", team.free, [team.export, team.sync])
+      :taken_down => team.mark(a, :draft)
+      :replaced => notice.announce(team.admin, team.export, [team.paid], march(11))
+      :noted => notice.announce(team.admin, team.export, [team.paid], march(10), note: "Sorry.")
+      :called_off => notice.call_off(team.admin, team.export, team.paid)
+    }
+
+    dates = dates_of(team, team.export)
+    expect team.eli.send(Server.announcements.announce(seen, march(15), "")) fails e
+      and e.message == out_of_date
+    expect dates_of(team, team.export) == dates
+  })
+}
+
+test "a late calling off can't undo a colleague's new date" {
+  play(() => {
+    Notice { team, .. } = Notice()
+    notice.announce(team.eli, team.export, [team.free], march(10))
+    shown = shown_to(team.eli, team.export, [team.free]).value.plans[0].announced else panic("none")
+    late = Server.announcements.call_off(team.export, team.free, Seen.of(shown))
+    notice.announce(team.admin, team.export, [team.free], march(20))
+    expect team.eli.send(late) fails e and e.kind is :invalid
+    expect dates_of(team, team.export) == [march(20), none, none]
+  })
+}
+
+test "a trial keeps an announcement, and becoming withdrawn or planned ends it for good" {
+  play(() => {
+    Notice { team, .. } = Notice()
+    notice.announce(team.eli, team.export, [team.free, team.paid], march(15))
+    set_stage(team.eli, team.export, team.free, :trial)
+    kill()
+    start([])
+    set_stage(team.eli, team.export, team.free, :available)
+    expect dates_of(team, team.export) == [march(15), march(15), none]
+    set_stage(team.eli, team.export, team.free, each(:withdrawn, :planned))
+    set_stage(team.eli, team.export, team.free, :available)
+    expect dates_of(team, team.export) == [none, march(15), none]
+  })
+}
+
+test "a feature or a plan is deleted with its announcements" {
+  play(() => {
+    Notice { team, enterprise, c, .. } = Notice()
+    notice.announce(team.eli, team.search, [team.free, enterprise], march(15))
+    team.admin.send(Server.plans.delete(Seen.of(team.admin.send(Server.plans.list())[2])))
+    expect dates_of(team, team.search) == [march(15), none]
+
+    // `State.rules` would refuse either of these if it left an announcement behind.
+    team.reword(c, "Sync it.", team.paid, [team.sync])
+    team.eli.send(Server.features.delete(Seen.of(team.eli.send(Server.features.one(team.search)))))
+  })
+}
