@@ -80,6 +80,7 @@ const all_but_reading = """
   /_calls/plans/list /_calls/plans/published /_calls/features/list /_calls/features/one
   /_calls/stages/preview /_calls/sentences/list /_calls/sentences/one /_calls/corrections/*
   /_calls/publishing/supported_text /_calls/history/page /_calls/announcements/preview
+  /_calls/announcements/today
   """
 
 // This is called twice, on one server.

@@ -2,11 +2,15 @@
 // a preview, and then confirms just what that showed. stages.stet makes the withdrawal itself.
 import calls { Seen }
 import time
-import server/backend { ServerZone, Tx, User }
+import server/backend { Now, ServerZone, Tx, User }
 import ../share/dates
 import ./features { Announced }
 import ./rows { Announcement, Note }
 import ./state { permit, State }
+
+// An announcement is overdue once this is past its date. This takes no `db`, so that a screen which
+// is left open keeps asking, and notices midnight although nothing has been saved.
+export query today(_user: User, now: Now, zone: ServerZone) -> time.Date { zone.to_local(now).date }
 
 // A plan that has been chosen, with the announcement that a new one would replace there.
 pub data Chosen { key plan_id: Text, plan_name: Text, announced: Announced? }

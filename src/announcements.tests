@@ -98,6 +98,7 @@ test "today is the server's, and not Greenwich's" {
     (zone, today) =
       each(("TZ=WEST10", time.Date { year: 2027, month: 2, day: 28 }), ("TZ=EAST-16", march(2)))
     start([zone])
+    expect team.mia.send(Server.announcements.today()) == today
     yesterday = today.plus_days(-1) else panic("there's such a day")
     expect notice.announce(team.eli, team.export, [team.free], yesterday) fails e
       and e.field == "date"

@@ -6,7 +6,7 @@ import ../share/readiness { Publication, Stage, Verdict }
 import ../share/reasons
 import ../share/roles
 import ./account
-import ./features { ListedFeature, SetBy }
+import ./features { Announced, ListedFeature, SetBy }
 import ./naming
 import ./plans { ListedPlan }
 import ./publishing
@@ -17,7 +17,13 @@ import ./state { permit, State }
 pub data Wording { text: Words, plan_id: Text, feature_ids: FeatureIds }
 
 // A feature that a sentence relies on, with its state on the sentence's plan.
-pub data Reliance { key feature_id: Text, name: Text, stage: Stage, set_by: SetBy? }
+pub data Reliance {
+  key feature_id: Text,
+  name: Text,
+  stage: Stage,
+  set_by: SetBy?,
+  announced: Announced?,
+}
 
 // `features` has the least ready first.
 pub data ListedSentence {
@@ -96,6 +102,7 @@ pub fn listed(db: State, user: User, id: Str, sentence: Sentence) -> ListedSente
     name: db.feature(user, feature_id).name,
     stage: db.stage(user, feature_id, sentence.plan_id),
     set_by: features.set_by(db, user, feature_id, sentence.plan_id),
+    announced: features.announced(db, user, feature_id, sentence.plan_id),
   })
 
   ListedSentence {

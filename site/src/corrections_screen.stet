@@ -43,7 +43,7 @@ view CorrectionsScreen() at "/corrections" in Shell {
 }
 
 view Correction(sentence: ListedSentence, may_correct: Bool) {
-  live causes = sentence.features.filter(it => it.stage.verdict() == sentence.verdict)
+  live causes = sentence.features.filter(it => it.stage.verdict() == sentence.verdict or it.announced is not none)
 
   <article class="card correction">
     <div class="titled">

@@ -9,6 +9,7 @@ import ../../src/history
 import ../../src/sentences { ListedSentence }
 import ./badges { StageBadge, VerdictBadge }
 import ./byline { Byline }
+import ./due_date { Announcement }
 import ./feature_forms { FeatureEditor }
 import ./history_screen { History }
 import ./layout { Heading, Shell }
@@ -48,6 +49,7 @@ view FeatureScreen(id: Text) at "/features/{id}" in Shell {
           <span class="end"><StageBadge stage={on_plan.stage}/></span>
         </div>
         <Byline set_by={on_plan.set_by}/>
+        <Announcement announced={on_plan.announced}/>
         if @may_change {
           <button
             class="small"

@@ -6,6 +6,7 @@ import ../../src/account
 import ../../src/features { ListedFeature }
 import ../../src/plans
 import ./badges { StageBadge }
+import ./due_date { DueDate }
 import ./feature_forms { NewFeatureDialog }
 import ./layout { Heading, Shell }
 import ./stage_dialog { StageDialog, starting_from }
@@ -51,6 +52,7 @@ view FeaturesScreen() at "/features" in Shell {
         } else {
           <StageBadge stage={on_plan.stage}/>
         }
+        <DueDate announced={on_plan.announced}/>
       } else {
         <FeatureName feature={feature}/>
       }

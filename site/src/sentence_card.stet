@@ -4,6 +4,7 @@ import ../../share/readiness { Publication }
 import ../../src/publishing
 import ../../src/sentences { ListedSentence }
 import ./badges { PublicationMark, StageBadge }
+import ./due_date { DueDate }
 
 pub view SentenceCard(sentence: ListedSentence, may_publish: Bool) {
   live is_wrong = not sentence.verdict.allows(sentence.publication)
@@ -15,6 +16,7 @@ pub view SentenceCard(sentence: ListedSentence, may_publish: Bool) {
       for feature in sentence.features { <StageBadge stage={feature.stage} label={feature.name}/> }
     </div>
     if sentence.verdict is not :holds { <small class="muted reason">{sentence.reason}</small> }
+    for feature in sentence.features { <DueDate announced={feature.announced} name={feature.name}/> }
     <div class="row card-end">
       <PublicationMark publication={sentence.publication}/>
       if may_publish { <PublishButtons sentence={sentence}/> }

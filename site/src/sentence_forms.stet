@@ -10,6 +10,7 @@ import ../../src/features { ListedFeature }
 import ../../src/sentences { Choices, ListedSentence, Wording }
 import ./answer { Answer, stages_on, VerdictsByPlan }
 import ./badges { StageBadge }
+import ./due_date { DueDate }
 import ./layout { FormButtons, Heading, Shell }
 
 view NewSentenceScreen() at "/sentences/new" in Shell {
@@ -142,9 +143,14 @@ view FeaturePicker(edit draft: Draft<Wording>, choices: Choices) {
         {option.label}
         feature = @matches.first_where(it => it.id == option.value) else return
         on_plan = feature.plans.first_where(it => it.plan_id == @draft.plan_id.text()) else return
+        <DueDate announced={on_plan.announced}/>
         <span class="end"><StageBadge stage={on_plan.stage}/></span>
       }
     </MultiSelect>
+    for feature in chosen_features(@draft, choices) {
+      on_plan = feature.plans.first_where(it => it.plan_id == @draft.plan_id.text()) else continue
+      <DueDate announced={on_plan.announced} name={feature.details.name}/>
+    }
   </div>
 }
 

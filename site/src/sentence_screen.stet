@@ -10,6 +10,7 @@ import ../../src/sentences { ListedSentence, Reliance }
 import ./answer { Answer, VerdictsByPlan }
 import ./badges { PublicationMark, StageBadge }
 import ./byline { Byline }
+import ./due_date { Announcement }
 import ./history_screen { History }
 import ./layout { Shell }
 import ./sentence_card { PublishButtons }
@@ -58,6 +59,7 @@ pub view RelianceList(relied_on: [Reliance]) {
         <div class="titled">
           <a href="/features/{feature.feature_id}">{feature.name}</a>
           <Byline set_by={feature.set_by}/>
+          <Announcement announced={feature.announced}/>
         </div>
         <StageBadge stage={feature.stage}/>
       </li>

@@ -8,6 +8,7 @@ import ../../src/features { ListedFeature, OnPlan }
 import ../../src/stages { Preview }
 import ./badges { StageBadge }
 import ./consequences { Consequences }
+import ./due_date { DueDate }
 import ./layout { Field }
 
 // Returns a start for the dialog that has one plan ticked, and nothing changed yet.
@@ -78,7 +79,7 @@ view PlanBoxes(feature: ListedFeature, edit ticked: List<Text>) {
             if checked { @ticked.push(on_plan.plan_id) }
           }
         />
-        <span>{on_plan.plan_name}</span>
+        <span>{on_plan.plan_name} <DueDate announced={on_plan.announced}/></span>
         <small>"now"</small>
         <StageBadge stage={on_plan.stage}/>
       </label>
