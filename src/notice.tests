@@ -1,7 +1,8 @@
 // The register that the scenes about announced withdrawals start with.
 import calls { Seen }
 import time
-import server/scenarios { TestClient }
+import test_tabs { BrowserTab }
+import server/scenarios { TestClient, wait }
 import ./announcements { Preview }
 import ./features
 import ./launch { Launch }
@@ -52,4 +53,11 @@ pub fn dates_of(team: Team, feature_id: Str) -> List<time.Date?> {
 pub fn latest_entry(team: Team) -> Text {
   entry = team.entries()[0]
   "{entry.author} {entry.action} {entry.subject}. {entry.detail}"
+}
+
+// A tab that's offline hears of no changes. Once it's back, it sends the press as it was made.
+pub fn press_and_reconnect(tab: BrowserTab, label: Str) {
+  tab.click(label)
+  tab.set_network(:ok)
+  wait(10s)
 }

@@ -2,11 +2,14 @@
 import calls
 import router
 import widgets/dialog
+import ../../share/dates
 import ../../share/stage_change { StageChange }
 import ../../src/account
-import ../../src/features { ListedFeature }
+import ../../src/announcements
+import ../../src/features { Announced, ListedFeature, OnPlan }
 import ../../src/history
 import ../../src/sentences { ListedSentence }
+import ./announce_dialog { AnnounceDialog, Start }
 import ./badges { StageBadge, VerdictBadge }
 import ./byline { Byline }
 import ./due_date { Announcement }
@@ -22,13 +25,15 @@ view FeatureScreen(id: Text) at "/features/{id}" in Shell {
   live changes = await Server.history.page(id, "")
   live may_change = @me.duties.has(:features)
   live offered_on =
-    @feature.plans.filter(it => it.stage is :trial | :available).map(it => it.plan_id)
+    @feature.plans.filter(it => it.stage.is_offered()).map(it => it.plan_id)
   var changing: StageChange? = none
+  var announcing: Start? = none
 
   <Heading title={@feature.details.name} about={@feature.details.description}>
     if @may_change {
       <FeatureButtons feature={@feature}/>
       if not @offered_on.is_empty() {
+        <button on.click={@announcing = Start { plan_ids: @offered_on }}>"Announce a withdrawal…"</button>
         <button
           on.click={@changing = StageChange {
             feature_id: id,
@@ -50,6 +55,14 @@ view FeatureScreen(id: Text) at "/features/{id}" in Shell {
         </div>
         <Byline set_by={on_plan.set_by}/>
         <Announcement announced={on_plan.announced}/>
+        if @may_change and on_plan.announced is some(announced) {
+          <AnnouncementButtons
+            feature_id={id}
+            on_plan={on_plan}
+            announced={announced}
+            on.replace={@announcing = Start { plan_ids: [on_plan.plan_id], announced }}
+          />
+        }
         if @may_change {
           <button
             class="small"
@@ -70,6 +83,31 @@ view FeatureScreen(id: Text) at "/features/{id}" in Shell {
   if @changing is some(start) {
     <StageDialog feature={@feature} start={start} on.close={@changing = none}/>
   }
+  if @announcing is some(start) {
+    <AnnounceDialog feature={@feature} start={start} on.close={@announcing = none}/>
+  }
+}
+
+view AnnouncementButtons(feature_id: Str, on_plan: OnPlan, announced: Announced, on.replace) {
+  live decision = calls.deciding_on(announced)
+
+  <div class="row">
+    <button class="small" aria-label="Move the date on {on_plan.plan_name}" on.click={on.replace()}>
+      "Move the date…"
+    </button>
+    <button
+      class="small"
+      aria-label="Call off on {on_plan.plan_name}"
+      on.click={
+        question = "Call off the withdrawal from {on_plan.plan_name} on {dates.in_words(announced.date)}?"
+        if await dialog.confirm(question, accept: "Call it off", decline: "Keep it") {
+          await Server.announcements.call_off(feature_id, on_plan.plan_id, @decision.seen)
+        }
+      }
+    >
+      "Call off"
+    </button>
+  </div>
 }
 
 view RelyingSentences(relying: [ListedSentence]) {

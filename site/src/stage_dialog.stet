@@ -65,7 +65,7 @@ pub view StageDialog(feature: ListedFeature, start: StageChange, on.close) {
   </dialog.Sheet>
 }
 
-view PlanBoxes(feature: ListedFeature, edit ticked: List<Text>) {
+pub view PlanBoxes(feature: ListedFeature, edit ticked: List<Text>) {
   <fieldset class="picks">
     <legend>"On these plans"</legend>
     for on_plan in feature.plans {

@@ -1,0 +1,77 @@
+// Scenes of an engineer's screens for announcing a withdrawal and calling it off.
+import test_tabs { BrowserTab, css }
+import server/scenarios { wait }
+import ./main { play }
+import ./notice { Notice, announce, dates_of, latest_entry, march, press_and_reconnect }
+
+with scenarios, test_tabs
+
+const date_field = "Date of the withdrawal"
+const note_field = "A note for the marketers (optional)"
+
+fn at_stake(tab: BrowserTab) -> List<Text> { tab.texts(css(".at-stake .words")) }
+
+test "an engineer sees what's published on the plans that they tick, and then announces" {
+  play(() => {
+    Notice { team, enterprise, .. } = Notice()
+    _ = team.publish("Export at scale.", enterprise, [team.export])
+    tab = team.eli.open_tab("/features/{team.export}")
+    tab.click("Announce a withdrawal…")
+    expect at_stake(tab) == ["Export it.", "Export at scale."]
+    tab.type(date_field, "2027-02-28")
+    tab.type(note_field, "Too costly to run.")
+    tab.click("On Enterprise")
+    expect at_stake(tab) == ["Export it."]
+    tab.click("Announce it")
+    expect tab.is_visible("Choose today, 1 March 2027, or a later date.")
+
+    tab.type(date_field, "2027-03-15")
+    tab.click("Announce it")
+    expect tab.count(css("dialog")) == 0
+    expect latest_entry(team)
+      == "eli announced the withdrawal of Export. Free: 15 March 2027. Team: 15 March 2027. “Too costly to run.”"
+    expect team.mia.open_tab("/features/{team.export}").count(css("main button")) == 0
+  })
+}
+
+test "a sentence that's published meanwhile stops the first press, heard of or not" {
+  play(() => {
+    Notice { team, d, .. } = Notice()
+    tab = team.eli.open_tab("/features/{team.export}")
+    tab.click("Announce a withdrawal…")
+    for plan in ["On Team", "On Enterprise"] { tab.click(plan) }
+    tab.type(date_field, "2027-03-01")
+    is_deaf = each(false, true)
+    if is_deaf { tab.set_network(:offline) }
+    team.mark(d, :plain)
+    wait(2s)
+    expect at_stake(tab).size == if is_deaf { 1 } else { 2 }
+
+    press_and_reconnect(tab, "Announce it")
+    expect dates_of(team, team.export) == [none, none, none]
+    expect at_stake(tab) == ["Export it.", "Export anything."]
+    tab.click("Announce it")
+    expect tab.texts(css(".due-date")) == ["To be withdrawn on 1 March 2027"]
+  })
+}
+
+test "moving a date keeps the note, and shows a colleague's announcement before replacing it" {
+  play(() => {
+    Notice { team, .. } = Notice()
+    announce(team.eli, team.search, [team.free, team.paid], march(10), note: "Slow.")
+    tab = team.eli.open_tab("/features/{team.search}")
+    tab.click("Move the date on Team")
+    tab.type(date_field, "2027-03-20")
+    tab.set_network(:offline)
+    announce(team.admin, team.search, [team.paid], march(12))
+    press_and_reconnect(tab, "Announce it")
+    expect tab.texts(css(".replaced .due-date")) == ["To be withdrawn on 12 March 2027"]
+    tab.click("Announce it")
+    expect latest_entry(team)
+      == "eli changed the announced withdrawal of Search. Team: 12 March 2027 → 20 March 2027. “Slow.”"
+
+    tab.click("Call off on Free")
+    tab.click("Call it off")
+    expect dates_of(team, team.search) == [none, march(20), none]
+  })
+}
