@@ -11,8 +11,10 @@
 /* The frame */
 .me { display: flex; align-items: center; gap: .6rem; min-width: 0; color: inherit; text-decoration: none; line-height: 1.25 }
 .me small { display: block }
-nav a:has(.nav-count) { position: relative }
-.nav-count { position: absolute; top: .375rem; inset-inline-end: .375rem; min-width: 1.25rem; padding-inline: .3rem; border-radius: 1rem; background: var(--destructive); color: var(--background); font-size: .75rem; font-weight: 700; line-height: 1.25rem; text-align: center }
+nav a:has(.nav-counts) { position: relative }
+.nav-counts { position: absolute; top: .375rem; inset-inline-end: .375rem; display: flex; gap: .2rem }
+.nav-count, .nav-soon { min-width: 1.25rem; padding-inline: .3rem; border-radius: 1rem; background: var(--destructive); color: var(--background); font-size: .75rem; font-weight: 700; line-height: 1.25rem; text-align: center }
+.nav-soon { background: var(--primary); color: var(--primary-foreground); white-space: nowrap }
 
 /* Pieces that several screens use */
 main, dialog { overflow-wrap: anywhere }

@@ -1,12 +1,18 @@
-// The marketers' list of what to correct. It's worked out from the sentences and the states each
-// time, so nothing can be dismissed from it while it's still wrong.
+// The marketers' lists of what to correct, now and soon. They're worked out from the sentences, the
+// states and the announcements each time, so nothing can be dismissed while it's still wrong.
+import time
 import server/backend { User }
 import ./rows { Sentence }
 import ./sentences { ListedSentence }
 import ./state { State }
 
-// The sentences in `too_modest` have a trial label that they no longer need.
-pub data Corrections { overpromising: List<ListedSentence>, too_modest: List<ListedSentence> }
+// The sentences in `soon` will promise too much once an announced withdrawal is made, and those in
+// `too_modest` have a trial label that they no longer need.
+pub data Corrections {
+  overpromising: List<ListedSentence>,
+  soon: List<ListedSentence>,
+  too_modest: List<ListedSentence>,
+}
 
 export query list(user: User, db: State) -> Corrections {
   claim if succeeds {
@@ -35,6 +41,9 @@ export query list(user: User, db: State) -> Corrections {
   Corrections {
     overpromising: overpromising(db, user)
       .map(((id, saved)) => sentences.listed(db, user, id, saved)),
+    soon: threatened(db, user)
+      .sorted_by(((_, saved)) => first_date(db, user, saved))
+      .map(((id, saved)) => sentences.listed(db, user, id, saved)),
     too_modest: too_modest(db, user).map(((id, saved)) => sentences.listed(db, user, id, saved)),
   }
 }
@@ -44,6 +53,8 @@ export query count(user: User, db: State) -> Int {
 
   overpromising(db, user).size
 }
+
+export query count_soon(user: User, db: State) -> Int { threatened(db, user).size }
 
 spec fn to_correct(db: State) -> [(Text, Sentence)] {
   db.sentence_rows().filter(((_, sentence)) => {
@@ -63,6 +74,20 @@ fn overpromising(db: State, user: User) -> List<(Text, Sentence)> {
 
   db.all_sentences(user)
     .filter(((_, sentence)) => not db.verdict(user, sentence).allows(sentence.publication))
+}
+
+// Gives the oldest first.
+fn threatened(db: State, user: User) -> List<(Text, Sentence)> {
+  db.all_sentences(user).filter(((_, sentence)) => {
+    sentence.publication is not :draft
+      and sentence.feature_ids.any(id => db.announcement(user, id, sentence.plan_id) is not none)
+      and db.verdict(user, sentence).allows(sentence.publication)
+  })
+}
+
+fn first_date(db: State, user: User, sentence: Sentence) -> time.Date {
+  dates = sentence.feature_ids.filter_map(id => db.announcement(user, id, sentence.plan_id)?.date)
+  dates.min() else panic("a threatened sentence relies on an announcement")
 }
 
 fn too_modest(db: State, user: User) -> List<(Text, Sentence)> {

@@ -87,6 +87,11 @@ pub fn Team.edit_feature(self, id: Str, typed: FeatureDetails) {
 // The latest entries in the history, newest first.
 pub fn Team.entries(self) -> List<ListedEntry> { @mia.send(Server.history.page("", "")).entries }
 
+// The ids of the sentences to correct soon.
+pub fn Team.to_correct_soon(self) -> List<Text> {
+  @mia.send(Server.corrections.list()).soon.map(it => it.id)
+}
+
 // The ids of the sentences to correct.
 pub fn Team.to_correct(self) -> List<Text> {
   @mia.send(Server.corrections.list()).overpromising.map(it => it.id)

@@ -1,4 +1,4 @@
-// The published sentences that the product has moved away from.
+// The published sentences that the product has moved away from, or soon will.
 import icons { Icon }
 import ../../src/account
 import ../../src/corrections
@@ -29,6 +29,17 @@ view CorrectionsScreen() at "/corrections" in Shell {
       }
     </div>
   }
+  if not @listed.soon.is_empty() {
+    <section class="soon">
+      <hgroup>
+        <h2>"To correct soon"</h2>
+        <p>"These rely on a feature that's going to be withdrawn. The earliest date comes first."</p>
+      </hgroup>
+      for sentence in @listed.soon {
+        <Correction sentence={sentence} may_correct={@may_correct} is_soon={true}/>
+      }
+    </section>
+  }
   if not @listed.too_modest.is_empty() {
     <section class="too-modest">
       <hgroup>
@@ -42,8 +53,8 @@ view CorrectionsScreen() at "/corrections" in Shell {
   }
 }
 
-view Correction(sentence: ListedSentence, may_correct: Bool) {
-  live causes = sentence.features.filter(it => it.stage.verdict() == sentence.verdict or it.announced is not none)
+view Correction(sentence: ListedSentence, may_correct: Bool, is_soon: Bool = false) {
+  live causes = sentence.features.filter(it => it.announced is not none or (not is_soon and it.stage.verdict() == sentence.verdict))
 
   <article class="card correction">
     <div class="titled">

@@ -29,6 +29,7 @@ pub view Doorway(children: view()) in Layout { <main class="flow narrow">childre
 pub view Shell(children: view()) in Layout {
   live me = await Server.account.me()
   live to_correct = await Server.corrections.count()
+  live to_correct_soon = await Server.corrections.count_soon()
 
   // A verdict can change at any moment, by someone else's hand.
   task live { await Server.follow_changes() }
@@ -42,7 +43,10 @@ pub view Shell(children: view()) in Layout {
         </NavLink>
         <NavLink href="/corrections" section="corrections">
           <Icon name={icons.triangle_alert}/>"To correct"
-          if @to_correct > 0 { <span class="nav-count">"{@to_correct}"</span> }
+          <span class="nav-counts">
+            if @to_correct > 0 { <span class="nav-count">"{@to_correct}"</span> }
+            if @to_correct_soon > 0 { <span class="nav-soon">"{@to_correct_soon} soon"</span> }
+          </span>
         </NavLink>
         <NavLink href="/features" section="features">
           <Icon name={icons.blocks}/>"Features"

@@ -1,0 +1,81 @@
+// Scenes of the list of what to correct soon.
+import test_tabs { css }
+import server/scenarios { becomes_true, kill, start, wait }
+import ./main { play }
+import ./notice { Notice, announce, call_off, dates_of, march }
+import ./stages { previewed, set_stage, stages_of }
+
+with scenarios, test_tabs
+
+test "a marketer is told what's going, when, from whom and why, and can act on it" {
+  play(() => {
+    Notice { team, a, .. } = Notice()
+    tab = team.mia.open_tab("/corrections")
+    expect not tab.is_visible("To correct soon") and tab.count(css(".nav-soon")) == 0
+    announce(team.eli, team.export, [team.free, team.paid], march(15), note: "Too costly to run.")
+    expect becomes_true(5s, () => tab.is_visible("To correct soon"))
+    expect tab.texts(css(".nav-count, .nav-soon")) == ["1 soon"]
+    expect tab.texts(css(".correction .words, .soon .reliances a, .soon .due-date"))
+      == ["Export it.", "Export", "To be withdrawn on 15 March 2027"]
+    byline = tab.texts(css(".announcement .byline"))[0]
+    expect byline.starts_with("Announced by eli") and byline.ends_with("“Too costly to run.”")
+    expect team.eli.open_tab("/corrections").count(css("main button, main .button")) == 0
+
+    set_stage(team.eli, team.search, team.paid, :withdrawn)
+    expect becomes_true(5s, () => tab.texts(css(".nav-count, .nav-soon")) == ["1", "1 soon"])
+    tab.click("Reword: Export it.")
+    expect tab.address() == "/sentences/{a}/reword"
+    tab.back()
+    tab.click("Take down: Export it.")
+    expect not tab.is_visible("To correct soon") and tab.count(css(".nav-soon")) == 0
+  })
+}
+
+test "the earliest date comes first, and the oldest sentence on a tie" {
+  play(() => {
+    Notice { team, a, b, c, .. } = Notice()
+    announce(team.eli, team.export, [team.free], march(15))
+    announce(team.eli, team.sync, [team.free], march(20))
+    announce(team.eli, team.search, [team.paid], march(10))
+    tab = team.mia.open_tab("/corrections")
+    expect tab.texts(css(".soon .words, .due-date"))
+        .map(it => it.replace("To be withdrawn on ", ""))
+      == [
+        "Search it.", "10 March 2027",
+        "Export it.", "15 March 2027", "20 March 2027",
+        "Sync for free.", "20 March 2027",
+      ]
+    expect tab.texts(css(".nav-soon")) == ["3 soon"]
+
+    announce(team.eli, team.search, [team.paid], march(20))
+    expect team.to_correct_soon() == [a, b, c]
+    call_off(team.eli, team.sync, team.free)
+    expect team.to_correct_soon() == [a, c]
+  })
+}
+
+test "a sentence is on one list at a time, through an overdue date, a trial and the withdrawal" {
+  play(() => {
+    Notice { team, a, .. } = Notice()
+    announce(team.eli, team.export, [team.free, team.paid], march(15))
+    wait(360h)
+    kill()
+    start([])
+    expect team.mia.open_tab("/corrections").texts(css(".soon .due-date"))
+      == ["To be withdrawn on 15 March 2027 (overdue)"]
+    expect stages_of(team.eli, team.export)[0] is :available and team.sentence(a).verdict is :holds
+
+    set_stage(team.eli, team.export, team.free, :trial)
+    expect (team.to_correct(), team.to_correct_soon()) == ([a], [])
+    team.mark(a, :labeled)
+    expect (team.to_correct(), team.to_correct_soon()) == ([], [a])
+
+    expect previewed(team.eli, team.export, team.free, :withdrawn).value.weakened.map(it => it.id)
+      == [a]
+    set_stage(team.eli, team.export, team.free, :withdrawn)
+    expect (team.to_correct(), team.to_correct_soon()) == ([a], [])
+    expect dates_of(team, team.export) == [none, march(15), none]
+    set_stage(team.eli, team.export, team.free, :available)
+    expect (team.to_correct(), team.to_correct_soon()) == ([], [])
+  })
+}
