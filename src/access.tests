@@ -80,7 +80,7 @@ const all_but_reading = """
   /_calls/plans/list /_calls/plans/published /_calls/features/list /_calls/features/one
   /_calls/stages/preview /_calls/sentences/list /_calls/sentences/one /_calls/corrections/*
   /_calls/publishing/supported_text /_calls/history/page /_calls/announcements/preview
-  /_calls/announcements/today
+  /_calls/announcements/today /_calls/acceptance/warnings
   """
 
 // This is called twice, on one server.
@@ -110,7 +110,14 @@ fn publish_one(admin: TestClient, name: Str) {
   (plan_id, feature_id) = (add_plan(admin, name), add_feature(admin, name))
   set_stage(admin, feature_id, plan_id, :available)
   wording = Wording { text: name, plan_id, feature_ids: [feature_id] }
-  admin.send(Server.publishing.mark(admin.send(Server.sentences.add(wording)), Seen.of(1), :plain))
+  admin.send(
+    Server.publishing.mark(
+      admin.send(Server.sentences.add(wording)),
+      Seen.of(1),
+      :plain,
+      Seen.of([]),
+    )
+  )
   announce(admin, feature_id, [plan_id], march(10))
   call_off(admin, feature_id, plan_id)
   announce(admin, feature_id, [plan_id], march(15))

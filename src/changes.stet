@@ -114,3 +114,13 @@ pub fn State.record_confirmation(
 ) {
   @history.insert(tx.new_id(), Entry { user_id: tx.user_id, at: tx.now, event, warned_of })
 }
+
+// This vouches that the user has seen these dates, so main.stet limits who may call it too.
+pub fn State.record_acceptance(
+  edit self,
+  edit tx: saved_state.Tx,
+  take event: Event,
+  take accepted: List<Withdrawal>,
+) {
+  @history.insert(tx.new_id(), Entry { user_id: tx.user_id, at: tx.now, event, accepted })
+}

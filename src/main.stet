@@ -14,8 +14,10 @@ import server/http
 import server/saved_state
 import ./people
 import ./plans
+import ./publishing
 import ./routes
 import ./sample
+import ./sentences
 import ./stages
 import ./state { database }
 
@@ -25,6 +27,9 @@ import ./state { database }
 // sentences.
 claim never uses state.State.record_confirmation except [stages.confirm, plans.update]
 claim never uses calls.Seen.of except [sample.load]
+
+// Likewise, a sentence only comes to rely on an announced withdrawal if the history has its date.
+claim never uses state.State.record_acceptance except [publishing.mark, sentences.reword]
 
 fn main() {
   system.private_file_modes()  // so that this machine's other users can't read what it saves

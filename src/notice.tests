@@ -1,7 +1,7 @@
 // The register that the scenes about announced withdrawals start with.
 import calls { Seen }
-import time
 import test_tabs { BrowserTab }
+import time
 import server/scenarios { TestClient, wait }
 import ./announcements { Preview }
 import ./features

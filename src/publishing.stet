@@ -5,6 +5,8 @@ import calls { Seen }
 import server/backend { Tx, User }
 import ../share/readiness { Publication }
 import ../share/roles
+import ../share/withdrawal { Withdrawal }
+import ./acceptance
 import ./rows { Plan, Sentence }
 import ./sentences
 import ./state { permit, State }
@@ -18,6 +20,7 @@ export mutation mark(
   id: Text,
   revision: Seen<Int>,
   publication: Publication,
+  accepted: Seen<List<Withdrawal>>,
 ) {
   // It accepts just the marks that it should.
   claim if (old db).is_valid() {
@@ -49,10 +52,12 @@ export mutation mark(
   revision.check_unchanged(saved.revision)
   marked = Sentence { ..saved, publication, revision: saved.revision + 1 }
   check_supported(db, user, marked)
+  acceptance.check(db, user, saved, marked, accepted)
   if publication == saved.publication { return }
 
   db.put_sentence(id, marked)
-  db.record(edit tx, sentences.event(db, user, action(publication), id, marked))
+  event = sentences.event(db, user, action(publication), id, marked, accepted: accepted.value)
+  db.record_acceptance(edit tx, event, accepted.value)
 }
 
 table action(publication: Publication) -> Str {

@@ -71,7 +71,7 @@ test "a sentence that a colleague has reworded isn't published unread" with scen
     id = team.write("In sync.", team.paid, [team.sync])
     seen = Seen.of(team.sentence(id).revision)
     team.reword(id, "In sync within a millisecond.", team.paid, [team.sync])
-    expect team.admin.send(Server.publishing.mark(id, seen, :plain)) fails e
+    expect team.admin.send(Server.publishing.mark(id, seen, :plain, Seen.of([]))) fails e
       and e.code == "changed_elsewhere"
     expect team.admin.send(Server.sentences.delete(id, seen)) fails e
       and e.code == "changed_elsewhere"
@@ -92,7 +92,7 @@ test "an engineer can't publish a sentence, or take one down" with scenarios {
     team = Team()
     id = team.publish("In sync.", team.paid, [team.sync])
     for publication in Publication.all {
-      expect team.eli.send(Server.publishing.mark(id, Seen.of(2), publication)) fails e
+      expect team.eli.send(Server.publishing.mark(id, Seen.of(2), publication, Seen.of([]))) fails e
         and e.message == "Only marketers can write or publish sentences."
     }
   })

@@ -27,8 +27,12 @@ test "a published sentence can't come to rely on a feature as that's withdrawn" 
     team = Team()
     id = team.publish("In sync.", team.paid, [team.sync])
     typed = Wording { text: "Export it.", plan_id: team.paid, feature_ids: [team.export] }
-    rewording =
-      Server.sentences.reword(id, Seen.of(:plain), Edit.of(team.sentence(id).wording, typed))
+    rewording = Server.sentences.reword(
+      id,
+      Seen.of(:plain),
+      Seen.of([]),
+      Edit.of(team.sentence(id).wording, typed),
+    )
     withdrawal = Server.stages.confirm(previewed(team.eli, team.export, team.paid, :withdrawn), "")
     simulate(only: [], () => {
       is_reworded = first_wins(
@@ -66,7 +70,8 @@ test "a draft can't be deleted as a colleague publishes it" {
     id = team.write("In sync.", team.paid, [team.sync])
     simulate(only: [], () => {
       is_published = first_wins(
-        () => team.mia.post_call(Server.publishing.mark(id, Seen.of(1), :plain)).status(),
+        () => team.mia.post_call(Server.publishing.mark(id, Seen.of(1), :plain, Seen.of([])))
+          .status(),
         () => team.admin.post_call(Server.sentences.delete(id, Seen.of(1))).status(),
       )
 
@@ -89,7 +94,8 @@ test "a price that changes as a sentence is published on that plan has to change
     )
     simulate(only: [], () => {
       statuses = tasks.map_index(2, i => match i {
-        0 => team.mia.post_call(Server.publishing.mark(id, Seen.of(1), :plain)).status()
+        0 => team.mia.post_call(Server.publishing.mark(id, Seen.of(1), :plain, Seen.of([])))
+          .status()
         else => team.admin.post_call(repricing).status()
       })
 

@@ -3,6 +3,7 @@ import time
 import server/store
 import ../share/readiness { Publication, Stage }
 import ../share/roles { Duty }
+import ../share/withdrawal { Withdrawal }
 
 pub type UserName = Text
   where not it.is_blank() and it.char_count() <= 100, "Enter a name of up to 100 characters."
@@ -62,8 +63,16 @@ pub SentenceIndexes is store.Indexes<Text, Sentence> {
 pub data Event { area: Duty, subject_id: Text, action: Text, subject: Text, detail: Text }
 
 // For a change of state or an edit of a plan, `warned_of` has the ids of the sentences that the
-// user was shown first.
-pub data Entry { user_id: Text, at: Moment, event: Event, warned_of: List<Text> = [] }
+// user was shown first. For a sentence that's published or reworded, `accepted` has the announced
+// withdrawals that they were shown.
+pub data Entry {
+  user_id: Text,
+  at: Moment,
+  event: Event,
+  warned_of: List<Text> = [],
+  accepted: List<Withdrawal> = [],
+}
+
 pub data EntryIndexes { about: store.Index<Text> }
 
 // Every entry is also under "", so that the whole history is read as one subject's is.

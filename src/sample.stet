@@ -132,6 +132,6 @@ fn Ids.add_sentences(self, user: User, edit db: State, edit tx: Tx) {
       feature_ids,
     })
 
-    publishing.mark(user, edit db, edit tx, id, Seen.of(1), publication)
+    publishing.mark(user, edit db, edit tx, id, Seen.of(1), publication, Seen.of([]))
   }
 }

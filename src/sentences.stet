@@ -5,6 +5,8 @@ import server/backend { Tx, User }
 import ../share/readiness { Publication, Stage, Verdict }
 import ../share/reasons
 import ../share/roles
+import ../share/withdrawal { Withdrawal }
+import ./acceptance
 import ./account
 import ./features { Announced, ListedFeature, SetBy }
 import ./naming
@@ -177,6 +179,7 @@ export mutation reword(
   edit tx: Tx,
   id: Text,
   publication: Seen<Publication>,
+  accepted: Seen<List<Withdrawal>>,
   change: Edit<Wording>,
 ) -> Wording {
   // It accepts just the wordings that it should. `over` fails if the form is out of date.
@@ -225,10 +228,13 @@ export mutation reword(
 
   advice = " To save this wording, take the sentence down first."
   publishing.check_supported(db, user, reworded, advice: advice)
+  acceptance.check(db, user, saved, reworded, accepted)
   if wording.leaves_unchanged(saved) { return Wording(saved) }
 
   db.put_sentence(id, reworded)
-  db.record(edit tx, event(db, user, "reworded a sentence as", id, reworded, dropped: dropped))
+  action = "reworded a sentence as"
+  recorded = event(db, user, action, id, reworded, dropped: dropped, accepted: accepted.value)
+  db.record_acceptance(edit tx, recorded, accepted.value)
   wording
 }
 
@@ -258,12 +264,17 @@ pub fn event(
   id: Str,
   sentence: Sentence,
   dropped: [Text] = [],
+  accepted: [Withdrawal] = [],
 ) -> Event {
-  claim if db.has_rows_for(sentence.plan_id, sentence.feature_ids) { succeeds }
+  claim if db.has_rows_for(sentence.plan_id, sentence.feature_ids)
+      and every it in accepted { sentence.feature_ids.has(it.feature_id) } {
+    succeeds
+  }
 
   names = sentence.feature_ids.map(feature_id => Text(db.feature(user, feature_id).name))
   var detail = "On {db.plan(user, sentence.plan_id).name}, relying on {names.join(", ")}."
   if not dropped.is_empty() { detail.add(" Dropped {dropped.join(", ")}.") }
+  for it in accepted { detail.add(" {acceptance.describe(db, user, it)}") }
   Event { area: :sentences, subject_id: id, action, subject: "“{sentence.text}”", detail }
 }
 

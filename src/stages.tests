@@ -159,7 +159,7 @@ test "when a publication races a withdrawal, exactly one of them goes through" w
     seen = previewed(team.eli, team.sync, team.paid, :withdrawn)
     simulate(only: [], () => {
       replies = tasks.map_index(2, i => match i {
-        0 => team.mia.post_call(Server.publishing.mark(id, Seen.of(1), :plain))
+        0 => team.mia.post_call(Server.publishing.mark(id, Seen.of(1), :plain, Seen.of([])))
         else => team.eli.post_call(Server.stages.confirm(seen, ""))
       })
 

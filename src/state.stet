@@ -12,6 +12,7 @@ import server/store
 import ../share/readiness { Stage, Verdict }
 import ../share/roles { Duty, Role }
 import ../share/stage_change { StageChange }
+import ../share/withdrawal { Withdrawal }
 import ./naming
 import ./rows {
   Announcement, Entry, EntryIndexes, Event, Feature, Note, Plan, Sentence, SentenceIndexes, Status,
@@ -199,6 +200,23 @@ pub State is saved_state.Stored {
       }),
     )
     proved require kept_shown
+
+    kept_accepted = tx.keeps_rule(
+      "a published sentence only comes to rely on an announced withdrawal if its date was accepted",
+      sentences.all_changes(before.sentences, (id, was, now) => {
+        later = now else return true
+        later.publication is :draft or later.feature_ids.all(feature_id => {
+          announcement = announcements.get((feature_id, later.plan_id)) else return true
+          relied_before = was is some(earlier)
+            and earlier.publication is not :draft
+            and earlier.plan_id == later.plan_id
+            and earlier.feature_ids.has(feature_id)
+          relied_before
+            or after.has_accepted(before, id, Withdrawal { feature_id, date: announcement.date })
+        })
+      }),
+    )
+    proved require kept_accepted
   }
 
   // These also run on all the saved rows when a new build starts.
@@ -259,6 +277,13 @@ fn State.has_shown_published(self, before: State, plan_id: Str) -> Bool {
     .map(((id, _)) => id)
   ids.is_empty()
     or @has_added(before, entry => entry.event.subject_id == plan_id and entry.warned_of == ids)
+}
+
+fn State.has_accepted(self, before: State, sentence_id: Str, announced: Withdrawal) -> Bool {
+  @has_added(
+    before,
+    entry => entry.event.subject_id == sentence_id and entry.accepted.has(announced),
+  )
 }
 
 // Whether each row that has changed since `before` has a new entry in the history.

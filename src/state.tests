@@ -294,6 +294,60 @@ test "a plan's new name or price needs a new warning, of just what's published o
   }
 }
 
+const accepted_rule =
+  "a published sentence only comes to rely on an announced withdrawal if its date was accepted"
+
+// Sync and Export are available on Free and Team, and Sync is announced on both.
+fn announced_state(sentence: Sentence) -> State {
+  var sample = sample_state()
+  sample.put_plan("team", Plan { name: "Team", price: "" })
+  sample.put_feature("export", Feature { name: "Export", description: "" })
+  for plan_id in ["free", "team"] {
+    for id in ["sync", "export"] { sample.statuses.put((id, plan_id), status(:available)) }
+    sample.put_announcement("sync", plan_id, announcement())
+  }
+
+  sample.put_sentence("1", sentence)
+  sample
+}
+
+test "an announced date has to be accepted by just the changes that newly publish a reliance on it" {
+  published = Sentence { ..in_sync(), publication: :plain }
+  (was, is_new) = each(
+    (in_sync(), true),
+    (Sentence { ..published, plan_id: "team" }, true),
+    (Sentence { ..published, feature_ids: ["export"] }, true),
+    (published, false),
+  )
+  publication = each(Publication.all)
+  outcome = broken_rule(announced_state(was), :marketer, db => {
+    db.put_sentence("1", Sentence { ..revised(), text: "New.", publication })
+    db.add_entry(:sentences, "1")
+  })
+
+  expect outcome == unless(publication is :draft or not is_new, accepted_rule)
+}
+
+test "an acceptance has to be new, and of that sentence, feature and date" {
+  right = Withdrawal { feature_id: "sync", date: announcement().date }
+  var before = announced_state(in_sync())
+  before.history.put("earlier", Entry { ..entry_about(:sentences, "2"), accepted: [right] })
+  id = each("1", "2")
+  accepted = each(
+    right,
+    Withdrawal { ..right, feature_id: "export" },
+    Withdrawal { ..right, date: announcement(day: 8).date },
+  )
+  outcome = broken_rule(before, :marketer, db => {
+    db.put_sentence("1", Sentence { ..revised(), text: "New." })
+    db.put_sentence("2", Sentence { ..in_sync(), publication: :plain })
+    db.record_changes(before)
+    db.history.put("new", Entry { ..entry_about(:sentences, id), accepted: [accepted] })
+  })
+
+  expect outcome == unless(id == "2" and accepted == right, accepted_rule)
+}
+
 test "the history is only added to, in one's own name" {
   rule = "the history is only added to, in one's own name"
   own = entry_about(:plans, "free")

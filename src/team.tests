@@ -2,6 +2,7 @@
 import calls { Edit, Seen }
 import server/scenarios { TestClient }
 import ../share/readiness { Publication }
+import ../share/withdrawal { Withdrawal }
 import ./account { signed_in }
 import ./corrections
 import ./features { add_feature, FeatureDetails }
@@ -50,14 +51,23 @@ pub fn Team.write(self, text: Str, plan_id: Str, feature_ids: List<Text>) -> Tex
 
 pub fn Team.sentence(self, id: Str) -> ListedSentence { @mia.send(Server.sentences.one(id)) }
 
-pub fn Team.reword(self, id: Str, text: Str, plan_id: Str, feature_ids: List<Text>) {
+pub fn Team.reword(
+  self,
+  id: Str,
+  text: Str,
+  plan_id: Str,
+  feature_ids: List<Text>,
+  accepted: List<Withdrawal> = [],
+) {
   shown = @sentence(id)
   change = Edit.of(shown.wording, Wording { text, plan_id, feature_ids })
-  _ = @mia.send(Server.sentences.reword(id, Seen.of(shown.publication), change))
+  _ = @mia.send(Server.sentences.reword(id, Seen.of(shown.publication), Seen.of(accepted), change))
 }
 
-pub fn Team.mark(self, id: Str, publication: Publication) {
-  @mia.send(Server.publishing.mark(id, Seen.of(@sentence(id).revision), publication))
+pub fn Team.mark(self, id: Str, publication: Publication, accepted: List<Withdrawal> = []) {
+  @mia.send(
+    Server.publishing.mark(id, Seen.of(@sentence(id).revision), publication, Seen.of(accepted))
+  )
 }
 
 // Has Mia enter a sentence and publish it, and returns its id.

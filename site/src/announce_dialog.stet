@@ -27,7 +27,9 @@ pub view AnnounceDialog(feature: ListedFeature, start: Start, on.close) {
   >
     <div class="stack">
       <h2>"Announce the withdrawal of {feature.details.name}"</h2>
-      <p class="muted">"This only gives notice. You'll still have to withdraw it when the time comes."</p>
+      <p class="muted">
+        "This only gives notice. You'll still have to withdraw it when the time comes."
+      </p>
       <PlanBoxes feature={feature} ticked={edit @ticked}/>
       if @preview is some(preview) {
         <Confirmation
@@ -38,7 +40,9 @@ pub view AnnounceDialog(feature: ListedFeature, start: Start, on.close) {
           on.close={on.close()}
         />
       } else {
-        <p class="muted" role="status">{@preview.failure?.message else "Checking the sentences…"}</p>
+        <p class="muted" role="status">
+          {@preview.failure?.message else "Checking the sentences…"}
+        </p>
         <button on.click={on.close()}>"Cancel"</button>
       }
     </div>
@@ -57,7 +61,12 @@ view Confirmation(preview: Preview, edit date: time.Date?, edit note: Text, on.c
   >
     <AtStake preview={preview}/>
     <Field label="Date of the withdrawal" name="date" type="date" value={edit @date} required/>
-    <Field label="A note for the marketers (optional)" name="note" value={edit @note} autocomplete="off"/>
+    <Field
+      label="A note for the marketers (optional)"
+      name="note"
+      value={edit @note}
+      autocomplete="off"
+    />
     <FormButtons submit="Announce it" on.cancel={on.close()}/>
   </form>
 }

@@ -33,7 +33,9 @@ view CorrectionsScreen() at "/corrections" in Shell {
     <section class="soon">
       <hgroup>
         <h2>"To correct soon"</h2>
-        <p>"These rely on a feature that's going to be withdrawn. The earliest date comes first."</p>
+        <p>
+          "These rely on a feature that's going to be withdrawn. The earliest date comes first."
+        </p>
       </hgroup>
       for sentence in @listed.soon {
         <Correction sentence={sentence} may_correct={@may_correct} is_soon={true}/>
@@ -54,7 +56,9 @@ view CorrectionsScreen() at "/corrections" in Shell {
 }
 
 view Correction(sentence: ListedSentence, may_correct: Bool, is_soon: Bool = false) {
-  live causes = sentence.features.filter(it => it.announced is not none or (not is_soon and it.stage.verdict() == sentence.verdict))
+  live causes = sentence.features.filter(
+    it => it.announced is not none or (not is_soon and it.stage.verdict() == sentence.verdict)
+  )
 
   <article class="card correction">
     <div class="titled">

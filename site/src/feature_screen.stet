@@ -24,8 +24,7 @@ view FeatureScreen(id: Text) at "/features/{id}" in Shell {
   live all_sentences = await Server.sentences.list()
   live changes = await Server.history.page(id, "")
   live may_change = @me.duties.has(:features)
-  live offered_on =
-    @feature.plans.filter(it => it.stage.is_offered()).map(it => it.plan_id)
+  live offered_on = @feature.plans.filter(it => it.stage.is_offered()).map(it => it.plan_id)
   var changing: StageChange? = none
   var announcing: Start? = none
 
@@ -33,7 +32,9 @@ view FeatureScreen(id: Text) at "/features/{id}" in Shell {
     if @may_change {
       <FeatureButtons feature={@feature}/>
       if not @offered_on.is_empty() {
-        <button on.click={@announcing = Start { plan_ids: @offered_on }}>"Announce a withdrawal…"</button>
+        <button on.click={@announcing = Start { plan_ids: @offered_on }}>
+          "Announce a withdrawal…"
+        </button>
         <button
           on.click={@changing = StageChange {
             feature_id: id,
@@ -99,7 +100,8 @@ view AnnouncementButtons(feature_id: Str, on_plan: OnPlan, announced: Announced,
       class="small"
       aria-label="Call off on {on_plan.plan_name}"
       on.click={
-        question = "Call off the withdrawal from {on_plan.plan_name} on {dates.in_words(announced.date)}?"
+        question =
+          "Call off the withdrawal from {on_plan.plan_name} on {dates.in_words(announced.date)}?"
         if await dialog.confirm(question, accept: "Call it off", decline: "Keep it") {
           await Server.announcements.call_off(feature_id, on_plan.plan_id, @decision.seen)
         }

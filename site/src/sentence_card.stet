@@ -1,10 +1,12 @@
 // A sentence as the board shows it, and the buttons that publish it or take it down.
-import calls
+import calls { Seen }
 import ../../share/readiness { Publication }
+import ../../share/withdrawal { Withdrawal }
 import ../../src/publishing
 import ../../src/sentences { ListedSentence }
 import ./badges { PublicationMark, StageBadge }
 import ./due_date { DueDate }
+import ./publish_anyway
 
 pub view SentenceCard(sentence: ListedSentence, may_publish: Bool) {
   live is_wrong = not sentence.verdict.allows(sentence.publication)
@@ -16,7 +18,9 @@ pub view SentenceCard(sentence: ListedSentence, may_publish: Bool) {
       for feature in sentence.features { <StageBadge stage={feature.stage} label={feature.name}/> }
     </div>
     if sentence.verdict is not :holds { <small class="muted reason">{sentence.reason}</small> }
-    for feature in sentence.features { <DueDate announced={feature.announced} name={feature.name}/> }
+    for feature in sentence.features {
+      <DueDate announced={feature.announced} name={feature.name}/>
+    }
     <div class="row card-end">
       <PublicationMark publication={sentence.publication}/>
       if may_publish { <PublishButtons sentence={sentence}/> }
@@ -38,12 +42,24 @@ pub view PublishButtons(sentence: ListedSentence) {
         class="small"
         class.ghost={publication != @best}
         aria-label="{label}: {sentence.wording.text}"
-        on.click={await Server.publishing.mark(sentence.id, @decision.seen, publication)}
+        on.click={await mark(sentence, @decision.seen, publication)}
       >
         {label}
       </button>
     }
   </span>
+}
+
+fn mark(sentence: ListedSentence, revision: Seen<Int>, publication: Publication) {
+  var accepted = List<Withdrawal>()
+  loop {
+    await Server.publishing.mark(sentence.id, revision, publication, Seen.of(accepted)) catch e {
+      accepted = await publish_anyway.ask(e, sentence.id, sentence.wording) else return
+      continue
+    }
+
+    return
+  }
 }
 
 table step_label(from: Publication, to: Publication) -> Str {

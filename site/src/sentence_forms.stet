@@ -6,12 +6,14 @@ import text_search
 import widgets/combobox { MultiSelect, Option }
 import ../../share/readiness
 import ../../share/reasons
+import ../../share/withdrawal { Withdrawal }
 import ../../src/features { ListedFeature }
 import ../../src/sentences { Choices, ListedSentence, Wording }
 import ./answer { Answer, stages_on, VerdictsByPlan }
 import ./badges { StageBadge }
 import ./due_date { DueDate }
 import ./layout { FormButtons, Heading, Shell }
+import ./publish_anyway
 
 view NewSentenceScreen() at "/sentences/new" in Shell {
   live choices = await Server.sentences.choices()
@@ -57,7 +59,17 @@ view RewordScreen(id: Text) at "/sentences/{id}/reword" in Shell {
       edits={edit @draft}
       key={id}
       on.submit={
-        await Server.sentences.reword(id, @decision.seen, form)
+        publication = @decision.seen
+        var accepted = List<Withdrawal>()
+        loop {
+          await Server.sentences.reword(id, publication, calls.Seen.of(accepted), form) catch e {
+            accepted = await publish_anyway.ask(e, id, @draft.value() else fail e) else return
+            continue
+          }
+
+          break
+        }
+
         router.push("/sentences/{id}")
       }
     >

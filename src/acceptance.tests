@@ -1,0 +1,141 @@
+import test_tabs { BrowserTab, css }
+import server/scenarios { wait }
+import ./main { play }
+import ./notice { Notice, announce, call_off, latest_entry, march, press_and_reconnect }
+import ./sentence_screens { pick_feature }
+import ./stages { set_stage }
+
+with scenarios, test_tabs
+
+fn is_asked(tab: BrowserTab, detail: Str) -> Bool { tab.texts(css("dialog.confirm p")) == [detail] }
+
+fn export_leaves(plan: Str, day: Int) -> Text {
+  "Export is to be withdrawn from {plan} on {day} March 2027."
+}
+
+test "a marketer is shown the date before publishing, and again if it moves, heard of or not" {
+  play(() => {
+    Notice { team, a, d, .. } = Notice()
+    (tab, is_deaf) = (team.mia.open_tab("/"), each(false, true))
+    if is_deaf { tab.set_network(:offline) }
+    announce(team.eli, team.export, [team.free], march(15))
+    wait(2s)
+    press_and_reconnect(tab, "Mark published: Export anything.")
+    expect team.sentence(d).publication is :draft and is_asked(tab, export_leaves("Free", 15))
+
+    if is_deaf { tab.set_network(:offline) }
+    announce(team.eli, team.export, [team.free], march(8))
+    wait(2s)
+    press_and_reconnect(tab, "Publish anyway")
+    expect team.sentence(d).publication is :draft and is_asked(tab, export_leaves("Free", 8))
+
+    // A new note doesn't count.
+    announce(team.eli, team.export, [team.free], march(8), note: "Sorry.")
+    tab.click("Publish anyway")
+    expect latest_entry(team)
+      == "mia published “Export anything.”. On Free, relying on Export. Accepted that Export is to be withdrawn on 8 March 2027."
+    expect team.to_correct_soon() == [a, d] and tab.count(css("dialog, [role=alert] *")) == 0
+  })
+}
+
+test "declining leaves a draft, and a withdrawal that's called off meanwhile is pointed out" {
+  play(() => {
+    Notice { team, d, .. } = Notice()
+    announce(team.eli, team.export, [team.free], march(15))
+    tab = team.mia.open_tab("/sentences/{d}")
+    tab.click("Mark published: Export anything.")
+    tab.click("Cancel")
+    expect team.sentence(d).publication is :draft
+
+    tab.click("Mark published: Export anything.")
+    call_off(team.eli, team.export, team.free)
+    tab.click("Publish anyway")
+    expect is_asked(tab, "The withdrawal is no longer announced.")
+    tab.click("Publish anyway")
+    expect latest_entry(team) == "mia published “Export anything.”. On Free, relying on Export."
+  })
+}
+
+test "a rewording asks about each new announcement, and keeps what was typed" {
+  play(() => {
+    Notice { team, c, .. } = Notice()
+    announce(team.eli, team.export, [team.free, team.paid], march(15))
+    announce(team.eli, team.search, [team.free], march(20))
+    tab = team.mia.open_tab("/sentences/{c}/reword")
+    tab.type("Sentence", "Search and export.")
+    pick_feature(tab, "Export")
+    tab.click("Save")
+    expect is_asked(tab, export_leaves("Team", 15))
+    tab.click("Cancel")
+    expect team.sentence(c).wording.text == "Search it."
+
+    tab.type("The plan that it describes", "Free")
+    tab.click("Save")
+    announce(team.eli, team.export, [team.free], march(8))
+    tab.click("Publish anyway")
+    expect is_asked(
+      tab,
+      "Search is to be withdrawn from Free on 20 March 2027. {export_leaves("Free", 8)}",
+    )
+    expect tab.value("Sentence") == "Search and export."
+    tab.click("Publish anyway")
+    expect tab.address() == "/sentences/{c}"
+    expect latest_entry(team)
+      == "mia reworded a sentence as “Search and export.”. On Free, relying on Search, Export. Accepted that Search is to be withdrawn on 20 March 2027. Accepted that Export is to be withdrawn on 8 March 2027."
+  })
+}
+
+test "only a new feature or plan takes the extra step" {
+  play(() => {
+    Notice { team, enterprise, a, b, c, d } = Notice()
+    announce(team.eli, team.export, [team.free, team.paid], march(15))
+    team.reword(a, "Export it all.", team.free, [team.export, team.sync])
+    team.reword(b, "Sync for free.", enterprise, [team.sync, team.export])
+    team.reword(d, "Export anything.", team.paid, [team.export])
+
+    accepted: List<Withdrawal> = [Withdrawal { feature_id: team.export, date: march(15) }]
+    for (id, plan_id) in [(b, team.free), (c, team.paid), (a, team.paid)] {
+      was = team.sentence(id).wording
+      feature_ids = was.feature_ids.filter(it => it != team.export) + [team.export]
+      expect team.reword(id, was.text, plan_id, feature_ids) fails e
+        and e.code == withdrawal.unaccepted
+      team.reword(id, was.text, plan_id, feature_ids, accepted: accepted)
+    }
+
+    expect team.reword(a, "Export it all.", team.paid, [team.sync]) fails e
+      and e.message.starts_with("A published sentence can't drop Export")
+    team.reword(a, "Sync it all.", team.paid, [team.sync])
+    expect team.to_correct_soon() == [b, c]
+  })
+}
+
+test "confirming overrides no other refusal, and nobody is asked before one" {
+  play(() => {
+    Notice { team, b, d, .. } = Notice()
+    announce(team.eli, team.export, [team.free], march(15))
+    set_stage(team.eli, team.export, team.free, :trial)
+    shown: List<Withdrawal> = [Withdrawal { feature_id: team.export, date: march(15) }]
+    for accepted in [shown, []] {
+      expect team.mark(d, :plain, accepted: accepted) fails e
+        and e.message.starts_with("That can't be published without a trial label.")
+      expect team.reword(b, "Sync for free.", team.free, [team.export], accepted: accepted) fails e
+        and e.message.starts_with("A published sentence can't drop Sync")
+    }
+
+    expect team.mark(d, :labeled) fails e and e.code == withdrawal.unaccepted
+    team.mark(d, :labeled, accepted: shown)
+  })
+}
+
+test "a colleague's rewording isn't published by a confirmation that was meant for the old words" {
+  play(() => {
+    Notice { team, d, .. } = Notice()
+    announce(team.eli, team.export, [team.free], march(15))
+    tab = team.admin.open_tab("/")
+    tab.click("Mark published: Export anything.")
+    team.reword(d, "Export forever.", team.free, [team.export])
+    wait(2s)
+    tab.click("Publish anyway")
+    expect team.sentence(d).publication is :draft and tab.count(css("dialog")) == 0
+  })
+}
