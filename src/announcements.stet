@@ -4,8 +4,9 @@ import calls { Seen }
 import time
 import server/backend { Now, ServerZone, Tx, User }
 import ../share/dates
+import ./change_mail
 import ./features { Announced }
-import ./rows { Announcement, Note }
+import ./rows { Announcement, Event, Note }
 import ./state { permit, State }
 
 // An announcement is overdue once this is past its date. This takes no `db`, so that a screen which
@@ -79,7 +80,15 @@ export mutation announce(
 
   detail = features.with_note(changed.map(it => describe(it, date)).join(" "), note)
   name = db.feature(user, feature_id).name
-  db.record(edit tx, features.event(action, feature_id, name, detail: detail))
+  event = features.event(action, feature_id, name, detail: detail)
+  make_known(edit db, edit tx, user, event, changed.map(it => it.plan_id))
+}
+
+// Records a change to a feature's announcements on these plans, and mails what relies on them.
+fn make_known(edit db: State, edit tx: Tx, user: User, event: Event, plan_ids: [Text]) {
+  db.record(edit tx, event)
+  relying = relying_on(db, user, event.subject_id, plan_ids).map(it => (it.text, it.plan_name))
+  change_mail.queue(db, edit tx, event, "Published sentences that rely on it:", relying)
 }
 
 const out_of_date =
@@ -128,8 +137,6 @@ export mutation call_off(
   db.remove_announcement(feature_id, plan_id)
   detail =
     features.with_note("{plan.name}: it was for {dates.in_words(was.date)}.", was.set_by.note)
-  db.record(
-    edit tx,
-    features.event("called off the withdrawal of", feature_id, feature.name, detail: detail),
-  )
+  event = features.event("called off the withdrawal of", feature_id, feature.name, detail: detail)
+  make_known(edit db, edit tx, user, event, [plan_id])
 }

@@ -5,6 +5,7 @@ import ./acceptance
 import ./account
 import ./account_mail
 import ./announcements
+import ./change_mail
 import ./corrections
 import ./features
 import ./history
@@ -41,6 +42,7 @@ pub fn add(edit router: backend.Router) {
   stages.add_routes(edit router)
   backend.add_sign_out(edit router, database)
   router.background(() => account_mail.send_links(database))
+  router.background(() => change_mail.send_queued())
 }
 
 // Says who sent each request.

@@ -5,6 +5,7 @@ import server/backend { Tx, User }
 import ../share/readiness { Publication, Stage, Verdict }
 import ../share/roles
 import ../share/stage_change { StageChange }
+import ./change_mail
 import ./features
 import ./rows { Event, Note, Sentence }
 import ./state { permit, State }
@@ -132,7 +133,11 @@ export mutation confirm(user: User, edit db: State, edit tx: Tx, seen: Seen<Prev
 
   if seen.value.moves.is_empty() { return }
 
-  db.record_confirmation(edit tx, event(seen.value, note), warned_of)
+  changed = event(seen.value, note)
+  db.record_confirmation(edit tx, changed, warned_of)
+  to_correct = seen.value.weakened.filter(it => not it.after.allows(it.publication))
+  heading = "Published sentences that now need correcting:"
+  change_mail.queue(db, edit tx, changed, heading, to_correct.map(it => (it.text, it.plan_name)))
 }
 
 fn event(confirmed: Preview, note: Str) -> Event {
