@@ -2,6 +2,7 @@
 import test_tabs { BrowserTab, css }
 import server/scenarios { becomes_true, wait }
 import ./main { play }
+import ./notice { Notice }
 import ./stages { set_stage }
 import ./team { Team }
 
@@ -99,5 +100,31 @@ test "a screen that still shows a sentence as true can't publish it once it's un
       () => tab.is_visible("That can't be published. On Paid, Export has been withdrawn."),
     )
     expect team.sentence(id).publication is :draft
+  })
+}
+
+test "on a phone, each verdict's sentences are reached without scrolling past the others" {
+  play(() => {
+    Notice { team, .. } = Notice()
+    set_stage(team.eli, team.search, team.paid, :withdrawn)
+    tab = team.mia.open_tab("/")
+    expect not tab.is_visible("Unsupported (1)")
+
+    tab.resize(390, 844)
+    expect columns(tab) == ["Export anything. Sync for free. Export it.", "", ""]
+    expect tab.texts(css("[role=tab]"))
+      == ["True (3)", "Needs a trial label (0)", "Unsupported (1)"]
+    expect not tab.overflows_horizontally(css("html"))
+    expect not tab.overflows_horizontally(css("[role=tablist]"))
+    tab.click("Unsupported (1)")
+    expect columns(tab) == ["", "", "Search it."]
+    expect tab.bounding_box("Search it.").y < 750.0
+
+    // The choice outlasts a look at the sentence.
+    tab.click("Search it.")
+    tab.back()
+    expect columns(tab) == ["", "", "Search it."]
+    tab.resize(844, 390)
+    expect columns(tab) == ["", "", "Search it."]
   })
 }

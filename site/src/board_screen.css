@@ -10,3 +10,10 @@
 .column h2 + p { padding: 0 .25rem .5rem; font-size: .8rem }
 .count { margin-inline-start: auto; font-variant-numeric: tabular-nums }
 .column ul { display: grid; grid-template-columns: minmax(0, 1fr); gap: .6rem; margin: 0; padding: 0; list-style: none }
+
+/* A phone, held either way, shows one column at a time. */
+.verdict-tabs { display: none }
+@media screen and (width < 48rem), screen and (width < 64rem) and (height < 32rem) {
+  .verdict-tabs { display: flex }
+  .column:not(.is-chosen) { display: none }
+}

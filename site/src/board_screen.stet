@@ -1,6 +1,7 @@
 // The first screen, which sorts the sentences by their verdicts.
 import icons { Icon }
 import text_search
+import widgets/tabs
 import ../../share/readiness { Verdict }
 import ../../src/account
 import ../../src/plans
@@ -16,11 +17,12 @@ table Showing | title: Str {
   drafts      | "Drafts"
 }
 
-// `plan` is a plan's id, or "" for all of them.
+// `plan` is a plan's id, or "" for all of them. `column` is the only one that a phone has room for.
 view BoardScreen(
   edit search: Text = "",
   edit plan: Text = "",
   edit showing: Showing = :everything,
+  edit column: Verdict = :holds,
 ) at "/" in Shell {
   live me = await Server.account.me()
   live all_plans = await Server.plans.list()
@@ -68,15 +70,30 @@ view BoardScreen(
         }
       </div>
     </div>
-    <div class="board">
-      for verdict in Verdict.all key verdict {
-        <Column
-          verdict={verdict}
-          cards={@shown.filter(it => it.verdict == verdict)}
-          may_publish={@may_write}
-        />
+    <tabs.Tabs
+      id="verdicts"
+      class="verdict-tabs"
+      aria-label="Verdict"
+      items={Verdict.all}
+      selected={@column}
+      on.select={@column = value}
+    >
+      view label(verdict) {
+        "{verdict.title} ({@shown.count(it => it.verdict == verdict)})"
       }
-    </div>
+    </tabs.Tabs>
+    <tabs.Panel id="verdicts">
+      <div class="board">
+        for verdict in Verdict.all key verdict {
+          <Column
+            verdict={verdict}
+            cards={@shown.filter(it => it.verdict == verdict)}
+            may_publish={@may_write}
+            is_chosen={verdict == @column}
+          />
+        }
+      </div>
+    </tabs.Panel>
   }
 }
 
@@ -87,11 +104,11 @@ fn is_match(sentence: ListedSentence, search: Str, plan_id: Str, showing: Showin
     and (showing is :everything or (showing is :drafts) == (sentence.publication is :draft))
 }
 
-view Column(verdict: Verdict, cards: [ListedSentence], may_publish: Bool) {
+view Column(verdict: Verdict, cards: [ListedSentence], may_publish: Bool, is_chosen: Bool) {
   // Those that promise too much come first.
   live ordered = cards.sorted_by(it => it.verdict.allows(it.publication))
 
-  <section class="column column-{verdict.name}" aria-label={verdict.title}>
+  <section class="column column-{verdict.name}" class.is-chosen={is_chosen} aria-label={verdict.title}>
     <h2 class={verdict_tone(verdict)}>
       <VerdictIcon verdict={verdict}/>
       {verdict.title}
