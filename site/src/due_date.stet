@@ -8,14 +8,14 @@ import ./byline { Byline }
 // Draws nothing unless one is announced. Give it the feature's name if that isn't beside it.
 pub view DueDate(announced: Announced?, name: Str? = none) {
   if announced is some(announcement) {
-    <small class="due-date">
+    <span class="due-date">
       <Icon name={icons.calendar_clock}/>
       <span>
         if name is some(feature) { "{feature} is to be" } else { "To be" }
         " withdrawn on {dates.in_words(announcement.date)}"
         <Overdue announced={announcement}/>
       </span>
-    </small>
+    </span>
   }
 }
 

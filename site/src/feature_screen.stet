@@ -30,7 +30,7 @@ view FeatureScreen(id: Text) at "/features/{id}" in Shell {
 
   <Heading title={@feature.details.name} about={@feature.details.description}>
     if @may_change {
-      <FeatureButtons feature={@feature}/>
+      <div class="row"><FeatureButtons feature={@feature}/></div>
       if not @offered_on.is_empty() {
         <button on.click={@announcing = Start { plan_ids: @offered_on }}>
           "Announce a withdrawal…"
