@@ -1,5 +1,6 @@
 import server/scenarios { Checkpoint, anonymous, checkpoint, kill, set_peer, start, wait }
 import ./account { mailed_code }
+import ./announcements
 import ./features { FeatureDetails }
 import ./main { play }
 import ./notice { Notice, announce, call_off, march }
@@ -154,5 +155,25 @@ test "a line break or a control character neither stops a mail nor adds a line t
     since = checkpoint()
     announce(team.eli, team.search, [team.paid], march(10), note: "Slow.\n- Very.")
     expect mail_to("mia", since).map(sentences_in) == [["- “Search it. . - Or not.” (Team)"]]
+  })
+}
+
+test "whatever fails, an announcement is mailed exactly if it was saved" {
+  set_time_limit(2m)
+  play(() => {
+    Notice { team, .. } = Notice()
+    seen = notice.shown_to(team.eli, team.search, [team.paid])
+    since = checkpoint()
+    simulate(() => {
+      _ = team.eli.post_call(Server.announcements.announce(seen, march(10), ""))
+      wait(1s)
+    })
+
+    wait(15m)
+    is_saved = notice.dates_of(team, team.search)[1] is not none
+
+    // A crash can have one sent again, but under the same id, by which a mailbox hides the copy.
+    ids = since.outgoing_calls("MAIL mia@example.com").map(it => it.header("message-id"))
+    expect Set.of(ids).size == if is_saved { 1 } else { 0 }
   })
 }

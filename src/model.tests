@@ -1,12 +1,14 @@
 // Runs generated steps on the real server and on a plain model of NOTES.md, and compares all that
 // the team can read after each. The proofs take the store and the calls on trust, and this doesn't.
 import calls { Edit, Seen }
-import server/scenarios { TestClient, kill, start }
+import server/scenarios { TestClient, checkpoint, kill, start, wait }
 import ../share/readiness { Publication, Stage, Verdict }
 import ../share/stage_change { StageChange }
+import ../share/withdrawal { Withdrawal }
 import ./corrections
 import ./history
 import ./main { play }
+import ./notice { announce, call_off, march }
 import ./publishing
 import ./sentences { Wording }
 import ./stages
@@ -15,6 +17,7 @@ import ./team { Team }
 type Plan = free | paid
 type Feature = sync | export | search
 type Slot = Int where 0 <= it < 4  // This picks a sentence, so that steps often meet on one.
+type Day = Int where 1 <= it <= 3  // in March. There are few, so that there are ties and repeats.
 
 type Retyping = untouched | shouted | new_words
 
@@ -24,13 +27,22 @@ type Step =
   | mark(Slot, Publication)
   | delete(Slot)
   | set_stage(Feature, Plan, Plan, Stage)
+  | announce(Feature, Plan, Plan, Day)
+  | call_off(Feature, Plan)
   | restart
 
 type Steps = List<Step> where it.size <= 12
 
 data Promise { id: Text, text: Text, plan: Plan, features: List<Feature>, publication: Publication }
 
-data Model { stages: Map<(Feature, Plan), Stage>, promises: List<Promise>, entry_count: Int }
+// `mails` has the words of the sentences in each mail that Mia should get.
+data Model {
+  stages: Map<(Feature, Plan), Stage>,
+  promises: List<Promise>,
+  entry_count: Int,
+  announced: Map<(Feature, Plan), Day> = Map(),
+  mails: List<List<Text>> = [],
+}
 
 fn Model.verdict(self, promise: Promise) -> Verdict {
   states = promise.features.map(feature => @stages.get((feature, promise.plan)) else :planned)
@@ -44,6 +56,35 @@ fn Model.says_too_much(self, promise: Promise) -> Bool {
     :plain => @verdict(promise) is not :holds
     :labeled => @verdict(promise) is :unsupported
   }
+}
+
+// The announcements that a promise relies on, which is none until it's published.
+fn Model.relied_on(self, promise: Promise) -> List<(Feature, Plan, Day)> {
+  if promise.publication is :draft { return [] }
+  promise.features.filter_map(it => (it, promise.plan, try @announced.get((it, promise.plan))))
+}
+
+// Tries a change with nothing accepted, and again with the right dates if that should be refused.
+fn Model.is_refused(
+  self,
+  team: Team,
+  was: Promise,
+  new: Promise,
+  save: fn(List<Withdrawal>) fails calls.CallError,
+) -> Bool {
+  accepted = @relied_on(new)
+    .filter(it => not @relied_on(was).has(it))
+    .map(((feature, _, day)) => Withdrawal {
+      feature_id: feature_id(team, feature),
+      date: march(day),
+    })
+
+  if not accepted.is_empty() { expect save([]) fails _ }
+  save(accepted) fails _
+}
+
+fn Model.mail(edit self, listed: [Promise]) {
+  if not listed.is_empty() { @mails.push(listed.map(it => Text(it.text))) }
 }
 
 fn Model.section(self, plan: Plan, name: Str) -> Text? {
@@ -100,8 +141,10 @@ fn Model.reword(
   drops_quietly = was.publication is not :draft
     and retyping is not :new_words
     and was.features.any(it => not features.has(it))
-  is_refused =
-    team.reword(new.id, new.text, plan_id(team, plan), feature_ids(team, features)) fails _
+  is_refused = @is_refused(team, was, new, accepted => {
+    team.reword(new.id, text, plan_id(team, plan), feature_ids(team, features), accepted: accepted)
+  })
+
   expect is_refused == (drops_quietly or @says_too_much(new))
   is_same = (text, plan) == (was.text, was.plan) and Set.of(features) == Set.of(was.features)
   if is_refused or is_same { return }
@@ -113,7 +156,8 @@ fn Model.reword(
 fn Model.mark(edit self, team: Team, at: Int, publication: Publication) {
   new = Promise { ..@promises[at], publication }
   is_change = new != @promises[at]
-  is_refused = team.mark(new.id, publication) fails _
+  is_refused =
+    @is_refused(team, @promises[at], new, it => team.mark(new.id, publication, accepted: it))
   expect is_refused == @says_too_much(new)
   if is_refused or not is_change { return }
 
@@ -136,6 +180,7 @@ fn Model.set_stage(edit self, team: Team, feature: Feature, plans: [Plan], stage
   was = copy self
   for plan in plans {
     if (@stages.get((feature, plan)) else :planned) != stage { @stages[(feature, plan)] = stage }
+    if stage is :planned | :withdrawn { _ = @announced.swap_remove((feature, plan)) }
   }
 
   if @stages != was.stages { @entry_count += 1 }
@@ -152,6 +197,33 @@ fn Model.set_stage(edit self, team: Team, feature: Feature, plans: [Plan], stage
   expect preview.weakened.map(it => (it.text, it.before, it.after))
     == weakened.map(it => (it.text, was.verdict(it), @verdict(it)))
   team.eli.send(Server.stages.confirm(Seen.of(preview), ""))
+  @mail(weakened.filter(it => @says_too_much(it)))
+}
+
+fn Model.announce(edit self, team: Team, feature: Feature, plans: [Plan], day: Day) {
+  plan_ids = plans.map(plan => plan_id(team, plan))
+  is_refused = announce(team.eli, feature_id(team, feature), plan_ids, march(day)) fails _
+  expect is_refused == plans.any(it => @stages.get((feature, it)) is not some(:available | :trial))
+  changed = plans.filter(plan => @announced.get((feature, plan)) != day)
+  if is_refused or changed.is_empty() { return }
+
+  for plan in changed { @announced[(feature, plan)] = day }
+  @tell_of(feature, changed)
+}
+
+fn Model.call_off(edit self, team: Team, feature: Feature, plan: Plan) {
+  if @announced.swap_remove((feature, plan)) is none { return }
+  call_off(team.eli, feature_id(team, feature), plan_id(team, plan))
+  @tell_of(feature, [plan])
+}
+
+fn Model.tell_of(edit self, feature: Feature, plans: [Plan]) {
+  @entry_count += 1
+  @mail(
+    @promises.filter(
+      it => it.publication is not :draft and it.features.has(feature) and plans.has(it.plan)
+    )
+  )
 }
 
 fn Model.take_step(edit self, team: Team, step: Step) {
@@ -165,7 +237,11 @@ fn Model.take_step(edit self, team: Team, step: Step) {
     :delete(slot) => if count > 0 { @delete(team, slot % count) }
     :set_stage(feature, first, second, stage) =>
       @set_stage(team, feature, one_or_two(first, second), stage)
+    :announce(feature, first, second, day) =>
+      @announce(team, feature, one_or_two(first, second), day)
+    :call_off(feature, plan) => @call_off(team, feature, plan)
     :restart => {
+      wait(1s)  // A mail that's cut off by a crash may be sent twice.
       kill()
       start([])
     }
@@ -183,6 +259,19 @@ fn Model.compare(self, reader: TestClient) {
   expect found.overpromising.map(it => it.id) == to_correct
   expect found.too_modest.map(it => it.id) == too_modest.map(it => it.id)
   expect reader.send(Server.corrections.count()) == to_correct.size
+
+  var soon = List<Text>()
+  for day in 1..=3 {
+    for promise in @promises {
+      is_due = @relied_on(promise).any(((_, _, due)) => due == day)
+      if is_due and not soon.has(promise.id) and not to_correct.has(promise.id) {
+        soon.push(promise.id)
+      }
+    }
+  }
+
+  expect found.soon.map(it => it.id) == soon
+  expect reader.send(Server.corrections.count_soon()) == soon.size
   sections = [@section(:free, "Free"), @section(:paid, "Paid")].filter_map(it => it)
   expect reader.send(Server.publishing.supported_text())
     == if sections.is_empty() { none } else { sections.join("\n\n") }
@@ -193,6 +282,7 @@ test "the server agrees with a plain model of the register" (steps: Steps) with 
   set_time_limit(2m)
   play(() => {
     team = Team()
+    since = checkpoint()
     var model = Model { stages: Map(), promises: [], entry_count: 10 }
     model.stages[(:sync, :free)] = :available
     model.stages[(:sync, :paid)] = :available
@@ -205,6 +295,7 @@ test "the server agrees with a plain model of the register" (steps: Steps) with 
       :write(:paid, :sync, :export), :mark(0, :plain),
       :write(:paid, :sync, :search), :mark(1, :labeled),
       :write(:free, :sync, :sync), :mark(2, :plain),
+      :announce(:export, :paid, :paid, 2),
     ]
 
     for step in opening { model.take_step(team, step) }
@@ -212,5 +303,12 @@ test "the server agrees with a plain model of the register" (steps: Steps) with 
       model.take_step(team, step)
       model.compare(team.eli)
     }
+
+    wait(10s)
+    mailed = since.outgoing_calls("MAIL mia@example.com").map(it => {
+      it.body.lines().filter_map(line => Text((try line.strip_prefix("- “")).cut_text("”").0))
+    })
+
+    expect mailed.sorted() == model.mails.sorted()
   })
 }

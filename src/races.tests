@@ -2,8 +2,11 @@
 import calls { Edit, Seen }
 import tasks
 import server/scenarios
+import ../share/withdrawal { Withdrawal }
+import ./announcements
 import ./features
 import ./main { play }
+import ./notice { Notice, announce, march, shown_to }
 import ./plans { PlanDetails }
 import ./publishing
 import ./sentences { Wording }
@@ -103,6 +106,46 @@ test "a price that changes as a sentence is published on that plan has to change
       is_repriced = statuses[1] == 200
       expect statuses == [200, if is_repriced { 200 } else { 400 }]
       expect latest == ["published", if is_repriced { "edited the plan" } else { "entered" }]
+    })
+  })
+}
+
+test "a sentence can't be published unwarned as a withdrawal is announced, or as its date moves" {
+  play(() => {
+    Notice { team, d, .. } = Notice()
+    var accepted = List<Withdrawal>()
+    if each(false, true) {
+      announce(team.eli, team.export, [team.free], march(15))
+      accepted.push(Withdrawal { feature_id: team.export, date: march(15) })
+    }
+
+    marking = Server.publishing.mark(d, Seen.of(1), :plain, Seen.of(accepted))
+    announcing =
+      Server.announcements.announce(shown_to(team.eli, team.export, [team.free]), march(8), "")
+    simulate(only: [], () => {
+      is_published = first_wins(
+        () => team.mia.post_call(marking).status(),
+        () => team.eli.post_call(announcing).status(),
+      )
+
+      sentence = team.sentence(d)
+      expect (sentence.publication is :plain) == is_published
+      expect (sentence.features[0].announced?.date == march(8)) != is_published
+    })
+  })
+}
+
+test "of two announcements that are made at once, the second is refused" {
+  play(() => {
+    Notice { team, .. } = Notice()
+    seen = shown_to(team.eli, team.export, [team.free])
+    simulate(only: [], () => {
+      is_elis = first_wins(
+        () => team.eli.post_call(Server.announcements.announce(seen, march(8), "")).status(),
+        () => team.admin.post_call(Server.announcements.announce(seen, march(9), "")).status(),
+      )
+
+      expect notice.dates_of(team, team.export)[0] == march(if is_elis { 8 } else { 9 })
     })
   })
 }
