@@ -65,7 +65,7 @@ So only an admin does both a marketer's and an engineer's work, and only an admi
 
 ### Announcements
 - An announcement names a feature, at least one plan and a date, and may have a note. The date is today or later in the server's time zone, and from the next day it's shown as overdue. If the feature is planned or withdrawn on any of the plans, all of it is refused.
-- Announcing first shows the published sentences that rely on the feature on those plans. It's refused if they, their words or those plans' announcements have since changed, and the new ones are shown. That list is sent back, as a plan's is, so it too has to fit in a request.
+- Announcing first shows the published sentences that rely on the feature on those plans. It's refused if they, their words or those plans' announcements have since changed, and the new ones are shown. That list is sent back, as a withdrawal's is, so it has to fit in a request, which holds about 5,000 sentences of 280 letters.
 - Announcing again replaces the date, the note and the author. A plan that already has that date and note is left as it is, and out of the entry and the mail.
 - An announcement is called off plan by plan, and not if it has changed since it was shown.
 - The history records announcing, replacing and calling off, with the plans and the old and new dates.

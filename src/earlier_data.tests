@@ -1,0 +1,51 @@
+// The release before announcements saved these files. They hold the register in notice.tests, after
+// Search was withdrawn on Team and then brought back.
+import test_tabs { css }
+import server/scenarios { TestClient, anonymous, checkpoint, start, wait }
+import ./account { mailed_code, signed_in }
+import ./corrections
+import ./features
+import ./main { play }
+import ./notice { announce, march }
+import ./reset
+import ./stages { set_stage }
+
+const header: [u8] = embed "../test/before_announcements/state.0"
+const log: [u8] = embed "../test/before_announcements/state.1"
+const end: [u8] = embed "../test/before_announcements/state.end"
+
+// A test can't match a password that a real server has hashed.
+fn with_new_password(name: Str) -> TestClient {
+  since = checkpoint()
+  anonymous().send(Server.reset.send_link("{name}@example.com"))
+  anonymous().send(Server.reset.set_password(mailed_code(name, since), "a-password"))
+  signed_in(name)
+}
+
+test "an earlier release's register opens with no announcements, and no mail about the past"
+    with scenarios, test_tabs {
+  play(() => {
+    since = checkpoint()
+    scenarios.kill()
+    for (name, bytes) in [("0", header), ("1", log), ("end", end)] {
+      scenarios.write_file("earlier/state.{name}", bytes)
+    }
+
+    start(["DATA=earlier"])
+    wait(1m)
+    expect since.outgoing_calls("MAIL").is_empty()
+
+    (mia, eli) = (with_new_password("mia"), with_new_password("eli"))
+    [export, search, _] = mia.send(Server.features.list()) else panic("expected three features")
+    tab = mia.open_tab("/")
+    expect tab.texts(css(".column-holds .words"))
+      == ["Export anything.", "Search it.", "Sync for free.", "Export it."]
+    expect tab.count(css(".due-date, .nav-count, .nav-soon")) == 0
+
+    set_stage(eli, search.id, search.plans[1].plan_id, :withdrawn)
+    announce(eli, export.id, [export.plans[0].plan_id], march(15))
+    found = mia.send(Server.corrections.list())
+    expect (found.overpromising + found.soon).map(it => Text(it.wording.text))
+      == ["Search it.", "Export it."]
+  })
+}
