@@ -17,6 +17,12 @@ export query warnings(
   plan_id: Text,
   feature_ids: FeatureIds,
 ) -> List<Warning> {
+  claim if succeeds {
+    db.sentence_row(id) is some(was)
+      and result.map(it => it.withdrawal)
+        == db.withdrawals_new_to(was, Sentence { ..was, plan_id, feature_ids, publication: :plain })
+  }
+
   saved = db.sentence(user, id)
   wanted = Sentence { ..saved, plan_id, feature_ids, publication: :plain }
   newly_relied_on(db, user, saved, wanted).map(withdrawal => Warning {
@@ -34,6 +40,8 @@ pub fn check(
   wanted: Sentence,
   accepted: Seen<List<Withdrawal>>,
 ) {
+  claim succeeds == (accepted.value == db.withdrawals_new_to(saved, wanted))
+
   _ = accepted.check_unchanged(newly_relied_on(db, user, saved, wanted)) catch _ {
     message = "Read which withdrawals are announced, and confirm those first."
     fail calls.invalid(message).with_code(withdrawal.unaccepted)
@@ -41,6 +49,8 @@ pub fn check(
 }
 
 fn newly_relied_on(db: State, user: User, saved: Sentence, wanted: Sentence) -> List<Withdrawal> {
+  claim result == db.withdrawals_new_to(saved, wanted)
+
   if wanted.publication is :draft { return [] }
 
   is_published_there = saved.publication is not :draft and saved.plan_id == wanted.plan_id

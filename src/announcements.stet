@@ -4,6 +4,7 @@ import calls { Seen }
 import time
 import server/backend { Now, ServerZone, Tx, User }
 import ../share/dates
+import ../share/roles
 import ./change_mail
 import ./features { Announced }
 import ./rows { Announcement, Event, Note }
@@ -23,6 +24,16 @@ pub data Relying { key id: Text, text: Text, plan_id: Text, plan_name: Text }
 pub data Preview { feature_id: Text, plans: List<Chosen>, relying: List<Relying> }
 
 export query preview(user: User, db: State, feature_id: Text, plan_ids: List<Text>) -> Preview {
+  claim if succeeds { is_all_relying(db, feature_id, plan_ids, result.relying) }
+  claim if succeeds {
+    result.feature_id == feature_id and result.has_present_announcements(db)
+  }
+
+  claim if succeeds { db.feature_row(feature_id) is not none }
+  claim if succeeds {
+    every id in plan_ids { db.plan_row(id) is not none }
+  }
+
   _ = db.feature(user, feature_id)
   for plan_id in plan_ids { _ = db.plan(user, plan_id) }
 
@@ -35,7 +46,31 @@ export query preview(user: User, db: State, feature_id: Text, plan_ids: List<Tex
   Preview { feature_id, plans, relying: relying_on(db, user, feature_id, plan_ids) }
 }
 
+spec fn Preview.has_plan(self, id: Str) -> Bool {
+  any it in @plans { it.plan_id == id }
+}
+
+spec fn Preview.has_present_announcements(self, db: State) -> Bool {
+  every it in @plans {
+    saved = db.announcement_row(@feature_id, it.plan_id)
+    it.announced?.date == saved?.date and it.announced?.set_by.note == saved?.note
+  }
+}
+
+// `shown` has just the published sentences that rely on the feature on those plans, in their words.
+spec fn is_all_relying(db: State, feature_id: Str, plan_ids: [Text], shown: [Relying]) -> Bool {
+  expected = db.sentence_rows().filter(((_, it)) => {
+    state.promises(it, feature_id, it.plan_id) and plan_ids.has(it.plan_id)
+  })
+
+  shown.size == expected.size
+    and every i, (id, sentence) in expected { shown[i].id == id and shown[i].text == sentence.text }
+}
+
 fn relying_on(db: State, user: User, feature_id: Str, plan_ids: [Text]) -> List<Relying> {
+  claim if succeeds { is_all_relying(db, feature_id, plan_ids, result) }
+  claim if every id in plan_ids { db.plan_row(id) is not none } { succeeds }
+
   db.all_sentences(user)
     .filter(((_, sentence)) => {
       sentence.publication is not :draft
@@ -59,6 +94,48 @@ export mutation announce(
   date: time.Date,
   note: Note,
 ) {
+  spec asked = seen.value
+  spec may_announce = roles.with_rank(user.role) is :engineer | :admin
+    and not (date < zone.to_local((old tx).now).date)
+    and asked.plans.size > 0
+    and every it in asked.plans {
+      (old db).stage_in_rows(asked.feature_id, it.plan_id) is :available | :trial
+    }
+
+  // It accepts just the announcements that it should, and only if the preview is still right.
+  claim if succeeds { may_announce and asked.has_present_announcements(old db) }
+  claim if succeeds {
+    is_all_relying(old db, asked.feature_id, asked.plans.map(it => it.plan_id), asked.relying)
+  }
+
+  claim if may_announce
+      and preview(user, old db, asked.feature_id, asked.plans.map(it => it.plan_id)) returns shown
+      and shown == asked {
+    succeeds
+  }
+
+  // Each chosen plan then has that date and note. No state, sentence or other announcement changes.
+  claim db.differs_only_in_announcements(old db)
+  claim if succeeds {
+    every feature_id: Text, plan_id: Text {
+      now = db.announcement_row(feature_id, plan_id)
+      if feature_id == asked.feature_id and asked.has_plan(plan_id) {
+        now?.date == date and now?.note == note
+      } else {
+        now == (old db).announcement_row(feature_id, plan_id)
+      }
+    }
+  }
+
+  // Repeating it unchanged adds nothing.
+  claim if every it in asked.plans {
+    (old db).announcement_row(asked.feature_id, it.plan_id) is some(was)
+      and was.date == date
+      and was.note == note
+  } {
+    identical(db, old db)
+  }
+
   permit(user, :features)
   Preview { feature_id, plans, .. } = seen.value
   current = preview(user, db, feature_id, plans.map(it => it.plan_id))
@@ -69,7 +146,12 @@ export mutation announce(
   if changed.is_empty() { return }
 
   announcement = Announcement { date, note, user_id: user.id, at: tx.now }
-  for plan in changed { db.put_announcement(feature_id, plan.plan_id, announcement) }
+  changed_ids = changed.map(it => it.plan_id)
+  db.put_announcements(feature_id, changed_ids, announcement)
+
+  // So the entry is about something that changed.
+  prove db.announcement_row(feature_id, changed_ids[0])
+    != (old db).announcement_row(feature_id, changed_ids[0])
 
   is_new = changed.any(it => it.announced is none)
   action = if is_new {
@@ -81,7 +163,7 @@ export mutation announce(
   detail = features.with_note(changed.map(it => describe(it, date)).join(" "), note)
   name = db.feature(user, feature_id).name
   event = features.event(action, feature_id, name, detail: detail)
-  make_known(edit db, edit tx, user, event, changed.map(it => it.plan_id))
+  make_known(edit db, edit tx, user, event, changed_ids)
 }
 
 // Records a change to a feature's announcements on these plans, and mails what relies on them.
@@ -129,6 +211,17 @@ export mutation call_off(
   plan_id: Text,
   seen: Seen<Announced>,
 ) {
+  // It ends just the announcement that was shown. No state, sentence or other announcement changes.
+  claim db.differs_only_in_announcements(old db)
+  claim if succeeds {
+    (old db).announcement_row(feature_id, plan_id)?.date == seen.value.date
+      and every feature: Text, plan: Text {
+        is_named = feature == feature_id and plan == plan_id
+        db.announcement_row(feature, plan)
+          == if is_named { none } else { (old db).announcement_row(feature, plan) }
+      }
+  }
+
   permit(user, :features)
   (feature, plan) = (db.feature(user, feature_id), db.plan(user, plan_id))
   was = features.announced(db, user, feature_id, plan_id)

@@ -22,6 +22,10 @@ pub fn State.remove_plan(edit self, id: Str) {
       plan == id or @statuses.row((feature, plan)) == (old self).statuses.row((feature, plan))
     }
 
+    invariant every feature: Text, plan: Text {
+      plan == id or @announcement_row(feature, plan) == (old self).announcement_row(feature, plan)
+    }
+
     @statuses.remove((feature_id, id))
     @announcements.remove((feature_id, id))
   }
@@ -58,6 +62,9 @@ pub fn State.change_stage(edit self, tx: saved_state.Tx, change: StageChange, no
       or @statuses.row((feature_id, plan_id)) == (old self).statuses.row((feature_id, plan_id))
   }
 
+  claim @announcements.has_same_origin((old self).announcements)
+  claim @has_ended_announcements(old self)
+
   status = Status { stage: change.stage, note, user_id: tx.user_id, at: tx.now }
   for done, plan_id in change.plan_ids {
     invariant every feature: Text, plan: Text {
@@ -71,6 +78,8 @@ pub fn State.change_stage(edit self, tx: saved_state.Tx, change: StageChange, no
         or @statuses.row((feature, plan)) == (old self).statuses.row((feature, plan))
     }
 
+    invariant @has_ended_announcements(old self)
+
     if @saved_stage(change.feature_id, plan_id) != change.stage {
       @statuses.put((change.feature_id, plan_id), status)
       if not change.stage.is_offered() { @announcements.remove((change.feature_id, plan_id)) }
@@ -78,13 +87,22 @@ pub fn State.change_stage(edit self, tx: saved_state.Tx, change: StageChange, no
   }
 }
 
-pub fn State.put_announcement(
+pub fn State.put_announcements(
   edit self,
   feature_id: Str,
-  plan_id: Str,
-  take announcement: Announcement,
+  plan_ids: [Text],
+  announcement: Announcement,
 ) {
-  @announcements.put((feature_id, plan_id), announcement)
+  for done, plan_id in plan_ids {
+    invariant @announcements.has_same_origin((old self).announcements)
+    invariant every feature: Text, plan: Text {
+      is_done = feature == feature_id and plan_ids[..done].has(plan)
+      @announcement_row(feature, plan)
+        == if is_done { announcement } else { (old self).announcement_row(feature, plan) }
+    }
+
+    @announcements.put((feature_id, plan_id), announcement)
+  }
 }
 
 pub fn State.remove_announcement(edit self, feature_id: Str, plan_id: Str) {

@@ -46,13 +46,16 @@ pub fn announced(db: State, user: User, feature_id: Str, plan_id: Str) -> Announ
   Announced { date, set_by: SetBy { name: account.name_of(db, user_id), at, note } }
 }
 
-// A sentence's form works out its verdict from these states, while it's being typed.
+// A sentence's form works out its verdict from these states, and shows these dates.
 spec fn ListedFeature.has_right_stages(self, db: State) -> Bool {
   @plans.size == db.plan_rows().size
     and (every (plan_id, _) in db.plan_rows() {
       any it in @plans { it.plan_id == plan_id }
     })
-    and every it in @plans { it.stage == db.stage_in_rows(@id, it.plan_id) }
+    and every it in @plans {
+      it.stage == db.stage_in_rows(@id, it.plan_id)
+        and it.announced?.date == db.announcement_row(@id, it.plan_id)?.date
+    }
 }
 
 fn listed(db: State, user: User, id: Str) -> ListedFeature {

@@ -28,11 +28,15 @@ export mutation mark(
       == (roles.with_rank(user.role) is :marketer | :admin
         and (old db).sentence_row(id) is some(saved)
         and saved.revision == revision.value
-        and (old db).right_verdict(saved).allows(publication))
+        and (old db).right_verdict(saved).allows(publication)
+        and accepted.value == (old db).withdrawals_new_to(saved, Sentence { ..saved, publication }))
   }
 
   // A marketer is never told yes while the sentence promises too much.
   claim if succeeds { db.supports(id) }
+
+  // Nor do they find out afterwards that a feature is going, or is going on another date.
+  claim if succeeds { db.has_no_surprise(old db, id, accepted.value) }
 
   // It saves the mark that was asked for, and a change puts older screens out of date.
   claim if succeeds {

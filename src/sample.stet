@@ -117,6 +117,7 @@ fn Ids.add_sentences(self, user: User, edit db: State, edit tx: Tx) {
   claim if succeeds { db.has_new_entries_only_by(old db, tx.user_id) }
   claim if succeeds { db.has_new_entries_only_about_rows(old db) }
   claim if succeeds { db.is_valid() and db.supports_every_sentence() }
+  claim if succeeds { db.has_nothing_announced_published() }
 
   for (plan, publication, text, relied_on) in sample_sentences {
     invariant db.is_recorded_since(old db)
@@ -124,6 +125,7 @@ fn Ids.add_sentences(self, user: User, edit db: State, edit tx: Tx) {
     invariant db.has_new_entries_only_about_rows(old db)
     invariant db.is_valid()
     invariant db.supports_every_sentence()
+    invariant db.has_nothing_announced_published()
 
     feature_ids = relied_on.map(feature => @features[Int(feature)])
     id = sentences.add(user, edit db, edit tx, Wording {

@@ -52,7 +52,7 @@ fn Wording.leaves_unchanged(self, saved: Sentence) -> Bool {
     and saved.feature_ids.all(id => @feature_ids.has(id))
 }
 
-// Whether this says what's saved, with the right verdict and the right state for each feature.
+// Whether this says what's saved, with the right verdict, and each feature's state and date.
 pub spec fn ListedSentence.shows(self, db: State, id: Str, sentence: Sentence) -> Bool {
   @id == id
     and @revision == sentence.revision
@@ -63,6 +63,7 @@ pub spec fn ListedSentence.shows(self, db: State, id: Str, sentence: Sentence) -
     and is_permutation(@features.map(it => it.feature_id), sentence.feature_ids)
     and every it in @features {
       it.stage == db.stage_in_rows(it.feature_id, sentence.plan_id)
+        and it.announced?.date == db.announcement_row(it.feature_id, sentence.plan_id)?.date
     }
 }
 
@@ -189,11 +190,19 @@ export mutation reword(
         and (old db).sentence_row(id) is some(saved)
         and saved.publication == publication.value
         and change.over(Wording(saved)) returns typed
-        and typed.may_replace(saved, old db))
+        and typed.may_replace(saved, old db)
+        and accepted.value == (old db).withdrawals_new_to(saved, Sentence {
+          ..saved,
+          plan_id: typed.plan_id,
+          feature_ids: typed.feature_ids,
+        }))
   }
 
   // A marketer is never told yes while the sentence promises too much.
   claim if succeeds { db.supports(id) }
+
+  // Nor do they find out afterwards that a feature is going, or is going on another date.
+  claim if succeeds { db.has_no_surprise(old db, id, accepted.value) }
 
   // It saves what was typed, unless that only reorders the features, and leaves the sentence as
   // published as it was.

@@ -14,6 +14,10 @@ pub spec fn State.stage_in_rows(self, feature_id: Str, plan_id: Str) -> Stage {
   if @statuses.row((feature_id, plan_id)) is some(status) { status.stage } else { :planned }
 }
 
+pub spec fn State.announcement_row(self, feature_id: Str, plan_id: Str) -> Announcement? {
+  @announcements.row((feature_id, plan_id))
+}
+
 // Whether the register is as it was in `before`, apart from one sentence and the history.
 pub spec fn State.differs_only_in_sentence(self, before: State, id: Str) -> Bool {
   identical(self, State { ..before, sentences: @sentences, history: @history })
@@ -36,6 +40,11 @@ pub spec fn State.differs_only_in_stages(self, before: State) -> Bool {
     announcements: @announcements,
     history: @history,
   })
+}
+
+// The same, apart from the announcements and the history.
+pub spec fn State.differs_only_in_announcements(self, before: State) -> Bool {
+  identical(self, State { ..before, announcements: @announcements, history: @history })
 }
 
 // Rule 8 of NOTES.md, for one sentence and then for all of them.
@@ -84,6 +93,60 @@ pub spec fn State.supports(self, id: Str) -> Bool {
 
 pub spec fn State.supports_every_sentence(self) -> Bool {
   every id: Text { @supports(id) }
+}
+
+// ## Announcements
+
+pub spec fn State.relies_on_announced(self, sentence: Sentence) -> Bool {
+  sentence.publication is not :draft
+    and any id in sentence.feature_ids { @announcement_row(id, sentence.plan_id) is not none }
+}
+
+pub spec fn State.has_nothing_announced_published(self) -> Bool {
+  every id: Text {
+    if @sentences.row(id) is some(sentence) { not @relies_on_announced(sentence) }
+  }
+}
+
+// Whether those have ended whose feature has become planned or withdrawn, and the rest are the
+// same.
+pub spec fn State.has_ended_announcements(self, before: State) -> Bool {
+  every feature_id: Text, plan_id: Text {
+    stage = @stage_in_rows(feature_id, plan_id)
+    has_ended =
+      stage is :planned | :withdrawn and stage != before.stage_in_rows(feature_id, plan_id)
+    @announcement_row(feature_id, plan_id)
+      == if has_ended { none } else { before.announcement_row(feature_id, plan_id) }
+  }
+}
+
+// Whether this sentence tells customers that they get that feature on that plan.
+pub spec fn promises(sentence: Sentence, feature_id: Str, plan_id: Str) -> Bool {
+  sentence.publication is not :draft
+    and sentence.plan_id == plan_id
+    and sentence.feature_ids.has(feature_id)
+}
+
+// The announced withdrawals of what `now` promises and `was` didn't, in the order of its features.
+pub spec fn State.withdrawals_new_to(self, was: Sentence, now: Sentence) -> [Withdrawal] {
+  now.feature_ids.filter_map(feature_id => {
+    announcement = try @announcement_row(feature_id, now.plan_id)
+    is_new = promises(now, feature_id, now.plan_id) and not promises(was, feature_id, now.plan_id)
+    if is_new { Withdrawal { feature_id, date: announcement.date } } else { none }
+  })
+}
+
+// Whether that sentence promises nothing new since `before` that's announced for any date but those
+// that were shown.
+pub spec fn State.has_no_surprise(self, before: State, id: Str, shown: [Withdrawal]) -> Bool {
+  every feature_id: Text, plan_id: Text {
+    if @announcement_row(feature_id, plan_id) is some(announcement)
+        and @sentences.row(id) is some(now)
+        and promises(now, feature_id, plan_id) {
+      (before.sentences.row(id) is some(was) and promises(was, feature_id, plan_id))
+        or any it in shown { it.feature_id == feature_id and it.date == announcement.date }
+    }
+  }
 }
 
 // ## The history

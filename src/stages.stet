@@ -114,6 +114,9 @@ export mutation confirm(user: User, edit db: State, edit tx: Tx, seen: Seen<Prev
     }
   }
 
+  // An announcement ends just where the feature becomes planned or withdrawn.
+  claim if succeeds { db.has_ended_announcements(old db) }
+
   // The proofs of `State.rules` use these.
   claim if succeeds { db.is_recorded_since(old db) }
   claim if succeeds { db.was_warned_since(old db) }

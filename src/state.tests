@@ -106,12 +106,12 @@ test "only an engineer or an admin can change an announcement" {
   role = each(Role.all)
   var before = sample_state()
   if each(false, true) {
-    before.put_announcement("sync", "free", announcement(day: 10))
+    before.put_announcements("sync", ["free"], announcement(day: 10))
   }
 
   is_called_off = before.announcements.size() > 0 and each(false, true)
   outcome = broken_rule(before, role, db => {
-    db.put_announcement("sync", "free", announcement())
+    db.put_announcements("sync", ["free"], announcement())
     if is_called_off { db.remove_announcement("sync", "free") }
     db.record_changes(before)
   })
@@ -125,19 +125,19 @@ test "a withdrawal is only announced while the feature is available or in trial"
   (stage, is_announced_first) = (each(Stage.all), each(false, true))
   var before = sample_state()
   if is_announced_first {
-    before.put_announcement("sync", "free", announcement())
+    before.put_announcements("sync", ["free"], announcement())
   } else {
     before.statuses.put(("sync", "free"), status(stage))
   }
 
   outcome = broken_rule(before, :engineer, db => {
-    db.put_announcement("sync", "free", announcement())
+    db.put_announcements("sync", ["free"], announcement())
     db.statuses.put(("sync", "free"), status(stage))
     db.record_changes(before)
   })
 
   expect outcome == unless(stage is :available | :trial, rule)
-  expect stops(:engineer, db => db.put_announcement("sync", "gone", announcement())) == rule
+  expect stops(:engineer, db => db.put_announcements("sync", ["gone"], announcement())) == rule
 }
 
 test "only a marketer or an admin can change a sentence" {
@@ -304,7 +304,7 @@ fn announced_state(sentence: Sentence) -> State {
   sample.put_feature("export", Feature { name: "Export", description: "" })
   for plan_id in ["free", "team"] {
     for id in ["sync", "export"] { sample.statuses.put((id, plan_id), status(:available)) }
-    sample.put_announcement("sync", plan_id, announcement())
+    sample.put_announcements("sync", [plan_id], announcement())
   }
 
   sample.put_sentence("1", sentence)
@@ -417,7 +417,7 @@ fn State.make(edit self, change: SampleEdit) {
     :delete_feature => @remove_feature("spare")
     :set_state => @statuses.put(("sync", "free"), status(:trial))
     :clear_state => @statuses.remove(("sync", "free"))
-    :announce => @put_announcement("sync", "free", announcement())
+    :announce => @put_announcements("sync", ["free"], announcement())
     :call_off => @remove_announcement("sync", "spare")
     :add_plan => @put_plan("team", Plan { name: "Team", price: "" })
     :rename_plan => @put_plan("spare", Plan { name: "Renamed", price: "" })
@@ -435,7 +435,7 @@ test "each change needs a new entry in the history, about what was changed" {
   before.put_feature("spare", Feature { name: "Spare", description: "" })
   before.statuses.put(("sync", "spare"), status(:trial))
   before.statuses.put(("spare", "free"), status(:trial))
-  before.put_announcement("sync", "spare", announcement())
+  before.put_announcements("sync", ["spare"], announcement())
   before.add_entry(area, id)  // An earlier entry doesn't count.
   expect broken_rule(before, :admin, db => db.make(change)) == rule
 

@@ -108,7 +108,11 @@ view Column(verdict: Verdict, cards: [ListedSentence], may_publish: Bool, is_cho
   // Those that promise too much come first.
   live ordered = cards.sorted_by(it => it.verdict.allows(it.publication))
 
-  <section class="column column-{verdict.name}" class.is-chosen={is_chosen} aria-label={verdict.title}>
+  <section
+    class="column column-{verdict.name}"
+    class.is-chosen={is_chosen}
+    aria-label={verdict.title}
+  >
     <h2 class={verdict_tone(verdict)}>
       <VerdictIcon verdict={verdict}/>
       {verdict.title}

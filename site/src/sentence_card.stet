@@ -53,6 +53,7 @@ pub view PublishButtons(sentence: ListedSentence) {
 fn mark(sentence: ListedSentence, revision: Seen<Int>, publication: Publication) {
   var accepted = List<Withdrawal>()
   loop {
+    // allow(unchecked-edit): `accepted` is what the question showed, which no refresh changes.
     await Server.publishing.mark(sentence.id, revision, publication, Seen.of(accepted)) catch e {
       accepted = await publish_anyway.ask(e, sentence.id, sentence.wording) else return
       continue

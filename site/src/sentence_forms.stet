@@ -62,6 +62,7 @@ view RewordScreen(id: Text) at "/sentences/{id}/reword" in Shell {
         publication = @decision.seen
         var accepted = List<Withdrawal>()
         loop {
+          // allow(unchecked-edit): `accepted` is what the question showed, which no refresh changes.
           await Server.sentences.reword(id, publication, calls.Seen.of(accepted), form) catch e {
             accepted = await publish_anyway.ask(e, id, @draft.value() else fail e) else return
             continue
