@@ -56,6 +56,10 @@ test "declining leaves a draft, and a withdrawal that's called off meanwhile is 
   })
 }
 
+fn warnings_in_form(tab: BrowserTab) -> List<Text> {
+  tab.texts(css("form .alert")).map(it => it.replace("This isn't saved yet. ", ""))
+}
+
 test "a rewording asks about each new announcement, and keeps what was typed" {
   play(() => {
     Notice { team, c, .. } = Notice()
@@ -65,23 +69,40 @@ test "a rewording asks about each new announcement, and keeps what was typed" {
     tab.type("Sentence", "Search and export.")
     pick_feature(tab, "Export")
     tab.click("Save")
-    expect is_asked(tab, export_leaves("Team", 15))
-    tab.click("Cancel")
+    expect warnings_in_form(tab) == [export_leaves("Team", 15)]
     expect team.sentence(c).wording.text == "Search it."
 
     tab.type("The plan that it describes", "Free")
+    expect warnings_in_form(tab) == []
     tab.click("Save")
+    if each(false, true) { tab.set_network(:offline) }
     announce(team.eli, team.export, [team.free], march(8))
-    tab.click("Publish anyway")
-    expect is_asked(
-      tab,
-      "Search is to be withdrawn from Free on 20 March 2027. {export_leaves("Free", 8)}",
-    )
+    wait(2s)
+    press_and_reconnect(tab, "Save anyway")
+    expect warnings_in_form(tab)
+      == ["Search is to be withdrawn from Free on 20 March 2027. {export_leaves("Free", 8)}"]
     expect tab.value("Sentence") == "Search and export."
-    tab.click("Publish anyway")
-    expect tab.address() == "/sentences/{c}"
+    tab.click("Save anyway")
+    expect tab.address() == "/sentences/{c}" and not tab.screen().contains("You had typed")
     expect latest_entry(team)
       == "mia reworded a sentence as “Search and export.”. On Free, relying on Search, Export. Accepted that Search is to be withdrawn on 20 March 2027. Accepted that Export is to be withdrawn on 8 March 2027."
+  })
+}
+
+test "a rewording's question is dropped if a colleague takes the sentence down" {
+  play(() => {
+    Notice { team, c, .. } = Notice()
+    announce(team.eli, team.export, [team.paid], march(15))
+    tab = team.admin.open_tab("/sentences/{c}/reword")
+    pick_feature(tab, "Export")
+    tab.click("Save")
+    tab.set_network(:offline)
+    team.mark(c, :draft)
+    press_and_reconnect(tab, "Save anyway")
+    expect warnings_in_form(tab) == [] and team.sentence(c).features.size == 1
+    tab.click("Save")
+    expect latest_entry(team)
+      == "Admin reworded a sentence as “Search it.”. On Team, relying on Search, Export."
   })
 }
 

@@ -1,30 +1,25 @@
-// The extra step for a sentence that would be published in spite of an announced withdrawal.
+// The extra step for a sentence that would be published in spite of an announced withdrawal. What's
+// shown stays as it was fetched, so a date that moves while it's being read gets the save refused.
 import calls { CallError }
-import widgets/dialog
 import ../../share/dates
-import ../../share/withdrawal { Withdrawal }
+import ../../share/withdrawal
 import ../../src/acceptance { Warning }
 import ../../src/sentences { Wording }
 
-// If a save was refused for want of this step, shows the withdrawals as they are now, and returns
-// them if the marketer accepts them. The question stays as it was asked, so a date that moves while
-// it's being read gets the next save refused too.
-pub fn ask(refusal: CallError, id: Str, wording: Wording) -> List<Withdrawal>? {
+// Fetches what has to be accepted, if that's why a save was refused. Any other refusal is passed on.
+pub fn warnings_after(refusal: CallError, id: Str, wording: Wording) -> List<Warning> {
   if refusal.code != withdrawal.unaccepted { fail refusal }
 
-  warnings = await Server.acceptance.warnings(id, wording.plan_id, wording.feature_ids)
-  detail = if warnings.is_empty() {
-    "The withdrawal is no longer announced."
-  } else {
-    warnings.map(describe).join(" ")
-  }
-
-  question = "Publish “{wording.text}” anyway?"
-  if not await dialog.confirm(question, detail: detail, accept: "Publish anyway") { return none }
-  warnings.map(it => it.withdrawal)
+  await Server.acceptance.warnings(id, wording.plan_id, wording.feature_ids)
 }
 
-fn describe(warning: Warning) -> Text {
-  date = dates.in_words(warning.withdrawal.date)
-  "{warning.feature_name} is to be withdrawn from {warning.plan_name} on {date}."
+pub fn describe(warnings: [Warning]) -> Text {
+  if warnings.is_empty() { return "The withdrawal is no longer announced." }
+
+  lines = warnings.map(it => {
+    date = dates.in_words(it.withdrawal.date)
+    "{it.feature_name} is to be withdrawn from {it.plan_name} on {date}."
+  })
+
+  lines.join(" ")
 }

@@ -1,5 +1,6 @@
 // A sentence as the board shows it, and the buttons that publish it or take it down.
 import calls { Seen }
+import widgets/dialog
 import ../../share/readiness { Publication }
 import ../../share/withdrawal { Withdrawal }
 import ../../src/publishing
@@ -55,7 +56,11 @@ fn mark(sentence: ListedSentence, revision: Seen<Int>, publication: Publication)
   loop {
     // allow(unchecked-edit): `accepted` is what the question showed, which no refresh changes.
     await Server.publishing.mark(sentence.id, revision, publication, Seen.of(accepted)) catch e {
-      accepted = await publish_anyway.ask(e, sentence.id, sentence.wording) else return
+      warnings = await publish_anyway.warnings_after(e, sentence.id, sentence.wording)
+      question = "Publish “{sentence.wording.text}” anyway?"
+      detail = publish_anyway.describe(warnings)
+      if not await dialog.confirm(question, detail: detail, accept: "Publish anyway") { return }
+      accepted = warnings.map(it => it.withdrawal)
       continue
     }
 

@@ -6,7 +6,7 @@ import text_search
 import widgets/combobox { MultiSelect, Option }
 import ../../share/readiness
 import ../../share/reasons
-import ../../share/withdrawal { Withdrawal }
+import ../../src/acceptance { Warning }
 import ../../src/features { ListedFeature }
 import ../../src/sentences { Choices, ListedSentence, Wording }
 import ./answer { Answer, stages_on, VerdictsByPlan }
@@ -37,11 +37,27 @@ view NewSentenceScreen() at "/sentences/new" in Shell {
   </div>
 }
 
+// What the server wants accepted, before it saves this wording over that revision.
+data Question { revision: Int, wording: Wording, warnings: List<Warning> }
+
+// New words leave the question standing, but another plan or feature needs a new one.
+fn Question.is_about(self, revision: Int, draft: Draft<Wording>) -> Bool {
+  @revision == revision
+    and @wording.plan_id == draft.plan_id.text()
+    and @wording.feature_ids == draft.feature_ids.map(id => Text(id.text()))
+}
+
 view RewordScreen(id: Text) at "/sentences/{id}/reword" in Shell {
   live choices = await Server.sentences.choices()
   live sentence = await Server.sentences.one(id)
   live decision = calls.deciding_on(@sentence.publication)
   var draft = Draft.of(@sentence.wording)
+  var question: Question? = none
+  live warnings = if @question is some(asked) and asked.is_about(@sentence.revision, @draft) {
+    some(asked.warnings)
+  } else {
+    none
+  }
 
   <Heading
     title="Reword a sentence"
@@ -59,16 +75,13 @@ view RewordScreen(id: Text) at "/sentences/{id}/reword" in Shell {
       edits={edit @draft}
       key={id}
       on.submit={
-        publication = @decision.seen
-        var accepted = List<Withdrawal>()
-        loop {
-          // allow(unchecked-edit): `accepted` is what the question showed, which no refresh changes.
-          await Server.sentences.reword(id, publication, calls.Seen.of(accepted), form) catch e {
-            accepted = await publish_anyway.ask(e, id, @draft.value() else fail e) else return
-            continue
-          }
-
-          break
+        // allow(unchecked-edit): these are the warnings that are shown, which no refresh changes.
+        accepted = calls.Seen.of((@warnings else []).map(it => it.withdrawal))
+        await Server.sentences.reword(id, @decision.seen, accepted, form) catch e {
+          (revision, wording) = (@sentence.revision, @draft.value() else fail e)
+          fetched = await publish_anyway.warnings_after(e, id, wording)
+          @question = Question { revision, wording, warnings: fetched }
+          return
         }
 
         router.push("/sentences/{id}")
@@ -76,7 +89,13 @@ view RewordScreen(id: Text) at "/sentences/{id}/reword" in Shell {
     >
       <WordingFields draft={edit @draft} choices={@choices}/>
       <SavedFeatures sentence={@sentence} draft={@draft}/>
-      <FormButtons submit="Save" on.cancel={router.push("/sentences/{id}")}/>
+      // This isn't a dialog, after which the page would say that the typing may not have been saved.
+      if @warnings is some(warnings) {
+        <p class="alert warning" role="alert">
+          "This isn't saved yet. {publish_anyway.describe(warnings)}"
+        </p>
+      }
+      <FormButtons submit={if @warnings is none { "Save" } else { "Save anyway" }} on.cancel={router.push("/sentences/{id}")}/>
     </form>
     <LiveAnswer draft={@draft} choices={@choices}/>
   </div>
