@@ -6,7 +6,8 @@ import ../../share/withdrawal
 import ../../src/acceptance { Warning }
 import ../../src/sentences { Wording }
 
-// Fetches what has to be accepted, if that's why a save was refused. Any other refusal is passed on.
+// Fetches what has to be accepted, if that's why a save was refused. Any other refusal is passed
+// on.
 pub fn warnings_after(refusal: CallError, id: Str, wording: Wording) -> List<Warning> {
   if refusal.code != withdrawal.unaccepted { fail refusal }
 

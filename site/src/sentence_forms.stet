@@ -89,13 +89,17 @@ view RewordScreen(id: Text) at "/sentences/{id}/reword" in Shell {
     >
       <WordingFields draft={edit @draft} choices={@choices}/>
       <SavedFeatures sentence={@sentence} draft={@draft}/>
-      // This isn't a dialog, after which the page would say that the typing may not have been saved.
+      // This isn't a dialog, after which the page would say that the typing may not have been
+      // saved.
       if @warnings is some(warnings) {
         <p class="alert warning" role="alert">
           "This isn't saved yet. {publish_anyway.describe(warnings)}"
         </p>
       }
-      <FormButtons submit={if @warnings is none { "Save" } else { "Save anyway" }} on.cancel={router.push("/sentences/{id}")}/>
+      <FormButtons
+        submit={if @warnings is none { "Save" } else { "Save anyway" }}
+        on.cancel={router.push("/sentences/{id}")}
+      />
     </form>
     <LiveAnswer draft={@draft} choices={@choices}/>
   </div>
