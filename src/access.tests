@@ -3,9 +3,12 @@ import server/access_test { Customer }
 import server/scenarios { TestClient, anonymous }
 import server/two_worlds
 import ../share/stage_change { StageChange }
+import ./acceptance
 import ./account { signed_in }
+import ./announcements
 import ./corrections
 import ./features { add_feature }
+import ./history
 import ./main { play }
 import ./notice { announce, call_off, march }
 import ./people { invited }
@@ -66,6 +69,9 @@ test "a visitor can't tell that a sentence is published, or that it needs correc
     // A preview has too many inputs for the test to find the ones that would tell.
     change = StageChange { feature_id: team.export, plan_ids: [team.paid], stage: :withdrawn }
     expect visitor.post_call(Server.stages.preview(change)).status() == 401
+    expect visitor.post_call(Server.announcements.preview(team.export, [team.paid])).status() == 401
+    expect visitor.post_call(Server.acceptance.warnings(id, team.free, [team.sync])).status() == 401
+    expect visitor.post_call(Server.history.page(id, "")).status() == 401
   })
 }
 
