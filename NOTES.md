@@ -1,7 +1,7 @@
 # Notes
 
 ## Open questions
-None.
+- **Should the history show an author's new name in place of the old one?** The ticket that lets names change doesn't list the history, and rule 10 says that an entry's author can't be renamed. So an entry keeps the name that it was made under, and the present one is added after it, as in "Admin (now Ada Lovelace)".
 
 ## Rules that must always hold
 Who may see and do what:
@@ -25,7 +25,7 @@ So only an admin does both a marketer's and an engineer's work, and only an admi
 7. A published sentence that promises too much is on the marketers' list until it's corrected or comes true again.
 8. A sentence always names a plan that exists, and at least one feature, each of which exists.
 9. Nobody outside the team learns anything about what's in the register.
-10. Nobody can edit the history, rename the author of an entry, or add to it in someone else's name.
+10. Nobody can edit the history, rename the author of an entry, or add to it in someone else's name. An entry keeps the name that its author had when it was made. If theirs no longer looks like that, it's shown too, so nobody can pass for another by taking a name that has been given up.
 11. The history has each change to a sentence, a feature, an announcement or a plan, apart from the plans' order, and no entry for an edit that never happened.
 12. The text that's copied for the landing page has each published sentence under its plan, unless it's unsupported. It names a plan exactly when it has a sentence under it, has no draft, and adds any trial label that's missing. That holds even from a screen that's out of date.
 13. A published sentence never loses a feature while its words stay the same, whatever that feature's state and whoever saves. Words that differ only in case, in spacing or in invisible characters are the same.
@@ -34,6 +34,9 @@ So only an admin does both a marketer's and an engineer's work, and only an admi
 16. Every published sentence that relies on an announced withdrawal is on exactly one list: to correct, or to correct soon.
 17. Only engineers and admins change announcements. No announcement changes a state, a verdict or the copied text, even when its date comes.
 18. A feature has at most one announcement on each plan, and only while it's available or in trial there.
+19. Only a person themselves, or an admin, changes their name.
+20. Nobody is given a name that looks like someone else's, even when two people save at once.
+21. A change of name changes nobody's address, password, role or access.
 
 ## Other rules
 - Nobody joins by themselves. An admin invites each person, with one role.
@@ -61,7 +64,16 @@ So only an admin does both a marketer's and an engineer's work, and only an admi
 - The admins that ADMIN_EMAIL adds are called Admin, Admin 2 and so on.
 - A sentence can have 280 characters, a plan's or a feature's name or a price 60, and a description or a note 300.
 - An admin can load the sample only into an empty register.
-- On a phone, the sentences are shown one verdict at a time, under tabs that count them.
+- On a phone, the sentences are shown one verdict at a time, under tabs that count them. The counts on To correct stay inside the navigation bar.
+- On a feature's page, the button that changes its state on a plan says "state".
+
+### People's names
+- Everyone who's signed in, viewers included, changes their own name on their account's page. An admin changes anyone's from People, including someone who's only invited or is disabled.
+- As in an invitation, a name can't be blank or longer than 100 characters. A refusal keeps what was typed. Changing only the case or the spacing is allowed, and saving it unchanged succeeds.
+- The form starts with the present name. If that has changed since, the save is refused once, and the present name is shown.
+- The new name shows with no new sign-in: in the navigation, on the account's page, in People, and after "Entered by", "Set by" and "Announced by".
+- A change of name sends no mail and has no entry in the history. An invitation's link still works after it, and a mail that's waiting keeps the old name.
+- A name that has been given up is free for anyone.
 
 ### Announcements
 - An announcement names a feature, at least one plan and a date, and may have a note. The date is today or later in the server's time zone, and from the next day it's shown as overdue. If the feature is planned or withdrawn on any of the plans, all of it is refused.
