@@ -94,6 +94,10 @@ pub fn State.history_of(
   @history.all_with_key(it => it.about, subject_id)
 }
 
+pub fn State.author(self, _user: User, entry_id: Str, entry: Entry) -> Text {
+  @name_on_entry(entry.user_id, entry_id)
+}
+
 pub fn State.has_subject(self, _user: User, id: Str) -> Bool {
   @sentences.has(id) or @features.has(id) or @plans.has(id)
 }

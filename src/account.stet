@@ -1,11 +1,18 @@
 // Signing in, and a user's own account. Nobody joins by themselves, since the register is a
 // roadmap.
-import server/backend { Password, Session, User }
+import calls { Edit }
+import server/backend { Password, Session, Tx, User }
 import ../share/roles
 import ../share/roles { Duty, Role }
+import ./naming
+import ./rows { UserName }
 import ./state { database, State }
 
 pub fn name_of(db: State, user_id: Str) -> Text { db.names.get(user_id) else "" }
+
+pub fn all_names(db: State) -> List<(Text, Text)> {
+  db.names.all().to_list().map(((id, name)) => (id, Text(name)))
+}
 
 // The page offers only what's in `duties`, so it doesn't test roles itself.
 pub data Me { name: Text, role: Role, duties: List<Duty> }
@@ -13,6 +20,23 @@ pub data Me { name: Text, role: Role, duties: List<Duty> }
 export query me(user: User, db: State) -> Me {
   role = roles.with_rank(user.role)
   Me { name: name_of(db, user.id), role, duties: Duty.all.filter(duty => role.keeps(duty)) }
+}
+
+// What a form can change about a person.
+pub data Profile { name: UserName }
+
+export mutation rename(user: User, edit db: State, edit tx: Tx, change: Edit<Profile>) -> Profile {
+  change_name(edit db, edit tx, user.id, change)
+}
+
+pub fn change_name(edit db: State, edit tx: Tx, id: Str, change: Edit<Profile>) -> Profile {
+  saved = Profile { name: db.names.get(id) else fail calls.not_found("That account is gone.") }
+  profile = change.over(saved)
+  if profile == saved { return profile }
+
+  naming.check_unused(profile.name, id, all_names(db))
+  db.rename(edit tx, id, profile.name)
+  profile
 }
 
 // Lets the sign-in form explain why nobody can get into a server that was started with no admin.

@@ -1,4 +1,5 @@
 // Scenes get their users from `signed_in`, and from `invited` in people.tests.
+import calls { Edit }
 import test_tabs { BrowserTab, open_tab }
 import server/scenarios {
   Checkpoint, TestClient, anonymous, as_user, becomes_true, checkpoint, last_as_reply,
@@ -18,6 +19,16 @@ pub fn mailed_code(name: Str, since: Checkpoint) -> Text {
 pub fn signed_in(name: Str) -> TestClient {
   signing_in = Server.account.sign_in("{name}@example.com", "a-password")
   as_user(name).with_login(anonymous().post_call(signing_in))
+}
+
+pub fn own_name(client: TestClient) -> Text { client.send(Server.account.me()).name }
+
+pub fn renaming(was: UserName, name: UserName) -> Edit<Profile> {
+  Edit.of(Profile { name: was }, Profile { name })
+}
+
+pub fn rename_self(client: TestClient, name: UserName) {
+  _ = client.send(Server.account.rename(renaming(own_name(client), name)))
 }
 
 pub fn sign_in_by_form(tab: BrowserTab, name: Str, password: Str) {

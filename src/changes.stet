@@ -1,6 +1,12 @@
 // The only ways to edit the register's tables. `State.rules` checks whatever they do.
 part of state
 
+// The old name is kept for the entries that were made under it.
+pub fn State.rename(edit self, edit tx: saved_state.Tx, user_id: Str, take name: UserName) {
+  if @names.get(user_id) is some(was) { @former_names.insert((user_id, tx.new_id()), was) }
+  @names.put(user_id, name)
+}
+
 pub fn State.insert_plan(edit self, id: Str, take plan: Plan) { @plans.insert(id, plan) }
 
 pub fn State.put_plan(edit self, id: Str, take plan: Plan) { @plans.put(id, plan) }

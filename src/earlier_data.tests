@@ -2,9 +2,10 @@
 // Search was withdrawn on Team and then brought back.
 import test_tabs { css }
 import server/scenarios { TestClient, anonymous, checkpoint, start, wait }
-import ./account { mailed_code, signed_in }
+import ./account { mailed_code, rename_self, signed_in }
 import ./corrections
 import ./features
+import ./history
 import ./main { play }
 import ./notice { announce, march }
 import ./reset
@@ -13,6 +14,15 @@ import ./stages { set_stage }
 const header: [u8] = embed "../test/before_announcements/state.0"
 const log: [u8] = embed "../test/before_announcements/state.1"
 const end: [u8] = embed "../test/before_announcements/state.end"
+
+fn start_on_earlier_data() {
+  scenarios.kill()
+  for (name, bytes) in [("0", header), ("1", log), ("end", end)] {
+    scenarios.write_file("earlier/state.{name}", bytes)
+  }
+
+  start(["DATA=earlier"])
+}
 
 // A test can't match a password that a real server has hashed.
 fn with_new_password(name: Str) -> TestClient {
@@ -26,12 +36,7 @@ test "an earlier release's register opens with no announcements, and no mail abo
     with scenarios, test_tabs {
   play(() => {
     since = checkpoint()
-    scenarios.kill()
-    for (name, bytes) in [("0", header), ("1", log), ("end", end)] {
-      scenarios.write_file("earlier/state.{name}", bytes)
-    }
-
-    start(["DATA=earlier"])
+    start_on_earlier_data()
     wait(1m)
     expect since.outgoing_calls("MAIL").is_empty()
 
@@ -47,5 +52,21 @@ test "an earlier release's register opens with no announcements, and no mail abo
     found = mia.send(Server.corrections.list())
     expect (found.overpromising + found.soon).map(it => Text(it.wording.text))
       == ["Search it.", "Export it."]
+  })
+}
+
+test "an earlier release's entries keep their author's name when that's changed" with scenarios {
+  play(() => {
+    start_on_earlier_data()
+    mia = with_new_password("mia")
+    entries = mia.send(Server.history.page("", "")).entries
+    name = account.own_name(mia)
+    expect entries.any(it => it.author == name) and entries.any(it => it.author != name)
+
+    rename_self(mia, "Mia Chen")
+    expect mia.send(Server.history.page("", "")).entries == entries.map(it => history.ListedEntry {
+      ..it,
+      author_now: if it.author == name { "Mia Chen" } else { none },
+    })
   })
 }

@@ -2,12 +2,17 @@
 import server/backend { User }
 import ../share/roles { Duty }
 import ./account
+import ./naming
+import ./rows { Entry }
 import ./state { State }
 
-// `subject_id` is none if the subject has since been deleted.
+// `author` is the name that the entry was made under, which may be someone else's by now. So unless
+// its author's name still looks like that, it's in `author_now`. `subject_id` is none if the
+// subject has since been deleted.
 pub data ListedEntry {
   key id: Text,
   author: Text,
+  author_now: Text?,
   at: Moment,
   area: Duty,
   subject_id: Text?,
@@ -23,9 +28,19 @@ const page_size = 30
 
 // Gives the newest first. `about` is the id of a sentence or a feature, or "" for everything.
 export query page(user: User, db: State, about: Text, before: Text) -> HistoryPage {
-  found = db.history_of(user, about).reversed().page(before, page_size, (id, entry) => ListedEntry {
+  found = db.history_of(user, about)
+    .reversed()
+    .page(before, page_size, (id, entry) => { some(listed(db, user, id, entry)) })
+
+  HistoryPage { entries: found.items, next: found.next }
+}
+
+fn listed(db: State, user: User, id: Str, entry: Entry) -> ListedEntry {
+  (author, present_name) = (db.author(user, id, entry), account.name_of(db, entry.user_id))
+  ListedEntry {
     id,
-    author: account.name_of(db, entry.user_id),
+    author,
+    author_now: if naming.look_alike(author, present_name) { none } else { present_name },
     at: entry.at,
     area: entry.event.area,
     subject_id: if db.has_subject(user, entry.event.subject_id) {
@@ -36,7 +51,5 @@ export query page(user: User, db: State, about: Text, before: Text) -> HistoryPa
     action: entry.event.action,
     subject: entry.event.subject,
     detail: entry.event.detail,
-  })
-
-  HistoryPage { entries: found.items, next: found.next }
+  }
 }

@@ -1,6 +1,7 @@
 import calls { Edit, Seen }
 import test_tabs { css }
 import server/scenarios
+import ./account { rename_self }
 import ./features { FeatureDetails }
 import ./launch { Launch }
 import ./main { play }
@@ -109,8 +110,44 @@ test "the history outlives what's deleted, and goes on over pages" {
   })
 }
 
-// An entry keeps its author's id, so changing their name would be a way to edit it.
-test "an admin can't rename or remove the author of an entry, who is still named once they've left" {
+test "an entry keeps the name that it was made under, and says who that is now" {
+  play(() => {
+    team = Team()
+    id = team.write("In sync.", team.free, [team.sync])
+    rename_self(team.mia, "Mia Chan")
+    rename_self(team.mia, "Mia Chen")
+    team.mark(id, :plain)
+    rename_self(team.mia, "MIA CHEN")
+    team.mark(id, :draft)
+    scenarios.kill()
+    scenarios.start([])
+    expect team.eli.open_tab("/sentences/{id}").texts(css(".summary")) == [
+      "MIA CHEN took down “In sync.”",
+      "Mia Chen published “In sync.”",
+      "mia (now MIA CHEN) entered “In sync.”",
+    ]
+  })
+}
+
+test "nobody can make an entry pass for a colleague's by borrowing their name" {
+  play(() => {
+    team = Team()
+    id = team.write("In sync.", team.free, [team.sync])
+    rename_self(team.mia, "Mia Chen")
+    rename_self(team.eli, "mia")
+    set_stage(team.eli, team.sync, team.free, :withdrawn)
+    expect team.entries()[..2].map(it => (it.author, it.author_now))
+      == [("mia", none), ("mia", some("Mia Chen"))]
+
+    rename_self(team.eli, "eli")
+    rename_self(team.mia, "mia")
+    expect team.admin.open_tab("/history").texts(css(".summary"))[..2]
+      == ["mia (now eli) changed the state of Sync", "mia entered “In sync.”"]
+    expect team.sentence(id).author == "mia"
+  })
+}
+
+test "an invitation can't rename or remove the author of an entry, who's named once they've left" {
   play(() => {
     team = Team()
     id = team.write("In sync.", team.free, [team.sync])

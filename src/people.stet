@@ -31,7 +31,7 @@ pub fn add_first_admin() {
 
 // Returns the first of "Admin", "Admin 2" and so on that nobody has.
 fn next_admin_name(db: State) -> UserName {
-  taken = all_names(db)
+  taken = account.all_names(db)
   var name = "Admin", number = 1
   while taken.any(((_, other)) => naming.look_alike(other, name)) {
     number += 1
@@ -39,10 +39,6 @@ fn next_admin_name(db: State) -> UserName {
   }
 
   name
-}
-
-fn all_names(db: State) -> List<(Text, Text)> {
-  db.names.all().to_list().map(((id, name)) => (id, Text(name)))
 }
 
 pub data Person {
@@ -86,7 +82,7 @@ Invitation is backend.Change {
     db.names.put(member.id, @name)
 
     // A refusal undoes all of the above, and no mail is sent.
-    naming.check_unused(@name, member.id, all_names(db))
+    naming.check_unused(@name, member.id, account.all_names(db))
   }
 }
 

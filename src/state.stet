@@ -22,6 +22,8 @@ import ./rows {
 pub type State {
   // By user id. Show these to others, and not email addresses.
   pub names: store.Table<Text, UserName> = store.Table(),
+  // By user id, and an id from when the name was given up, which sorts among the history's ids.
+  former_names: store.Table<(Text, Text), UserName> = store.Table(),
   plans: store.Table<Text, Plan> = store.Table(),
   features: store.Table<Text, Feature> = store.Table(),
   statuses: store.Table<(Text, Text), Status> = store.Table(),  // by feature id and plan id
@@ -54,17 +56,19 @@ pub State is saved_state.Stored {
   // nothing is saved. To add a rule, copy one of these, and test it in state.tests.
   fn rules(before: State, after: State, edit tx: saved_state.Tx) {
     // A new table won't compile until it's listed here. Give it a rule, or write `name: _`.
-    State { names, plans, features, statuses, announcements, sentences, history } = after
+    State { names, former_names, plans, features, statuses, announcements, sentences, history } =
+      after
     role = roles.with_rank(tx.role)
 
     only_own_name = names.all_changes(before.names, (member_id, _, _) => member_id == tx.user_id)
+      and former_names.all_changes(before.former_names, (key, _, _) => key.0 == tx.user_id)
     kept_names = tx.keeps_rule(
       "only an admin can set someone else's name",
       only_own_name or tx.role >= Role.admin.rank(),
     )
     proved require kept_names
 
-    // The history shows who did something by their name alone.
+    // The screens show who did something by their name alone.
     kept_distinct = tx.keeps_rule(
       "nobody is given a name that looks like someone else's",
       names.all_changes(before.names, (member_id, _, now) => {
@@ -162,12 +166,17 @@ pub State is saved_state.Stored {
     )
     proved require kept_history
 
-    // This isn't proved, since it rests on the sign-in, which keeps out anyone who's only invited.
-    authors_keep_names = names.all_changes(before.names, (member_id, was, _) => {
-      was is none or before.history.all().values().all(entry => entry.user_id != member_id)
+    // This isn't proved, since it rests on the order of new ids, and on the sign-in, which keeps
+    // out anyone who's only invited.
+    entries_keep_names = names.all_changes(before.names, (member_id, was, _) => {
+      was is none or after.keeps_author(before, member_id)
     })
+      and former_names.all_changes(
+        before.former_names,
+        (key, _, _) => after.keeps_author(before, key.0),
+      )
 
-    tx.guard_rule("the author of an entry keeps their name", authors_keep_names)
+    tx.guard_rule("an entry keeps the name that it was made under", entries_keep_names)
 
     kept_recorded = tx.keeps_rule(
       "each change to a sentence, a feature or a plan is in the history",
@@ -250,6 +259,19 @@ pub State is saved_state.Stored {
     // Those two look at the rows that changed, and at an index. Together they cover every sentence.
     proved require if before.is_valid() and checks.have_passed() { after.is_valid() }
   }
+}
+
+// Whether each of this person's entries is under the name that it had in `before`.
+fn State.keeps_author(self, before: State, user_id: Str) -> Bool {
+  before.history.all().to_list().all(((id, entry)) => {
+    entry.user_id != user_id or @name_on_entry(user_id, id) == before.name_on_entry(user_id, id)
+  })
+}
+
+// The name that this person had when they made that entry, which is the next that they gave up.
+fn State.name_on_entry(self, user_id: Str, entry_id: Str) -> Text {
+  given_up = @former_names.all().under(user_id).after((user_id, entry_id)).limit(1).values()
+  given_up.first() else @names.get(user_id) else ""
 }
 
 // Whether a new entry warned of just the published sentences that are less ready than in `before`.

@@ -72,6 +72,8 @@ test "only an admin can set someone else's name" {
   expect stops(role, db => db.names.put("ann", "Ann")) is none
   expect stops(role, db => db.names.put("bo", "Bo"))
     == unless(role is :admin, "only an admin can set someone else's name")
+  expect stops(role, db => db.former_names.put(("bo", "0"), "Bo"))
+    == unless(role is :admin, "only an admin can set someone else's name")
 }
 
 test "nobody is given a name that looks like someone else's" {
@@ -365,16 +367,34 @@ test "the history is only added to, in one's own name" {
   expect broken_rule(before, :admin, db => db.history.remove("by ann")) == rule
 }
 
-test "the author of an entry keeps their name" {
-  rule = "the author of an entry keeps their name"
+const name_rule = "an entry keeps the name that it was made under"
+
+test "an author's name can't just be replaced or removed" {
   var before = sample_state()
   before.names.put("ann", "Ann")
   before.names.put("bo", "Bo")
   before.add_entry(:plans, "free")
-  expect broken_rule(before, each(Role.all), db => db.names.put("ann", "Cy")) == rule
-  expect broken_rule(before, :admin, db => db.names.remove("ann")) == rule
+  expect broken_rule(before, each(Role.all), db => db.names.put("ann", "Cy")) == name_rule
+  expect broken_rule(before, :admin, db => db.names.remove("ann")) == name_rule
   expect broken_rule(before, :admin, db => db.names.put("bo", "Cy")) is none
   expect broken_rule(before, :admin, db => db.names.remove("bo")) is none
+}
+
+test "an author's old name has to be kept, for just the entries that were made under it" {
+  var before = sample_state()
+  before.names.put("ann", "Anne")
+  before.history.put("2", entry_about(:plans, "free"))
+  before.former_names.put(("ann", "3"), "Ann")
+  before.history.put("5", entry_about(:plans, "free"))
+  (given_up_at, kept) = (each("1", "4", "6"), each("Anne", "Cy"))
+  outcome = broken_rule(before, :viewer, db => {
+    db.former_names.put(("ann", given_up_at), kept)
+    db.names.put("ann", "Annie")
+  })
+
+  expect outcome == unless(given_up_at == "6" and kept == "Anne", name_rule)
+  expect broken_rule(before, :admin, db => db.former_names.put(("ann", "3"), "Cy")) == name_rule
+  expect broken_rule(before, :admin, db => db.former_names.remove(("ann", "3"))) == name_rule
 }
 
 type SampleEdit =

@@ -27,6 +27,7 @@ view EntryRow(entry: ListedEntry) {
     <div>
       <p class="summary">
         <strong>{entry.author}</strong>
+        if entry.author_now is some(name) { <span class="muted">" (now {name})"</span> }
         " {entry.action} "
         match (entry.area, entry.subject_id) {
           (:sentences, some(id)) => <a href="/sentences/{id}">{entry.subject}</a>
