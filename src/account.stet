@@ -1,6 +1,6 @@
 // Signing in, and a user's own account. Nobody joins by themselves, since the register is a
 // roadmap.
-import calls { Edit }
+import calls { Seen }
 import server/backend { Password, Session, Tx, User }
 import ../share/roles
 import ../share/roles { Duty, Role }
@@ -22,21 +22,19 @@ export query me(user: User, db: State) -> Me {
   Me { name: name_of(db, user.id), role, duties: Duty.all.filter(duty => role.keeps(duty)) }
 }
 
-// What a form can change about a person.
-pub data Profile { name: UserName }
-
-export mutation rename(user: User, edit db: State, edit tx: Tx, change: Edit<Profile>) -> Profile {
-  change_name(edit db, edit tx, user.id, change)
+export mutation rename(user: User, edit db: State, edit tx: Tx, seen: Seen<Text>, name: UserName) {
+  change_name(edit db, edit tx, user.id, seen, name)
 }
 
-pub fn change_name(edit db: State, edit tx: Tx, id: Str, change: Edit<Profile>) -> Profile {
-  saved = Profile { name: db.names.get(id) else fail calls.not_found("That account is gone.") }
-  profile = change.over(saved)
-  if profile == saved { return profile }
+// `seen` is the name that the form showed. With an Edit, a save that had been refused for a clash
+// would go on being refused until one of the two names was picked.
+pub fn change_name(edit db: State, edit tx: Tx, id: Str, seen: Seen<Text>, name: UserName) {
+  saved = db.names.get(id) else fail calls.not_found("There's no such account.")
+  seen.check_unchanged(saved, message: "That wasn't saved, since the name is now {saved}.")
+  if name == saved { return }
 
-  naming.check_unused(profile.name, id, all_names(db))
-  db.rename(edit tx, id, profile.name)
-  profile
+  naming.check_unused(name, id, all_names(db))
+  db.rename(edit tx, id, name)
 }
 
 // Lets the sign-in form explain why nobody can get into a server that was started with no admin.

@@ -1,5 +1,5 @@
 // Scenes get their users from `signed_in`, and from `invited` in people.tests.
-import calls { Edit }
+import calls { Seen }
 import test_tabs { BrowserTab, open_tab }
 import server/scenarios {
   Checkpoint, TestClient, anonymous, as_user, becomes_true, checkpoint, last_as_reply,
@@ -23,12 +23,8 @@ pub fn signed_in(name: Str) -> TestClient {
 
 pub fn own_name(client: TestClient) -> Text { client.send(Server.account.me()).name }
 
-pub fn renaming(was: UserName, name: UserName) -> Edit<Profile> {
-  Edit.of(Profile { name: was }, Profile { name })
-}
-
 pub fn rename_self(client: TestClient, name: UserName) {
-  _ = client.send(Server.account.rename(renaming(own_name(client), name)))
+  client.send(Server.account.rename(Seen.of(own_name(client)), name))
 }
 
 pub fn sign_in_by_form(tab: BrowserTab, name: Str, password: Str) {

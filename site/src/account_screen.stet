@@ -1,6 +1,8 @@
 // A user's own account.
+import calls
+import widgets/toasts
 import ../../src/account
-import ./layout { Field, Heading, Shell }
+import ./layout { Field, Heading, NameField, Shell }
 
 view AccountScreen() at "/account" in Shell {
   live me = await Server.account.me()
@@ -11,6 +13,7 @@ view AccountScreen() at "/account" in Shell {
     <a class="button narrow-only" href="/plans">"Plans"</a>
     if @me.role is :admin { <a class="button narrow-only" href="/people">"People"</a> }
   </Heading>
+  <NameForm name={@me.name}/>
   <form
     class="card short-form"
     on.submit={
@@ -38,5 +41,21 @@ view AccountScreen() at "/account" in Shell {
     <p role="status">
       if @is_changed { "Your password has been changed." }
     </p>
+  </form>
+}
+
+view NameForm(name: Text) {
+  live decision = calls.deciding_on(name)
+
+  <form
+    class="card short-form"
+    on.submit={
+      await Server.account.rename(@decision.seen, form)
+      form.reset()
+      toasts.show("Your name is saved.", kind: :success)
+    }
+  >
+    <NameField label="Your name" name={name}/>
+    <button class="primary">"Change name"</button>
   </form>
 }

@@ -96,6 +96,15 @@ view NavLink(section: Str, children: view(), ...a) {
 // the div.
 pub view Field(label: Str, ...input) {<div><label>{label} <input .../></label></div>}
 
+// Starts with a person's present name, and goes on showing that while another is typed. Typing
+// isn't brought back after a reload, since the name may have changed meanwhile.
+pub view NameField(label: Str, name: Str) {
+  <div>
+    <Field label={label} name="name" value={name} required autocomplete="off" data-never-store=""/>
+    <small class="muted present-name">"Present name: {name}"</small>
+  </div>
+}
+
 pub view FormButtons(submit: Str, on.cancel) {
   <footer>
     <button type="button" on.click={on.cancel()}>"Cancel"</button>
