@@ -7,6 +7,11 @@ pub fn State.rename(edit self, edit tx: saved_state.Tx, user_id: Str, take name:
   @names.put(user_id, name)
 }
 
+pub fn State.remove_names(edit self, user_id: Str) {
+  @names.remove(user_id)
+  _ = @former_names.remove_range(:under(user_id))
+}
+
 pub fn State.insert_plan(edit self, id: Str, take plan: Plan) { @plans.insert(id, plan) }
 
 pub fn State.put_plan(edit self, id: Str, take plan: Plan) { @plans.put(id, plan) }

@@ -1,8 +1,9 @@
 // What admins do to other people's accounts. They're the only `Staff` here. They can demote or
-// disable each other, but nobody can change their own account, so an admin is always left.
+// disable each other, but nobody can do that to themselves, so an admin is always left.
 //
 // Nothing here sets a password or an address, since whoever can do that can sign in as anyone, and
 // read what's private to them. People choose their own passwords, by a link that's mailed to them.
+import calls { Seen }
 import fields
 import server/backend { After, Staff, Tx }
 import server/members
@@ -89,7 +90,18 @@ Invitation is backend.Change {
 // Removes someone who hasn't accepted, which ends their link and frees their address.
 export mutation withdraw(staff: Staff, edit db: State, edit tx: Tx, id: Text) {
   members.withdraw_invitation(edit tx, id, members.as_staff(staff), database)
-  db.names.remove(id)
+  db.remove_names(id)
+}
+
+export mutation rename(
+  _: Staff,
+  edit db: State,
+  edit tx: Tx,
+  id: Text,
+  seen: Seen<Text>,
+  name: UserName,
+) {
+  account.change_name(edit db, edit tx, id, seen, name)
 }
 
 export mutation set_role(staff: Staff, edit _db: State, edit tx: Tx, id: Text, role: Role) {

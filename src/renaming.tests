@@ -2,13 +2,14 @@
 import calls { Seen }
 import tasks
 import test_tabs { BrowserTab, css }
-import server/scenarios { TestClient, becomes_true, checkpoint, kill, start, wait }
-import ./account { own_name, rename_self, signed_in }
+import server/scenarios { TestClient, anonymous, becomes_true, checkpoint, kill, start, wait }
+import ./account { mailed_code, own_name, rename_self, signed_in }
 import ./features { add_feature }
 import ./main { play }
 import ./notice { Notice, announce, march }
-import ./people { Person, invited }
+import ./people { Person, id_of, invited }
 import ./plans { add_plan }
+import ./reset
 import ./stages { set_stage }
 
 with scenarios, test_tabs
@@ -32,6 +33,21 @@ fn Office.new() -> Office {
 fn Office.people(self) -> List<Person> { @admin.send(Server.people.list()) }
 
 fn Office.names(self) -> List<Text> { @people().map(it => it.name) }
+
+fn Office.rename(self, id: Str, name: Text) {
+  person = @people().first_where(it => it.id == id) else panic("not listed")
+  @admin.send(Server.people.rename(id, Seen.of(person.name), name))
+}
+
+fn open_name(people: BrowserTab, mailbox: Str) {
+  people.click("Change {mailbox}@example.com")
+  people.click("Change name…")
+}
+
+fn save_in_dialog(people: BrowserTab, name: Str) {
+  people.type(css("dialog input"), name)
+  people.click("Save")
+}
 
 fn save_own(tab: BrowserTab, name: Str) {
   tab.type("Your name", name)
@@ -134,5 +150,132 @@ test "what someone entered, set and announced earlier is shown under their new n
     expect sentence.is_visible("About the Free plan. Entered by Mia Chen.")
     expect feature.texts(css(".byline")).map(it => Text(it.cut_text(" · ").0))
       == ["Set by Elias", "Announced by Elias", "Set by Elias", "Set by Elias"]
+  })
+}
+
+test "an admin corrects an invitation's name, and its link still works" {
+  play(() => {
+    (office, since) = (Office(), checkpoint())
+    office.admin.send(Server.people.invite("Nroa", "nora@example.com", :engineer))
+    code = mailed_code("nora", since)
+    people = office.admin.open_tab("/people")
+    open_name(people, "nora")
+    expect people.value(css("dialog input")) == "Nroa"
+    save_in_dialog(people, "mia")
+    expect people.texts(css(".field-error")) == ["There's already one called Mia."]
+    expect people.value(css("dialog input")) == "mia"
+    save_in_dialog(people, "Nora")
+    expect not people.is_visible("Save")
+    expect people.has_text(css("tr", showing: "nora@example.com"), "Nora")
+    wait(1m)
+    expect since.outgoing_calls("MAIL").size == 1
+
+    anonymous().send(Server.reset.set_password(code, "a-password"))
+    me = signed_in("nora").send(Server.account.me())
+    expect me.name == "Nora" and me.role is :engineer
+  })
+}
+
+test "an admin renames someone who's disabled, who still can't sign in, and then themselves" {
+  play(() => {
+    office = Office()
+    people = office.admin.open_tab("/people")
+    open_name(people, "dan")
+    save_in_dialog(people, "Daniel")
+    expect people.has_text(css("tr", showing: "Daniel"), "Disabled")
+    expect anonymous().send(Server.account.sign_in("dan@example.com", "a-password")) fails _
+
+    people.click("Change admin@example.com")
+    expect people.texts(css("[role=menuitem]")) == ["Change name…"]
+    people.click("Change name…")
+    expect people.value(css("dialog input")) == "Admin"
+    save_in_dialog(people, "Ada")
+    expect office.names() == ["Ada", "Mia", "Eli", "Vic", "Daniel"]
+  })
+}
+
+test "only an admin can change someone else's name, and a visitor can change none" {
+  play(() => {
+    office = Office()
+    before = office.people()
+    for person in before {
+      call = Server.people.rename(person.id, Seen.of(person.name), "Zed")
+      for client in [office.mia, office.eli, office.vic] {
+        expect client.send(call) fails e and e.kind is :forbidden
+      }
+
+      expect anonymous().post_call(call).status() == 401
+      expect anonymous().post_call(Server.account.rename(Seen.of(person.name), "Zed")).status()
+        == 401
+    }
+
+    expect office.people() == before
+  })
+}
+
+test "an invitation that's been canceled can't be renamed, and leaves its names free" {
+  play(() => {
+    office = Office()
+    office.admin.send(Server.people.invite("Nroa", "nora@example.com", :engineer))
+    id = id_of(office.admin, "nora")
+    office.rename(id, "Nora")
+    office.admin.send(Server.people.withdraw(id))
+    expect office.admin.send(Server.people.rename(id, Seen.of("Nora"), "Norah")) fails e
+      and e.kind is :not_found
+    for name in ["Nroa", "Nora", "Norah"] { rename_self(office.vic, name) }
+  })
+}
+
+test "a save is refused once if an admin has changed the name since the form was opened" {
+  play(() => {
+    office = Office()
+    tab = office.mia.open_tab("/account")
+
+    // The screen hears of the change, or doesn't, and that's before the typing or after it.
+    if each(false, true) { tab.set_network(:offline) }
+    if each(false, true) { tab.type("Your name", "Mia C") }
+    office.rename(id_of(office.admin, "mia"), "Mia Chen")
+    wait(2s)
+    save_own(tab, "Mia C.")
+    tab.set_network(:ok)
+    wait(10s)
+    expect tab.count(css(".form-error")) == 1 and own_name(office.mia) == "Mia Chen"
+    expect tab.is_visible("Present name: Mia Chen") and tab.value("Your name") == "Mia C."
+
+    tab.click("Change name")
+    expect tab.count(css(".form-error")) == 0 and own_name(office.mia) == "Mia C."
+  })
+}
+
+test "an admin's save is refused once if the person has changed their own name meanwhile" {
+  play(() => {
+    office = Office()
+    people = office.admin.open_tab("/people")
+    open_name(people, "mia")
+    if each(false, true) { people.set_network(:offline) }
+    rename_self(office.mia, "Mia Chen")
+    wait(2s)
+    save_in_dialog(people, "Mia C.")
+    people.set_network(:ok)
+    wait(10s)
+    expect people.count(css(".form-error")) == 1 and own_name(office.mia) == "Mia Chen"
+    expect people.is_visible("Present name: Mia Chen")
+    expect people.value(css("dialog input")) == "Mia C."
+
+    people.click("Save")
+    expect own_name(office.mia) == "Mia C."
+  })
+}
+
+test "a save whose reply is lost isn't mistaken for someone else's" {
+  play(() => {
+    office = Office()
+    tab = office.mia.open_tab("/account")
+    tab.set_network(:lost_reply(1))
+    save_own(tab, "Mia Chen")
+    wait(10s)
+    expect tab.count(css(".form-error")) == 0 and own_name(office.mia) == "Mia Chen"
+    save_own(tab, "Mia C.")
+    expect own_name(office.mia) == "Mia C."
   })
 }

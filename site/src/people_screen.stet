@@ -1,5 +1,6 @@
 // The admins' list of accounts. For anyone else the query is refused, and they get the error page.
 import avatar { Avatar }
+import calls
 import icons { Icon }
 import extra/data_table
 import widgets/dialog
@@ -7,7 +8,7 @@ import widgets/menus
 import widgets/toasts
 import ../../share/roles { Role }
 import ../../src/people { Person }
-import ./layout { Field, FormButtons, Heading, Shell }
+import ./layout { Field, FormButtons, Heading, NameField, Shell }
 
 view PeopleScreen() at "/people" in Shell {
   live everyone = await Server.people.list()
@@ -25,6 +26,7 @@ view PeopleScreen() at "/people" in Shell {
     is_paged: false,
   )
   var is_inviting = false
+  var renaming_id: Text? = none
 
   <Heading title="People" about="Only those who are invited can see the register.">
     <button class="primary" on.click={@is_inviting = true}>
@@ -37,11 +39,14 @@ view PeopleScreen() at "/people" in Shell {
         "name" => <span class="row"><Avatar name={person.name}/>{person.name}</span>
         "email" => "{person.email}"
         "role" => <Standing person={person}/>
-        else => if person.may_change { <PersonMenu person={person}/> }
+        else => <PersonMenu person={person} on.rename={@renaming_id = person.id}/>
       }
     }
   </data_table.Table>
   if @is_inviting { <InviteDialog on.close={@is_inviting = false}/> }
+  if @everyone.first_where(it => it.id == @renaming_id) is some(person) {
+    <NameDialog person={person} key={person.id} on.close={@renaming_id = none}/>
+  }
 }
 
 view Standing(person: Person) {
@@ -52,23 +57,43 @@ view Standing(person: Person) {
   </span>
 }
 
-view PersonMenu(person: Person) {
+view PersonMenu(person: Person, on.rename) {
   <menus.Menu class="ghost icon small" aria-label="Change {person.email}">
     view label() { <Icon name={icons.ellipsis}/> }
-    for role in Role.all.filter(it => it != person.role) key role {
-      <menus.MenuItem on.click={Server.people.set_role(person.id, role)}>
-        "Make {role.name}"
+    <menus.MenuItem on.click={on.rename()}>"Change name…"</menus.MenuItem>
+    if person.may_change {
+      for role in Role.all.filter(it => it != person.role) key role {
+        <menus.MenuItem on.click={Server.people.set_role(person.id, role)}>
+          "Make {role.name}"
+        </menus.MenuItem>
+      }
+      <menus.MenuItem on.click={Server.people.set_disabled(person.id, not person.is_disabled)}>
+        if person.is_disabled { "Enable" } else { "Disable" }
       </menus.MenuItem>
     }
-    <menus.MenuItem on.click={Server.people.set_disabled(person.id, not person.is_disabled)}>
-      if person.is_disabled { "Enable" } else { "Disable" }
-    </menus.MenuItem>
     if person.is_invited {
       <menus.MenuItem on.click={Server.people.withdraw(person.id)}>
         "Cancel the invitation"
       </menus.MenuItem>
     }
   </menus.Menu>
+}
+
+view NameDialog(person: Person, on.close) {
+  live decision = calls.deciding_on(person.name)
+
+  <dialog.Dialog aria-label="Change a name" on.close={on.close()}>
+    <form
+      on.submit={
+        await Server.people.rename(person.id, @decision.seen, form)
+        await on.close()
+      }
+    >
+      <hgroup><h2>"Change a name"</h2><p>{person.email}</p></hgroup>
+      <NameField label="Name" name={person.name}/>
+      <FormButtons submit="Save" on.cancel={on.close()}/>
+    </form>
+  </dialog.Dialog>
 }
 
 view InviteDialog(on.close) {
