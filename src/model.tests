@@ -5,10 +5,12 @@ import server/scenarios { TestClient, checkpoint, kill, start, wait }
 import ../share/readiness { Publication, Stage, Verdict }
 import ../share/stage_change { StageChange }
 import ../share/withdrawal { Withdrawal }
+import ./account { own_name }
 import ./corrections
 import ./history
 import ./main { play }
 import ./notice { announce, call_off, march }
+import ./people { id_of }
 import ./publishing
 import ./sentences { Wording }
 import ./stages
@@ -21,6 +23,17 @@ type Day = Int where 1 <= it <= 3  // in March. There are few, so that there are
 
 type Retyping = untouched | shouted | new_words
 
+type Person = admin | mia | eli
+
+// They're few, so that people often want each other's names, and take those that are given up.
+table Alias | text: Str | reads_as: Str {
+  mia       | "mia"     | "mia"
+  loud_mia  | " MIA"    | "mia"
+  eli       | "eli"     | "eli"
+  sam       | "Sam"     | "sam"
+  admin     | "Admin"   | "admin"
+}
+
 type Step =
   | write(Plan, Feature, Feature)
   | reword(Slot, Retyping, Plan, Feature, Feature)
@@ -29,19 +42,24 @@ type Step =
   | set_stage(Feature, Plan, Plan, Stage)
   | announce(Feature, Plan, Plan, Day)
   | call_off(Feature, Plan)
+  | rename_self(Person, Alias)
+  | rename(Person, Person, Alias)  // The first renames the second.
   | restart
 
 type Steps = List<Step> where it.size <= 12
 
 data Promise { id: Text, text: Text, plan: Plan, features: List<Feature>, publication: Publication }
 
-// `mails` has the words of the sentences in each mail that Mia should get.
+// `mails` has the words of the sentences in each mail that Mia should get. `authors` has who made
+// each entry since the first ten, and their name at the time.
 data Model {
   stages: Map<(Feature, Plan), Stage>,
   promises: List<Promise>,
   entry_count: Int,
   announced: Map<(Feature, Plan), Day> = Map(),
   mails: List<List<Text>> = [],
+  names: List<Alias> = [:admin, :mia, :eli],
+  authors: List<(Person, Alias)> = [],
 }
 
 fn Model.verdict(self, promise: Promise) -> Verdict {
@@ -226,8 +244,32 @@ fn Model.tell_of(edit self, feature: Feature, plans: [Plan]) {
   )
 }
 
+fn client(team: Team, person: Person) -> TestClient {
+  [team.admin, team.mia, team.eli][Int(person)]
+}
+
+fn Model.name(self, person: Person) -> Alias { @names[Int(person)] }
+
+fn Model.is_free(self, person: Person, name: Alias) -> Bool {
+  Person.all.all(other => other == person or @name(other).reads_as != name.reads_as)
+}
+
+fn Model.rename_self(edit self, team: Team, person: Person, name: Alias) {
+  is_refused = account.rename_self(client(team, person), name.text) fails _
+  expect is_refused != @is_free(person, name)
+  if not is_refused { @names[Int(person)] = name }
+}
+
+fn Model.rename(edit self, team: Team, caller: Person, person: Person, name: Alias) {
+  seen = Seen.of(own_name(client(team, person)))
+  call = Server.people.rename(id_of(team.admin, person.name), seen, name.text)
+  is_refused = client(team, caller).send(call) fails _
+  expect is_refused != (caller is :admin and @is_free(person, name))
+  if not is_refused { @names[Int(person)] = name }
+}
+
 fn Model.take_step(edit self, team: Team, step: Step) {
-  count = @promises.size
+  (count, earlier_entries) = (@promises.size, @entry_count)
   match step {
     :write(plan, first, second) => @write(team, plan, one_or_two(first, second))
     :reword(slot, retyping, plan, first, second) => if count > 0 {
@@ -240,12 +282,17 @@ fn Model.take_step(edit self, team: Team, step: Step) {
     :announce(feature, first, second, day) =>
       @announce(team, feature, one_or_two(first, second), day)
     :call_off(feature, plan) => @call_off(team, feature, plan)
+    :rename_self(person, name) => @rename_self(team, person, name)
+    :rename(caller, person, name) => @rename(team, caller, person, name)
     :restart => {
       wait(1s)  // A mail that's cut off by a crash may be sent twice.
       kill()
       start([])
     }
   }
+
+  author = if step is :set_stage(..) | :announce(..) | :call_off(..) { Person.eli } else { :mia }
+  if @entry_count > earlier_entries { @authors.push((author, @name(author))) }
 }
 
 fn Model.compare(self, reader: TestClient) {
@@ -275,7 +322,15 @@ fn Model.compare(self, reader: TestClient) {
   sections = [@section(:free, "Free"), @section(:paid, "Paid")].filter_map(it => it)
   expect reader.send(Server.publishing.supported_text())
     == if sections.is_empty() { none } else { sections.join("\n\n") }
-  expect reader.send(Server.history.page("", "")).entries.size == @entry_count
+  entries = reader.send(Server.history.page("", "")).entries
+  expect entries.size == @entry_count
+  expect entries[..@authors.size].reversed().map(it => (it.author, it.author_now))
+    == @authors.map(((person, was)) => {
+      now = @name(person)
+      (Text(was.text), if now.reads_as == was.reads_as { none } else { some(Text(now.text)) })
+    })
+
+  expect listed.all(it => it.author == @name(:mia).text)
 }
 
 test "the server agrees with a plain model of the register" (steps: Steps) with scenarios {
@@ -304,6 +359,7 @@ test "the server agrees with a plain model of the register" (steps: Steps) with 
       model.compare(team.eli)
     }
 
+    expect Person.all.map(it => own_name(client(team, it))) == model.names.map(it => Text(it.text))
     wait(10s)
     mailed = since.outgoing_calls("MAIL mia@example.com").map(it => {
       it.body.lines().filter_map(line => Text((try line.strip_prefix("- “")).cut_text("”").0))
