@@ -15,8 +15,12 @@ nav a:has(.nav-counts) { position: relative }
 .nav-counts { position: absolute; top: .375rem; inset-inline-end: .375rem; display: flex; gap: .2rem }
 .nav-count, .nav-soon { min-width: 1.25rem; padding-inline: .3rem; border-radius: 1rem; background: var(--destructive); color: var(--background); font-size: .75rem; font-weight: 700; line-height: 1.25rem; text-align: center }
 .nav-soon { background: var(--primary); color: var(--primary-foreground); white-space: nowrap }
-/* In a phone's bar, the wider count would hide the icon. */
-@media (width < 48rem) { .nav-counts:has(.nav-soon) { top: -.75rem } }
+/* A phone's bar has no room for the wider count beside the icon, so the counts take its place. */
+@media (width < 48rem) {
+  .nav-counts:has(.nav-soon) { top: .5rem; inset-inline: 0; justify-content: center }
+  .nav-counts:has(.nav-soon) > * { flex: none }
+  nav a:has(.nav-soon) > svg { visibility: hidden }
+}
 
 /* Pieces that several screens use */
 main, dialog { overflow-wrap: anywhere }

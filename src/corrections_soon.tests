@@ -79,3 +79,29 @@ test "a sentence is on one list at a time, through an overdue date, a trial and 
     expect (team.to_correct(), team.to_correct_soon()) == ([], [])
   })
 }
+
+test "on a phone, both counts lie inside the navigation bar, and cover nothing in it" {
+  play(() => {
+    Notice { team, .. } = Notice()
+    more = each(0, 10)
+    for number in 0..more { _ = team.publish("{number}", team.paid, [team.search]) }
+    for number in 0..more { _ = team.publish("{number}", team.free, [team.sync]) }
+    announce(team.eli, team.sync, [team.free], march(15))
+    set_stage(team.eli, team.search, team.paid, :withdrawn)
+    tab = team.mia.open_tab("/")
+    tab.resize(390, 844)
+    counts = css(".nav-count, .nav-soon")
+    expect tab.texts(counts) == ["{1 + more}", "{2 + more} soon"]
+    expect not tab.overflows_horizontally(css(".nav-count"))
+    expect not tab.overflows_horizontally(css(".nav-soon"))
+
+    (bar, boxes) = (tab.bounding_box(css("header nav")), tab.bounding_boxes(counts))
+    icons = tab.bounding_boxes(css("header nav svg"))
+    expect not boxes[0].overlaps(boxes[1])
+    for box in boxes {
+      expect bar.x <= box.x and box.x + box.width <= bar.x + bar.width
+      expect bar.y <= box.y and box.y + box.height <= bar.y + bar.height
+      expect not icons.any(icon => icon.overlaps(box))
+    }
+  })
+}
