@@ -75,3 +75,15 @@ test "moving a date keeps the note, and shows a colleague's announcement before 
     expect dates_of(team, team.search) == [none, march(20), none]
   })
 }
+
+test "the button under an announcement's says that it changes the state" {
+  play(() => {
+    Notice { team, .. } = Notice()
+    announce(team.eli, team.export, [team.free], march(15))
+    tab = team.eli.open_tab("/features/{team.export}")
+    expect tab.texts(css(".on-plan button"))[..3]
+      == ["Move the date…", "Call off", "Change the state…"]
+    tab.click("Change the state on Free")
+    expect tab.is_visible("Change the state of Export")
+  })
+}

@@ -177,7 +177,7 @@ test "a preview says which sentences will need correcting, and which can stay"
     _ = team.publish("Plain", team.paid, [team.sync])
     _ = team.publish("Labeled", team.paid, [team.sync], publication: :labeled)
     tab = team.eli.open_tab("/features/{team.sync}")
-    tab.click("Change on Paid")
+    tab.click("Change the state on Paid")
     tab.click("In trial")
     expect tab.texts(css(".outcome"))
       == ["Marketers will be asked to correct it.", "It already has a trial label, so it can stay."]

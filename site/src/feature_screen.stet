@@ -67,10 +67,10 @@ view FeatureScreen(id: Text) at "/features/{id}" in Shell {
         if @may_change {
           <button
             class="small"
-            aria-label="Change on {on_plan.plan_name}"
+            aria-label="Change the state on {on_plan.plan_name}"
             on.click={@changing = starting_from(@feature, on_plan)}
           >
-            "Change…"
+            "Change the state…"
           </button>
         }
       </div>
