@@ -9,7 +9,7 @@
 }
 
 /* The frame */
-.me { display: flex; align-items: center; gap: .6rem; min-width: 0; color: inherit; text-decoration: none; line-height: 1.25 }
+.me { display: flex; align-items: center; gap: .6rem; min-width: 0; color: inherit; text-decoration: none; line-height: 1.25; white-space: normal; overflow-wrap: anywhere }
 .me small { display: block }
 nav a:has(.nav-counts) { position: relative }
 .nav-counts { position: absolute; top: .375rem; inset-inline-end: .375rem; display: flex; gap: .2rem }

@@ -279,3 +279,15 @@ test "a save whose reply is lost isn't mistaken for someone else's" {
     expect own_name(office.mia) == "Mia C."
   })
 }
+
+test "the longest name stays inside the navigation" {
+  play(() => {
+    admin = signed_in("admin")
+    rename_self(admin, "W".repeat(100))
+    tab = admin.open_tab("/account")
+    tab.resize(1100, 700)
+    expect not tab.overflows_horizontally(css(".me"))
+      and not tab.overflows_horizontally(css("html"))
+    expect not tab.bounding_box(css(".me")).overlaps(tab.bounding_box("Sign out"))
+  })
+}
