@@ -23,12 +23,34 @@ export query me(user: User, db: State) -> Me {
 }
 
 export mutation rename(user: User, edit db: State, edit tx: Tx, seen: Seen<Text>, name: UserName) {
+  claim succeeds == may_rename(old db, user.id, seen.value, name)
+  claim if succeeds { db.names.row(user.id) == name }
+  claim db.differs_only_in_name(old db, user.id) and identical(tx.members, (old tx).members)
+
   change_name(edit db, edit tx, user.id, seen, name)
+}
+
+// Whether the form showed the present name, and the typed one is that or looks like nobody else's.
+pub spec fn may_rename(db: State, id: Str, shown: Str, name: Str) -> Bool {
+  is_free = every (other_id, other) in db.names.entries() {
+    other_id == id or not naming.look_alike(other, name)
+  }
+
+  db.names.row(id) is some(saved) and saved == shown and (name == saved or is_free)
 }
 
 // `seen` is the name that the form showed. With an Edit, a save that had been refused for a clash
 // would go on being refused until one of the two names was picked.
 pub fn change_name(edit db: State, edit tx: Tx, id: Str, seen: Seen<Text>, name: UserName) {
+  claim if name == seen.value { identical(db, old db) }
+
+  // A new name looks like nobody else's.
+  claim if succeeds and name != seen.value {
+    every (other_id, other) in db.names.entries() {
+      other_id == id or not naming.look_alike(other, name)
+    }
+  }
+
   saved = db.names.get(id) else fail calls.not_found("There's no such account.")
   seen.check_unchanged(saved, message: "That wasn't saved, since the name is now {saved}.")
   if name == saved { return }

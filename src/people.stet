@@ -101,6 +101,12 @@ export mutation rename(
   seen: Seen<Text>,
   name: UserName,
 ) {
+  claim succeeds == account.may_rename(old db, id, seen.value, name)
+  claim if succeeds { db.names.row(id) == name }
+
+  // The members have everyone's address, password and role, and whether they're disabled.
+  claim db.differs_only_in_name(old db, id) and identical(tx.members, (old tx).members)
+
   account.change_name(edit db, edit tx, id, seen, name)
 }
 

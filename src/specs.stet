@@ -47,6 +47,14 @@ pub spec fn State.differs_only_in_announcements(self, before: State) -> Bool {
   identical(self, State { ..before, announcements: @announcements, history: @history })
 }
 
+// The same, apart from what one person is and was called.
+pub spec fn State.differs_only_in_name(self, before: State, user_id: Str) -> Bool {
+  identical(self, State { ..before, names: @names, former_names: @former_names })
+    and every other: Text {
+      other == user_id or @names.row(other) == before.names.row(other)
+    }
+}
+
 // Rule 8 of NOTES.md, for one sentence and then for all of them.
 pub spec fn State.has_rows_for(self, plan_id: Str, feature_ids: [Text]) -> Bool {
   @plans.row(plan_id) is not none and every id in feature_ids { @features.row(id) is not none }
