@@ -1,5 +1,5 @@
 import server/scenarios { Checkpoint, anonymous, checkpoint, kill, set_peer, start, wait }
-import ./account { mailed_code }
+import ./account { mailed_code, rename_self }
 import ./announcements
 import ./features { FeatureDetails }
 import ./main { play }
@@ -120,6 +120,19 @@ test "mail that's failing or not set up stops no change, and is sent after a res
     wait(15m)
     for name in ["mia", "admin"] { expect mail_to(name, since).map(sentences_in) == [[line_c]] }
     expect since.outgoing_calls("MAIL").size == 2
+  })
+}
+
+test "a mail that's waiting keeps the name that the change was made under" {
+  play(() => {
+    Notice { team, .. } = Notice()
+    start(["MAIL_FROM=nonsense"])
+    announce(team.eli, team.export, [team.free], march(15))
+    rename_self(team.eli, "Elias")
+    since = checkpoint()
+    start(["MAIL_FROM=app@example.com"])
+    expect mail_to("mia", since).map(it => Text(it.lines()[0]))
+      == ["eli announced the withdrawal of Export."]
   })
 }
 

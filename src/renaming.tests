@@ -291,3 +291,18 @@ test "the longest name stays inside the navigation" {
     expect not tab.bounding_box(css(".me")).overlaps(tab.bounding_box("Sign out"))
   })
 }
+
+test "a new name after “Announced by” stops a colleague's open screen only once" {
+  play(() => {
+    Notice { team, .. } = Notice()
+    announce(team.eli, team.export, [team.free], march(15))
+    tab = team.admin.open_tab("/features/{team.export}")
+    rename_self(team.eli, "Elias")
+    wait(5s)
+    for expected in [some(march(15)), none] {
+      tab.click("Call off on Free")
+      tab.click("Call it off")
+      expect notice.dates_of(team, team.export)[0] == expected
+    }
+  })
+}
