@@ -2,6 +2,7 @@
 
 ## Open questions
 - **Should the history show an author's new name in place of the old one?** The ticket that lets names change doesn't list the history, and rule 10 says that an entry's author can't be renamed. So an entry keeps the name that it was made under, and the present one is added after it, as in "Admin (now Ada Lovelace)".
+- **Should more names count as looking alike, now that anyone can choose one?** The ticket says "as in an invitation", so the test is the same. It lets through similar letters from another alphabet, an added control character or empty Braille cell, and a name that's typed backward under a right-to-left override.
 
 ## Rules that must always hold
 Who may see and do what:
@@ -74,6 +75,7 @@ So only an admin does both a marketer's and an engineer's work, and only an admi
 - The new name shows with no new sign-in: in the navigation, on the account's page, in People, and after "Entered by", "Set by" and "Announced by".
 - A change of name sends no mail and has no entry in the history. An invitation's link still works after it, and a mail that's waiting keeps the old name.
 - A name that has been given up is free for anyone.
+- A new name after "Set by" or "Announced by" counts as a change to what a screen showed. So it can stop, once, a colleague who's deleting that feature, or replacing or calling off that announcement.
 
 ### Announcements
 - An announcement names a feature, at least one plan and a date, and may have a note. The date is today or later in the server's time zone, and from the next day it's shown as overdue. If the feature is planned or withdrawn on any of the plans, all of it is refused.
