@@ -36,3 +36,33 @@ README.md or NOTES.md already names most of these gaps. I tried each, and each c
 - **Should renaming a feature be previewed?** Eli can rename Export to Import with no warning, and "Export it." stays true. Likewise "Sync for free." stays true and is copied when Free costs $5, though there the admin is shown it first.
 - **Should an overdue announcement count for more?** Two weeks after the date, if nobody has made the withdrawal, the sentence is still copied for the landing page with no mark.
 - **Is the limit on a withdrawal acceptable?** With 4,500 published sentences of 280 letters on one feature, it takes 40 ms. With 5,000 it's refused as "the request is too large", so the feature can't be withdrawn until some are taken down.
+
+## 9 January 2027, a second review, at 2025a5e
+This one looked at the screens in a real browser, at the data folder and at accounts, and left odd names alone. The code hasn't changed, so the five bugs above still stand. I found four more. None breaks a proved rule or loses saved data.
+
+**Tried in Chromium, against the built server:** ten screens at 390, 800 and 1,280 pixels with long names and notes, double clicks and a held Enter, the feature picker by keyboard, plans that move under the open Features table, 70 invitations, 3,000 sentences with 300 features (no screen that I timed took much over 3 seconds), and a page on another port posting as the admin. **Tried on the server alone:** a log that's cut short, damaged, missing or replaced while in use, a data folder reached through a link, two servers on one folder, a wrong TZ, ADMIN_EMAIL naming a marketer, a visitor following changes, 100 races of two admins demoting each other, and a relay that refuses the recipient or the message and is then put right (all the mail came within about five minutes). **Tried in scenes:** reloading or going back from a half-filled form, a plan deleted under one, a save repeated two days after its reply was lost, and a late change of role. **Not tried:** out/backup, since this machine lacks the tool that writes it.
+
+### Bugs, worst first
+On Free, Sync and Export are available, and Search is withdrawn.
+
+1. **A feature that's typed but not picked is dropped with no warning, and the sentence counts as true.**
+   - Input: "Sync it." is published on Free, and relies on Sync. Mia rewords it to "Sync and search.", types `Search` in "The features that it relies on", and presses Save without picking it from the list. A new sentence's form does the same, as when she types `Search` and presses Tab.
+   - Right: Search is counted, or she's told that it hasn't been chosen. The box shows both names as she saves, and a sentence is only as ready as its least ready feature.
+   - Seen: "Search" stays in the box beside Sync's chip, and the answer is "Yes. Everything that it relies on is available on Free." The sentence is saved with only Sync, stays published, and is in the copied text. The only sign is that its page then lists one feature.
+2. **An engineer's note doesn't wrap, and on a phone it pushes the navigation off the screen.**
+   - Input: "Export it." is published. Eli withdraws Export, or announces that, with the note "The vendor is closing its API, so customers will have to download a CSV file from Settings instead." Mia opens To correct.
+   - Right: the note wraps inside its card. It has 99 of the 300 characters allowed, and it's what tells her how to correct the sentence.
+   - Seen: it's one line, which runs off the screen after about 60 or 70 characters, even at 1,280 pixels. On a phone of 390 by 800, the page becomes 608 wide, and the navigation bar with its counts moves from 744 down to 1,192, out of sight. The first 70 characters are enough for that. It also overflows on the sentence's page, where a longer note is drawn across "If we said it of each plan", and under "This replaces" in the dialog for announcing.
+3. **A long feature name runs out of a sentence's card.**
+   - Input: a sentence relies on "Automatic export of call summaries to Salesforce and HubSpot", which is within the 60 characters allowed. Mia opens Sentences.
+   - Right: the name stays inside the card, and can be read.
+   - Seen: at 1,280 pixels it's cut off by the next column, at "Salesforc". On a phone it runs off the screen, and the navigation bar goes out of sight as above.
+4. **The history records a change of price that didn't happen.**
+   - Input: Enterprise has no price. The admin edits it, types one space as its price, and saves.
+   - Right: no entry. NOTES.md says that a blank price is none, and rule 11 allows no entry for an edit that never happened.
+   - Seen: the history says for good that Admin edited the plan, and "It had no price, and now has no price."
+
+### For the owner to decide
+- **Should disabling an admin end the invitations that they sent?** Bo, an admin, invited a second address of his own as an admin, and was then disabled. Three days later he used that link, and disabled the admin who had removed him. People lists such an invitation, but not who sent it, and the history has nothing about invitations, roles or disabling.
+- **Should a published sentence move to another plan with the same words?** With Sync withdrawn on Free, Mia changes just the plan of "Sync for free." to Team. In one save it leaves To correct, counts as true, and is copied under Team, which costs $20. The entry says "reworded" and "On Team", and not that the plan changed.
+- **Should the history keep a feature's old description?** Eli can narrow Export from "To CSV and PDF." to "To CSV only.". The entry says just "edited Export", and no screen shows the old words again.
