@@ -62,3 +62,83 @@ test "a draft isn't saved while the box has text that's no feature, but spaces d
     expect saved.publication is :draft and saved.wording.feature_ids == [team.sync]
   })
 }
+
+table Typing | text: Str {
+  nothing    | ""
+  spaces     | " \u{a0}"
+  part       | "e"
+  chosen     | "Sync"
+  withdrawn  | " search"
+  unknown    | "Zebra"
+}
+
+type Key = tab | escape | down | enter | backspace
+
+type Step =
+  | type_in(Typing)
+  | paste(Typing)
+  | press(Key)
+  | pick
+  | remove
+  | change_plan
+  | reload
+  | leave_and_return
+  | save
+
+type Steps = List<Step> where it.size <= 8
+
+fn take_step(tab: BrowserTab, step: Step) {
+  match step {
+    :type_in(typing) => tab.type(box, typing.text)
+    :paste(typing) => tab.paste(box, typing.text)
+    :press(key) => tab.press_in(box, key.name)
+    :pick => if tab.count(css("[role=option]")) > 0 { tab.click(css("[role=option]:first-child")) }
+    :remove => if tab.count(css(".chip")) > 0 { tab.click(css(".chip:first-child .chip-remove")) }
+    :change_plan => tab.type("The plan that it describes", "Paid")
+    :reload => tab.reload()
+    :leave_and_return => {
+      tab.click("History")
+      tab.back()
+    }
+    :save => tab.click(css("form .primary"))
+  }
+}
+
+// This goes by what's on the screen, and not by what the page believes to be there.
+test "whatever is done in the box, a verdict and a save cover all that it shows" (
+  is_new: Bool,
+  first: Typing,
+  steps: Steps,
+) {
+  set_time_limit(2m)
+  play(() => {
+    team = Startup().team
+    id = team.write("In sync.", team.free, [team.sync])
+    address = if is_new { "/sentences/new" } else { "/sentences/{id}/reword" }
+    (tab, saved) = (team.mia.open_tab(address), team.mia.send(Server.sentences.list()))
+    tab.type("Sentence", "New words.")
+    tab.type("The plan that it describes", "Free")
+    if is_new { pick_feature(tab, "Sync") }
+
+    for step in [Step.type_in(first)] + steps + [Step.save] {
+      (text, chips) = (tab.value(box), tab.texts(css(".chip")))
+      take_step(tab, step)
+      if tab.address() != address {
+        names = tab.texts(css(".reliances a"))
+        expect text.is_blank() and names.size == chips.size
+        expect names.all(name => chips.any(chip => chip.contains(name)))
+        return
+      }
+
+      has_text = not tab.value(box).is_blank()
+      is_filled = tab.count(css(".chip")) > 0 and tab.value("The plan that it describes") != ""
+      expect has_verdict(tab) == (is_filled and not has_text)
+      expect says_unchosen(tab, "main") == has_text
+      expect team.mia.send(Server.sentences.list()) == saved
+      if step is :save {
+        expect tab.value(box) == text and tab.texts(css(".chip")) == chips
+        expect has_text or not is_filled or tab.value("Sentence") == ""
+      }
+    }
+  })
+}
