@@ -38,6 +38,7 @@ So only an admin does both a marketer's and an engineer's work, and only an admi
 19. Only a person themselves, or an admin, changes their name.
 20. Nobody is given a name that looks like someone else's, even when two people save at once.
 21. A change of name changes nobody's address, password, role or access.
+22. A feature that's in a sentence form's box is never left out of the saved sentence.
 
 ## Other rules
 - Nobody joins by themselves. An admin invites each person, with one role.
@@ -55,6 +56,7 @@ So only an admin does both a marketer's and an engineer's work, and only an admi
 - A rewording that's refused for dropping features names them, and so does the history's entry for one that's saved.
 - A rewording is stopped once if the sentence has been published, labeled or taken down since its form was opened.
 - While a rewording's features differ from the saved ones, the form names those that are saved now. So they're seen before choosing between two rewordings that clash.
+- While the features' box holds typed text other than spaces, a sentence's form gives no verdict, says that the feature hasn't been chosen, and refuses to save. Everything typed stays, until a feature is picked or the text is cleared.
 - If a feature is deleted after it's been chosen in a sentence's form, the answer is No until the marketer removes it.
 - The copied text has its plans in order, with one blank line between them. If it would have none, a press leaves the clipboard alone and says that there's nothing we can say yet. The button is disabled while nothing at all is published.
 - If a browser won't copy the text for the landing page, it's shown to be copied by hand.

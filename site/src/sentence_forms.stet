@@ -18,6 +18,7 @@ import ./publish_anyway
 view NewSentenceScreen() at "/sentences/new" in Shell {
   live choices = await Server.sentences.choices()
   var draft = Draft<Wording>.blank()
+  var typed = ""  // in the features' box
 
   <Heading title="New sentence" about="It starts as a draft, so it doesn't have to be true yet."/>
   <div class="with-aside">
@@ -30,10 +31,10 @@ view NewSentenceScreen() at "/sentences/new" in Shell {
         router.push("/sentences/{id}")
       }
     >
-      <WordingFields draft={edit @draft} choices={@choices}/>
+      <WordingFields draft={edit @draft} typed={edit @typed} choices={@choices}/>
       <FormButtons submit="Save draft" on.cancel={router.push("/")}/>
     </form>
-    <LiveAnswer draft={@draft} choices={@choices}/>
+    <LiveAnswer draft={@draft} typed={@typed} choices={@choices}/>
   </div>
 }
 
@@ -52,6 +53,7 @@ view RewordScreen(id: Text) at "/sentences/{id}/reword" in Shell {
   live sentence = await Server.sentences.one(id)
   live decision = calls.deciding_on(@sentence.publication)
   var draft = Draft.of(@sentence.wording)
+  var typed = ""  // in the features' box
   var question: Question? = none
   live warnings = if @question is some(asked) and asked.is_about(@sentence.revision, @draft) {
     some(asked.warnings)
@@ -87,7 +89,7 @@ view RewordScreen(id: Text) at "/sentences/{id}/reword" in Shell {
         router.push("/sentences/{id}")
       }
     >
-      <WordingFields draft={edit @draft} choices={@choices}/>
+      <WordingFields draft={edit @draft} typed={edit @typed} choices={@choices}/>
       <SavedFeatures sentence={@sentence} draft={@draft}/>
       // This isn't a dialog, after which the page would say that the typing may not have been
       // saved.
@@ -101,7 +103,7 @@ view RewordScreen(id: Text) at "/sentences/{id}/reword" in Shell {
         on.cancel={router.push("/sentences/{id}")}
       />
     </form>
-    <LiveAnswer draft={@draft} choices={@choices}/>
+    <LiveAnswer draft={@draft} typed={@typed} choices={@choices}/>
   </div>
 }
 
@@ -124,7 +126,7 @@ fn deleted_ids(draft: Draft<Wording>, choices: Choices) -> List<Text> {
     .filter(id => not choices.features.any(it => it.id == id))
 }
 
-view WordingFields(edit draft: Draft<Wording>, choices: Choices) {
+view WordingFields(edit draft: Draft<Wording>, edit typed: Text, choices: Choices) {
   <div>
     <label>
       "Sentence"
@@ -146,15 +148,22 @@ view WordingFields(edit draft: Draft<Wording>, choices: Choices) {
       </select>
     </label>
   </div>
-  <FeaturePicker draft={edit @draft} choices={choices}/>
+  <FeaturePicker draft={edit @draft} typed={edit @typed} choices={choices}/>
 }
 
 fn as_option(feature: ListedFeature) -> Option {
   Option { value: feature.id, label: feature.details.name }
 }
 
-view FeaturePicker(edit draft: Draft<Wording>, choices: Choices) {
-  var typed = ""
+// Text that's left in the features' box looks like one of them, but isn't in the draft. So it stops
+// both the verdict and the save.
+fn unchosen_notice(typed: Str) -> Text? {
+  if typed.is_blank() { return none }
+
+  "The feature that you've typed hasn't been chosen. Pick it from the list, or clear the text."
+}
+
+view FeaturePicker(edit draft: Draft<Wording>, edit typed: Text, choices: Choices) {
   live matches = choices.features.filter(it => text_search.contains(it.details.name, @typed))
   live chips = chosen_features(@draft, choices).map(as_option)
     + deleted_ids(@draft, choices).map(id => Option { value: id, label: "Deleted feature" })
@@ -170,6 +179,7 @@ view FeaturePicker(edit draft: Draft<Wording>, choices: Choices) {
       id="relied-on"
       placeholder="Add a feature"
       form-part={edit @draft.feature_ids}
+      form-problem={unchosen_notice(@typed)}
       chosen={@chips}
       options={@matches.map(as_option)}
       on.search={@typed = value}
@@ -190,11 +200,13 @@ view FeaturePicker(edit draft: Draft<Wording>, choices: Choices) {
   </div>
 }
 
-view LiveAnswer(draft: Draft<Wording>, choices: Choices) {
+view LiveAnswer(draft: Draft<Wording>, typed: Str, choices: Choices) {
   live relied_on = chosen_features(draft, choices)
 
   <aside class="stack">
-    if not deleted_ids(draft, choices).is_empty() {
+    if unchosen_notice(typed) is some(notice) {
+      <p class="alert warning" role="status">{notice}</p>
+    } else if not deleted_ids(draft, choices).is_empty() {
       <Answer verdict={:unsupported} reason="A feature that it relies on has been deleted."/>
     } else if choices.plans.first_where(it => it.id == draft.plan_id.text()) is some(plan)
         and not @relied_on.is_empty() {
