@@ -79,6 +79,9 @@ So only an admin does both a marketer's and an engineer's work, and only an admi
 - A name that has been given up is free for anyone.
 - A new name after "Set by" or "Announced by" counts as a change to what a screen showed. So it can stop, once, a colleague who's deleting that feature, or replacing or calling off that announcement.
 
+### Invitations
+- An invitation's sender is whoever last invited that address. People shows their present name beside it, until it's accepted.
+
 ### Announcements
 - An announcement names a feature, at least one plan and a date, and may have a note. The date is today or later in the server's time zone, and from the next day it's shown as overdue. If the feature is planned or withdrawn on any of the plans, all of it is refused.
 - Announcing first shows the published sentences that rely on the feature on those plans. It's refused if they, their words or those plans' announcements have since changed, and the new ones are shown. That list is sent back, as a withdrawal's is, so it has to fit in a request, which holds about 5,000 sentences of 280 letters.

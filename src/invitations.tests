@@ -23,6 +23,22 @@ fn accepts(code: Str) -> Bool {
 
 fn names(admin: TestClient) -> List<Text> { admin.send(Server.people.list()).map(it => it.name) }
 
+test "People shows who last sent each waiting invitation, by their present name" {
+  play(() => {
+    (admin, (bo, _)) = (signed_in("admin"), invited("Bo", :admin))
+    for name in ["Rob", "Nora"] { _ = invite(bo, name, :viewer) }
+    expect accepts(invite(bo, "Pat", :viewer))
+    _ = invite(admin, "Nora", :viewer)
+    people = admin.open_tab("/people")
+    expect people.texts(css("tr .badge")) == ["Invited by Admin", "Invited by Bo"]
+    expect people.has_text(css("tr", showing: "rob@example.com"), "Invited by Bo")
+
+    account.rename_self(bo, "Bo Li")
+    wait(5s)
+    expect people.has_text(css("tr", showing: "rob@example.com"), "Invited by Bo Li")
+  })
+}
+
 test "disabling or demoting an admin cancels their waiting invitations for good" {
   play(() => {
     (admin, (bo, _)) = (signed_in("admin"), invited("Bo", :admin))

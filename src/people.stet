@@ -42,12 +42,14 @@ fn next_admin_name(db: State) -> UserName {
   name
 }
 
+// `invited_by` is the name of whoever sent their invitation, while that's waiting.
 pub data Person {
   key id: Text,
   name: Text,
   email: Text,
   role: Role,
   is_invited: Bool,
+  invited_by: Text?,
   is_disabled: Bool,
   may_change: Bool,
 }
@@ -61,10 +63,13 @@ export query list(staff: Staff) -> List<Person> {
     email: member.name,
     role: roles.with_rank(member.role),
     is_invited: member.invited,
+    invited_by: if member.invited { inviter_name(database.state(), member.id) } else { none },
     is_disabled: member.disabled,
     may_change: member.id != staff.id,
   })
 }
+
+fn inviter_name(db: State, id: Str) -> Text? { account.name_of(db, try db.inviters.get(id)) }
 
 // Adds a member, and mails them a link. Until they've used it, inviting them again sends a new one.
 // Checking the mail settings needs a port, which a transaction can't use. So this returns `After`,
@@ -81,6 +86,7 @@ Invitation is backend.Change {
     member = password_reset.invite(edit tx, @email, members.as_staff(staff), database)
     members.set_role(edit tx, member.id, @role.rank(), members.as_staff(staff), database)
     db.names.put(member.id, @name)
+    db.inviters.put(member.id, tx.user_id)
 
     // A refusal undoes all of the above, and no mail is sent.
     naming.check_unused(@name, member.id, account.all_names(db))
@@ -91,6 +97,7 @@ Invitation is backend.Change {
 export mutation withdraw(staff: Staff, edit db: State, edit tx: Tx, id: Text) {
   members.withdraw_invitation(edit tx, id, members.as_staff(staff), database)
   db.remove_names(id)
+  db.inviters.remove(id)
 }
 
 export mutation rename(

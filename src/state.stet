@@ -24,6 +24,8 @@ pub type State {
   pub names: store.Table<Text, UserName> = store.Table(),
   // By user id, and an id from when the name was given up, which sorts among the history's ids.
   former_names: store.Table<(Text, Text), UserName> = store.Table(),
+  // By user id, the id of whoever last invited them. Invitations from earlier releases have no row.
+  pub inviters: store.Table<Text, Text> = store.Table(),
   plans: store.Table<Text, Plan> = store.Table(),
   features: store.Table<Text, Feature> = store.Table(),
   statuses: store.Table<(Text, Text), Status> = store.Table(),  // by feature id and plan id
@@ -56,7 +58,7 @@ pub State is saved_state.Stored {
   // nothing is saved. To add a rule, copy one of these, and test it in state.tests.
   fn rules(before: State, after: State, edit tx: saved_state.Tx) {
     // A new table won't compile until it's listed here. Give it a rule, or write `name: _`.
-    State { names, former_names, plans, features, statuses, announcements, sentences, history } =
+    State { names, former_names, inviters: _, plans, features, statuses, announcements, sentences, history } =
       after
     role = roles.with_rank(tx.role)
 

@@ -52,7 +52,11 @@ view PeopleScreen() at "/people" in Shell {
 view Standing(person: Person) {
   <span class="row">
     {person.role.title}
-    if person.is_invited { <span class="badge">"Invited"</span> }
+    if person.invited_by is some(sender) {
+      <span class="badge">"Invited by {sender}"</span>
+    } else if person.is_invited {
+      <span class="badge">"Invited"</span>
+    }
     if person.is_disabled { <span class="badge danger">"Disabled"</span> }
   </span>
 }
