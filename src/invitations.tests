@@ -114,3 +114,99 @@ test "an invitation that's sent as its sender is removed isn't left waiting" {
     })
   })
 }
+
+// ## Against a plain model
+// Admin does all the managing. Bo and Cy have accepted, and begin as admins.
+
+type Sender = admin | bo | cy
+type Guest = rob | nora
+
+type Step =
+  | invite(Sender, Guest, Role)
+  | accept(Guest)
+  | cancel(Guest)
+  | disable_guest(Guest)
+  | set_role(Sender, Role)
+  | set_disabled(Sender, Bool)
+  | restart
+
+type Steps = List<Step> where it.size <= 10
+
+data Standing { role: Role = :admin, is_disabled: Bool = false }
+data Waiting { sender: Sender, is_disabled: Bool = false }
+
+// `codes` has the latest that each guest was mailed, whether or not it still works.
+data Model {
+  senders: List<Standing> = List.filled(3, Standing {}),
+  waiting: Map<Guest, Waiting> = Map(),
+  joined: List<Guest> = [],
+  codes: Map<Guest, Text> = Map(),
+}
+
+fn Model.take_step(edit self, admin: TestClient, step: Step) {
+  match step {
+    :invite(sender, guest, role) => {
+      may_invite = @senders[Int(sender)] == Standing {}
+        and not @joined.has(guest)
+        and @waiting.get(guest)?.is_disabled != true
+      if not may_invite { return }
+      @codes[guest] = invite(signed_in(sender.name), guest.name, role)
+      @waiting[guest] = Waiting { sender }
+    }
+    :accept(guest) => {
+      is_accepted = accepts(@codes.get(guest) else return)
+      expect is_accepted == (@waiting.get(guest)?.is_disabled == false)
+      if is_accepted {
+        _ = @waiting.swap_remove(guest)
+        @joined.push(guest)
+      }
+    }
+    :cancel(guest) => if @waiting.swap_remove(guest) is not none {
+      admin.send(Server.people.withdraw(id_of(admin, guest.name)))
+    }
+    :disable_guest(guest) => if edit @waiting.get(guest) is some(invitation) {
+      admin.send(Server.people.set_disabled(id_of(admin, guest.name), true))
+      invitation.is_disabled = true
+    }
+    :set_role(sender, role) => if sender is not :admin {
+      admin.send(Server.people.set_role(id_of(admin, sender.name), role))
+      @senders[Int(sender)].role = role
+      if role is not :admin { @waiting.retain((_, it) => it.sender != sender) }
+    }
+    :set_disabled(sender, is_disabled) => if sender is not :admin {
+      admin.send(Server.people.set_disabled(id_of(admin, sender.name), is_disabled))
+      @senders[Int(sender)].is_disabled = is_disabled
+      if is_disabled { @waiting.retain((_, it) => it.sender != sender) }
+    }
+    :restart => {
+      wait(1s)  // A mail that's cut off by a crash may be sent again, with a new code.
+      kill()
+      start([])
+    }
+  }
+}
+
+fn Model.compare(self, admin: TestClient) {
+  listed = admin.send(Server.people.list())
+  for guest in Guest.all {
+    found = listed.first_where(it => it.name == guest.name)
+    expect found?.is_invited
+      == if @waiting.has(guest) { true } else if @joined.has(guest) { false } else { none }
+    expect found?.invited_by.map(it => it.lower_ascii())
+      == @waiting.get(guest).map(it => Text(it.sender.name))
+  }
+}
+
+test "a link works just until it's used or canceled, or its sender is removed" (steps: Steps) {
+  set_time_limit(2m)
+  play(() => {
+    (admin, _, _) = (signed_in("admin"), invited("bo", :admin), invited("cy", :admin))
+    opening: List<Step> = [:invite(:bo, :rob, :admin), :invite(:cy, :nora, :viewer)]
+    ending: List<Step> = [:accept(:rob), :accept(:nora)]
+    var model = Model {}
+    for step in opening + steps + ending {
+      model.take_step(admin, step)
+      model.compare(admin)
+    }
+  })
+}

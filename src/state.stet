@@ -58,8 +58,18 @@ pub State is saved_state.Stored {
   // nothing is saved. To add a rule, copy one of these, and test it in state.tests.
   fn rules(before: State, after: State, edit tx: saved_state.Tx) {
     // A new table won't compile until it's listed here. Give it a rule, or write `name: _`.
-    State { names, former_names, inviters: _, plans, features, statuses, announcements, sentences, history } =
-      after
+    State {
+      names,
+      former_names,
+      inviters,
+      plans,
+      features,
+      statuses,
+      announcements,
+      sentences,
+      history,
+    } = after
+
     role = roles.with_rank(tx.role)
 
     only_own_name = names.all_changes(before.names, (member_id, _, _) => member_id == tx.user_id)
@@ -81,6 +91,21 @@ pub State is saved_state.Stored {
       }),
     )
     proved require kept_distinct
+
+    // Otherwise an admin who's removed could come back by a second address. This isn't proved,
+    // since it rests on the sign-in's members. They have no `before`, so it reads every row.
+    has_sender = names.all_changes(before.names, (member_id, was, _) => {
+      was is not none or inviters.has(member_id) or not is_invited(tx.members, member_id)
+    })
+
+    senders_are_admins = inviters.all().to_list().all(((member_id, sender_id)) => {
+      not is_invited(tx.members, member_id) or is_active_admin(tx.members, sender_id)
+    })
+
+    tx.guard_rule(
+      "an invitation only waits while its sender is an admin who isn't disabled",
+      has_sender and senders_are_admins,
+    )
 
     kept_plans = tx.keeps_rule(
       "only an admin can change the plans",
@@ -261,6 +286,14 @@ pub State is saved_state.Stored {
     // Those two look at the rows that changed, and at an index. Together they cover every sentence.
     proved require if before.is_valid() and checks.have_passed() { after.is_valid() }
   }
+}
+
+fn is_invited(everyone: members.Members, id: Str) -> Bool { everyone.get(id)?.invited == true }
+
+fn is_active_admin(everyone: members.Members, id: Str) -> Bool {
+  everyone.get(id) is some(member)
+    and roles.with_rank(member.role) is :admin
+    and not member.disabled
 }
 
 // Whether each of this person's entries is under the name that it had in `before`.

@@ -2,6 +2,7 @@
 // would notice if a rule were weakened or removed. Each names the rule that it expects to break, so
 // that one rule can't hide the loss of another. The same works for a rule that you add.
 import time
+import server/password_reset
 import ../share/readiness { Publication }
 
 // Sync is available on Free, and one sentence says so.
@@ -87,6 +88,24 @@ test "nobody is given a name that looks like someone else's" {
   // An earlier release let two people share a name, and that mustn't stop anything else.
   before.names.put("di", "Cy")
   expect broken_rule(before, :admin, db => db.names.put("ann", "Ann")) is none
+}
+
+test "an invitation only waits while its sender is an admin who isn't disabled" {
+  var db = State {}, tx = saved_state.fake_tx("ann", Moment.epoch(), Role.admin.rank())
+  allowed = members.allowed_by_app()
+  bo = password_reset.invite(edit tx, "bo@example.com", allowed, database)
+  rob = password_reset.invite(edit tx, "rob@example.com", allowed, database)
+  (role, is_disabled, is_recorded) = (each(Role.all), each(false, true), each(false, true))
+  members.set_role(edit tx, bo.id, role.rank(), allowed, database)
+  if is_disabled { members.disable(edit tx, bo.id, allowed, database) }
+  db.names.put(rob.id, "Rob")
+  if is_recorded { db.inviters.put(rob.id, bo.id) }
+
+  saved_state.run_rules(State {}, db, edit tx)
+  expect tx.broken_rule.map(rule => Text(rule.text())) == unless(
+    role is :admin and not is_disabled and is_recorded,
+    "an invitation only waits while its sender is an admin who isn't disabled",
+  )
 }
 
 test "only an admin can change the plans" {
