@@ -39,6 +39,7 @@ So only an admin does both a marketer's and an engineer's work, and only an admi
 20. Nobody is given a name that looks like someone else's, even when two people save at once.
 21. A change of name changes nobody's address, password, role or access.
 22. A feature that's in a sentence form's box is never left out of the saved sentence.
+23. No invitation can be accepted once its sender has been disabled or demoted, even if that's at the same moment. Only those from before senders were saved are exempt.
 
 ## Other rules
 - Nobody joins by themselves. An admin invites each person, with one role.
@@ -81,6 +82,7 @@ So only an admin does both a marketer's and an engineer's work, and only an admi
 
 ### Invitations
 - An invitation's sender is whoever last invited that address. People shows their present name beside it, until it's accepted.
+- Disabling or demoting an admin cancels each unaccepted invitation that they sent, whatever its role, just as "Cancel the invitation" does. Restoring the admin doesn't bring them back, and people who have accepted stay.
 
 ### Announcements
 - An announcement names a feature, at least one plan and a date, and may have a note. The date is today or later in the server's time zone, and from the next day it's shown as overdue. If the feature is planned or withdrawn on any of the plans, all of it is refused.

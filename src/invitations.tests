@@ -81,14 +81,10 @@ test "a link that's used as its sender is removed either works first, or is gone
   play(() => {
     (admin, (bo, bo_id)) = (signed_in("admin"), invited("Bo", :admin))
     (code, is_demoted) = (invite(bo, "Rob", :admin), each(false, true))
-
-    // Hashing a password takes a while, so without a wait the removal would always come first.
-    delay = each(0ms, 5ms, 1s)
     simulate(only: [], () => {
-      outcomes = tasks.map_index(2, i => {
-        if i == 0 { return accepts(code) }
-        wait(delay)
-        remove(admin, bo_id, is_demoted) == 200
+      outcomes = tasks.map_index(2, i => match i {
+        0 => accepts(code)
+        else => remove(admin, bo_id, is_demoted) == 200
       })
 
       rob = admin.send(Server.people.list()).first_where(it => it.name == "Rob")

@@ -100,6 +100,15 @@ export mutation withdraw(staff: Staff, edit db: State, edit tx: Tx, id: Text) {
   db.inviters.remove(id)
 }
 
+// An invitation could be to its sender's own second address, so it ends when their rights do.
+fn withdraw_all_from(staff: Staff, edit db: State, edit tx: Tx, sender_id: Str) {
+  for (id, inviter_id) in db.inviters.all().to_list() {
+    if inviter_id == sender_id and tx.members.get(id)?.invited == true {
+      withdraw(staff, edit db, edit tx, id)
+    }
+  }
+}
+
 export mutation rename(
   _: Staff,
   edit db: State,
@@ -117,20 +126,22 @@ export mutation rename(
   account.change_name(edit db, edit tx, id, seen, name)
 }
 
-export mutation set_role(staff: Staff, edit _db: State, edit tx: Tx, id: Text, role: Role) {
+export mutation set_role(staff: Staff, edit db: State, edit tx: Tx, id: Text, role: Role) {
   members.set_role(edit tx, id, role.rank(), members.as_staff(staff), database)
+  if role is not :admin { withdraw_all_from(staff, edit db, edit tx, id) }
 }
 
 // For someone who has left. They're signed out and can't sign in, and their rows stay.
 export mutation set_disabled(
   staff: Staff,
-  edit _db: State,
+  edit db: State,
   edit tx: Tx,
   id: Text,
   is_disabled: Bool,
 ) {
   if is_disabled {
     members.disable(edit tx, id, members.as_staff(staff), database)
+    withdraw_all_from(staff, edit db, edit tx, id)
   } else {
     members.enable(edit tx, id, members.as_staff(staff), database)
   }
