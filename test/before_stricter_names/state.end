@@ -1,0 +1,2 @@
+
+1035093031 33201 52 2 5348
