@@ -3,6 +3,38 @@
 import calls
 import unicode
 
+pub table Kind    | if_blank: Str {
+  person          | "Enter a name of up to 100 characters."
+  plan_or_feature | "Enter a name of up to 60 characters."
+}
+
+// Says why this name can't be given, even if it's free. That isn't left to the names' types, since
+// those that an earlier release saved have to stay.
+pub fn fault_in(name: Str, kind: Kind) -> Text? {
+  if name.chars.all(draws_nothing) { return kind.if_blank }
+  if kind is :person and unicode.split_where(name, is_gap).any(mixes_alphabets) {
+    return "A name can't mix Latin letters with Cyrillic or Greek ones in one word."
+  }
+
+  none
+}
+
+// Only a space that can be seen ends a word, so a hidden one can't part two alphabets.
+fn is_gap(c: Char) -> Bool { unicode.category(c) is :space_separator or c is '\t' | '\n' }
+
+fn mixes_alphabets(word: Str) -> Bool {
+  scripts = word.chars.list().filter(unicode.is_letter).map(unicode.script)
+  scripts.has(:latin) and (scripts.has(:cyrillic) or scripts.has(:greek))
+}
+
+fn draws_nothing(c: Char) -> Bool {
+  // These blanks have no property in common: the marks around an annotation, the stand-in for an
+  // object, and the fillers of Egyptian, Khitan and music.
+  is_odd_blank =
+    c is '\u{fff9}'..='\u{fffc}' | '\u{13430}'..='\u{13442}' | '\u{16fe4}' | '\u{1d159}'
+  c.is_space() or unicode.is_default_ignorable(c) or is_unmarked(c) or is_odd_blank
+}
+
 // Refuses `name` for the row `id` if another has it. `rows` has each row's id and name.
 pub fn check_unused(name: Str, id: Str, rows: [(Text, Text)]) {
   claim succeeds

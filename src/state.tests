@@ -90,6 +90,30 @@ test "nobody is given a name that looks like someone else's" {
   expect broken_rule(before, :admin, db => db.names.put("ann", "Ann")) is none
 }
 
+test "no person, plan or feature is given a name that's blank, but one that has it keeps it" {
+  (name, is_saved) = (each("\u{2800}", "\u{200e}"), each(false, true))
+  var before = sample_state()
+  if is_saved {
+    before.names.put("ann", name)
+    before.put_plan("free", Plan { name, price: "" })
+    before.put_feature("sync", Feature { name, description: "" })
+  }
+
+  expect broken_rule(before, :admin, db => db.names.put("ann", name))
+    == unless(is_saved, "nobody is given a name that's blank or misleading")
+  outcome = broken_rule(before, :admin, db => {
+    if each(false, true) {
+      db.put_plan("free", Plan { name, price: "$5" })
+    } else {
+      db.put_feature("sync", Feature { name, description: "New." })
+    }
+
+    db.record_changes(before)
+  })
+
+  expect outcome == unless(is_saved, "no plan or feature is given a name that's blank or misleading")
+}
+
 test "an invitation only waits while its sender is an admin who isn't disabled" {
   var db = State {}, tx = saved_state.fake_tx("ann", Moment.epoch(), Role.admin.rank())
   allowed = members.allowed_by_app()
