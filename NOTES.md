@@ -2,7 +2,7 @@
 
 ## Open questions
 - **Should the history show an author's new name in place of the old one?** The ticket that lets names change doesn't list the history, and rule 10 says that an entry's author can't be renamed. So an entry keeps the name that it was made under, and the present one is added after it, as in "Admin (now Ada Lovelace)".
-- **Should more names count as looking alike, now that anyone can choose one?** The ticket says "as in an invitation", so the test is the same. It lets through similar letters from another alphabet, an added control character or empty Braille cell, and a name that's typed backward under a right-to-left override.
+- **Should i, ı, I and İ count as one letter in a sentence's words too?** The ticket says so only of names, and in Turkish they make different words. So "DIŞA AKTARIN." counts as new words beside "Dışa aktarın.", and can drop a feature, though rule 13 says that case doesn't count.
 
 ## Rules that must always hold
 Who may see and do what:
@@ -36,7 +36,7 @@ So only an admin does both a marketer's and an engineer's work, and only an admi
 17. Only engineers and admins change announcements. No announcement changes a state, a verdict or the copied text, even when its date comes.
 18. A feature has at most one announcement on each plan, and only while it's available or in trial there.
 19. Only a person themselves, or an admin, changes their name.
-20. Nobody is given a name that looks like someone else's, even when two people save at once.
+20. Nobody is given a name that's blank or looks like someone else's, even when two people save at once.
 21. A change of name changes nobody's address, password, role or access.
 22. A feature that's in a sentence form's box is never left out of the saved sentence.
 23. No invitation can be accepted once its sender has been disabled or demoted, even if that's at the same moment. Only those from before senders were saved are exempt.
@@ -64,12 +64,17 @@ So only an admin does both a marketer's and an engineer's work, and only an admi
 - Saving a plan or a feature unchanged succeeds, even if what's published has changed or its name looks like another's. A rewording that only reorders the features counts as unchanged.
 - A published sentence has to be taken down before it's deleted.
 - In the text that's copied for the landing page, a line break inside a sentence or a plan's name becomes a space.
-- Two plans, two features or two people can't have names that differ only in case, in spacing or in invisible characters. Someone who has been disabled keeps theirs.
 - The admins that ADMIN_EMAIL adds are called Admin, Admin 2 and so on.
 - A sentence can have 280 characters, a plan's or a feature's name or a price 60, and a description or a note 300.
 - An admin can load the sample only into an empty register.
 - On a phone, the sentences are shown one verdict at a time, under tabs that count them. The counts on To correct stay inside the navigation bar.
 - On a feature's page, the button that changes its state on a plan says "state".
+
+### Names of people, plans and features
+- Two of a kind can't be given names that differ only in case, in spaces or in characters that draw nothing, such as control characters and U+2800. A name with nothing else is refused as blank. Someone who has been disabled keeps theirs.
+- Full-width letters count as ordinary ones, as do full-width digits and signs. i, ı, I and İ count as one letter. Other accents tell names apart.
+- A person's name can't mix Latin letters with Cyrillic or Greek ones in one word. Only a space ends a word, so "Иван Smith" is allowed and "Иван-Smith" isn't.
+- A name that's already saved stays, whatever these rules say of it. Saving it unchanged succeeds, even with a new price or description, or when an invitation is sent again.
 
 ### People's names
 - Everyone who's signed in, viewers included, changes their own name on their account's page. An admin changes anyone's from People, including someone who's only invited or is disabled.
@@ -78,6 +83,7 @@ So only an admin does both a marketer's and an engineer's work, and only an admi
 - The new name shows with no new sign-in: in the navigation, on the account's page, in People, and after "Entered by", "Set by" and "Announced by".
 - A change of name sends no mail and has no entry in the history. An invitation's link still works after it, and a mail that's waiting keeps the old name.
 - A name that has been given up is free for anyone.
+- The history adds an author's present name unless it differs only in case, in the width of its spaces or in characters that a browser ignores.
 - A new name after "Set by" or "Announced by" counts as a change to what a screen showed. So it can stop, once, a colleague who's deleting that feature, or replacing or calling off that announcement.
 
 ### Invitations

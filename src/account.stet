@@ -10,8 +10,12 @@ import ./state { database, State }
 
 pub fn name_of(db: State, user_id: Str) -> Text { db.names.get(user_id) else "" }
 
-pub fn all_names(db: State) -> List<(Text, Text)> {
+fn all_names(db: State) -> List<(Text, Text)> {
   db.names.all().to_list().map(((id, name)) => (id, Text(name)))
+}
+
+pub fn check_new_name(db: State, id: Str, name: Str) {
+  naming.check_new(name, :person, id, all_names(db))
 }
 
 // The page offers only what's in `duties`, so it doesn't test roles itself.
@@ -30,13 +34,16 @@ export mutation rename(user: User, edit db: State, edit tx: Tx, seen: Seen<Text>
   change_name(edit db, edit tx, user.id, seen, name)
 }
 
-// Whether the form showed the present name, and the typed one is that or looks like nobody else's.
+// Whether the form showed the present name, and the typed one is that, or has no fault and looks
+// like nobody else's.
 pub spec fn may_rename(db: State, id: Str, shown: Str, name: Str) -> Bool {
   is_free = every (other_id, other) in db.names.entries() {
     other_id == id or not naming.look_alike(other, name)
   }
 
-  db.names.row(id) is some(saved) and saved == shown and (name == saved or is_free)
+  db.names.row(id) is some(saved)
+    and saved == shown
+    and (name == saved or (naming.fault_in(name, :person) is none and is_free))
 }
 
 // `seen` is the name that the form showed. With an Edit, a save that had been refused for a clash
@@ -55,7 +62,7 @@ pub fn change_name(edit db: State, edit tx: Tx, id: Str, seen: Seen<Text>, name:
   seen.check_unchanged(saved, message: "That wasn't saved, since the name is now {saved}.")
   if name == saved { return }
 
-  naming.check_unused(name, id, all_names(db))
+  check_new_name(db, id, name)
   db.rename(edit tx, id, name)
 }
 

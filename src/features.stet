@@ -118,7 +118,7 @@ export mutation update(
   details = change.over(saved)
   if details == saved { return details }
 
-  check_name(db, user, id, details.name)
+  if details.name != saved.name { check_name(db, user, id, details.name) }
   db.put_feature(id, Feature { name: details.name, description: details.description })
   db.record(
     edit tx,
@@ -157,5 +157,5 @@ pub fn with_note(detail: Str, note: Str) -> Text {
 
 fn check_name(db: State, user: User, id: Str, name: Str) {
   names = db.all_features(user).map(((other, feature)) => (other, Text(feature.name)))
-  naming.check_unused(name, id, names)
+  naming.check_new(name, :plan_or_feature, id, names)
 }

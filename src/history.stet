@@ -7,7 +7,7 @@ import ./rows { Entry }
 import ./state { State }
 
 // `author` is the name that the entry was made under, which may be someone else's by now. So unless
-// its author's name still looks like that, it's in `author_now`. `subject_id` is none if the
+// its author's name still reads like that, it's in `author_now`. `subject_id` is none if the
 // subject has since been deleted.
 pub data ListedEntry {
   key id: Text,
@@ -40,7 +40,7 @@ fn listed(db: State, user: User, id: Str, entry: Entry) -> ListedEntry {
   ListedEntry {
     id,
     author,
-    author_now: if naming.look_alike(author, present_name) { none } else { present_name },
+    author_now: if naming.read_the_same(author, present_name) { none } else { present_name },
     at: entry.at,
     area: entry.event.area,
     subject_id: if db.has_subject(user, entry.event.subject_id) {

@@ -26,12 +26,15 @@ type Retyping = untouched | shouted | new_words
 type Person = admin | mia | eli
 
 // They're few, so that people often want each other's names, and take those that are given up.
-table Alias | text: Str | reads_as: Str {
-  mia       | "mia"     | "mia"
-  loud_mia  | " MIA"    | "mia"
-  eli       | "eli"     | "eli"
-  sam       | "Sam"     | "sam"
-  admin     | "Admin"   | "admin"
+// The history goes by how a name reads, and whether it's free goes by its letters.
+table Alias | text: Str  | reads_as: Str | letters: Str {
+  mia       | "mia"      | "mia"         | "mia"
+  loud_mia  | " MIA"     | "mia"         | "mia"
+  odd_mia   | "Ｍ ıa"    | "ｍ ıa"       | "mia"
+  eli       | "eli"      | "eli"         | "eli"
+  sam       | "Sam"      | "sam"         | "sam"
+  admin     | "Admin"    | "admin"       | "admin"
+  nobody    | "\u{2800}" | ""            | ""
 }
 
 type Step =
@@ -251,7 +254,8 @@ fn client(team: Team, person: Person) -> TestClient {
 fn Model.name(self, person: Person) -> Alias { @names[Int(person)] }
 
 fn Model.is_free(self, person: Person, name: Alias) -> Bool {
-  Person.all.all(other => other == person or @name(other).reads_as != name.reads_as)
+  name is not :nobody
+    and Person.all.all(other => other == person or @name(other).letters != name.letters)
 }
 
 fn Model.rename_self(edit self, team: Team, person: Person, name: Alias) {

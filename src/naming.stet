@@ -12,7 +12,7 @@ pub table Kind    | if_blank: Str {
 // those that an earlier release saved have to stay.
 pub fn fault_in(name: Str, kind: Kind) -> Text? {
   if name.chars.all(draws_nothing) { return kind.if_blank }
-  if kind is :person and unicode.split_where(name, is_gap).any(mixes_alphabets) {
+  if kind is :person and mixes_alphabets(name) {
     return "A name can't mix Latin letters with Cyrillic or Greek ones in one word."
   }
 
@@ -22,9 +22,13 @@ pub fn fault_in(name: Str, kind: Kind) -> Text? {
 // Only a space that can be seen ends a word, so a hidden one can't part two alphabets.
 fn is_gap(c: Char) -> Bool { unicode.category(c) is :space_separator or c is '\t' | '\n' }
 
-fn mixes_alphabets(word: Str) -> Bool {
-  scripts = word.chars.list().filter(unicode.is_letter).map(unicode.script)
-  scripts.has(:latin) and (scripts.has(:cyrillic) or scripts.has(:greek))
+fn mixes_alphabets(name: Str) -> Bool {
+  for word in unicode.split_where(name, is_gap) {
+    scripts = word.chars.list().filter(unicode.is_letter).map(unicode.script)
+    if scripts.has(:latin) and (scripts.has(:cyrillic) or scripts.has(:greek)) { return true }
+  }
+
+  false
 }
 
 fn draws_nothing(c: Char) -> Bool {
@@ -35,11 +39,14 @@ fn draws_nothing(c: Char) -> Bool {
   c.is_space() or unicode.is_default_ignorable(c) or is_unmarked(c) or is_odd_blank
 }
 
-// Refuses `name` for the row `id` if another has it. `rows` has each row's id and name.
-pub fn check_unused(name: Str, id: Str, rows: [(Text, Text)]) {
+// Refuses a new `name` for the row `id` if it has a fault, or another has it. `rows` has each row's
+// id and name.
+pub fn check_new(name: Str, kind: Kind, id: Str, rows: [(Text, Text)]) {
   claim succeeds
-    == every (other_id, other) in rows { other_id == id or not look_alike(other, name) }
+    == (fault_in(name, kind) is none
+      and every (other_id, other) in rows { other_id == id or not look_alike(other, name) })
 
+  if fault_in(name, kind) is some(fault) { fail calls.invalid(fault, field: "name") }
   for (other_id, other_name) in rows {
     if other_id != id and look_alike(other_name, name) {
       fail calls.invalid("There's already one called {other_name}.", field: "name")
@@ -47,7 +54,29 @@ pub fn check_unused(name: Str, id: Str, rows: [(Text, Text)]) {
   }
 }
 
-pub fn look_alike(one: Str, other: Str) -> Bool { as_read(one) == as_read(other) }
+pub fn look_alike(one: Str, other: Str) -> Bool { letters_of(one) == letters_of(other) }
+
+fn letters_of(name: Str) -> Text {
+  drawn = unicode.split_where(name, draws_nothing).join("")
+  var letters = "", base = ' '
+  for c in unicode.nfd(unicode.name_key(drawn)).chars {
+    plain = if c == 'ı' { 'i' } else { in_ordinary_width(c) }
+    if unicode.mark_category(c) is none { base = plain }
+
+    // İ has become an i and a separate dot, which another accent may come before.
+    if base != 'i' or c != '\u{307}' { letters.push_char(plain) }
+  }
+
+  letters
+}
+
+// The full-width forms are in the order of ASCII. NFKC would also merge others, such as ² and 2.
+fn in_ordinary_width(c: Char) -> Char {
+  if c is '！'..='～' { Char(Int(c) - Int('！') + Int('!')) } else { c }
+}
+
+// Whether a change from one to the other is only in case, in wider spaces or in ignorable marks.
+pub fn read_the_same(one: Str, other: Str) -> Bool { as_read(one) == as_read(other) }
 
 // A browser draws any run of spaces or line breaks as one space, and some characters not at all.
 fn as_read(name: Str) -> Text {
@@ -55,7 +84,7 @@ fn as_read(name: Str) -> Text {
   unicode.name_key(unicode.words(visible).join(" "))
 }
 
-// This is stricter than `look_alike`, since "Export it ." promises just what "Export it." does.
+// No space counts here, since "Export it ." promises just what "Export it." does.
 pub fn are_same_words(one: Str, other: Str) -> Bool { ink_of(one) == ink_of(other) }
 
 fn ink_of(words: Str) -> Text {

@@ -25,10 +25,22 @@ fn Spelling.write(self, words: [Word]) -> Text {
   if @is_upper { unicode.upper(name) } else { name }
 }
 
-fn is_refused(name: Str, taken: Str) -> Bool { check_unused(name, "new", [("old", taken)]) fails _ }
+fn is_refused(name: Str, taken: Str) -> Bool {
+  check_new(name, :plan_or_feature, "new", [("old", taken)]) fails _
+}
 
 test "a name is taken however it's typed" (words: List<Word>, first: Spelling, second: Spelling) {
   expect is_refused(first.write(words), second.write(words))
+}
+
+test "two names read the same just if they have the same words" (
+  words: List<Word>,
+  others: List<Word>,
+  first: Spelling,
+  second: Spelling,
+) {
+  expect read_the_same(first.write(words), second.write(words))
+  expect read_the_same(first.write(words), second.write(others)) == (words == others)
 }
 
 // Each row has ways to write one letter. No two rows look alike, as far as the rules go.

@@ -12,7 +12,6 @@ import ./account
 import ./account_mail
 import ../share/roles
 import ../share/roles { Role }
-import ./naming
 import ./rows { UserName }
 import ./state { database, State }
 
@@ -25,21 +24,23 @@ pub fn add_first_admin() {
     database,
     Role.admin.rank(),
     (draft, admin) => {
-      draft.state.names.insert(admin.id, next_admin_name(draft.state))
+      draft.state.names.insert(admin.id, next_admin_name(draft.state, admin.id))
     },
   )
 }
 
-// Returns the first of "Admin", "Admin 2" and so on that nobody has.
-fn next_admin_name(db: State) -> UserName {
-  taken = account.all_names(db)
+// Returns the first of "Admin", "Admin 2" and so on that they may be given.
+fn next_admin_name(db: State, id: Str) -> UserName {
   var name = "Admin", number = 1
-  while taken.any(((_, other)) => naming.look_alike(other, name)) {
-    number += 1
-    name = "Admin {number}"
-  }
+  loop {
+    account.check_new_name(db, id, name) catch _ {
+      number += 1
+      name = "Admin {number}"
+      continue
+    }
 
-  name
+    return name
+  }
 }
 
 // `invited_by` is the name of whoever sent their invitation, while that's waiting.
@@ -85,11 +86,12 @@ Invitation is backend.Change {
   fn save(self, staff: Staff, edit db: State, edit tx: Tx) {
     member = password_reset.invite(edit tx, @email, members.as_staff(staff), database)
     members.set_role(edit tx, member.id, @role.rank(), members.as_staff(staff), database)
-    db.names.put(member.id, @name)
     db.inviters.put(member.id, tx.user_id)
+    if db.names.get(member.id) == @name { return }
 
     // A refusal undoes all of the above, and no mail is sent.
-    naming.check_unused(@name, member.id, account.all_names(db))
+    account.check_new_name(db, member.id, @name)
+    db.names.put(member.id, @name)
   }
 }
 

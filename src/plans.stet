@@ -65,11 +65,11 @@ export mutation update(
     }
   }
 
-  // It accepts an admin's edit if their screen is up to date, and no other plan has that name.
+  // It accepts an admin's edit if their screen is up to date, and any new name may be given.
   claim if roles.with_rank(user.role) is :admin
       and (old db).plan_row(id) is some(saved)
       and change.over(ListedPlan(id, saved).details) returns typed
-      and check_name(old db, user, id, typed.name) returns _
+      and (typed.name == saved.name or check_name(old db, user, id, typed.name) returns _)
       and is_all_published(old db, id, seen.value) {
     succeeds
   }
@@ -95,7 +95,7 @@ export mutation update(
   details = change.over(ListedPlan(id, saved).details)
   if details == ListedPlan(id, saved).details { return details }
 
-  check_name(db, user, id, details.name)
+  if details.name != saved.name { check_name(db, user, id, details.name) }
   seen.check_unchanged(published(user, db, id), message: out_of_date)
   db.put_plan(id, Plan { ..saved, name: details.name, price: details.price })
   edited = event("edited", id, details.name, detail: change_from(saved, details))
@@ -149,5 +149,10 @@ fn event(verb: Str, id: Str, name: Str, detail: Str = "") -> Event {
 fn ids_in_order(db: State, user: User) -> List<Text> { db.all_plans(user).map(((id, _)) => id) }
 
 fn check_name(db: State, user: User, id: Str, name: Str) {
-  naming.check_unused(name, id, db.all_plans(user).map(((other, plan)) => (other, Text(plan.name))))
+  naming.check_new(
+    name,
+    :plan_or_feature,
+    id,
+    db.all_plans(user).map(((other, plan)) => (other, Text(plan.name))),
+  )
 }

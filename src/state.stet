@@ -94,17 +94,22 @@ pub State is saved_state.Stored {
 
     kept_fit = tx.keeps_rule(
       "nobody is given a name that's blank or misleading",
-      names.all_changes(before.names, (_, was, now) => {
-        name = now else return true
-        was == name or naming.fault_in(name, :person) is none
-      }),
+      names.all_new_values(before.names, it => it, name => naming.fault_in(name, :person) is none),
     )
     proved require kept_fit
 
     kept_labels = tx.keeps_rule(
       "no plan or feature is given a name that's blank or misleading",
-      plans.all_new_values(before.plans, it => it.name, name => naming.fault_in(name, :plan_or_feature) is none)
-        and features.all_new_values(before.features, it => it.name, name => naming.fault_in(name, :plan_or_feature) is none),
+      plans.all_new_values(
+        before.plans,
+        it => it.name,
+        name => naming.fault_in(name, :plan_or_feature) is none,
+      )
+        and features.all_new_values(
+          before.features,
+          it => it.name,
+          name => naming.fault_in(name, :plan_or_feature) is none,
+        ),
     )
     proved require kept_labels
 

@@ -111,7 +111,8 @@ test "no person, plan or feature is given a name that's blank, but one that has 
     db.record_changes(before)
   })
 
-  expect outcome == unless(is_saved, "no plan or feature is given a name that's blank or misleading")
+  expect outcome
+    == unless(is_saved, "no plan or feature is given a name that's blank or misleading")
 }
 
 test "an invitation only waits while its sender is an admin who isn't disabled" {
