@@ -1,11 +1,13 @@
 // Scenes in a real browser, in which text is as long as it's allowed to be.
 import test_tabs { BrowserTab, css }
 import server/scenarios
+import ./account { signed_in }
 import ./features { add_feature }
 import ./main { play }
 import ./notice { announce, march }
 import ./stages { set_stage }
 import ./startup { Startup }
+import ./tour { Texts, Tour }
 
 with scenarios, test_tabs
 
@@ -71,5 +73,46 @@ test "a feature's name wraps inside a sentence's card" {
       expect_whole(tab, ".sentence-card", ".badge", name)
       expect_page_fits(tab, width)
     }
+  })
+}
+
+// Fills a text with `unit`. `first` keeps it apart from the others.
+fn longest(first: Str, unit: Str, size: Int) -> Text {
+  "{first}{unit.repeat(size).first_bytes(size - 2)}."
+}
+
+// A field scrolls what's typed in it, and a table may scroll too, so those aren't here.
+const holders: List<Text> = [
+  "html", "dialog", ".card", ".toasts", "[role=listbox]", "td:not(.table-actions, :has(button))",
+  "h1", "h2", "h3", "p", "li", "small", "label", ".badge", ".chip", ".me",
+]
+
+test "on every screen and in every dialog, the longest text of each kind fits" {
+  set_time_limit(2m)
+  play(() => {
+    (unit, width) = (each("W", "Wide words "), each(390, 800, 1280))
+    tour = Tour(signed_in("admin"), Texts {
+      person: longest("P", unit, 100),
+      plan: longest("L", unit, 60),
+      going: longest("F", unit, 60),
+      gone: longest("G", unit, 60),
+      words: longest("S", unit, 280),
+      note: longest("N", unit, 300),
+      price: longest("$", unit, 60),
+    })
+
+    // On a phone, a table's rows are cards.
+    selectors = if width == 390 { holders + [".data-table"] } else { holders }
+    tab = tour.admin.open_tab("/")
+    tab.resize(width, height)
+    tour.walk(tab, stop => {
+      spilling = selectors.filter(it => {
+        target = css("{it}:not(.sr-only)")
+        tab.is_visible(target) and tab.overflows_horizontally(target)
+      })
+
+      expect (stop, spilling) == (stop, [])
+      expect_page_fits(tab, width)
+    })
   })
 }
