@@ -67,6 +67,7 @@ So only an admin does both a marketer's and an engineer's work, and only an admi
 - The admins that ADMIN_EMAIL adds are called Admin, Admin 2 and so on.
 - A sentence can have 280 characters, a plan's or a feature's name or a price 60, and a description or a note 300.
 - An admin can load the sample only into an empty register.
+- Any allowed text wraps, whole, inside its card or dialog. No page is wider than the screen, though a table may scroll within itself.
 - On a phone, the sentences are shown one verdict at a time, under tabs that count them. The counts on To correct stay inside the navigation bar.
 - On a feature's page, the button that changes its state on a plan says "state".
 

@@ -23,7 +23,10 @@ nav a:has(.nav-counts) { position: relative }
 }
 
 /* Pieces that several screens use */
-main, dialog { overflow-wrap: anywhere }
+main, dialog, .toasts, #notices { overflow-wrap: anywhere }
+/* The look keeps each of these on one line, but here they hold names and notes. */
+.list small, .picker [role=option], .data-table td::before { white-space: normal }
+:is(.chips, .standing) > .badge { max-width: 100%; white-space: normal }
 main > .alert { width: auto; max-width: none }
 .tiles { display: grid; grid-template-columns: repeat(auto-fit, minmax(min(16rem, 100%), 1fr)); gap: 1rem }
 .with-aside { display: grid; grid-template-columns: minmax(0, 1fr); gap: 2rem; align-items: start }
@@ -44,6 +47,7 @@ a.words:hover { text-decoration: underline }
 .short-form { max-width: 28rem }
 .choice small { display: block; color: var(--muted-foreground) }
 .picker { --gap: .4rem }
+.picker [role=option] { flex-wrap: wrap; padding-block: .35rem }
 .picks { display: grid; gap: 0 }
 .picks > label { display: flex; align-items: center; gap: .6rem; width: auto; padding: .55rem .25rem; border-bottom: 1px solid var(--border); cursor: pointer }
 .picks > label:hover { background: var(--muted) }
@@ -54,7 +58,7 @@ a.words:hover { text-decoration: underline }
 .stage-button:hover { color: var(--foreground) }
 .on-plan > button { margin-top: auto; align-self: start; justify-self: start }
 .verdict-change { --gap: .4rem; margin-block: .25rem }
-dialog.stage-sheet { width: min(36rem, 100vw); max-width: 100vw }
+dialog.stage-sheet { width: min(36rem, 100%); max-width: 100% }
 
 /* Signing in */
 .welcome { display: grid; grid-template-columns: repeat(auto-fit, minmax(min(20rem, 100%), 1fr)); gap: 3rem; align-items: center; align-content: center; max-width: 60rem; min-height: 100dvh; margin-inline: auto; padding: 1.5rem }

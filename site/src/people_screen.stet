@@ -13,9 +13,9 @@ import ./layout { Field, FormButtons, Heading, NameField, Shell }
 view PeopleScreen() at "/people" in Shell {
   live everyone = await Server.people.list()
   live columns = [
-    data_table.column("name", "Name"),
-    data_table.column("email", "Email"),
-    data_table.column("role", "Role"),
+    data_table.column("name", "Name", cell_class: "wrap"),
+    data_table.column("email", "Email", cell_class: "wrap"),
+    data_table.column("role", "Role", cell_class: "wrap"),
     data_table.actions_column("Changes"),
   ]
   live table = data_table.table(
@@ -50,7 +50,7 @@ view PeopleScreen() at "/people" in Shell {
 }
 
 view Standing(person: Person) {
-  <span class="row">
+  <span class="row standing">
     {person.role.title}
     if person.invited_by is some(sender) {
       <span class="badge">"Invited by {sender}"</span>

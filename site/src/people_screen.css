@@ -1,0 +1,1 @@
+.standing { --gap: .4rem; flex-wrap: wrap }
