@@ -58,6 +58,22 @@ test "nobody is given a name that's blank, or passes for Mia's, and what was typ
   })
 }
 
+const turns_text = "A name can't have a character that changes the direction of the text around it."
+
+test "no name may change the direction of text, and the refusal says so" {
+  play(() => {
+    team = Startup().team
+    expect_refused(team, each(Form.all), [("eli\u{202e}", turns_text), ("\u{202e}aiM", turns_text)])
+    for name in ["mia\u{202e}", "\u{202e}ilE"] {
+      expect rename_self(team.mia, name) fails e and e.message == turns_text
+      expect add_plan(team.admin, name) fails e and e.message == turns_text
+      expect add_feature(team.eli, name) fails e and e.message == turns_text
+    }
+
+    expect rename_self(team.mia, "سارة") succeeds
+  })
+}
+
 test "accents and other alphabets tell names apart, but Turkish capitals and spaces don't" {
   play(() => {
     team = Startup().team
