@@ -104,6 +104,14 @@ test "no space, control or ignorable character makes a name, or tells two apart"
   }
 }
 
+test "a name is refused just for the characters that turn the text around it" {
+  for code in 0x2000..0x2070 {
+    c = Char.of(code) else panic("not a character")
+    turns = 0x202a <= code <= 0x202e or 0x2066 <= code <= 0x2069
+    expect Kind.all.all(kind => (fault_in("שרה{c}Li", kind) is not none) == turns)
+  }
+}
+
 test "a person's name mixes alphabets unless a space that can be seen parts them" {
   (latin, other) = (each("M", "\u{ff2d}", "\u{15f}"), each("\u{456}", "\u{39c}"))
   for between in blanks + ["-", "'", "\u{85}"] {

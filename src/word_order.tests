@@ -1,11 +1,16 @@
 // Scenes in a real browser, with names that are written from right to left or that turn the text.
-import test_tabs { css }
+import test_tabs { BrowserTab, css }
+import unicode
 import server/scenarios { wait }
 import ./account { rename_self, signed_in }
 import ./earlier_names { start_on_earlier_names }
+import ./features
 import ./main { play }
+import ./notice
+import ./people { id_of }
 import ./stages { set_stage }
 import ./startup { Startup }
+import ./tour { Texts, Tour }
 
 with scenarios, test_tabs
 
@@ -43,5 +48,76 @@ test "an entry that was made under a name with an override reads from left to ri
       subject = tab.bounding_box(css("{entry} a"))
       expect before.all(it => it.x + it.width + 50.0 < subject.x)
     }
+  })
+}
+
+// ## On every screen
+// A scene can't measure single words. But a browser keeps a name apart from its neighbors if it's
+// in a <bdi>, or between U+2068 and U+2069, so this checks that it always is.
+
+// The elements that have words in them.
+const phrase = ":is(p, small, h1, h2, h3, .due-date, .problem, .toast, .standing > *):not(.detail)"
+
+fn count_in(text: Str, part: Str) -> Int { text.split_text(part).list().size - 1 }
+
+// `is_whole` says whether a text is just one name, which has no words around it.
+fn expect_kept_apart(tab: BrowserTab, stop: Str, name: Str, is_whole: fn(Str) -> Bool) {
+  texts = tab.texts(css("{phrase}:not({phrase} *)")).filter(it => not is_whole(it)) + [tab.title()]
+  loose = texts.sum(it => count_in(it, name) - count_in(it, "\u{2068}{name}\u{2069}"))
+  in_bdi = tab.texts(css("{phrase} bdi")).count(it => it == name)
+  expect (stop, name, loose) == (stop, name, in_bdi)
+}
+
+fn is_hebrew(c: Char) -> Bool { unicode.script(c) is :hebrew }
+
+// An entry's details were saved with nothing to mark their names. A number or another name joins a
+// Hebrew one, and changes places with it, unless something that runs left to right comes between.
+fn is_in_order(detail: Str, names: [Text]) -> Bool {
+  not detail.chars.any(c => c is '\u{202a}'..='\u{202e}' | '\u{2066}'..='\u{2069}')
+    and names.all(name => detail.split_text(name).list()[1..].map(it => "{it}{name}").all(rest => {
+      next = rest.chars.list().first_where(c => unicode.is_word_char(c) or c == '\u{200e}')
+      next is some(c) and not is_hebrew(c) and not c.is_digit()
+    }))
+}
+
+fn expect_in_order_everywhere(tour: Tour, names: [Text]) {
+  Texts { person, plan, going, gone, .. } = tour.texts
+  tab = tour.admin.open_tab("/")
+  tour.walk(tab, stop => {
+    for name in names {
+      expect_kept_apart(tab, stop, name, it => [person, plan, going, gone].has(it))
+    }
+
+    for detail in tab.texts(css(".detail")) { expect is_in_order("{detail} End.", names) }
+  })
+}
+
+test "on every screen, a Hebrew name is kept apart from the words around it" {
+  set_time_limit(2m)
+  play(() => {
+    texts = Texts { person: "שרה כהן", plan: "חינם", going: "ייצוא 2", gone: "חיפוש" }
+    tour = Tour(signed_in("admin"), texts)
+    expect_in_order_everywhere(tour, [texts.person, texts.plan, texts.going, texts.gone])
+  })
+}
+
+test "on every screen, so is a saved name that turns the text" {
+  set_time_limit(2m)
+  play(() => {
+    start_on_earlier_names()
+    admin = signed_in("admin")
+    admin.send(Server.people.set_role(id_of(admin, "mia"), :admin))
+    listed = admin.send(Server.features.list())[3]
+    notice.call_off(admin, listed.id, listed.plans[1].plan_id)  // The tour makes its own.
+    search = Text(listed.details.name)
+    (going, gone) = each((search, "Export"), ("Export", search))
+    texts = Texts { person: "mia\u{202e}", plan: "Paid\u{202e}", going, gone }
+
+    // The stray U+2069 and U+2067 in Search's name would undo the keeping apart, so have to go.
+    expect_in_order_everywhere(Tour(signed_in("mia"), texts), [
+      texts.person,
+      texts.plan,
+      "\u{202e}Search",
+    ])
   })
 }
