@@ -75,6 +75,8 @@ So only an admin does both a marketer's and an engineer's work, and only an admi
 - Two of a kind can't be given names that differ only in case, in spaces or in characters that draw nothing, such as control characters and U+2800. A name with nothing else is refused as blank. Someone who has been disabled keeps theirs.
 - Full-width letters count as ordinary ones, as do full-width digits and signs. i, ı, I and İ count as one letter. Other accents tell names apart.
 - A person's name can't mix Latin letters with Cyrillic or Greek ones in one word. Only a space ends a word, so "Иван Smith" is allowed and "Иван-Smith" isn't.
+- A name can't contain U+202A to U+202E or U+2066 to U+2069, and the refusal says why. Hebrew and Arabic names are allowed.
+- On every screen, a name leaves the words around it in order, including in old entries of the history. Mail and the copied text have names just as they're saved.
 - A name that's already saved stays, whatever these rules say of it. Saving it unchanged succeeds, even with a new price or description, or when an invitation is sent again.
 
 ### People's names

@@ -1,4 +1,5 @@
 // Explains a verdict, in the same words on a screen and in a refusal.
+import ./direction { isolated }
 import ./readiness { Stage }
 
 // `features` has the name of each one that a sentence relies on, and its state on that plan. Only
@@ -6,12 +7,12 @@ import ./readiness { Stage }
 pub fn explain(plan_name: Str, features: [(Text, Stage)]) -> Text {
   verdict = readiness.verdict_of(features.map(((_, stage)) => stage))
   if verdict is :holds {
-    return "Everything that it relies on is available on {plan_name}."
+    return "Everything that it relies on is available on {isolated(plan_name)}."
   }
 
   least_ready = features.filter(((_, stage)) => stage.verdict() == verdict)
-  clauses = least_ready.map(((name, stage)) => "{name} {predicate(stage)}")
-  "On {plan_name}, {clauses.join(" and ")}."
+  clauses = least_ready.map(((name, stage)) => "{isolated(name)} {predicate(stage)}")
+  "On {isolated(plan_name)}, {clauses.join(" and ")}."
 }
 
 table predicate(stage: Stage) -> Str {

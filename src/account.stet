@@ -2,6 +2,7 @@
 // roadmap.
 import calls { Seen }
 import server/backend { Password, Session, Tx, User }
+import ../share/direction { isolated }
 import ../share/roles
 import ../share/roles { Duty, Role }
 import ./naming
@@ -59,7 +60,10 @@ pub fn change_name(edit db: State, edit tx: Tx, id: Str, seen: Seen<Text>, name:
   }
 
   saved = db.names.get(id) else fail calls.not_found("There's no such account.")
-  seen.check_unchanged(saved, message: "That wasn't saved, since the name is now {saved}.")
+  seen.check_unchanged(
+    saved,
+    message: "That wasn't saved, since the name is now {isolated(saved)}.",
+  )
   if name == saved { return }
 
   check_new_name(db, id, name)

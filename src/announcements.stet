@@ -4,6 +4,7 @@ import calls { Seen }
 import time
 import server/backend { Now, ServerZone, Tx, User }
 import ../share/dates
+import ../share/direction { isolated }
 import ../share/roles
 import ./change_mail
 import ./features { Announced }
@@ -187,7 +188,7 @@ fn check_offered(db: State, user: User, feature_id: Str, plans: [Chosen]) {
   for plan in plans {
     if not db.stage(user, feature_id, plan.plan_id).is_offered() {
       fail calls.invalid(
-        "It isn't available or in trial on {plan.plan_name}, so there's nothing to withdraw there."
+        "It isn't available or in trial on {isolated(plan.plan_name)}, so there's nothing to withdraw there."
       )
     }
   }

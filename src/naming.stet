@@ -2,6 +2,7 @@
 // a sentence get new words by being typed another way.
 import calls
 import unicode
+import ../share/direction { isolated }
 
 pub table Kind    | if_blank: Str {
   person          | "Enter a name of up to 100 characters."
@@ -12,6 +13,10 @@ pub table Kind    | if_blank: Str {
 // those that an earlier release saved have to stay.
 pub fn fault_in(name: Str, kind: Kind) -> Text? {
   if name.chars.all(draws_nothing) { return kind.if_blank }
+  if name.chars.any(direction.turns_text) {
+    return "A name can't have a character that changes the direction of the text around it."
+  }
+
   if kind is :person and mixes_alphabets(name) {
     return "A name can't mix Latin letters with Cyrillic or Greek ones in one word."
   }
@@ -49,7 +54,7 @@ pub fn check_new(name: Str, kind: Kind, id: Str, rows: [(Text, Text)]) {
   if fault_in(name, kind) is some(fault) { fail calls.invalid(fault, field: "name") }
   for (other_id, other_name) in rows {
     if other_id != id and look_alike(other_name, name) {
-      fail calls.invalid("There's already one called {other_name}.", field: "name")
+      fail calls.invalid("There's already one called {isolated(other_name)}.", field: "name")
     }
   }
 }

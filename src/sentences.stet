@@ -2,6 +2,7 @@
 // whenever it's needed, so it can't fall behind the features' states.
 import calls { Edit, Seen }
 import server/backend { Tx, User }
+import ../share/direction { isolated }
 import ../share/readiness { Publication, Stage, Verdict }
 import ../share/reasons
 import ../share/roles
@@ -230,8 +231,9 @@ export mutation reword(
   if not dropped.is_empty()
       and saved.publication is not :draft
       and naming.are_same_words(saved.text, text) {
+    names = dropped.map(it => isolated(it)).join(" and ")
     fail calls.invalid(
-      "A published sentence can't drop {dropped.join(" and ")} and keep its words. Change the words, or take the sentence down first."
+      "A published sentence can't drop {names} and keep its words. Change the words, or take the sentence down first."
     )
   }
 

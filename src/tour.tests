@@ -1,8 +1,8 @@
 // A walk through every screen, dialog and message that has a name or someone's words in it. Add a
 // new one here, and the tests of long text and of right-to-left names will cover it.
+import calls { Seen }
 import test_tabs { BrowserTab, css }
 import server/scenarios { TestClient }
-import calls { Seen }
 import ./account
 import ./features { FeatureDetails }
 import ./notice { announce, march }
@@ -25,7 +25,14 @@ pub data Texts {
 
 // The admin has published a sentence that relies on both features, and has a draft that relies on
 // the one that's going. The other has since been withdrawn.
-pub data Tour { admin: TestClient, texts: Texts, going: Text, gone: Text, published: Text, draft: Text }
+pub data Tour {
+  admin: TestClient,
+  texts: Texts,
+  going: Text,
+  gone: Text,
+  published: Text,
+  draft: Text,
+}
 
 const guest_address: Text = "{"g".repeat(60)}@example.com"
 

@@ -8,6 +8,7 @@ import ./features
 import ./main { play }
 import ./notice
 import ./people { id_of }
+import ./plans { PlanDetails }
 import ./stages { set_stage }
 import ./startup { Startup }
 import ./tour { Texts, Tour }
@@ -48,6 +49,22 @@ test "an entry that was made under a name with an override reads from left to ri
       subject = tab.bounding_box(css("{entry} a"))
       expect before.all(it => it.x + it.width + 50.0 < subject.x)
     }
+  })
+}
+
+test "a Hebrew note in an entry keeps its own order, beside a Hebrew plan's name" {
+  play(() => {
+    team = Startup().team
+    team.edit_plan(team.free, PlanDetails { name: "חינם", price: "" })
+    notice.announce(
+      team.eli,
+      team.export,
+      [team.free],
+      notice.march(15),
+      note: "סגור, נותרו: 5 ימים",
+    )
+    expect team.mia.open_tab("/history").texts(css(".detail"))[0]
+      == "חינם\u{200e}: 15 March 2027. “סגור, נותרו: 5 ימים”"
   })
 }
 

@@ -6,6 +6,7 @@ import widgets/toasts
 import ../../src/announcements { Preview }
 import ../../src/features { Announced, ListedFeature }
 import ./due_date { Announcement }
+import ./inline_name { InlineName }
 import ./layout { Field, FormButtons }
 import ./stage_dialog { PlanBoxes }
 
@@ -26,7 +27,7 @@ pub view AnnounceDialog(feature: ListedFeature, start: Start, on.close) {
     on.close={on.close()}
   >
     <div class="stack">
-      <h2>"Announce the withdrawal of {feature.details.name}"</h2>
+      <h2>"Announce the withdrawal of " <InlineName name={feature.details.name}/></h2>
       <p class="muted">
         "This only gives notice. You'll still have to withdraw it when the time comes."
       </p>

@@ -4,6 +4,7 @@ import ../../src/account
 import ../../src/corrections
 import ../../src/sentences { ListedSentence }
 import ./badges { VerdictBadge }
+import ./inline_name { InlineName }
 import ./layout { Heading, Shell }
 import ./sentence_card { PublishButtons }
 import ./sentence_screen { RelianceList }
@@ -62,7 +63,9 @@ view Correction(sentence: ListedSentence, may_correct: Bool, is_soon: Bool = fal
 
   <article class="card correction">
     <div class="titled">
-      <small class="plan-tag">"{sentence.plan_name} · {sentence.publication.title}"</small>
+      <small class="plan-tag">
+        <InlineName name={sentence.plan_name}/> " · {sentence.publication.title}"
+      </small>
       <a class="words" href="/sentences/{sentence.id}">{sentence.wording.text}</a>
       <VerdictBadge verdict={sentence.verdict}/>
     </div>

@@ -4,6 +4,7 @@ import ../../share/dates
 import ../../src/announcements
 import ../../src/features { Announced }
 import ./byline { Byline }
+import ./inline_name { InlineName }
 
 // Draws nothing unless one is announced. Give it the feature's name if that isn't beside it.
 pub view DueDate(announced: Announced?, name: Str? = none) {
@@ -11,7 +12,7 @@ pub view DueDate(announced: Announced?, name: Str? = none) {
     <span class="due-date">
       <Icon name={icons.calendar_clock}/>
       <span>
-        if name is some(feature) { "{feature} is to be" } else { "To be" }
+        if name is some(feature) { <InlineName name={feature}/> " is to be" } else { "To be" }
         " withdrawn on {dates.in_words(announcement.date)}"
         <Overdue announced={announcement}/>
       </span>

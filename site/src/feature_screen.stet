@@ -3,6 +3,7 @@ import calls
 import router
 import widgets/dialog
 import ../../share/dates
+import ../../share/direction { isolated }
 import ../../share/stage_change { StageChange }
 import ../../src/account
 import ../../src/announcements
@@ -15,6 +16,7 @@ import ./byline { Byline }
 import ./due_date { Announcement }
 import ./feature_forms { FeatureEditor }
 import ./history_screen { History }
+import ./inline_name { InlineName }
 import ./layout { Heading, Shell }
 import ./stage_dialog { StageDialog, starting_from }
 
@@ -100,8 +102,7 @@ view AnnouncementButtons(feature_id: Str, on_plan: OnPlan, announced: Announced,
       class="small"
       aria-label="Call off on {on_plan.plan_name}"
       on.click={
-        question =
-          "Call off the withdrawal from {on_plan.plan_name} on {dates.in_words(announced.date)}?"
+        question = "Call off the withdrawal from {isolated(on_plan.plan_name)} on {dates.in_words(announced.date)}?"
         if await dialog.confirm(question, accept: "Call it off", decline: "Keep it") {
           await Server.announcements.call_off(feature_id, on_plan.plan_id, @decision.seen)
         }
@@ -125,7 +126,7 @@ view RelyingSentences(relying: [ListedSentence]) {
         <li>
           <div class="titled">
             <a class="words" href="/sentences/{sentence.id}">{sentence.wording.text}</a>
-            <small>"{sentence.plan_name} · {sentence.publication.title}"</small>
+            <small><InlineName name={sentence.plan_name}/> " · {sentence.publication.title}"</small>
           </div>
           <VerdictBadge verdict={sentence.verdict}/>
         </li>
@@ -142,7 +143,7 @@ view FeatureButtons(feature: ListedFeature) {
   <button
     class="ghost"
     on.click={
-      question = "Delete {feature.details.name}?"
+      question = "Delete {isolated(feature.details.name)}?"
       if await dialog.confirm(question, accept: "Delete it", is_destructive: true) {
         await Server.features.delete(@decision.seen)
         router.push("/features")

@@ -4,8 +4,10 @@ import icons { Icon }
 import router
 import widgets/dialog
 import widgets/toasts
+import ../../share/direction { isolated }
 import ../../src/account
 import ../../src/corrections
+import ./inline_name { InlineName }
 import ./sign_in { SignInAgain }
 
 // Goes around every screen.
@@ -101,7 +103,7 @@ pub view Field(label: Str, ...input) {<div><label>{label} <input .../></label></
 pub view NameField(label: Str, name: Str) {
   <div>
     <Field label={label} name="name" value={name} required autocomplete="off" data-never-store=""/>
-    <small class="muted present-name">"Present name: {name}"</small>
+    <small class="muted present-name">"Present name: " <InlineName name={name}/></small>
   </div>
 }
 
@@ -114,7 +116,7 @@ pub view FormButtons(submit: Str, on.cancel) {
 
 // A screen's title and what it's for, with its buttons as the children.
 pub view Heading(title: Str, about: Str, children: view()) {
-  <title>"{title} · Can We Say That Yet"</title>
+  <title>"{isolated(title)} · Can We Say That Yet"</title>
   <header>
     <hgroup><h1>{title}</h1><p>{about}</p></hgroup>
     children()

@@ -8,6 +8,7 @@ import widgets/menus
 import widgets/toasts
 import ../../share/roles { Role }
 import ../../src/people { Person }
+import ./inline_name { InlineName }
 import ./layout { Field, FormButtons, Heading, NameField, Shell }
 
 view PeopleScreen() at "/people" in Shell {
@@ -53,7 +54,7 @@ view Standing(person: Person) {
   <span class="row standing">
     {person.role.title}
     if person.invited_by is some(sender) {
-      <span class="badge">"Invited by {sender}"</span>
+      <span class="badge"><span>"Invited by " <InlineName name={sender}/></span></span>
     } else if person.is_invited {
       <span class="badge">"Invited"</span>
     }

@@ -4,6 +4,7 @@ import editing { Draft }
 import icons { Icon }
 import extra/sortable { Sortable }
 import widgets/dialog
+import ../../share/direction { isolated }
 import ../../share/ordering
 import ../../src/account
 import ../../src/plans { ListedPlan, PublishedSentence }
@@ -76,7 +77,7 @@ view PlanRow(plan: ListedPlan) {
       on.click={
         detail = "Every feature's state on this plan goes with it."
         if await dialog.confirm(
-          "Delete {@name}?",
+          "Delete {isolated(@name)}?",
           detail: detail,
           accept: "Delete it",
           is_destructive: true,

@@ -2,6 +2,7 @@
 // shown stays as it was fetched, so a date that moves while it's being read gets the save refused.
 import calls { CallError }
 import ../../share/dates
+import ../../share/direction { isolated }
 import ../../share/withdrawal
 import ../../src/acceptance { Warning }
 import ../../src/sentences { Wording }
@@ -19,7 +20,7 @@ pub fn describe(warnings: [Warning]) -> Text {
 
   lines = warnings.map(it => {
     date = dates.in_words(it.withdrawal.date)
-    "{it.feature_name} is to be withdrawn from {it.plan_name} on {date}."
+    "{isolated(it.feature_name)} is to be withdrawn from {isolated(it.plan_name)} on {date}."
   })
 
   lines.join(" ")

@@ -4,6 +4,7 @@ import editing { Draft }
 import router
 import text_search
 import widgets/combobox { MultiSelect, Option }
+import ../../share/direction { isolated }
 import ../../share/readiness
 import ../../share/reasons
 import ../../src/acceptance { Warning }
@@ -110,7 +111,7 @@ view RewordScreen(id: Text) at "/sentences/{id}/reword" in Shell {
 // When two rewordings clash, the form quotes the other's words and plan, but not their features.
 view SavedFeatures(sentence: ListedSentence, draft: Draft<Wording>) {
   if draft.feature_ids.map(id => Text(id.text())) != sentence.wording.feature_ids {
-    names = sentence.features.map(it => it.name).sorted()
+    names = sentence.features.map(it => it.name).sorted().map(it => isolated(it))
     <p class="saved-now" role="status">"As it's saved now, it relies on {names.join(" and ")}."</p>
   }
 }

@@ -12,6 +12,7 @@ import ./badges { PublicationMark, StageBadge }
 import ./byline { Byline }
 import ./due_date { Announcement }
 import ./history_screen { History }
+import ./inline_name { InlineName }
 import ./layout { Shell }
 import ./sentence_card { PublishButtons }
 
@@ -27,7 +28,10 @@ view SentenceScreen(id: Text) at "/sentences/{id}" in Shell {
   <header>
     <hgroup>
       <h1>"“{@sentence.wording.text}”"</h1>
-      <p>"About the {@sentence.plan_name} plan. Entered by {@sentence.author}."</p>
+      <p>
+        "About the " <InlineName name={@sentence.plan_name}/> " plan. "
+        "Entered by " <InlineName name={@sentence.author}/> "."
+      </p>
     </hgroup>
   </header>
   <div class="with-aside">

@@ -2,6 +2,7 @@
 import calls
 import widgets/dialog
 import widgets/toasts
+import ../../share/direction { isolated }
 import ../../share/readiness { Stage }
 import ../../share/stage_change { StageChange }
 import ../../src/features { ListedFeature, OnPlan }
@@ -9,6 +10,7 @@ import ../../src/stages { Preview }
 import ./badges { StageBadge }
 import ./consequences { Consequences }
 import ./due_date { DueDate }
+import ./inline_name { InlineName }
 import ./layout { Field }
 
 // Returns a start for the dialog that has one plan ticked, and nothing changed yet.
@@ -35,7 +37,7 @@ pub view StageDialog(feature: ListedFeature, start: StageChange, on.close) {
     on.close={on.close()}
   >
     <div class="stack">
-      <h2>"Change the state of {feature.details.name}"</h2>
+      <h2>"Change the state of " <InlineName name={feature.details.name}/></h2>
       <div class="segmented" role="group" aria-label="New state">
         for choice in Stage.all key choice {
           <button
@@ -93,7 +95,8 @@ view Confirmation(preview: Preview, edit note: Text, on.close) {
 
   <form
     on.submit={
-      done = "{preview.feature_name} is now {@stage.title.lower_ascii()} on {preview.moves.map(it => it.plan_name).join(", ")}."
+      plans = preview.moves.map(it => isolated(it.plan_name)).join(", ")
+      done = "{isolated(preview.feature_name)} is now {@stage.title.lower_ascii()} on {plans}."
       await Server.stages.confirm(@decision.seen, form)
       toasts.show(done, kind: :success)
       await on.close()
