@@ -88,10 +88,10 @@ Invitation is backend.Change {
     members.set_role(edit tx, member.id, @role.rank(), members.as_staff(staff), database)
     db.inviters.put(member.id, tx.user_id)
     if db.names.get(member.id) == @name { return }
+    db.names.put(member.id, @name)
 
     // A refusal undoes all of the above, and no mail is sent.
     account.check_new_name(db, member.id, @name)
-    db.names.put(member.id, @name)
   }
 }
 
