@@ -55,7 +55,7 @@ pub spec fn State.differs_only_in_name(self, before: State, user_id: Str) -> Boo
     }
 }
 
-// Rule 8 of NOTES.md, for one sentence and then for all of them.
+// Rule 4 of NOTES.md, for one sentence and then for all of them.
 pub spec fn State.has_rows_for(self, plan_id: Str, feature_ids: [Text]) -> Bool {
   @plans.row(plan_id) is not none and every id in feature_ids { @features.row(id) is not none }
 }
@@ -71,7 +71,7 @@ pub spec fn State.is_valid(self) -> Bool {
 pub proof fn new_state_is_valid() { claim State {}.is_valid() }
 
 // ## Verdicts
-// These are rule 1 of NOTES.md. They call none of the code, so that they can't share its mistakes.
+// These are rule 2 of NOTES.md. They call none of the code, so that they can't share its mistakes.
 
 spec fn least_ready(feature_ids: [Text], stage_of: fn(Text) -> Stage) -> Verdict {
   if every id in feature_ids { stage_of(id) is :available } { return :holds }
