@@ -5,8 +5,10 @@ import ./features { FeatureDetails }
 import ./main { play }
 import ./notice { Notice, announce, call_off, march }
 import ./people { invited }
+import ./publishing
 import ./reset
 import ./stages { set_stage, stages_of }
+import ./startup { Startup }
 
 with scenarios
 
@@ -168,6 +170,19 @@ test "a line break or a control character neither stops a mail nor adds a line t
     since = checkpoint()
     announce(team.eli, team.search, [team.paid], march(10), note: "Slow.\n- Very.")
     expect mail_to("mia", since).map(sentences_in) == [["- “Search it. . - Or not.” (Team)"]]
+  })
+}
+
+test "a mail has a sentence with single spaces, where the copied text only loses its line breaks" {
+  play(() => {
+    team = Startup().team
+    _ = team.publish("Sync  it\tall.\nToday.", team.free, [team.sync])
+    expect team.mia.send(Server.publishing.supported_text())
+      == "Free\n- Sync it.\n- Export it.\n- Sync  it\tall. Today."
+    since = checkpoint()
+    announce(team.eli, team.sync, [team.free], march(15))
+    expect mail_to("mia", since).map(sentences_in)
+      == [["- “Sync it.” (Free)", "- “Sync it all. Today.” (Free)"]]
   })
 }
 

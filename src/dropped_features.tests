@@ -4,6 +4,7 @@ import server/scenarios
 import ./launch { Launch }
 import ./main { play }
 import ./stages { set_stage }
+import ./startup { Startup }
 
 with scenarios, test_tabs
 
@@ -59,5 +60,16 @@ test "a dropped feature is named even if the sentence would still be unsupported
     set_stage(team.eli, team.sync, team.free, :withdrawn)
     expect team.reword(export_it, "Export it.", team.free, [team.sync]) fails e
       and e.message == refusal("Export")
+  })
+}
+
+test "capitals and spaces don't make new words, but a full-width letter does" {
+  play(() => {
+    team = Startup().team
+    id = team.publish("Send it.", team.free, [team.sync, team.export])
+    expect team.reword(id, "SEND  IT .", team.free, [team.sync]) fails e
+      and e.message == refusal("Export")
+    team.reword(id, "Ｓend it.", team.free, [team.sync])
+    expect team.entries()[0].detail == "On Free, relying on Sync. Dropped Export."
   })
 }

@@ -9,6 +9,7 @@ import ./people
 import ./sentence_screens { pick_feature }
 import ./sentences
 import ./stages { set_stage }
+import ./startup { Startup }
 import ./team { Team }
 
 with scenarios, test_tabs
@@ -126,6 +127,16 @@ test "an entry keeps the name that it was made under, and says who that is now" 
       "Mia Chen published “In sync.”",
       "mia (now MIA CHEN) entered “In sync.”",
     ]
+  })
+}
+
+test "a present name is left out if it's just in capitals, but not for a space or a wide letter" {
+  play(() => {
+    team = Startup().team
+    (name, author) = each(("MIA", "Mia"), ("M ia", "Mia (now M ia)"), ("Ｍia", "Mia (now Ｍia)"))
+    rename_self(team.mia, name)
+    expect team.eli.open_tab("/history").texts(css(".summary"))[0]
+      == "{author} published “Export it.”"
   })
 }
 

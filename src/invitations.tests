@@ -7,6 +7,7 @@ import ./account { mailed_code, own_name, signed_in }
 import ./main { play }
 import ./people { id_of, invited }
 import ./reset
+import ./startup { Startup }
 
 with scenarios, test_tabs
 
@@ -64,6 +65,41 @@ test "disabling or demoting an admin cancels their waiting invitations for good"
     people.click(restoral)
     expect not accepts(rob)
     expect accepts(invite(admin, "Rob", :admin)) and own_name(signed_in("rob")) == "Rob"
+  })
+}
+
+test "inviting someone again under a name that's taken leaves their first invitation as it was" {
+  play(() => {
+    (admin, (bo, _)) = (Startup().team.admin, invited("Bo", :admin))
+    code = invite(bo, "Nora", :viewer)
+    since = checkpoint()
+    expect admin.send(Server.people.invite("Mia", "nora@example.com", :admin)) fails e
+      and e.message == "There's already one called Mia."
+    wait(1m)
+    expect since.outgoing_calls("MAIL").is_empty()
+
+    (people, row) = (admin.open_tab("/people"), css("tr", showing: "nora@example.com"))
+    expect ["Nora", "Viewer", "Invited by Bo"].all(it => people.has_text(row, it))
+    expect accepts(code) and signed_in("nora").send(Server.account.me()).role is :viewer
+  })
+}
+
+test "an invitation keeps its sender when another admin changes its role and its name" {
+  play(() => {
+    (admin, (bo, _)) = (Startup().team.admin, invited("Bo", :admin))
+    code = invite(bo, "Nora", :viewer)
+    (people, row) = (admin.open_tab("/people"), css("tr", showing: "nora@example.com"))
+    people.click("Change nora@example.com")
+    people.click("Make marketer")
+    people.click("Change nora@example.com")
+    people.click("Change name…")
+    people.type(css("dialog input"), "Nora Lee")
+    people.click("Save")
+    expect ["Nora Lee", "Marketer", "Invited by Bo"].all(it => people.has_text(row, it))
+
+    people.click("Change bo@example.com")
+    people.click("Disable")
+    expect people.count(row) == 0 and not accepts(code)
   })
 }
 

@@ -68,6 +68,19 @@ test "a Hebrew note in an entry keeps its own order, beside a Hebrew plan's name
   })
 }
 
+test "a date that has moved comes whole after a Hebrew plan's name" {
+  play(() => {
+    team = Startup().team
+    team.edit_plan(team.free, PlanDetails { name: "חינם", price: "" })
+    for day in [15, 20] {
+      notice.announce(team.eli, team.export, [team.free], notice.march(day))
+    }
+
+    expect team.mia.open_tab("/history").texts(css(".detail"))[0]
+      == "חינם\u{200e}: 15 March 2027 → 20 March 2027."
+  })
+}
+
 // ## On every screen
 // A scene can't measure single words. But a browser keeps a name apart from its neighbors if it's
 // in a <bdi>, or between U+2068 and U+2069, so this checks that it always is.
