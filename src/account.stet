@@ -7,6 +7,7 @@ import ../share/roles
 import ../share/roles { Duty, Role }
 import ./naming
 import ./rows { UserName }
+import ./sameness
 import ./state { database, State }
 
 pub fn name_of(db: State, user_id: Str) -> Text { db.names.get(user_id) else "" }
@@ -39,7 +40,7 @@ export mutation rename(user: User, edit db: State, edit tx: Tx, seen: Seen<Text>
 // like nobody else's.
 pub spec fn may_rename(db: State, id: Str, shown: Str, name: Str) -> Bool {
   is_free = every (other_id, other) in db.names.entries() {
-    other_id == id or not naming.look_alike(other, name)
+    other_id == id or not sameness.is_same_for_new_name(other, name)
   }
 
   db.names.row(id) is some(saved)
@@ -55,7 +56,7 @@ pub fn change_name(edit db: State, edit tx: Tx, id: Str, seen: Seen<Text>, name:
   // A new name looks like nobody else's.
   claim if succeeds and name != seen.value {
     every (other_id, other) in db.names.entries() {
-      other_id == id or not naming.look_alike(other, name)
+      other_id == id or not sameness.is_same_for_new_name(other, name)
     }
   }
 

@@ -4,6 +4,7 @@ import fields
 import time
 import unicode
 import server/backend { Tx, User }
+import ../share/entry_detail
 import ../share/readiness { Stage }
 import ../share/roles
 import ./account
@@ -122,7 +123,7 @@ export mutation update(
   db.put_feature(id, Feature { name: details.name, description: details.description })
   db.record(
     edit tx,
-    event("edited", id, details.name, detail: naming.change_from(saved.name, details.name)),
+    event("edited", id, details.name, detail: entry_detail.of_renaming(saved.name, details.name)),
   )
   details
 }

@@ -2,8 +2,8 @@
 import server/backend { User }
 import ../share/roles { Duty }
 import ./account
-import ./naming
 import ./rows { Entry }
+import ./sameness
 import ./state { State }
 
 // `author` is the name that the entry was made under, which may be someone else's by now. So unless
@@ -40,7 +40,11 @@ fn listed(db: State, user: User, id: Str, entry: Entry) -> ListedEntry {
   ListedEntry {
     id,
     author,
-    author_now: if naming.read_the_same(author, present_name) { none } else { present_name },
+    author_now: if sameness.is_same_for_history(author, present_name) {
+      none
+    } else {
+      present_name
+    },
     at: entry.at,
     area: entry.event.area,
     subject_id: if db.has_subject(user, entry.event.subject_id) {

@@ -1,6 +1,7 @@
 // The price plans, which admins keep.
 import calls { Edit, Seen }
 import server/backend { Tx, User }
+import ../share/entry_detail
 import ../share/ordering
 import ../share/roles
 import ./naming
@@ -107,7 +108,7 @@ const out_of_date =
   "Someone has just changed what's published on this plan. Read it again before you save."
 
 fn change_from(was: Plan, now: PlanDetails) -> Text {
-  renaming = naming.change_from(was.name, now.name)
+  renaming = entry_detail.of_renaming(was.name, now.name)
   if was.price == now.price { return renaming }
 
   "{renaming} It had {describe(was.price)}, and now has {describe(now.price)}.".trim()

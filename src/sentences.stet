@@ -10,10 +10,10 @@ import ../share/withdrawal { Withdrawal }
 import ./acceptance
 import ./account
 import ./features { Announced, ListedFeature, SetBy }
-import ./naming
 import ./plans { ListedPlan }
 import ./publishing
 import ./rows { Event, FeatureIds, Sentence, Words }
+import ./sameness
 import ./state { permit, State }
 
 // What a marketer enters.
@@ -85,7 +85,7 @@ spec fn Wording.fits(self, db: State) -> Bool {
 
 spec fn Wording.may_replace(self, saved: Sentence, db: State) -> Bool {
   reworded = Sentence { ..saved, plan_id: @plan_id, feature_ids: @feature_ids }
-  may_drop = saved.publication is :draft or not naming.are_same_words(saved.text, @text)
+  may_drop = saved.publication is :draft or not sameness.is_same_for_rewording(saved.text, @text)
   @fits(db)
     and db.right_verdict(reworded).allows(saved.publication)
     and (may_drop or every id in saved.feature_ids { @feature_ids.has(id) })
@@ -230,7 +230,7 @@ export mutation reword(
   dropped = dropped_names(db, user, saved, reworded)
   if not dropped.is_empty()
       and saved.publication is not :draft
-      and naming.are_same_words(saved.text, text) {
+      and sameness.is_same_for_rewording(saved.text, text) {
     names = dropped.map(it => isolated(it)).join(" and ")
     fail calls.invalid(
       "A published sentence can't drop {names} and keep its words. Change the words, or take the sentence down first."

@@ -18,6 +18,7 @@ import ./rows {
   Announcement, Entry, EntryIndexes, Event, Feature, Note, Plan, Sentence, SentenceIndexes, Status,
   UserName,
 }
+import ./sameness
 
 pub type State {
   // By user id. Show these to others, and not email addresses.
@@ -87,7 +88,7 @@ pub State is saved_state.Stored {
         name = now else return true
         names.all()
           .to_list()
-          .all(((id, other)) => id == member_id or not naming.look_alike(other, name))
+          .all(((id, other)) => id == member_id or not sameness.is_same_for_new_name(other, name))
       }),
     )
     proved require kept_distinct
@@ -181,7 +182,7 @@ pub State is saved_state.Stored {
         (some(earlier), some(later)) = (was, now) else return true
         earlier.publication is :draft
           or earlier.feature_ids.all(id => later.feature_ids.has(id))
-          or not naming.are_same_words(earlier.text, later.text)
+          or not sameness.is_same_for_rewording(earlier.text, later.text)
       }),
     )
     proved require kept_reliances
