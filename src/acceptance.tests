@@ -1,8 +1,9 @@
 import test_tabs { BrowserTab, css }
 import server/scenarios { wait }
+import ./announcements { announce_withdrawal, call_off_withdrawal, march }
+import ./browsing { pick_feature, press_and_reconnect }
 import ./main { play }
-import ./notice { Notice, announce, call_off, latest_entry, march, press_and_reconnect }
-import ./sentence_screens { pick_feature }
+import ./notice { Notice }
 import ./stages { set_stage }
 
 with scenarios, test_tabs
@@ -18,21 +19,21 @@ test "a marketer is shown the date before publishing, and again if it moves, hea
     Notice { team, a, d, .. } = Notice()
     (tab, is_deaf) = (team.mia.open_tab("/"), each(false, true))
     if is_deaf { tab.set_network(:offline) }
-    announce(team.eli, team.export, [team.free], march(15))
+    announce_withdrawal(team.eli, team.export, [team.free], march(15))
     wait(2s)
     press_and_reconnect(tab, "Mark published: Export anything.")
     expect team.sentence(d).publication is :draft and is_asked(tab, export_leaves("Free", 15))
 
     if is_deaf { tab.set_network(:offline) }
-    announce(team.eli, team.export, [team.free], march(8))
+    announce_withdrawal(team.eli, team.export, [team.free], march(8))
     wait(2s)
     press_and_reconnect(tab, "Publish anyway")
     expect team.sentence(d).publication is :draft and is_asked(tab, export_leaves("Free", 8))
 
     // A new note doesn't count.
-    announce(team.eli, team.export, [team.free], march(8), note: "Sorry.")
+    announce_withdrawal(team.eli, team.export, [team.free], march(8), note: "Sorry.")
     tab.click("Publish anyway")
-    expect latest_entry(team)
+    expect team.latest_entry()
       == "mia published “Export anything.”. On Free, relying on Export. Accepted that Export is to be withdrawn on 8 March 2027."
     expect team.to_correct_soon() == [a, d] and tab.count(css("dialog, [role=alert] *")) == 0
   })
@@ -41,18 +42,18 @@ test "a marketer is shown the date before publishing, and again if it moves, hea
 test "declining leaves a draft, and a withdrawal that's called off meanwhile is pointed out" {
   play(() => {
     Notice { team, d, .. } = Notice()
-    announce(team.eli, team.export, [team.free], march(15))
+    announce_withdrawal(team.eli, team.export, [team.free], march(15))
     tab = team.mia.open_tab("/sentences/{d}")
     tab.click("Mark published: Export anything.")
     tab.click("Cancel")
     expect team.sentence(d).publication is :draft
 
     tab.click("Mark published: Export anything.")
-    call_off(team.eli, team.export, team.free)
+    call_off_withdrawal(team.eli, team.export, team.free)
     tab.click("Publish anyway")
     expect is_asked(tab, "The withdrawal is no longer announced.")
     tab.click("Publish anyway")
-    expect latest_entry(team) == "mia published “Export anything.”. On Free, relying on Export."
+    expect team.latest_entry() == "mia published “Export anything.”. On Free, relying on Export."
   })
 }
 
@@ -63,8 +64,8 @@ fn warnings_in_form(tab: BrowserTab) -> List<Text> {
 test "a rewording asks about each new announcement, and keeps what was typed" {
   play(() => {
     Notice { team, c, .. } = Notice()
-    announce(team.eli, team.export, [team.free, team.paid], march(15))
-    announce(team.eli, team.search, [team.free], march(20))
+    announce_withdrawal(team.eli, team.export, [team.free, team.paid], march(15))
+    announce_withdrawal(team.eli, team.search, [team.free], march(20))
     tab = team.mia.open_tab("/sentences/{c}/reword")
     tab.type("Sentence", "Search and export.")
     pick_feature(tab, "Export")
@@ -76,7 +77,7 @@ test "a rewording asks about each new announcement, and keeps what was typed" {
     expect warnings_in_form(tab) == []
     tab.click("Save")
     if each(false, true) { tab.set_network(:offline) }
-    announce(team.eli, team.export, [team.free], march(8))
+    announce_withdrawal(team.eli, team.export, [team.free], march(8))
     wait(2s)
     press_and_reconnect(tab, "Save anyway")
     expect warnings_in_form(tab)
@@ -84,7 +85,7 @@ test "a rewording asks about each new announcement, and keeps what was typed" {
     expect tab.value("Sentence") == "Search and export."
     tab.click("Save anyway")
     expect tab.address() == "/sentences/{c}" and not tab.screen().contains("You had typed")
-    expect latest_entry(team)
+    expect team.latest_entry()
       == "mia reworded a sentence as “Search and export.”. On Free, relying on Search, Export. Accepted that Search is to be withdrawn on 20 March 2027. Accepted that Export is to be withdrawn on 8 March 2027."
   })
 }
@@ -92,7 +93,7 @@ test "a rewording asks about each new announcement, and keeps what was typed" {
 test "a rewording's question is dropped if a colleague takes the sentence down" {
   play(() => {
     Notice { team, c, .. } = Notice()
-    announce(team.eli, team.export, [team.paid], march(15))
+    announce_withdrawal(team.eli, team.export, [team.paid], march(15))
     tab = team.admin.open_tab("/sentences/{c}/reword")
     pick_feature(tab, "Export")
     tab.click("Save")
@@ -101,7 +102,7 @@ test "a rewording's question is dropped if a colleague takes the sentence down" 
     press_and_reconnect(tab, "Save anyway")
     expect warnings_in_form(tab) == [] and team.sentence(c).features.size == 1
     tab.click("Save")
-    expect latest_entry(team)
+    expect team.latest_entry()
       == "Admin reworded a sentence as “Search it.”. On Team, relying on Search, Export."
   })
 }
@@ -109,7 +110,7 @@ test "a rewording's question is dropped if a colleague takes the sentence down" 
 test "only a new feature or plan takes the extra step" {
   play(() => {
     Notice { team, enterprise, a, b, c, d } = Notice()
-    announce(team.eli, team.export, [team.free, team.paid], march(15))
+    announce_withdrawal(team.eli, team.export, [team.free, team.paid], march(15))
     team.reword(a, "Export it all.", team.free, [team.export, team.sync])
     team.reword(b, "Sync for free.", enterprise, [team.sync, team.export])
     team.reword(d, "Export anything.", team.paid, [team.export])
@@ -133,7 +134,7 @@ test "only a new feature or plan takes the extra step" {
 test "confirming overrides no other refusal, and nobody is asked before one" {
   play(() => {
     Notice { team, b, d, .. } = Notice()
-    announce(team.eli, team.export, [team.free], march(15))
+    announce_withdrawal(team.eli, team.export, [team.free], march(15))
     set_stage(team.eli, team.export, team.free, :trial)
     shown: List<Withdrawal> = [Withdrawal { feature_id: team.export, date: march(15) }]
     for accepted in [shown, []] {
@@ -151,7 +152,7 @@ test "confirming overrides no other refusal, and nobody is asked before one" {
 test "a colleague's rewording isn't published by a confirmation that was meant for the old words" {
   play(() => {
     Notice { team, d, .. } = Notice()
-    announce(team.eli, team.export, [team.free], march(15))
+    announce_withdrawal(team.eli, team.export, [team.free], march(15))
     tab = team.admin.open_tab("/")
     tab.click("Mark published: Export anything.")
     team.reword(d, "Export forever.", team.free, [team.export])

@@ -5,12 +5,11 @@ import server/two_worlds
 import ../share/stage_change { StageChange }
 import ./acceptance
 import ./account { signed_in }
-import ./announcements
+import ./announcements { announce_withdrawal, call_off_withdrawal, march }
 import ./corrections
 import ./features { add_feature }
 import ./history
 import ./main { play }
-import ./notice { announce, call_off, march }
 import ./people { invited }
 import ./plans { add_plan }
 import ./publishing
@@ -124,9 +123,9 @@ fn publish_one(admin: TestClient, name: Str) {
       Seen.of([]),
     )
   )
-  announce(admin, feature_id, [plan_id], march(10))
-  call_off(admin, feature_id, plan_id)
-  announce(admin, feature_id, [plan_id], march(15))
+  announce_withdrawal(admin, feature_id, [plan_id], march(10))
+  call_off_withdrawal(admin, feature_id, plan_id)
+  announce_withdrawal(admin, feature_id, [plan_id], march(15))
 
   // These are spare, so they can be deleted.
   _ = admin.send(Server.sentences.add(wording))

@@ -1,8 +1,8 @@
-import server/scenarios { kill, start, wait }
+import server/scenarios { TestClient, kill, start, wait }
 import ./account { signed_in }
 import ./corrections
 import ./main { play }
-import ./notice { Notice, dates_of, latest_entry, march, shown_to }
+import ./notice { Notice }
 import ./people { invited }
 import ./plans
 import ./publishing
@@ -10,6 +10,34 @@ import ./sentences
 import ./stages { set_stage, stages_of }
 
 with scenarios
+
+// A scene starts on 1 March 2027.
+pub fn march(day: Int) -> time.Date { time.Date.of(2027, 3, day) else panic("no such day") }
+
+pub fn shown_to(client: TestClient, feature_id: Str, plan_ids: List<Text>) -> Seen<Preview> {
+  Seen.of(client.send(Server.announcements.preview(feature_id, plan_ids)))
+}
+
+pub fn announce_withdrawal(
+  client: TestClient,
+  feature_id: Str,
+  plan_ids: List<Text>,
+  date: time.Date,
+  note: Str = "",
+) {
+  client.send(Server.announcements.announce(shown_to(client, feature_id, plan_ids), date, note))
+}
+
+pub fn call_off_withdrawal(client: TestClient, feature_id: Str, plan_id: Str) {
+  shown =
+    shown_to(client, feature_id, [plan_id]).value.plans[0].announced else panic("there's none")
+  client.send(Server.announcements.call_off(feature_id, plan_id, Seen.of(shown)))
+}
+
+// Returns the date that's announced for a feature on each plan.
+pub fn dates_of(client: TestClient, feature_id: Str) -> List<time.Date?> {
+  client.send(Server.features.one(feature_id)).plans.map(it => it.announced?.date)
+}
 
 test "an announcement shows what relies on it, adds one entry, and changes nothing else" {
   play(() => {
@@ -20,9 +48,9 @@ test "an announcement shows what relies on it, adds one entry, and changes nothi
       == [Relying { id: a, text: "Export it.", plan_id: team.free, plan_name: "Free" }]
 
     for _ in 0..2 {
-      notice.announce(team.eli, team.export, plan_ids, march(15), note: "Too costly to run.")
+      announce_withdrawal(team.eli, team.export, plan_ids, march(15), note: "Too costly to run.")
       expect team.entries()[1..] == entries
-      expect latest_entry(team)
+      expect team.latest_entry()
         == "eli announced the withdrawal of Export. Free: 15 March 2027. Team: 15 March 2027. “Too costly to run.”"
     }
 
@@ -42,26 +70,26 @@ test "an announcement shows what relies on it, adds one entry, and changes nothi
 test "replacing and calling off go plan by plan, and the history has the old and new dates" {
   play(() => {
     Notice { team, enterprise, .. } = Notice()
-    notice.announce(team.eli, team.search, [team.paid], march(10))
-    notice.announce(team.eli, team.search, [team.paid], march(20))
-    expect latest_entry(team)
+    announce_withdrawal(team.eli, team.search, [team.paid], march(10))
+    announce_withdrawal(team.eli, team.search, [team.paid], march(20))
+    expect team.latest_entry()
       == "eli changed the announced withdrawal of Search. Team: 10 March 2027 → 20 March 2027."
 
     // Team's is repeated, so it's still Eli's.
-    notice.announce(team.admin, team.search, [enterprise, team.paid, enterprise], march(20))
-    expect latest_entry(team)
+    announce_withdrawal(team.admin, team.search, [enterprise, team.paid, enterprise], march(20))
+    expect team.latest_entry()
       == "Admin announced the withdrawal of Search. Enterprise: 20 March 2027."
     expect team.mia.send(Server.features.one(team.search)).plans
         .map(it => it.announced?.set_by.name)
       == [none, "eli", "Admin"]
 
-    notice.announce(team.eli, team.search, [team.paid], march(20), note: "Slow.")
-    expect latest_entry(team)
+    announce_withdrawal(team.eli, team.search, [team.paid], march(20), note: "Slow.")
+    expect team.latest_entry()
       == "eli changed the announced withdrawal of Search. Team: still 20 March 2027. “Slow.”"
-    notice.call_off(team.eli, team.search, team.paid)
-    expect latest_entry(team)
+    call_off_withdrawal(team.eli, team.search, team.paid)
+    expect team.latest_entry()
       == "eli called off the withdrawal of Search. Team: it was for 20 March 2027. “Slow.”"
-    expect dates_of(team, team.search) == [none, none, march(20)]
+    expect dates_of(team.mia, team.search) == [none, none, march(20)]
   })
 }
 
@@ -70,23 +98,23 @@ test "a past date, the wrong role or a plan that lacks the feature refuses all o
     Notice { team, enterprise, .. } = Notice()
     set_stage(team.eli, team.export, enterprise, each(:withdrawn, :planned))
     (entries, yesterday) = (team.entries(), time.Date { year: 2027, month: 2, day: 28 })
-    expect notice.announce(team.eli, team.export, [team.free], yesterday) fails e
+    expect announce_withdrawal(team.eli, team.export, [team.free], yesterday) fails e
       and e.message == "Choose today, 1 March 2027, or a later date."
     for client in [team.mia, invited("vi").0] {
-      expect notice.announce(client, team.export, [team.free], march(15)) fails e
+      expect announce_withdrawal(client, team.export, [team.free], march(15)) fails e
         and e.kind is :forbidden
     }
 
-    expect notice.announce(team.eli, team.export, [team.free, enterprise], march(15)) fails e
+    expect announce_withdrawal(team.eli, team.export, [team.free, enterprise], march(15)) fails e
       and e.message
         == "It isn't available or in trial on Enterprise, so there's nothing to withdraw there."
-    expect notice.announce(team.eli, team.export, [], march(15)) fails e
+    expect announce_withdrawal(team.eli, team.export, [], march(15)) fails e
       and e.message == "Choose at least one plan."
-    expect dates_of(team, team.export) == [none, none, none] and team.entries() == entries
+    expect dates_of(team.mia, team.export) == [none, none, none] and team.entries() == entries
 
-    notice.announce(team.eli, team.export, [team.free], march(1))
-    expect notice.call_off(team.mia, team.export, team.free) fails e and e.kind is :forbidden
-    expect dates_of(team, team.export) == [march(1), none, none]
+    announce_withdrawal(team.eli, team.export, [team.free], march(1))
+    expect call_off_withdrawal(team.mia, team.export, team.free) fails e and e.kind is :forbidden
+    expect dates_of(team.mia, team.export) == [march(1), none, none]
   })
 }
 
@@ -100,9 +128,9 @@ test "today is the server's, and not Greenwich's" {
     start([zone])
     expect team.mia.send(Server.announcements.today()) == today
     yesterday = today.plus_days(-1) else panic("there's such a day")
-    expect notice.announce(team.eli, team.export, [team.free], yesterday) fails e
+    expect announce_withdrawal(team.eli, team.export, [team.free], yesterday) fails e
       and e.field == "date"
-    notice.announce(team.eli, team.export, [team.free], today)
+    announce_withdrawal(team.eli, team.export, [team.free], today)
   })
 }
 
@@ -111,57 +139,57 @@ type Meanwhile = published | reworded | taken_down | replaced | noted | called_o
 test "an announcement is refused if its sentences or the earlier announcement have changed" {
   play(() => {
     Notice { team, a, d, .. } = Notice()
-    notice.announce(team.eli, team.export, [team.paid], march(10))
+    announce_withdrawal(team.eli, team.export, [team.paid], march(10))
     seen = shown_to(team.eli, team.export, [team.free, team.paid])
     match each(Meanwhile.all) {
       :published => team.mark(d, :plain)
       :reworded => team.reword(a, "Export it all.", team.free, [team.export, team.sync])
       :taken_down => team.mark(a, :draft)
-      :replaced => notice.announce(team.admin, team.export, [team.paid], march(11))
-      :noted => notice.announce(team.admin, team.export, [team.paid], march(10), note: "Sorry.")
-      :called_off => notice.call_off(team.admin, team.export, team.paid)
+      :replaced => announce_withdrawal(team.admin, team.export, [team.paid], march(11))
+      :noted => announce_withdrawal(team.admin, team.export, [team.paid], march(10), note: "Sorry.")
+      :called_off => call_off_withdrawal(team.admin, team.export, team.paid)
     }
 
-    dates = dates_of(team, team.export)
+    dates = dates_of(team.mia, team.export)
     expect team.eli.send(Server.announcements.announce(seen, march(15), "")) fails e
       and e.message == out_of_date
-    expect dates_of(team, team.export) == dates
+    expect dates_of(team.mia, team.export) == dates
   })
 }
 
 test "a late calling off can't undo a colleague's new date" {
   play(() => {
     Notice { team, .. } = Notice()
-    notice.announce(team.eli, team.export, [team.free], march(10))
+    announce_withdrawal(team.eli, team.export, [team.free], march(10))
     shown = shown_to(team.eli, team.export, [team.free]).value.plans[0].announced else panic("none")
     late = Server.announcements.call_off(team.export, team.free, Seen.of(shown))
-    notice.announce(team.admin, team.export, [team.free], march(20))
+    announce_withdrawal(team.admin, team.export, [team.free], march(20))
     expect team.eli.send(late) fails e and e.kind is :invalid
-    expect dates_of(team, team.export) == [march(20), none, none]
+    expect dates_of(team.mia, team.export) == [march(20), none, none]
   })
 }
 
 test "a trial keeps an announcement, and becoming withdrawn or planned ends it for good" {
   play(() => {
     Notice { team, .. } = Notice()
-    notice.announce(team.eli, team.export, [team.free, team.paid], march(15))
+    announce_withdrawal(team.eli, team.export, [team.free, team.paid], march(15))
     set_stage(team.eli, team.export, team.free, :trial)
     kill()
     start([])
     set_stage(team.eli, team.export, team.free, :available)
-    expect dates_of(team, team.export) == [march(15), march(15), none]
+    expect dates_of(team.mia, team.export) == [march(15), march(15), none]
     set_stage(team.eli, team.export, team.free, each(:withdrawn, :planned))
     set_stage(team.eli, team.export, team.free, :available)
-    expect dates_of(team, team.export) == [none, march(15), none]
+    expect dates_of(team.mia, team.export) == [none, march(15), none]
   })
 }
 
 test "a feature or a plan is deleted with its announcements" {
   play(() => {
     Notice { team, enterprise, c, .. } = Notice()
-    notice.announce(team.eli, team.search, [team.free, enterprise], march(15))
+    announce_withdrawal(team.eli, team.search, [team.free, enterprise], march(15))
     team.admin.send(Server.plans.delete(Seen.of(team.admin.send(Server.plans.list())[2])))
-    expect dates_of(team, team.search) == [march(15), none]
+    expect dates_of(team.mia, team.search) == [march(15), none]
 
     // `State.rules` would refuse either of these if it left an announcement behind.
     team.reword(c, "Sync it.", team.paid, [team.sync])

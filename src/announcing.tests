@@ -1,8 +1,10 @@
 // Scenes of an engineer's screens for announcing a withdrawal and calling it off.
 import test_tabs { BrowserTab, css }
 import server/scenarios { wait }
+import ./announcements { announce_withdrawal, dates_of, march }
+import ./browsing { press_and_reconnect }
 import ./main { play }
-import ./notice { Notice, announce, dates_of, latest_entry, march, press_and_reconnect }
+import ./notice { Notice }
 
 with scenarios, test_tabs
 
@@ -28,7 +30,7 @@ test "an engineer sees what's published on the plans that they tick, and then an
     tab.type(date_field, "2027-03-15")
     tab.click("Announce it")
     expect tab.count(css("dialog")) == 0
-    expect latest_entry(team)
+    expect team.latest_entry()
       == "eli announced the withdrawal of Export. Free: 15 March 2027. Team: 15 March 2027. “Too costly to run.”"
     expect team.mia.open_tab("/features/{team.export}").count(css("main button")) == 0
   })
@@ -48,7 +50,7 @@ test "a sentence that's published meanwhile stops the first press, heard of or n
     expect at_stake(tab).size == if is_deaf { 1 } else { 2 }
 
     press_and_reconnect(tab, "Announce it")
-    expect dates_of(team, team.export) == [none, none, none]
+    expect dates_of(team.mia, team.export) == [none, none, none]
     expect at_stake(tab) == ["Export it.", "Export anything."]
     tab.click("Announce it")
     expect tab.texts(css(".due-date")) == ["To be withdrawn on 1 March 2027"]
@@ -58,28 +60,28 @@ test "a sentence that's published meanwhile stops the first press, heard of or n
 test "moving a date keeps the note, and shows a colleague's announcement before replacing it" {
   play(() => {
     Notice { team, .. } = Notice()
-    announce(team.eli, team.search, [team.free, team.paid], march(10), note: "Slow.")
+    announce_withdrawal(team.eli, team.search, [team.free, team.paid], march(10), note: "Slow.")
     tab = team.eli.open_tab("/features/{team.search}")
     tab.click("Move the date on Team")
     tab.type(date_field, "2027-03-20")
     tab.set_network(:offline)
-    announce(team.admin, team.search, [team.paid], march(12))
+    announce_withdrawal(team.admin, team.search, [team.paid], march(12))
     press_and_reconnect(tab, "Announce it")
     expect tab.texts(css(".replaced .due-date")) == ["To be withdrawn on 12 March 2027"]
     tab.click("Announce it")
-    expect latest_entry(team)
+    expect team.latest_entry()
       == "eli changed the announced withdrawal of Search. Team: 12 March 2027 → 20 March 2027. “Slow.”"
 
     tab.click("Call off on Free")
     tab.click("Call it off")
-    expect dates_of(team, team.search) == [none, march(20), none]
+    expect dates_of(team.mia, team.search) == [none, march(20), none]
   })
 }
 
 test "the button under an announcement's says that it changes the state" {
   play(() => {
     Notice { team, .. } = Notice()
-    announce(team.eli, team.export, [team.free], march(15))
+    announce_withdrawal(team.eli, team.export, [team.free], march(15))
     tab = team.eli.open_tab("/features/{team.export}")
     expect tab.texts(css(".on-plan button"))[..3]
       == ["Move the date…", "Call off", "Change the state…"]

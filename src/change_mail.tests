@@ -1,12 +1,11 @@
-import server/scenarios { Checkpoint, anonymous, checkpoint, kill, set_peer, start, wait }
-import ./account { mailed_code, rename_self }
-import ./announcements
+import server/scenarios { Checkpoint, checkpoint, kill, set_peer, start, wait }
+import ./account { rename_self }
+import ./announcements { announce_withdrawal, call_off_withdrawal, dates_of, march, shown_to }
 import ./features { FeatureDetails }
 import ./main { play }
-import ./notice { Notice, announce, call_off, march }
-import ./people { invited }
+import ./notice { Notice }
+import ./people { accepts, invited, send_invitation }
 import ./publishing
-import ./reset
 import ./stages { set_stage, stages_of }
 import ./startup { Startup }
 
@@ -31,12 +30,18 @@ test "an announcement is mailed once to each marketer and admin, if something pu
     Notice { team, enterprise, .. } = Notice()
     since = checkpoint()
     for _ in 0..2 {
-      announce(team.eli, team.export, [team.free, team.paid], march(15), note: "Too costly to run.")
+      announce_withdrawal(
+        team.eli,
+        team.export,
+        [team.free, team.paid],
+        march(15),
+        note: "Too costly to run.",
+      )
     }
 
-    announce(team.eli, team.sync, [enterprise], march(15))
-    expect announce(team.mia, team.sync, [team.free], march(15)) fails _
-    expect announce(team.eli, team.sync, [team.free, "gone"], march(15)) fails _
+    announce_withdrawal(team.eli, team.sync, [enterprise], march(15))
+    expect announce_withdrawal(team.mia, team.sync, [team.free], march(15)) fails _
+    expect announce_withdrawal(team.eli, team.sync, [team.free, "gone"], march(15)) fails _
     expected = """
       eli announced the withdrawal of Export.
       Free: 15 March 2027. Team: 15 March 2027. “Too costly to run.”
@@ -56,18 +61,18 @@ test "replacing and calling off are mailed, with the sentences on just the plans
   play(() => {
     Notice { team, .. } = Notice()
     _ = team.publish("Sync as a team.", team.paid, [team.sync])
-    announce(team.eli, team.sync, [team.free], march(10))
-    announce(team.eli, team.sync, [team.paid], march(20))
+    announce_withdrawal(team.eli, team.sync, [team.free], march(10))
+    announce_withdrawal(team.eli, team.sync, [team.paid], march(20))
     wait(10s)
     since = checkpoint()
-    announce(team.eli, team.sync, [team.free, team.paid], march(20))
+    announce_withdrawal(team.eli, team.sync, [team.free, team.paid], march(20))
     [replaced] = mail_to("mia", since) else panic("expected one mail")
     expect replaced.starts_with(
       "eli changed the announced withdrawal of Sync.\nFree: 10 March 2027 → 20 March 2027.\n"
     )
     expect sentences_in(replaced) == [line_a, line_b]
 
-    call_off(team.eli, team.sync, team.free)
+    call_off_withdrawal(team.eli, team.sync, team.free)
     [_, called_off] = mail_to("mia", since) else panic("expected one more")
     expect called_off.starts_with(
       "eli called off the withdrawal of Sync.\nFree: it was for 20 March 2027.\n"
@@ -129,7 +134,7 @@ test "a mail that's waiting keeps the name that the change was made under" {
   play(() => {
     Notice { team, .. } = Notice()
     start(["MAIL_FROM=nonsense"])
-    announce(team.eli, team.export, [team.free], march(15))
+    announce_withdrawal(team.eli, team.export, [team.free], march(15))
     rename_self(team.eli, "Elias")
     since = checkpoint()
     start(["MAIL_FROM=app@example.com"])
@@ -142,16 +147,14 @@ test "who gets a mail is checked when it's sent" {
   play(() => {
     Notice { team, .. } = Notice()
     (left, moved) = (invited("left", :marketer).1, invited("moved", :marketer).1)
-    invitation = checkpoint()
-    team.admin.send(Server.people.invite("new", "new@example.com", :marketer))
-    code = mailed_code("new", invitation)
+    code = send_invitation(team.admin, "new", :marketer)
 
     start(["MAIL_FROM=nonsense"])
     since = checkpoint()
-    announce(team.admin, team.search, [team.paid], march(10))
+    announce_withdrawal(team.admin, team.search, [team.paid], march(10))
     team.admin.send(Server.people.set_disabled(left, true))
     team.admin.send(Server.people.set_role(moved, :viewer))
-    anonymous().send(Server.reset.set_password(code, "a-password"))
+    expect accepts(code)
     start(["MAIL_FROM=app@example.com"])
     expect ["mia", "new", "left", "moved", "admin"].map(name => mail_to(name, since).size)
       == [1, 1, 0, 0, 0]
@@ -168,7 +171,7 @@ test "a line break or a control character neither stops a mail nor adds a line t
 
     team.reword(c, "Search it.\n.\n- Or not.", team.paid, [team.search])
     since = checkpoint()
-    announce(team.eli, team.search, [team.paid], march(10), note: "Slow.\n- Very.")
+    announce_withdrawal(team.eli, team.search, [team.paid], march(10), note: "Slow.\n- Very.")
     expect mail_to("mia", since).map(sentences_in) == [["- “Search it. . - Or not.” (Team)"]]
   })
 }
@@ -180,7 +183,7 @@ test "a mail has a sentence with single spaces, where the copied text only loses
     expect team.mia.send(Server.publishing.supported_text())
       == "Free\n- Sync it.\n- Export it.\n- Sync  it\tall. Today."
     since = checkpoint()
-    announce(team.eli, team.sync, [team.free], march(15))
+    announce_withdrawal(team.eli, team.sync, [team.free], march(15))
     expect mail_to("mia", since).map(sentences_in)
       == [["- “Sync it.” (Free)", "- “Sync it all. Today.” (Free)"]]
   })
@@ -190,7 +193,7 @@ test "whatever fails, an announcement is mailed exactly if it was saved" {
   set_time_limit(2m)
   play(() => {
     Notice { team, .. } = Notice()
-    seen = notice.shown_to(team.eli, team.search, [team.paid])
+    seen = shown_to(team.eli, team.search, [team.paid])
     since = checkpoint()
     simulate(() => {
       _ = team.eli.post_call(Server.announcements.announce(seen, march(10), ""))
@@ -198,7 +201,7 @@ test "whatever fails, an announcement is mailed exactly if it was saved" {
     })
 
     wait(15m)
-    is_saved = notice.dates_of(team, team.search)[1] is not none
+    is_saved = dates_of(team.mia, team.search)[1] is not none
 
     // A crash can have one sent again, but under the same id, by which a mailbox hides the copy.
     ids = since.outgoing_calls("MAIL mia@example.com").map(it => it.header("message-id"))

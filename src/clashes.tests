@@ -1,11 +1,11 @@
 // Nobody is asked to choose between their edit and a colleague's without seeing the colleague's.
 import test_tabs { BrowserTab, css }
 import server/scenarios { wait }
+import ./browsing { pick_feature, press_and_reconnect }
 import ./features { FeatureDetails }
 import ./launch { Launch }
 import ./main { play }
 import ./plans { PlanDetails }
-import ./sentence_screens { pick_feature }
 
 with scenarios, test_tabs
 
@@ -66,9 +66,7 @@ test "whichever field two people clash on, the second sees what the first has sa
     if each(false, true) { tab.set_network(:offline) }
     save_theirs(launch, field)
     wait(2s)
-    tab.click("Save")
-    tab.set_network(:ok)
-    wait(10s)
+    press_and_reconnect(tab, "Save")
     expect tab.is_visible("Use theirs")
     expect tab.texts(css(".field-error, .saved-now")).any(note => note.contains(field.theirs))
   })

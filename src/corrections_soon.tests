@@ -1,8 +1,9 @@
 // Scenes of the list of what to correct soon.
 import test_tabs { css }
 import server/scenarios { becomes_true, kill, start, wait }
+import ./announcements { announce_withdrawal, call_off_withdrawal, dates_of, march }
 import ./main { play }
-import ./notice { Notice, announce, call_off, dates_of, march }
+import ./notice { Notice }
 import ./stages { previewed, set_stage, stages_of }
 
 with scenarios, test_tabs
@@ -12,7 +13,13 @@ test "a marketer is told what's going, when, from whom and why, and can act on i
     Notice { team, a, .. } = Notice()
     tab = team.mia.open_tab("/corrections")
     expect not tab.is_visible("To correct soon") and tab.count(css(".nav-soon")) == 0
-    announce(team.eli, team.export, [team.free, team.paid], march(15), note: "Too costly to run.")
+    announce_withdrawal(
+      team.eli,
+      team.export,
+      [team.free, team.paid],
+      march(15),
+      note: "Too costly to run.",
+    )
     expect becomes_true(5s, () => tab.is_visible("To correct soon"))
     expect tab.texts(css(".nav-count, .nav-soon")) == ["1 soon"]
     expect tab.texts(css(".correction .words, .soon .reliances a, .soon .due-date"))
@@ -34,9 +41,9 @@ test "a marketer is told what's going, when, from whom and why, and can act on i
 test "the earliest date comes first, and the oldest sentence on a tie" {
   play(() => {
     Notice { team, a, b, c, .. } = Notice()
-    announce(team.eli, team.export, [team.free], march(15))
-    announce(team.eli, team.sync, [team.free], march(20))
-    announce(team.eli, team.search, [team.paid], march(10))
+    announce_withdrawal(team.eli, team.export, [team.free], march(15))
+    announce_withdrawal(team.eli, team.sync, [team.free], march(20))
+    announce_withdrawal(team.eli, team.search, [team.paid], march(10))
     tab = team.mia.open_tab("/corrections")
     expect tab.texts(css(".soon .words, .due-date"))
         .map(it => it.replace("To be withdrawn on ", ""))
@@ -47,9 +54,9 @@ test "the earliest date comes first, and the oldest sentence on a tie" {
       ]
     expect tab.texts(css(".nav-soon")) == ["3 soon"]
 
-    announce(team.eli, team.search, [team.paid], march(20))
+    announce_withdrawal(team.eli, team.search, [team.paid], march(20))
     expect team.to_correct_soon() == [a, b, c]
-    call_off(team.eli, team.sync, team.free)
+    call_off_withdrawal(team.eli, team.sync, team.free)
     expect team.to_correct_soon() == [a, c]
   })
 }
@@ -57,7 +64,7 @@ test "the earliest date comes first, and the oldest sentence on a tie" {
 test "a sentence is on one list at a time, through an overdue date, a trial and the withdrawal" {
   play(() => {
     Notice { team, a, .. } = Notice()
-    announce(team.eli, team.export, [team.free, team.paid], march(15))
+    announce_withdrawal(team.eli, team.export, [team.free, team.paid], march(15))
     wait(360h)
     kill()
     start([])
@@ -74,7 +81,7 @@ test "a sentence is on one list at a time, through an overdue date, a trial and 
       == [a]
     set_stage(team.eli, team.export, team.free, :withdrawn)
     expect (team.to_correct(), team.to_correct_soon()) == ([a], [])
-    expect dates_of(team, team.export) == [none, march(15), none]
+    expect dates_of(team.mia, team.export) == [none, march(15), none]
     set_stage(team.eli, team.export, team.free, :available)
     expect (team.to_correct(), team.to_correct_soon()) == ([], [])
   })
@@ -86,7 +93,7 @@ test "on a phone, both counts lie inside the navigation bar, and cover nothing i
     more = each(0, 10)
     for number in 0..more { _ = team.publish("{number}", team.paid, [team.search]) }
     for number in 0..more { _ = team.publish("{number}", team.free, [team.sync]) }
-    announce(team.eli, team.sync, [team.free], march(15))
+    announce_withdrawal(team.eli, team.sync, [team.free], march(15))
     set_stage(team.eli, team.search, team.paid, :withdrawn)
     tab = team.mia.open_tab("/")
     tab.resize(390, 844)

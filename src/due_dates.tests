@@ -2,9 +2,10 @@
 import test_tabs { BrowserTab, css }
 import server/scenarios { becomes_true, kill, start, wait }
 import ./account { signed_in }
+import ./announcements { announce_withdrawal, march }
+import ./browsing { pick_feature }
 import ./main { play }
-import ./notice { Notice, announce, march }
-import ./sentence_screens { pick_feature }
+import ./notice { Notice }
 import ./stages { set_stage }
 
 with scenarios, test_tabs
@@ -18,7 +19,13 @@ test "the date is on the card, page and form of just the sentences that rely on 
   play(() => {
     Notice { team, enterprise, a, b, c, d } = Notice()
     elsewhere = team.write("Export at scale.", enterprise, [team.export])
-    announce(team.eli, team.export, [team.free, team.paid], march(15), note: "Too costly to run.")
+    announce_withdrawal(
+      team.eli,
+      team.export,
+      [team.free, team.paid],
+      march(15),
+      note: "Too costly to run.",
+    )
     tab = team.mia.open_tab("/")
     expect tab.texts(css(".sentence-card .words, .due-date")) == [
       "Export at scale.", "Export anything.", export_due, "Search it.", "Sync for free.",
@@ -43,7 +50,7 @@ test "the date is on the card, page and form of just the sentences that rely on 
 test "a form's dates follow the plan and the features that are chosen" {
   play(() => {
     Notice { team, .. } = Notice()
-    announce(team.eli, team.export, [team.free], march(15))
+    announce_withdrawal(team.eli, team.export, [team.free], march(15))
     tab = team.mia.open_tab("/sentences/new")
     tab.type("The plan that it describes", "Team")
     pick_feature(tab, "Export")
@@ -56,7 +63,7 @@ test "a form's dates follow the plan and the features that are chosen" {
 test "the date is beside the feature's state, on just its plans" {
   play(() => {
     Notice { team, .. } = Notice()
-    announce(team.eli, team.export, [team.paid], march(15), note: "Too costly to run.")
+    announce_withdrawal(team.eli, team.export, [team.paid], march(15), note: "Too costly to run.")
     tab = team.eli.open_tab("/features")
     expect tab.texts(css("td .badge, td .due-date"))[..4]
       == ["Available", "Available", due, "Available"]
@@ -72,7 +79,7 @@ test "the date is beside the feature's state, on just its plans" {
 test "it's overdue from the server's next day, even on a screen that's left open" {
   play(() => {
     Notice { team, .. } = Notice()
-    announce(team.eli, team.export, [team.free], march(15))
+    announce_withdrawal(team.eli, team.export, [team.free], march(15))
     wait(time_until_midnight(15) - 30m)
     tab = signed_in("mia").open_tab("/features")
     wait(25m)

@@ -3,11 +3,11 @@
 import test_tabs { css }
 import server/scenarios { TestClient, anonymous, checkpoint, start, wait }
 import ./account { mailed_code, rename_self, signed_in }
+import ./announcements { announce_withdrawal, march }
 import ./corrections
 import ./features
 import ./history
 import ./main { play }
-import ./notice { announce, march }
 import ./reset
 import ./stages { set_stage }
 
@@ -48,7 +48,7 @@ test "an earlier release's register opens with no announcements, and no mail abo
     expect tab.count(css(".due-date, .nav-count, .nav-soon")) == 0
 
     set_stage(eli, search.id, search.plans[1].plan_id, :withdrawn)
-    announce(eli, export.id, [export.plans[0].plan_id], march(15))
+    announce_withdrawal(eli, export.id, [export.plans[0].plan_id], march(15))
     found = mia.send(Server.corrections.list())
     expect (found.overpromising + found.soon).map(it => Text(it.wording.text))
       == ["Search it.", "Export it."]

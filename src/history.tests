@@ -2,11 +2,11 @@ import calls { Edit, Seen }
 import test_tabs { css }
 import server/scenarios
 import ./account { rename_self }
+import ./browsing { pick_feature }
 import ./features { FeatureDetails }
 import ./launch { Launch }
 import ./main { play }
 import ./people
-import ./sentence_screens { pick_feature }
 import ./sentences
 import ./stages { set_stage }
 import ./startup { Startup }

@@ -3,33 +3,21 @@ import tasks
 import test_tabs { css }
 import server/scenarios { TestClient, anonymous, checkpoint, kill, start, wait }
 import ../share/roles { Role }
-import ./account { mailed_code, own_name, signed_in }
+import ./account { own_name, signed_in }
+import ./browsing { change_person, open_name, save_name }
 import ./main { play }
-import ./people { id_of, invited }
+import ./people { accepts, id_of, invited, people_names, send_invitation }
 import ./reset
 import ./startup { Startup }
 
 with scenarios, test_tabs
 
-// Returns the code in the link that they're mailed.
-fn invite(sender: TestClient, name: Str, role: Role) -> Text {
-  since = checkpoint()
-  sender.send(Server.people.invite(name, "{name.lower_ascii()}@example.com", role))
-  mailed_code(name, since)
-}
-
-fn accepts(code: Str) -> Bool {
-  anonymous().send(Server.reset.set_password(code, "a-password")) succeeds
-}
-
-fn names(admin: TestClient) -> List<Text> { admin.send(Server.people.list()).map(it => it.name) }
-
 test "People shows who last sent each waiting invitation, by their present name" {
   play(() => {
     (admin, (bo, _)) = (signed_in("admin"), invited("Bo", :admin))
-    for name in ["Rob", "Nora"] { _ = invite(bo, name, :viewer) }
-    expect accepts(invite(bo, "Pat", :viewer))
-    _ = invite(admin, "Nora", :viewer)
+    for name in ["Rob", "Nora"] { _ = send_invitation(bo, name, :viewer) }
+    expect accepts(send_invitation(bo, "Pat", :viewer))
+    _ = send_invitation(admin, "Nora", :viewer)
     people = admin.open_tab("/people")
     expect people.texts(css("tr .badge")) == ["Invited by Admin", "Invited by Bo"]
     expect people.has_text(css("tr", showing: "rob@example.com"), "Invited by Bo")
@@ -43,35 +31,33 @@ test "People shows who last sent each waiting invitation, by their present name"
 test "disabling or demoting an admin cancels their waiting invitations for good" {
   play(() => {
     (admin, (bo, _)) = (signed_in("admin"), invited("Bo", :admin))
-    rob = invite(bo, "Rob", :admin)
-    _ = invite(bo, "Nora", :viewer)
-    expect accepts(invite(bo, "Pat", :viewer))
-    nora = invite(admin, "Nora", :viewer)
+    rob = send_invitation(bo, "Rob", :admin)
+    _ = send_invitation(bo, "Nora", :viewer)
+    expect accepts(send_invitation(bo, "Pat", :viewer))
+    nora = send_invitation(admin, "Nora", :viewer)
     kill()
     start([])
 
     (removal, restoral) = each(("Disable", "Enable"), ("Make marketer", "Make admin"))
     (people, since) = (admin.open_tab("/people"), checkpoint())
-    people.click("Change bo@example.com")
-    people.click(removal)
-    expect names(admin) == ["Admin", "Bo", "Nora", "Pat"]
+    change_person(people, "bo", removal)
+    expect people_names(admin) == ["Admin", "Bo", "Nora", "Pat"]
     expect not people.has_text(css("table"), "Rob") and not accepts(rob)
     anonymous().send(Server.reset.send_link("rob@example.com"))
     wait(1m)
     expect since.outgoing_calls("MAIL").is_empty()
     expect own_name(signed_in("pat")) == "Pat" and accepts(nora)
 
-    people.click("Change bo@example.com")
-    people.click(restoral)
+    change_person(people, "bo", restoral)
     expect not accepts(rob)
-    expect accepts(invite(admin, "Rob", :admin)) and own_name(signed_in("rob")) == "Rob"
+    expect accepts(send_invitation(admin, "Rob", :admin)) and own_name(signed_in("rob")) == "Rob"
   })
 }
 
 test "inviting someone again under a name that's taken leaves their first invitation as it was" {
   play(() => {
     (admin, (bo, _)) = (Startup().team.admin, invited("Bo", :admin))
-    code = invite(bo, "Nora", :viewer)
+    code = send_invitation(bo, "Nora", :viewer)
     since = checkpoint()
     expect admin.send(Server.people.invite("Mia", "nora@example.com", :admin)) fails e
       and e.message == "There's already one called Mia."
@@ -87,18 +73,14 @@ test "inviting someone again under a name that's taken leaves their first invita
 test "an invitation keeps its sender when another admin changes its role and its name" {
   play(() => {
     (admin, (bo, _)) = (Startup().team.admin, invited("Bo", :admin))
-    code = invite(bo, "Nora", :viewer)
+    code = send_invitation(bo, "Nora", :viewer)
     (people, row) = (admin.open_tab("/people"), css("tr", showing: "nora@example.com"))
-    people.click("Change nora@example.com")
-    people.click("Make marketer")
-    people.click("Change nora@example.com")
-    people.click("Change name…")
-    people.type(css("dialog input"), "Nora Lee")
-    people.click("Save")
+    change_person(people, "nora", "Make marketer")
+    open_name(people, "nora")
+    save_name(people, "Nora Lee")
     expect ["Nora Lee", "Marketer", "Invited by Bo"].all(it => people.has_text(row, it))
 
-    people.click("Change bo@example.com")
-    people.click("Disable")
+    change_person(people, "bo", "Disable")
     expect people.count(row) == 0 and not accepts(code)
   })
 }
@@ -116,7 +98,7 @@ fn remove(admin: TestClient, id: Str, is_demoted: Bool) -> Int {
 test "a link that's used as its sender is removed either works first, or is gone" {
   play(() => {
     (admin, (bo, bo_id)) = (signed_in("admin"), invited("Bo", :admin))
-    (code, is_demoted) = (invite(bo, "Rob", :admin), each(false, true))
+    (code, is_demoted) = (send_invitation(bo, "Rob", :admin), each(false, true))
     simulate(only: [], () => {
       outcomes = tasks.map_index(2, i => match i {
         0 => accepts(code)
@@ -142,7 +124,7 @@ test "an invitation that's sent as its sender is removed isn't left waiting" {
       })
 
       expect statuses[0] == 200 or statuses[0] == if is_demoted { 403 } else { 401 }
-      expect statuses[1] == 200 and names(admin) == ["Admin", "Bo"]
+      expect statuses[1] == 200 and people_names(admin) == ["Admin", "Bo"]
     })
   })
 }
@@ -182,7 +164,7 @@ fn Model.take_step(edit self, admin: TestClient, step: Step) {
         and not @joined.has(guest)
         and @waiting.get(guest)?.is_disabled != true
       if not may_invite { return }
-      @codes[guest] = invite(signed_in(sender.name), guest.name, role)
+      @codes[guest] = send_invitation(signed_in(sender.name), guest.name, role)
       @waiting[guest] = Waiting { sender }
     }
     :accept(guest) => {

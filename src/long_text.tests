@@ -2,9 +2,9 @@
 import test_tabs { BrowserTab, css }
 import server/scenarios
 import ./account { signed_in }
+import ./announcements { announce_withdrawal, march }
 import ./features { add_feature }
 import ./main { play }
-import ./notice { announce, march }
 import ./stages { set_stage }
 import ./startup { Startup }
 import ./tour { Texts, Tour }
@@ -37,7 +37,7 @@ test "an engineer's note wraps inside its card or dialog" {
     Startup { team, export_it, .. } = Startup()
     (note, is_announced) = (each(vendor_note, "n".repeat(300)), each(true, false))
     if is_announced {
-      announce(team.eli, team.export, [team.free], march(15), note: note)
+      announce_withdrawal(team.eli, team.export, [team.free], march(15), note: note)
     } else {
       set_stage(team.eli, team.export, team.free, :withdrawn, note: note)
     }

@@ -6,10 +6,10 @@ import ../share/readiness { Publication, Stage, Verdict }
 import ../share/stage_change { StageChange }
 import ../share/withdrawal { Withdrawal }
 import ./account { own_name }
+import ./announcements { announce_withdrawal, call_off_withdrawal, march }
 import ./corrections
 import ./history
 import ./main { play }
-import ./notice { announce, call_off, march }
 import ./people { id_of }
 import ./publishing
 import ./sentences { Wording }
@@ -223,7 +223,8 @@ fn Model.set_stage(edit self, team: Team, feature: Feature, plans: [Plan], stage
 
 fn Model.announce(edit self, team: Team, feature: Feature, plans: [Plan], day: Day) {
   plan_ids = plans.map(plan => plan_id(team, plan))
-  is_refused = announce(team.eli, feature_id(team, feature), plan_ids, march(day)) fails _
+  is_refused =
+    announce_withdrawal(team.eli, feature_id(team, feature), plan_ids, march(day)) fails _
   expect is_refused == plans.any(it => @stages.get((feature, it)) is not some(:available | :trial))
   changed = plans.filter(plan => @announced.get((feature, plan)) != day)
   if is_refused or changed.is_empty() { return }
@@ -234,7 +235,7 @@ fn Model.announce(edit self, team: Team, feature: Feature, plans: [Plan], day: D
 
 fn Model.call_off(edit self, team: Team, feature: Feature, plan: Plan) {
   if @announced.swap_remove((feature, plan)) is none { return }
-  call_off(team.eli, feature_id(team, feature), plan_id(team, plan))
+  call_off_withdrawal(team.eli, feature_id(team, feature), plan_id(team, plan))
   @tell_of(feature, [plan])
 }
 

@@ -2,6 +2,7 @@
 import test_tabs { BrowserTab, css }
 import server/scenarios
 import ./account { own_name, rename_self }
+import ./browsing { open_name }
 import ./features { FeatureDetails, add_feature }
 import ./main { play }
 import ./people
@@ -23,8 +24,7 @@ fn open_form(team: Team, form: Form) -> BrowserTab {
     tab.type("Their email", "new@example.com")
     tab.click("Viewer")
   } else {
-    tab.click("Change eli@example.com")
-    tab.click("Change name…")
+    open_name(tab, "eli")
   }
 
   tab

@@ -1,17 +1,33 @@
 import test_tabs
 import server/scenarios { TestClient, anonymous, checkpoint, kill, start }
 import ./account { mailed_code, signed_in }
+import ./browsing { change_person }
 import ./main { play }
 import ./people
 import ./reset
 import ../share/roles { Role }
 
-// Returns someone whom the admin has invited, and their account's id.
+// Returns someone who has accepted the admin's invitation, and their account's id.
 pub fn invited(name: Str, role: Role = :viewer) -> (TestClient, Text) {
-  (admin, since) = (signed_in("admin"), checkpoint())
-  admin.send(Server.people.invite(name, "{name.lower_ascii()}@example.com", role))
-  anonymous().send(Server.reset.set_password(mailed_code(name, since), "a-password"))
+  admin = signed_in("admin")
+  expect accepts(send_invitation(admin, name, role))
   (signed_in(name), id_of(admin, name))
+}
+
+// Returns the code in the link that they're mailed.
+pub fn send_invitation(sender: TestClient, name: Str, role: Role) -> Text {
+  since = checkpoint()
+  sender.send(Server.people.invite(name, "{name.lower_ascii()}@example.com", role))
+  mailed_code(name, since)
+}
+
+// Uses an invitation's link, and returns whether it worked.
+pub fn accepts(code: Str) -> Bool {
+  anonymous().send(Server.reset.set_password(code, "a-password")) succeeds
+}
+
+pub fn people_names(staff: TestClient) -> List<Text> {
+  staff.send(Server.people.list()).map(it => it.name)
 }
 
 pub fn id_of(staff: TestClient, name: Str) -> Text {
@@ -29,15 +45,13 @@ test "an admin invites an engineer, makes them a marketer, and disables them"
     office.type("Their email", "ann@example.com")
     office.click("Engineer")
     office.click("Invite")
-    anonymous().send(Server.reset.set_password(mailed_code("ann", since), "a-password"))
+    expect accepts(mailed_code("ann", since))
 
     ann = signed_in("ann")
     expect ann.send(Server.account.me()).duties == [:features]
-    office.click("Change ann@example.com")
-    office.click("Make marketer")
+    change_person(office, "ann", "Make marketer")
     expect ann.send(Server.account.me()).duties == [:sentences]
-    office.click("Change ann@example.com")
-    office.click("Disable")
+    change_person(office, "ann", "Disable")
     expect ann.send(Server.account.me()) fails e and e.kind is :signed_out
   })
 }
@@ -88,7 +102,7 @@ test "an invitation can be sent again under any free name, and its old one is th
     }
 
     admin.send(Server.people.invite("Ann", "other@example.com", :viewer))
-    expect admin.send(Server.people.list()).map(it => it.name) == ["Admin", "Anne", "Ann"]
+    expect people_names(admin) == ["Admin", "Anne", "Ann"]
   })
 }
 
@@ -99,7 +113,6 @@ test "each admin that the settings add has a name of their own" with scenarios {
       start(["ADMIN_EMAIL={name}@example.com"])
     }
 
-    expect signed_in("third").send(Server.people.list()).map(it => it.name)
-      == ["Admin", "Admin 2", "Admin 3"]
+    expect people_names(signed_in("third")) == ["Admin", "Admin 2", "Admin 3"]
   })
 }

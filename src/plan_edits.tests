@@ -4,17 +4,12 @@ import test_tabs { BrowserTab, css }
 import server/scenarios
 import ./launch { Launch }
 import ./main { play }
-import ./team { Team }
-import ./plans { PlanDetails }
+import ./plans { PlanDetails, plan_names }
 import ./sentences
 
 with scenarios, test_tabs
 
 fn shown(tab: BrowserTab) -> List<Text> { tab.texts(css("dialog .words")) }
-
-fn plan_names(team: Team) -> List<Text> {
-  team.mia.send(Server.plans.list()).map(plan => Text(plan.details.name))
-}
 
 test "an admin who changes a price sees what's published on that plan, and the history has both" {
   play(() => {
@@ -67,7 +62,7 @@ test "a sentence that's published during a renaming stops the first save, and th
     tab.click("Save")
     tab.set_network(:ok)  // The page then sends the save again, with the list that it showed.
     scenarios.wait(10s)
-    expect plan_names(team)[0] == "Free"
+    expect plan_names(team.mia)[0] == "Free"
     expect tab.has_text(
       css(".form-error"),
       if is_hearing { "has changed since" } else { "what's published on this plan" },
@@ -76,7 +71,8 @@ test "a sentence that's published during a renaming stops the first save, and th
     expect tab.value("Name") == "Starter"
 
     tab.click("Save")
-    expect plan_names(team)[0] == "Starter" and team.entries()[0].detail == "It was called Free."
+    expect plan_names(team.mia)[0] == "Starter"
+      and team.entries()[0].detail == "It was called Free."
   })
 }
 

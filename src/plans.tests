@@ -9,7 +9,7 @@ pub fn add_plan(admin: TestClient, name: Str) -> Text {
   admin.send(Server.plans.add(PlanDetails { name, price: "" }))
 }
 
-fn names(client: TestClient) -> List<Text> {
+pub fn plan_names(client: TestClient) -> List<Text> {
   client.send(Server.plans.list()).map(plan => Text(plan.details.name))
 }
 
@@ -58,9 +58,9 @@ test "plans stay in the order that an admin puts them in" with scenarios {
     (team, free) = (add_plan(admin, "Team"), add_plan(admin, "Free"))
     admin.send(Server.plans.move(free, team))
     _ = add_plan(admin, "Business")
-    expect names(admin) == ["Free", "Team", "Business"]
+    expect plan_names(admin) == ["Free", "Team", "Business"]
     admin.send(Server.plans.move(free, none))
-    expect names(admin) == ["Team", "Business", "Free"]
+    expect plan_names(admin) == ["Team", "Business", "Free"]
   })
 }
 

@@ -3,10 +3,10 @@ import calls { Edit, Seen }
 import tasks
 import server/scenarios
 import ../share/withdrawal { Withdrawal }
-import ./announcements
+import ./announcements { announce_withdrawal, dates_of, march, shown_to }
 import ./features
 import ./main { play }
-import ./notice { Notice, announce, march, shown_to }
+import ./notice { Notice }
 import ./plans { PlanDetails }
 import ./publishing
 import ./sentences { Wording }
@@ -115,7 +115,7 @@ test "a sentence can't be published unwarned as a withdrawal is announced, or as
     Notice { team, d, .. } = Notice()
     var accepted = List<Withdrawal>()
     if each(false, true) {
-      announce(team.eli, team.export, [team.free], march(15))
+      announce_withdrawal(team.eli, team.export, [team.free], march(15))
       accepted.push(Withdrawal { feature_id: team.export, date: march(15) })
     }
 
@@ -145,7 +145,7 @@ test "of two announcements that are made at once, the second is refused" {
         () => team.admin.post_call(Server.announcements.announce(seen, march(9), "")).status(),
       )
 
-      expect notice.dates_of(team, team.export)[0] == march(if is_elis { 8 } else { 9 })
+      expect dates_of(team.mia, team.export)[0] == march(if is_elis { 8 } else { 9 })
     })
   })
 }

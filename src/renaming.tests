@@ -4,12 +4,13 @@ import tasks
 import test_tabs { BrowserTab, css }
 import server/scenarios { TestClient, anonymous, becomes_true, checkpoint, kill, start, wait }
 import ./account { mailed_code, own_name, rename_self, signed_in }
+import ./announcements { announce_withdrawal, dates_of, march }
+import ./browsing { open_name, save_name }
 import ./features { add_feature }
 import ./main { play }
-import ./notice { Notice, announce, march }
-import ./people { Person, id_of, invited }
+import ./notice { Notice }
+import ./people { Person, accepts, id_of, invited, people_names }
 import ./plans { add_plan }
-import ./reset
 import ./stages { set_stage }
 
 with scenarios, test_tabs
@@ -32,21 +33,9 @@ fn Office.new() -> Office {
 
 fn Office.people(self) -> List<Person> { @admin.send(Server.people.list()) }
 
-fn Office.names(self) -> List<Text> { @people().map(it => it.name) }
-
 fn Office.rename(self, id: Str, name: Text) {
   person = @people().first_where(it => it.id == id) else panic("not listed")
   @admin.send(Server.people.rename(id, Seen.of(person.name), name))
-}
-
-fn open_name(people: BrowserTab, mailbox: Str) {
-  people.click("Change {mailbox}@example.com")
-  people.click("Change name…")
-}
-
-fn save_in_dialog(people: BrowserTab, name: Str) {
-  people.type(css("dialog input"), name)
-  people.click("Save")
 }
 
 fn save_own(tab: BrowserTab, name: Str) {
@@ -74,7 +63,7 @@ test "the admin's new name shows at once, and lasts through a restart" {
     start([])
     me = signed_in("admin").send(Server.account.me())
     expect me.name == "Ada Lovelace" and me.role is :admin
-    expect office.names() == ["Ada Lovelace", "Mia", "Eli", "Vic", "Dan"]
+    expect people_names(office.admin) == ["Ada Lovelace", "Mia", "Eli", "Vic", "Dan"]
   })
 }
 
@@ -133,7 +122,8 @@ test "of two people who take a name at once, one is refused and keeps their own"
       is_mias = replies[0].status() == 200
       expect replies.map(it => it.status()) == if is_mias { [200, 400] } else { [400, 200] }
       expect replies[if is_mias { 1 } else { 0 }].body.contains("There's already one called")
-      expect office.names()[1..3] == if is_mias { ["Sam", "Eli"] } else { ["Mia", "sam"] }
+      expect people_names(office.admin)[1..3]
+        == if is_mias { ["Sam", "Eli"] } else { ["Mia", "sam"] }
     })
   })
 }
@@ -141,7 +131,7 @@ test "of two people who take a name at once, one is refused and keeps their own"
 test "what someone entered, set and announced earlier is shown under their new name" {
   play(() => {
     Notice { team, a, .. } = Notice()
-    announce(team.eli, team.export, [team.free], march(15))
+    announce_withdrawal(team.eli, team.export, [team.free], march(15))
     (sentence, feature) =
       (team.admin.open_tab("/sentences/{a}"), team.admin.open_tab("/features/{team.export}"))
     rename_self(team.mia, "Mia Chen")
@@ -161,16 +151,16 @@ test "an admin corrects an invitation's name, and its link still works" {
     people = office.admin.open_tab("/people")
     open_name(people, "nora")
     expect people.value(css("dialog input")) == "Nroa"
-    save_in_dialog(people, "mia")
+    save_name(people, "mia")
     expect people.texts(css(".field-error")) == ["There's already one called Mia."]
     expect people.value(css("dialog input")) == "mia"
-    save_in_dialog(people, "Nora")
+    save_name(people, "Nora")
     expect not people.is_visible("Save")
     expect people.has_text(css("tr", showing: "nora@example.com"), "Nora")
     wait(1m)
     expect since.outgoing_calls("MAIL").size == 1
 
-    anonymous().send(Server.reset.set_password(code, "a-password"))
+    expect accepts(code)
     me = signed_in("nora").send(Server.account.me())
     expect me.name == "Nora" and me.role is :engineer
   })
@@ -181,7 +171,7 @@ test "an admin renames someone who's disabled, who still can't sign in, and then
     office = Office()
     people = office.admin.open_tab("/people")
     open_name(people, "dan")
-    save_in_dialog(people, "Daniel")
+    save_name(people, "Daniel")
     expect people.has_text(css("tr", showing: "Daniel"), "Disabled")
     expect anonymous().send(Server.account.sign_in("dan@example.com", "a-password")) fails _
 
@@ -189,8 +179,8 @@ test "an admin renames someone who's disabled, who still can't sign in, and then
     expect people.texts(css("[role=menuitem]")) == ["Change name…"]
     people.click("Change name…")
     expect people.value(css("dialog input")) == "Admin"
-    save_in_dialog(people, "Ada")
-    expect office.names() == ["Ada", "Mia", "Eli", "Vic", "Daniel"]
+    save_name(people, "Ada")
+    expect people_names(office.admin) == ["Ada", "Mia", "Eli", "Vic", "Daniel"]
   })
 }
 
@@ -255,7 +245,7 @@ test "an admin's save is refused once if the person has changed their own name m
     if each(false, true) { people.set_network(:offline) }
     rename_self(office.mia, "Mia Chen")
     wait(2s)
-    save_in_dialog(people, "Mia C.")
+    save_name(people, "Mia C.")
     people.set_network(:ok)
     wait(10s)
     expect people.count(css(".form-error")) == 1 and own_name(office.mia) == "Mia Chen"
@@ -295,14 +285,14 @@ test "the longest name stays inside the navigation" {
 test "a new name after “Announced by” stops a colleague's open screen only once" {
   play(() => {
     Notice { team, .. } = Notice()
-    announce(team.eli, team.export, [team.free], march(15))
+    announce_withdrawal(team.eli, team.export, [team.free], march(15))
     tab = team.admin.open_tab("/features/{team.export}")
     rename_self(team.eli, "Elias")
     wait(5s)
     for expected in [some(march(15)), none] {
       tab.click("Call off on Free")
       tab.click("Call it off")
-      expect notice.dates_of(team, team.export)[0] == expected
+      expect dates_of(team.mia, team.export)[0] == expected
     }
   })
 }

@@ -2,6 +2,7 @@
 import calls { Seen }
 import test_tabs { BrowserTab, css }
 import server/scenarios { wait }
+import ./browsing { pick_feature }
 import ./features
 import ./launch { Launch }
 import ./main { play }
@@ -46,11 +47,6 @@ test "a feature's screen lists the sentences that rely on it" {
     expect tab.texts(css(".relying .words, .relying .badge"))
       == ["Cedar", "True", "Apple", "Unsupported"]
   })
-}
-
-pub fn pick_feature(tab: BrowserTab, name: Str) {
-  tab.type("The features that it relies on", name)
-  tab.click(css("[role=option]"))
 }
 
 test "the form gives the verdict while a marketer fills it in" {

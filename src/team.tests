@@ -97,6 +97,11 @@ pub fn Team.edit_feature(self, id: Str, typed: FeatureDetails) {
 // The latest entries in the history, newest first.
 pub fn Team.entries(self) -> List<ListedEntry> { @mia.send(Server.history.page("", "")).entries }
 
+pub fn Team.latest_entry(self) -> Text {
+  entry = @entries()[0]
+  "{entry.author} {entry.action} {entry.subject}. {entry.detail}"
+}
+
 // The ids of the sentences to correct soon.
 pub fn Team.to_correct_soon(self) -> List<Text> {
   @mia.send(Server.corrections.list()).soon.map(it => it.id)

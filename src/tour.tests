@@ -4,8 +4,9 @@ import calls { Seen }
 import test_tabs { BrowserTab, css }
 import server/scenarios { TestClient }
 import ./account
+import ./announcements { announce_withdrawal, march }
+import ./browsing { save_name }
 import ./features { FeatureDetails }
-import ./notice { announce, march }
 import ./people
 import ./plans { PlanDetails }
 import ./publishing
@@ -48,7 +49,7 @@ pub fn Tour.new(admin: TestClient, texts: Texts) -> Tour {
   published = admin.send(Server.sentences.add(wording))
   admin.send(Server.publishing.mark(published, Seen.of(1), :plain, Seen.of([])))
   draft = admin.send(Server.sentences.add(Wording { ..wording, feature_ids: [going] }))
-  announce(admin, going, [plan], march(15), note: texts.note)
+  announce_withdrawal(admin, going, [plan], march(15), note: texts.note)
   set_stage(admin, gone, plan, :withdrawn, note: texts.note)
   Tour { admin, texts, going, gone, published, draft }
 }
@@ -96,8 +97,7 @@ fn Tour.walk_admin(self, tab: BrowserTab, look: fn(Str)) {
   look("the people")
   tab.click("Change {guest_address}")
   tab.click("Change name…")
-  tab.type(css("dialog input"), @texts.person)
-  tab.click("Save")
+  save_name(tab, @texts.person)
   look("a name that's taken")
   tab.visit("/account")
   look("the account")

@@ -1,8 +1,8 @@
 // Scenes in which a feature is typed in a sentence's form, and not picked from the list.
 import test_tabs { BrowserTab, css }
 import server/scenarios
+import ./browsing { pick_feature }
 import ./main { play }
-import ./sentence_screens { pick_feature }
 import ./sentences
 import ./startup { Startup }
 

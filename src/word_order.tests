@@ -3,10 +3,10 @@ import test_tabs { BrowserTab, css }
 import unicode
 import server/scenarios { wait }
 import ./account { rename_self, signed_in }
+import ./announcements { announce_withdrawal, call_off_withdrawal, march }
 import ./earlier_names { start_on_earlier_names }
 import ./features
 import ./main { play }
-import ./notice
 import ./people { id_of }
 import ./plans { PlanDetails }
 import ./stages { set_stage }
@@ -56,13 +56,7 @@ test "a Hebrew note in an entry keeps its own order, beside a Hebrew plan's name
   play(() => {
     team = Startup().team
     team.edit_plan(team.free, PlanDetails { name: "חינם", price: "" })
-    notice.announce(
-      team.eli,
-      team.export,
-      [team.free],
-      notice.march(15),
-      note: "סגור, נותרו: 5 ימים",
-    )
+    announce_withdrawal(team.eli, team.export, [team.free], march(15), note: "סגור, נותרו: 5 ימים")
     expect team.mia.open_tab("/history").texts(css(".detail"))[0]
       == "חינם\u{200e}: 15 March 2027. “סגור, נותרו: 5 ימים”"
   })
@@ -73,7 +67,7 @@ test "a date that has moved comes whole after a Hebrew plan's name" {
     team = Startup().team
     team.edit_plan(team.free, PlanDetails { name: "חינם", price: "" })
     for day in [15, 20] {
-      notice.announce(team.eli, team.export, [team.free], notice.march(day))
+      announce_withdrawal(team.eli, team.export, [team.free], march(day))
     }
 
     expect team.mia.open_tab("/history").texts(css(".detail"))[0]
@@ -138,7 +132,7 @@ test "on every screen, so is a saved name that turns the text" {
     admin = signed_in("admin")
     admin.send(Server.people.set_role(id_of(admin, "mia"), :admin))
     listed = admin.send(Server.features.list())[3]
-    notice.call_off(admin, listed.id, listed.plans[1].plan_id)  // The tour makes its own.
+    call_off_withdrawal(admin, listed.id, listed.plans[1].plan_id)  // The tour makes its own.
     search = Text(listed.details.name)
     (going, gone) = each((search, "Export"), ("Export", search))
     texts = Texts { person: "mia\u{202e}", plan: "Paid\u{202e}", going, gone }
