@@ -13,9 +13,9 @@ import ./main { play }
 import ./people { invited }
 import ./plans { add_plan }
 import ./publishing
+import ./registers { MixedStates }
 import ./sentences { Wording }
 import ./stages { set_stage }
-import ./team { Team }
 
 // The team shares one register, so what this checks is the roles. It finds each export by itself.
 test "each route refuses the roles that it isn't for" with scenarios {
@@ -43,7 +43,7 @@ test "only an admin can tell what someone's email address is" with scenarios {
 test "a visitor can't tell what's in the register" with scenarios {
   set_time_limit(5m)
   two_worlds.run(play, worlds => {
-    team = Team()
+    team = MixedStates().team
     wording = Wording { text: "Coming soon.", plan_id: team.free, feature_ids: [team.export] }
     _ = worlds.secretly(owner: team.mia, outsiders: [anonymous()], () => {
       set_stage(team.eli, add_feature(team.eli, "Teleport"), add_plan(team.admin, "Gold"), :trial)
@@ -56,7 +56,7 @@ test "a visitor can't tell that a sentence is published, or that it needs correc
     with scenarios {
   set_time_limit(5m)
   two_worlds.run(play, worlds => {
-    team = Team()
+    team = MixedStates().team
     id = team.write("Export it all.", team.paid, [team.export])
     visitor = anonymous()
     _ = worlds.secretly(owner: team.mia, outsiders: [copy visitor], () => {

@@ -2,10 +2,10 @@ import server/scenarios { TestClient, kill, start, wait }
 import ./account { signed_in }
 import ./corrections
 import ./main { play }
-import ./notice { Notice }
 import ./people { invited }
 import ./plans
 import ./publishing
+import ./registers { AllAvailable }
 import ./sentences
 import ./stages { set_stage, stages_of }
 
@@ -41,17 +41,17 @@ pub fn dates_of(client: TestClient, feature_id: Str) -> List<time.Date?> {
 
 test "an announcement shows what relies on it, adds one entry, and changes nothing else" {
   play(() => {
-    Notice { team, a, .. } = Notice()
+    AllAvailable { team, export_it, .. } = AllAvailable()
     (text, entries) = (team.mia.send(Server.publishing.supported_text()), team.entries())
     plan_ids: List<Text> = [team.free, team.paid]
     expect shown_to(team.eli, team.export, plan_ids).value.relying
-      == [Relying { id: a, text: "Export it.", plan_id: team.free, plan_name: "Free" }]
+      == [Relying { id: export_it, text: "Export it.", plan_id: team.free, plan_name: "Free" }]
 
     for _ in 0..2 {
       announce_withdrawal(team.eli, team.export, plan_ids, march(15), note: "Too costly to run.")
       expect team.entries()[1..] == entries
       expect team.latest_entry()
-        == "eli announced the withdrawal of Export. Free: 15 March 2027. Team: 15 March 2027. “Too costly to run.”"
+        == "eli announced the withdrawal of Export. Free: 15 March 2027. Paid: 15 March 2027. “Too costly to run.”"
     }
 
     for days in [0h, 720h] {
@@ -69,13 +69,13 @@ test "an announcement shows what relies on it, adds one entry, and changes nothi
 
 test "replacing and calling off go plan by plan, and the history has the old and new dates" {
   play(() => {
-    Notice { team, enterprise, .. } = Notice()
+    AllAvailable { team, enterprise, .. } = AllAvailable()
     announce_withdrawal(team.eli, team.search, [team.paid], march(10))
     announce_withdrawal(team.eli, team.search, [team.paid], march(20))
     expect team.latest_entry()
-      == "eli changed the announced withdrawal of Search. Team: 10 March 2027 → 20 March 2027."
+      == "eli changed the announced withdrawal of Search. Paid: 10 March 2027 → 20 March 2027."
 
-    // Team's is repeated, so it's still Eli's.
+    // Paid's is repeated, so it's still Eli's.
     announce_withdrawal(team.admin, team.search, [enterprise, team.paid, enterprise], march(20))
     expect team.latest_entry()
       == "Admin announced the withdrawal of Search. Enterprise: 20 March 2027."
@@ -85,17 +85,17 @@ test "replacing and calling off go plan by plan, and the history has the old and
 
     announce_withdrawal(team.eli, team.search, [team.paid], march(20), note: "Slow.")
     expect team.latest_entry()
-      == "eli changed the announced withdrawal of Search. Team: still 20 March 2027. “Slow.”"
+      == "eli changed the announced withdrawal of Search. Paid: still 20 March 2027. “Slow.”"
     call_off_withdrawal(team.eli, team.search, team.paid)
     expect team.latest_entry()
-      == "eli called off the withdrawal of Search. Team: it was for 20 March 2027. “Slow.”"
+      == "eli called off the withdrawal of Search. Paid: it was for 20 March 2027. “Slow.”"
     expect dates_of(team.mia, team.search) == [none, none, march(20)]
   })
 }
 
 test "a past date, the wrong role or a plan that lacks the feature refuses all of it" {
   play(() => {
-    Notice { team, enterprise, .. } = Notice()
+    AllAvailable { team, enterprise, .. } = AllAvailable()
     set_stage(team.eli, team.export, enterprise, each(:withdrawn, :planned))
     (entries, yesterday) = (team.entries(), time.Date { year: 2027, month: 2, day: 28 })
     expect announce_withdrawal(team.eli, team.export, [team.free], yesterday) fails e
@@ -120,7 +120,7 @@ test "a past date, the wrong role or a plan that lacks the feature refuses all o
 
 test "today is the server's, and not Greenwich's" {
   play(() => {
-    Notice { team, .. } = Notice()
+    AllAvailable { team, .. } = AllAvailable()
 
     // At 09:00 on 1 March in UTC, it's still February ten hours west, and 2 March sixteen east.
     (zone, today) =
@@ -138,13 +138,13 @@ type Meanwhile = published | reworded | taken_down | replaced | noted | called_o
 
 test "an announcement is refused if its sentences or the earlier announcement have changed" {
   play(() => {
-    Notice { team, a, d, .. } = Notice()
+    AllAvailable { team, export_it, draft, .. } = AllAvailable()
     announce_withdrawal(team.eli, team.export, [team.paid], march(10))
     seen = shown_to(team.eli, team.export, [team.free, team.paid])
     match each(Meanwhile.all) {
-      :published => team.mark(d, :plain)
-      :reworded => team.reword(a, "Export it all.", team.free, [team.export, team.sync])
-      :taken_down => team.mark(a, :draft)
+      :published => team.mark(draft, :plain)
+      :reworded => team.reword(export_it, "Export it all.", team.free, [team.export, team.sync])
+      :taken_down => team.mark(export_it, :draft)
       :replaced => announce_withdrawal(team.admin, team.export, [team.paid], march(11))
       :noted => announce_withdrawal(team.admin, team.export, [team.paid], march(10), note: "Sorry.")
       :called_off => call_off_withdrawal(team.admin, team.export, team.paid)
@@ -159,7 +159,7 @@ test "an announcement is refused if its sentences or the earlier announcement ha
 
 test "a late calling off can't undo a colleague's new date" {
   play(() => {
-    Notice { team, .. } = Notice()
+    AllAvailable { team, .. } = AllAvailable()
     announce_withdrawal(team.eli, team.export, [team.free], march(10))
     shown = shown_to(team.eli, team.export, [team.free]).value.plans[0].announced else panic("none")
     late = Server.announcements.call_off(team.export, team.free, Seen.of(shown))
@@ -171,7 +171,7 @@ test "a late calling off can't undo a colleague's new date" {
 
 test "a trial keeps an announcement, and becoming withdrawn or planned ends it for good" {
   play(() => {
-    Notice { team, .. } = Notice()
+    AllAvailable { team, .. } = AllAvailable()
     announce_withdrawal(team.eli, team.export, [team.free, team.paid], march(15))
     set_stage(team.eli, team.export, team.free, :trial)
     kill()
@@ -186,13 +186,13 @@ test "a trial keeps an announcement, and becoming withdrawn or planned ends it f
 
 test "a feature or a plan is deleted with its announcements" {
   play(() => {
-    Notice { team, enterprise, c, .. } = Notice()
+    AllAvailable { team, enterprise, search_it, .. } = AllAvailable()
     announce_withdrawal(team.eli, team.search, [team.free, enterprise], march(15))
     team.admin.send(Server.plans.delete(Seen.of(team.admin.send(Server.plans.list())[2])))
     expect dates_of(team.mia, team.search) == [march(15), none]
 
     // `State.rules` would refuse either of these if it left an announcement behind.
-    team.reword(c, "Sync it.", team.paid, [team.sync])
+    team.reword(search_it, "Sync it.", team.paid, [team.sync])
     team.eli.send(Server.features.delete(Seen.of(team.eli.send(Server.features.one(team.search)))))
   })
 }

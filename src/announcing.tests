@@ -4,7 +4,7 @@ import server/scenarios { wait }
 import ./announcements { announce_withdrawal, dates_of, march }
 import ./browsing { press_and_reconnect }
 import ./main { play }
-import ./notice { Notice }
+import ./registers { AllAvailable }
 
 with scenarios, test_tabs
 
@@ -15,7 +15,7 @@ fn at_stake(tab: BrowserTab) -> List<Text> { tab.texts(css(".at-stake .words")) 
 
 test "an engineer sees what's published on the plans that they tick, and then announces" {
   play(() => {
-    Notice { team, enterprise, .. } = Notice()
+    AllAvailable { team, enterprise, .. } = AllAvailable()
     _ = team.publish("Export at scale.", enterprise, [team.export])
     tab = team.eli.open_tab("/features/{team.export}")
     tab.click("Announce a withdrawal…")
@@ -31,21 +31,21 @@ test "an engineer sees what's published on the plans that they tick, and then an
     tab.click("Announce it")
     expect tab.count(css("dialog")) == 0
     expect team.latest_entry()
-      == "eli announced the withdrawal of Export. Free: 15 March 2027. Team: 15 March 2027. “Too costly to run.”"
+      == "eli announced the withdrawal of Export. Free: 15 March 2027. Paid: 15 March 2027. “Too costly to run.”"
     expect team.mia.open_tab("/features/{team.export}").count(css("main button")) == 0
   })
 }
 
 test "a sentence that's published meanwhile stops the first press, heard of or not" {
   play(() => {
-    Notice { team, d, .. } = Notice()
+    AllAvailable { team, draft, .. } = AllAvailable()
     tab = team.eli.open_tab("/features/{team.export}")
     tab.click("Announce a withdrawal…")
-    for plan in ["On Team", "On Enterprise"] { tab.click(plan) }
+    for plan in ["On Paid", "On Enterprise"] { tab.click(plan) }
     tab.type(date_field, "2027-03-01")
     is_deaf = each(false, true)
     if is_deaf { tab.set_network(:offline) }
-    team.mark(d, :plain)
+    team.mark(draft, :plain)
     wait(2s)
     expect at_stake(tab).size == if is_deaf { 1 } else { 2 }
 
@@ -59,10 +59,10 @@ test "a sentence that's published meanwhile stops the first press, heard of or n
 
 test "moving a date keeps the note, and shows a colleague's announcement before replacing it" {
   play(() => {
-    Notice { team, .. } = Notice()
+    AllAvailable { team, .. } = AllAvailable()
     announce_withdrawal(team.eli, team.search, [team.free, team.paid], march(10), note: "Slow.")
     tab = team.eli.open_tab("/features/{team.search}")
-    tab.click("Move the date on Team")
+    tab.click("Move the date on Paid")
     tab.type(date_field, "2027-03-20")
     tab.set_network(:offline)
     announce_withdrawal(team.admin, team.search, [team.paid], march(12))
@@ -70,7 +70,7 @@ test "moving a date keeps the note, and shows a colleague's announcement before 
     expect tab.texts(css(".replaced .due-date")) == ["To be withdrawn on 12 March 2027"]
     tab.click("Announce it")
     expect team.latest_entry()
-      == "eli changed the announced withdrawal of Search. Team: 12 March 2027 → 20 March 2027. “Slow.”"
+      == "eli changed the announced withdrawal of Search. Paid: 12 March 2027 → 20 March 2027. “Slow.”"
 
     tab.click("Call off on Free")
     tab.click("Call it off")
@@ -80,7 +80,7 @@ test "moving a date keeps the note, and shows a colleague's announcement before 
 
 test "the button under an announcement's says that it changes the state" {
   play(() => {
-    Notice { team, .. } = Notice()
+    AllAvailable { team, .. } = AllAvailable()
     announce_withdrawal(team.eli, team.export, [team.free], march(15))
     tab = team.eli.open_tab("/features/{team.export}")
     expect tab.texts(css(".on-plan button"))[..3]

@@ -2,7 +2,7 @@
 import test_tabs { BrowserTab, css }
 import server/scenarios { becomes_true, wait }
 import ./main { play }
-import ./notice { Notice }
+import ./registers { AllAvailable, MixedStates }
 import ./stages { set_stage }
 import ./team { Team }
 
@@ -19,7 +19,7 @@ fn columns(tab: BrowserTab) -> List<Text> {
 }
 
 fn busy_team() -> Team {
-  team = Team()
+  team = MixedStates().team
   _ = team.publish("Apple", team.paid, [team.sync, team.export])
   _ = team.write("Birch", team.free, [team.sync, team.export])
   _ = team.publish("Cedar", team.paid, [team.sync, team.search], publication: :labeled)
@@ -74,7 +74,7 @@ test "an engineer's board has no buttons, and follows a change of state" {
 
 test "a sentence is published once, whatever the network does" {
   play(() => {
-    team = Team()
+    team = MixedStates().team
     id = team.write("Find it.", team.paid, [team.search])
     tab = team.mia.open_tab("/")
     tab.set_network(each(:ok, :lost_request(1), :lost_reply(1)))
@@ -87,7 +87,7 @@ test "a sentence is published once, whatever the network does" {
 
 test "a screen that still shows a sentence as true can't publish it once it's unsupported" {
   play(() => {
-    team = Team()
+    team = MixedStates().team
     id = team.write("Export it all.", team.paid, [team.export])
     tab = team.mia.open_tab("/")
 
@@ -105,7 +105,7 @@ test "a screen that still shows a sentence as true can't publish it once it's un
 
 test "on a phone, each verdict's sentences are reached without scrolling past the others" {
   play(() => {
-    Notice { team, .. } = Notice()
+    AllAvailable { team, .. } = AllAvailable()
     set_stage(team.eli, team.search, team.paid, :withdrawn)
     tab = team.mia.open_tab("/")
     expect not tab.is_visible("Unsupported (1)")

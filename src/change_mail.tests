@@ -3,11 +3,10 @@ import ./account { rename_self }
 import ./announcements { announce_withdrawal, call_off_withdrawal, dates_of, march, shown_to }
 import ./features { FeatureDetails }
 import ./main { play }
-import ./notice { Notice }
 import ./people { accepts, invited, send_invitation }
 import ./publishing
+import ./registers { AllAvailable, TwoPublished }
 import ./stages { set_stage, stages_of }
-import ./startup { Startup }
 
 with scenarios
 
@@ -21,13 +20,13 @@ fn sentences_in(text: Str) -> List<Text> {
   text.lines().filter(line => line.starts_with("- ")).map(line => Text(line))
 }
 
-const line_a = "- “Export it.” (Free)"
-const line_b = "- “Sync for free.” (Free)"
-const line_c = "- “Search it.” (Team)"
+const export_line = "- “Export it.” (Free)"
+const sync_line = "- “Sync for free.” (Free)"
+const search_line = "- “Search it.” (Paid)"
 
 test "an announcement is mailed once to each marketer and admin, if something published relies on it" {
   play(() => {
-    Notice { team, enterprise, .. } = Notice()
+    AllAvailable { team, enterprise, .. } = AllAvailable()
     since = checkpoint()
     for _ in 0..2 {
       announce_withdrawal(
@@ -44,7 +43,7 @@ test "an announcement is mailed once to each marketer and admin, if something pu
     expect announce_withdrawal(team.eli, team.sync, [team.free, "gone"], march(15)) fails _
     expected = """
       eli announced the withdrawal of Export.
-      Free: 15 March 2027. Team: 15 March 2027. “Too costly to run.”
+      Free: 15 March 2027. Paid: 15 March 2027. “Too costly to run.”
 
       Published sentences that rely on it:
       - “Export it.” (Free)
@@ -59,7 +58,7 @@ test "an announcement is mailed once to each marketer and admin, if something pu
 
 test "replacing and calling off are mailed, with the sentences on just the plans that changed" {
   play(() => {
-    Notice { team, .. } = Notice()
+    AllAvailable { team, .. } = AllAvailable()
     _ = team.publish("Sync as a team.", team.paid, [team.sync])
     announce_withdrawal(team.eli, team.sync, [team.free], march(10))
     announce_withdrawal(team.eli, team.sync, [team.paid], march(20))
@@ -70,24 +69,24 @@ test "replacing and calling off are mailed, with the sentences on just the plans
     expect replaced.starts_with(
       "eli changed the announced withdrawal of Sync.\nFree: 10 March 2027 → 20 March 2027.\n"
     )
-    expect sentences_in(replaced) == [line_a, line_b]
+    expect sentences_in(replaced) == [export_line, sync_line]
 
     call_off_withdrawal(team.eli, team.sync, team.free)
     [_, called_off] = mail_to("mia", since) else panic("expected one more")
     expect called_off.starts_with(
       "eli called off the withdrawal of Sync.\nFree: it was for 20 March 2027.\n"
     )
-    expect sentences_in(called_off) == [line_a, line_b]
+    expect sentences_in(called_off) == [export_line, sync_line]
   })
 }
 
 test "a change of state is mailed with just what needs correcting, to just those who can correct it" {
   play(() => {
-    Notice { team, b, .. } = Notice()
+    AllAvailable { team, sync_for_free, .. } = AllAvailable()
     _ = invited("vi")
     team.admin.send(Server.people.set_disabled(invited("left", :marketer).1, true))
     team.admin.send(Server.people.invite("new", "new@example.com", :marketer))
-    team.mark(b, :labeled)
+    team.mark(sync_for_free, :labeled)
     wait(10s)
     since = checkpoint()
     set_stage(team.admin, team.sync, team.free, :trial, note: "It loses rows.")
@@ -103,7 +102,7 @@ test "a change of state is mailed with just what needs correcting, to just those
         """,
     ]
 
-    // A is still to correct, but neither of these makes it less ready.
+    // "Export it." is still to correct, but neither of these makes it less ready.
     set_stage(team.eli, team.export, team.free, :trial)
     set_stage(team.eli, team.export, team.free, :available)
     wait(10s)
@@ -113,7 +112,7 @@ test "a change of state is mailed with just what needs correcting, to just those
 
 test "mail that's failing or not set up stops no change, and is sent after a restart" {
   play(() => {
-    Notice { team, .. } = Notice()
+    AllAvailable { team, .. } = AllAvailable()
     is_set_up = each(true, false)
     if is_set_up { set_peer("smtp", :down) } else { start(["MAIL_FROM=nonsense"]) }
     set_stage(team.eli, team.search, team.paid, :withdrawn)
@@ -125,14 +124,17 @@ test "mail that's failing or not set up stops no change, and is sent after a res
     set_peer("smtp", :ok)
     start(["MAIL_FROM=app@example.com"])
     wait(15m)
-    for name in ["mia", "admin"] { expect mail_to(name, since).map(sentences_in) == [[line_c]] }
+    for name in ["mia", "admin"] {
+      expect mail_to(name, since).map(sentences_in) == [[search_line]]
+    }
+
     expect since.outgoing_calls("MAIL").size == 2
   })
 }
 
 test "a mail that's waiting keeps the name that the change was made under" {
   play(() => {
-    Notice { team, .. } = Notice()
+    AllAvailable { team, .. } = AllAvailable()
     start(["MAIL_FROM=nonsense"])
     announce_withdrawal(team.eli, team.export, [team.free], march(15))
     rename_self(team.eli, "Elias")
@@ -145,7 +147,7 @@ test "a mail that's waiting keeps the name that the change was made under" {
 
 test "who gets a mail is checked when it's sent" {
   play(() => {
-    Notice { team, .. } = Notice()
+    AllAvailable { team, .. } = AllAvailable()
     (left, moved) = (invited("left", :marketer).1, invited("moved", :marketer).1)
     code = send_invitation(team.admin, "new", :marketer)
 
@@ -163,22 +165,22 @@ test "who gets a mail is checked when it's sent" {
 
 test "a line break or a control character neither stops a mail nor adds a line to it" {
   play(() => {
-    Notice { team, c, .. } = Notice()
+    AllAvailable { team, search_it, .. } = AllAvailable()
     team.edit_feature(team.search, FeatureDetails {
       name: "Se\u{0}arch\r\nBcc: x",
       description: "",
     })
 
-    team.reword(c, "Search it.\n.\n- Or not.", team.paid, [team.search])
+    team.reword(search_it, "Search it.\n.\n- Or not.", team.paid, [team.search])
     since = checkpoint()
     announce_withdrawal(team.eli, team.search, [team.paid], march(10), note: "Slow.\n- Very.")
-    expect mail_to("mia", since).map(sentences_in) == [["- “Search it. . - Or not.” (Team)"]]
+    expect mail_to("mia", since).map(sentences_in) == [["- “Search it. . - Or not.” (Paid)"]]
   })
 }
 
 test "a mail has a sentence with single spaces, where the copied text only loses its line breaks" {
   play(() => {
-    team = Startup().team
+    team = TwoPublished().team
     _ = team.publish("Sync  it\tall.\nToday.", team.free, [team.sync])
     expect team.mia.send(Server.publishing.supported_text())
       == "Free\n- Sync it.\n- Export it.\n- Sync  it\tall. Today."
@@ -192,7 +194,7 @@ test "a mail has a sentence with single spaces, where the copied text only loses
 test "whatever fails, an announcement is mailed exactly if it was saved" {
   set_time_limit(2m)
   play(() => {
-    Notice { team, .. } = Notice()
+    AllAvailable { team, .. } = AllAvailable()
     seen = shown_to(team.eli, team.search, [team.paid])
     since = checkpoint()
     simulate(() => {

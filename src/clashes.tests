@@ -3,16 +3,16 @@ import test_tabs { BrowserTab, css }
 import server/scenarios { wait }
 import ./browsing { pick_feature, press_and_reconnect }
 import ./features { FeatureDetails }
-import ./launch { Launch }
 import ./main { play }
 import ./plans { PlanDetails }
+import ./registers { AllAvailable }
 
 with scenarios, test_tabs
 
 // Each field of each form that edits something saved, and what a colleague puts in it.
 table Field    | theirs: Str {
   words        | "Their words."
-  plan         | "Team"
+  plan         | "Paid"
   features     | "Export and Sync"
   plan_name    | "Their plan"
   price        | "$7"
@@ -20,11 +20,11 @@ table Field    | theirs: Str {
   description  | "Their description."
 }
 
-fn begin_editing(launch: Launch, field: Field) -> BrowserTab {
-  tab = launch.team.admin.open_tab(match field {
-    :words | :plan | :features => "/sentences/{launch.sync_for_free}/reword"
+fn begin_editing(register: AllAvailable, field: Field) -> BrowserTab {
+  tab = register.team.admin.open_tab(match field {
+    :words | :plan | :features => "/sentences/{register.sync_for_free}/reword"
     :plan_name | :price => "/plans"
-    :feature_name | :description => "/features/{launch.team.sync}"
+    :feature_name | :description => "/features/{register.team.sync}"
   })
 
   if field is :plan_name | :price { tab.click("Edit Free") }
@@ -41,8 +41,8 @@ fn begin_editing(launch: Launch, field: Field) -> BrowserTab {
   tab
 }
 
-fn save_theirs(launch: Launch, field: Field) {
-  Launch { team, sync_for_free, .. } = launch
+fn save_theirs(register: AllAvailable, field: Field) {
+  AllAvailable { team, sync_for_free, .. } = register
   match field {
     :words => team.reword(sync_for_free, field.theirs, team.free, [team.sync])
     :plan => team.reword(sync_for_free, "Sync for free.", team.paid, [team.sync])
@@ -59,12 +59,12 @@ fn save_theirs(launch: Launch, field: Field) {
 test "whichever field two people clash on, the second sees what the first has saved in it" {
   set_time_limit(2m)
   play(() => {
-    (launch, field) = (Launch(), each(Field.all))
-    tab = begin_editing(launch, field)
+    (register, field) = (AllAvailable(), each(Field.all))
+    tab = begin_editing(register, field)
 
     // The screen hears of the change before Save is pressed, or only afterwards.
     if each(false, true) { tab.set_network(:offline) }
-    save_theirs(launch, field)
+    save_theirs(register, field)
     wait(2s)
     press_and_reconnect(tab, "Save")
     expect tab.is_visible("Use theirs")

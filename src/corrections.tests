@@ -1,8 +1,8 @@
 import test_tabs { BrowserTab, css }
 import server/scenarios { becomes_true, kill, start }
 import ./main { play }
+import ./registers { MixedStates }
 import ./stages { set_stage }
-import ./team { Team }
 
 with scenarios, test_tabs
 
@@ -12,7 +12,7 @@ fn to_correct(tab: BrowserTab) -> List<Text> { tab.texts(css(".overpromising .wo
 
 test "a marketer is shown what a withdrawal has made untrue, and why, and works through it" {
   play(() => {
-    team = Team()
+    team = MixedStates().team
     _ = team.publish("Apple", team.paid, [team.export, team.sync])
     _ = team.publish("Birch", team.free, [team.sync])
     _ = team.publish("Cedar", team.paid, [team.search], publication: :labeled)
@@ -38,7 +38,7 @@ test "a marketer is shown what a withdrawal has made untrue, and why, and works 
 
 test "a sentence stays on the list through a restart, until it's reworded or comes true again" {
   play(() => {
-    team = Team()
+    team = MixedStates().team
     apple = team.publish("Apple", team.paid, [team.export, team.sync])
     _ = team.publish("Birch", team.paid, [team.export, team.search], publication: :labeled)
     set_stage(team.eli, team.export, team.paid, :planned)
@@ -56,7 +56,7 @@ test "a sentence stays on the list through a restart, until it's reworded or com
 
 test "a label that's no longer needed is pointed out, but isn't counted as a correction" {
   play(() => {
-    team = Team()
+    team = MixedStates().team
     id = team.publish("Find it.", team.paid, [team.search], publication: :labeled)
     expect team.mia.send(Server.corrections.list()).too_modest.is_empty()
     set_stage(team.eli, team.search, team.paid, :available)

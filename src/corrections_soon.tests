@@ -3,14 +3,14 @@ import test_tabs { css }
 import server/scenarios { becomes_true, kill, start, wait }
 import ./announcements { announce_withdrawal, call_off_withdrawal, dates_of, march }
 import ./main { play }
-import ./notice { Notice }
+import ./registers { AllAvailable }
 import ./stages { previewed, set_stage, stages_of }
 
 with scenarios, test_tabs
 
 test "a marketer is told what's going, when, from whom and why, and can act on it" {
   play(() => {
-    Notice { team, a, .. } = Notice()
+    AllAvailable { team, export_it, .. } = AllAvailable()
     tab = team.mia.open_tab("/corrections")
     expect not tab.is_visible("To correct soon") and tab.count(css(".nav-soon")) == 0
     announce_withdrawal(
@@ -31,7 +31,7 @@ test "a marketer is told what's going, when, from whom and why, and can act on i
     set_stage(team.eli, team.search, team.paid, :withdrawn)
     expect becomes_true(5s, () => tab.texts(css(".nav-count, .nav-soon")) == ["1", "1 soon"])
     tab.click("Reword: Export it.")
-    expect tab.address() == "/sentences/{a}/reword"
+    expect tab.address() == "/sentences/{export_it}/reword"
     tab.back()
     tab.click("Take down: Export it.")
     expect not tab.is_visible("To correct soon") and tab.count(css(".nav-soon")) == 0
@@ -40,7 +40,7 @@ test "a marketer is told what's going, when, from whom and why, and can act on i
 
 test "the earliest date comes first, and the oldest sentence on a tie" {
   play(() => {
-    Notice { team, a, b, c, .. } = Notice()
+    AllAvailable { team, export_it, sync_for_free, search_it, .. } = AllAvailable()
     announce_withdrawal(team.eli, team.export, [team.free], march(15))
     announce_withdrawal(team.eli, team.sync, [team.free], march(20))
     announce_withdrawal(team.eli, team.search, [team.paid], march(10))
@@ -55,32 +55,33 @@ test "the earliest date comes first, and the oldest sentence on a tie" {
     expect tab.texts(css(".nav-soon")) == ["3 soon"]
 
     announce_withdrawal(team.eli, team.search, [team.paid], march(20))
-    expect team.to_correct_soon() == [a, b, c]
+    expect team.to_correct_soon() == [export_it, sync_for_free, search_it]
     call_off_withdrawal(team.eli, team.sync, team.free)
-    expect team.to_correct_soon() == [a, c]
+    expect team.to_correct_soon() == [export_it, search_it]
   })
 }
 
 test "a sentence is on one list at a time, through an overdue date, a trial and the withdrawal" {
   play(() => {
-    Notice { team, a, .. } = Notice()
+    AllAvailable { team, export_it, .. } = AllAvailable()
     announce_withdrawal(team.eli, team.export, [team.free, team.paid], march(15))
     wait(360h)
     kill()
     start([])
     expect team.mia.open_tab("/corrections").texts(css(".soon .due-date"))
       == ["To be withdrawn on 15 March 2027 (overdue)"]
-    expect stages_of(team.eli, team.export)[0] is :available and team.sentence(a).verdict is :holds
+    expect stages_of(team.eli, team.export)[0] is :available
+      and team.sentence(export_it).verdict is :holds
 
     set_stage(team.eli, team.export, team.free, :trial)
-    expect (team.to_correct(), team.to_correct_soon()) == ([a], [])
-    team.mark(a, :labeled)
-    expect (team.to_correct(), team.to_correct_soon()) == ([], [a])
+    expect (team.to_correct(), team.to_correct_soon()) == ([export_it], [])
+    team.mark(export_it, :labeled)
+    expect (team.to_correct(), team.to_correct_soon()) == ([], [export_it])
 
     expect previewed(team.eli, team.export, team.free, :withdrawn).value.weakened.map(it => it.id)
-      == [a]
+      == [export_it]
     set_stage(team.eli, team.export, team.free, :withdrawn)
-    expect (team.to_correct(), team.to_correct_soon()) == ([a], [])
+    expect (team.to_correct(), team.to_correct_soon()) == ([export_it], [])
     expect dates_of(team.mia, team.export) == [none, march(15), none]
     set_stage(team.eli, team.export, team.free, :available)
     expect (team.to_correct(), team.to_correct_soon()) == ([], [])
@@ -89,7 +90,7 @@ test "a sentence is on one list at a time, through an overdue date, a trial and 
 
 test "on a phone, both counts lie inside the navigation bar, and cover nothing in it" {
   play(() => {
-    Notice { team, .. } = Notice()
+    AllAvailable { team, .. } = AllAvailable()
     more = each(0, 10)
     for number in 0..more { _ = team.publish("{number}", team.paid, [team.search]) }
     for number in 0..more { _ = team.publish("{number}", team.free, [team.sync]) }

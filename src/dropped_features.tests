@@ -1,10 +1,9 @@
 // A published sentence keeps its features for as long as it keeps its words.
 import test_tabs { css }
 import server/scenarios
-import ./launch { Launch }
 import ./main { play }
+import ./registers { AllAvailable, TwoPublished }
 import ./stages { set_stage }
-import ./startup { Startup }
 
 with scenarios, test_tabs
 
@@ -14,7 +13,7 @@ fn refusal(names: Str) -> Text {
 
 test "dropping a withdrawn feature only clears a correction if the words change too" {
   play(() => {
-    Launch { team, export_it, .. } = Launch()
+    AllAvailable { team, export_it, .. } = AllAvailable()
     set_stage(team.eli, team.export, team.free, :withdrawn)
     entries = team.entries()
     tab = each(team.mia, team.admin).open_tab("/sentences/{export_it}/reword")
@@ -36,7 +35,7 @@ test "dropping a withdrawn feature only clears a correction if the words change 
 
 test "the same words can gain a feature or move to another plan, but only a draft can lose one" {
   play(() => {
-    Launch { team, export_it, .. } = Launch()
+    AllAvailable { team, export_it, .. } = AllAvailable()
     (export, search, sync) = (team.export, team.search, team.sync)
     expect team.reword(export_it, "Export it.", team.free, [search, sync]) fails e
       and e.message == refusal("Export")
@@ -47,16 +46,16 @@ test "the same words can gain a feature or move to another plan, but only a draf
 
     team.reword(export_it, "Export it.", team.free, [export, search, sync])
     team.reword(export_it, "Export it.", team.paid, [export, search, sync])
-    expect team.entries()[0].detail == "On Team, relying on Export, Search, Sync."
+    expect team.entries()[0].detail == "On Paid, relying on Export, Search, Sync."
     team.mark(export_it, :draft)
     team.reword(export_it, "Export it.", team.paid, [search, sync])
-    expect team.entries()[0].detail == "On Team, relying on Search, Sync. Dropped Export."
+    expect team.entries()[0].detail == "On Paid, relying on Search, Sync. Dropped Export."
   })
 }
 
 test "a dropped feature is named even if the sentence would still be unsupported without it" {
   play(() => {
-    Launch { team, export_it, .. } = Launch()
+    AllAvailable { team, export_it, .. } = AllAvailable()
     set_stage(team.eli, team.sync, team.free, :withdrawn)
     expect team.reword(export_it, "Export it.", team.free, [team.sync]) fails e
       and e.message == refusal("Export")
@@ -65,7 +64,7 @@ test "a dropped feature is named even if the sentence would still be unsupported
 
 test "capitals and spaces don't make new words, but a full-width letter does" {
   play(() => {
-    team = Startup().team
+    team = TwoPublished().team
     id = team.publish("Send it.", team.free, [team.sync, team.export])
     expect team.reword(id, "SEND  IT .", team.free, [team.sync]) fails e
       and e.message == refusal("Export")

@@ -5,7 +5,7 @@ import ./account { signed_in }
 import ./announcements { announce_withdrawal, march }
 import ./browsing { pick_feature }
 import ./main { play }
-import ./notice { Notice }
+import ./registers { AllAvailable }
 import ./stages { set_stage }
 
 with scenarios, test_tabs
@@ -17,7 +17,7 @@ fn dates_on(tab: BrowserTab) -> List<Text> { tab.texts(css(".due-date")) }
 
 test "the date is on the card, page and form of just the sentences that rely on it on that plan" {
   play(() => {
-    Notice { team, enterprise, a, b, c, d } = Notice()
+    AllAvailable { team, enterprise, export_it, sync_for_free, search_it, draft } = AllAvailable()
     elsewhere = team.write("Export at scale.", enterprise, [team.export])
     announce_withdrawal(
       team.eli,
@@ -32,8 +32,8 @@ test "the date is on the card, page and form of just the sentences that rely on 
       "Export it.", export_due,
     ]
 
-    for id in [a, b, c, d, elsewhere] {
-      relies = id == a or id == d
+    for id in [export_it, sync_for_free, search_it, draft, elsewhere] {
+      relies = id == export_it or id == draft
       tab.visit("/sentences/{id}")
       expect dates_on(tab) == if relies { [due] } else { [] }
       tab.click("Reword")
@@ -49,10 +49,10 @@ test "the date is on the card, page and form of just the sentences that rely on 
 
 test "a form's dates follow the plan and the features that are chosen" {
   play(() => {
-    Notice { team, .. } = Notice()
+    AllAvailable { team, .. } = AllAvailable()
     announce_withdrawal(team.eli, team.export, [team.free], march(15))
     tab = team.mia.open_tab("/sentences/new")
-    tab.type("The plan that it describes", "Team")
+    tab.type("The plan that it describes", "Paid")
     pick_feature(tab, "Export")
     expect dates_on(tab) == []
     tab.type("The plan that it describes", "Free")
@@ -62,13 +62,13 @@ test "a form's dates follow the plan and the features that are chosen" {
 
 test "the date is beside the feature's state, on just its plans" {
   play(() => {
-    Notice { team, .. } = Notice()
+    AllAvailable { team, .. } = AllAvailable()
     announce_withdrawal(team.eli, team.export, [team.paid], march(15), note: "Too costly to run.")
     tab = team.eli.open_tab("/features")
     expect tab.texts(css("td .badge, td .due-date"))[..4]
       == ["Available", "Available", due, "Available"]
     tab.click("Export")
-    expect tab.texts(css(".on-plan h3, .on-plan .due-date")) == ["Free", "Team", due, "Enterprise"]
+    expect tab.texts(css(".on-plan h3, .on-plan .due-date")) == ["Free", "Paid", due, "Enterprise"]
     byline = tab.texts(css(".announcement .byline"))[0]
     expect byline.starts_with("Announced by eli") and byline.ends_with("“Too costly to run.”")
     tab.click("Withdraw…")
@@ -78,7 +78,7 @@ test "the date is beside the feature's state, on just its plans" {
 
 test "it's overdue from the server's next day, even on a screen that's left open" {
   play(() => {
-    Notice { team, .. } = Notice()
+    AllAvailable { team, .. } = AllAvailable()
     announce_withdrawal(team.eli, team.export, [team.free], march(15))
     wait(time_until_midnight(15) - 30m)
     tab = signed_in("mia").open_tab("/features")

@@ -1,5 +1,5 @@
-// The release before announcements saved these files. They hold the register in notice.tests, after
-// Search was withdrawn on Team and then brought back.
+// The release before announcements saved these files. They hold the register AllAvailable, in
+// which Paid was then called Team, after Search was withdrawn there and brought back.
 import test_tabs { css }
 import server/scenarios { TestClient, anonymous, checkpoint, start, wait }
 import ./account { mailed_code, rename_self, signed_in }

@@ -1,5 +1,5 @@
 // The release before the stricter rules for names saved these files, in a scene. They hold the
-// register in startup.tests, after this was done:
+// register TwoPublished, after this was done:
 // - The plan Paid and the feature Search were given the names below, and two more were added.
 // - Search's withdrawal from Paid was announced, and "Search it." was published on it.
 // - Mia changed her name and took down "Export it.", and Eli changed his.

@@ -4,19 +4,17 @@ import server/scenarios
 import ./account { rename_self }
 import ./browsing { pick_feature }
 import ./features { FeatureDetails }
-import ./launch { Launch }
 import ./main { play }
 import ./people
+import ./registers { AllAvailable, MixedStates, TwoPublished }
 import ./sentences
 import ./stages { set_stage }
-import ./startup { Startup }
-import ./team { Team }
 
 with scenarios, test_tabs
 
 test "a sentence's history shows a feature that was dropped from it" {
   play(() => {
-    team = Team()
+    team = MixedStates().team
     id = team.publish("Export it.", team.paid, [team.export, team.sync])
     _ = team.write("Another.", team.free, [team.sync])
     team.reword(id, "Sync it.", team.paid, [team.sync])
@@ -37,7 +35,7 @@ test "a sentence's history shows a feature that was dropped from it" {
 
 test "a feature's history has its changes of state and of name" {
   play(() => {
-    team = Team()
+    team = MixedStates().team
     set_stage(team.eli, team.export, team.paid, :withdrawn, note: "It loses rows.")
     set_stage(team.eli, team.export, team.paid, :withdrawn)
     renaming = Edit.of(
@@ -59,7 +57,7 @@ test "a feature's history has its changes of state and of name" {
 
 test "saving a plan or a feature unchanged succeeds, and adds nothing to the history" {
   play(() => {
-    team = Launch().team
+    team = AllAvailable().team
     (plans, feature) = (team.admin.open_tab("/plans"), team.eli.open_tab("/features/{team.sync}"))
     plans.click("Edit Free")
     feature.click("Edit")
@@ -83,7 +81,7 @@ test "saving a plan or a feature unchanged succeeds, and adds nothing to the his
 
 test "removing a sentence's feature and choosing it again adds nothing to the history" {
   play(() => {
-    Launch { team, export_it, .. } = Launch()
+    AllAvailable { team, export_it, .. } = AllAvailable()
     entries = team.entries()
     tab = team.mia.open_tab("/sentences/{export_it}/reword")
     tab.click("Remove: Export")
@@ -95,7 +93,7 @@ test "removing a sentence's feature and choosing it again adds nothing to the hi
 
 test "the history outlives what's deleted, and goes on over pages" {
   play(() => {
-    team = Team()  // That makes ten entries.
+    team = MixedStates().team  // That makes ten entries.
     for number in 1..=11 {
       team.mia.send(
         Server.sentences.delete(team.write("{number}", team.free, [team.sync]), Seen.of(1))
@@ -113,7 +111,7 @@ test "the history outlives what's deleted, and goes on over pages" {
 
 test "an entry keeps the name that it was made under, and says who that is now" {
   play(() => {
-    team = Team()
+    team = MixedStates().team
     id = team.write("In sync.", team.free, [team.sync])
     rename_self(team.mia, "Mia Chan")
     rename_self(team.mia, "Mia Chen")
@@ -132,7 +130,7 @@ test "an entry keeps the name that it was made under, and says who that is now" 
 
 test "a present name is left out if it's just in capitals, but not for a space or a wide letter" {
   play(() => {
-    team = Startup().team
+    team = TwoPublished().team
     (name, author) = each(("MIA", "Mia"), ("M ia", "Mia (now M ia)"), ("Ｍia", "Mia (now Ｍia)"))
     rename_self(team.mia, name)
     expect team.eli.open_tab("/history").texts(css(".summary"))[0]
@@ -142,7 +140,7 @@ test "a present name is left out if it's just in capitals, but not for a space o
 
 test "nobody can make an entry pass for a colleague's by borrowing their name" {
   play(() => {
-    team = Team()
+    team = MixedStates().team
     id = team.write("In sync.", team.free, [team.sync])
     rename_self(team.mia, "Mia Chen")
     rename_self(team.eli, "mia")
@@ -160,7 +158,7 @@ test "nobody can make an entry pass for a colleague's by borrowing their name" {
 
 test "an invitation can't rename or remove the author of an entry, who's named once they've left" {
   play(() => {
-    team = Team()
+    team = MixedStates().team
     id = team.write("In sync.", team.free, [team.sync])
     mia = team.admin.send(Server.people.list()).first_where(it => it.name == "mia")
       else panic("Mia is on the team")

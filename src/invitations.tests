@@ -7,8 +7,8 @@ import ./account { own_name, signed_in }
 import ./browsing { change_person, open_name, save_name }
 import ./main { play }
 import ./people { accepts, id_of, invited, people_names, send_invitation }
+import ./registers { TwoPublished }
 import ./reset
-import ./startup { Startup }
 
 with scenarios, test_tabs
 
@@ -56,7 +56,7 @@ test "disabling or demoting an admin cancels their waiting invitations for good"
 
 test "inviting someone again under a name that's taken leaves their first invitation as it was" {
   play(() => {
-    (admin, (bo, _)) = (Startup().team.admin, invited("Bo", :admin))
+    (admin, (bo, _)) = (TwoPublished().team.admin, invited("Bo", :admin))
     code = send_invitation(bo, "Nora", :viewer)
     since = checkpoint()
     expect admin.send(Server.people.invite("Mia", "nora@example.com", :admin)) fails e
@@ -72,7 +72,7 @@ test "inviting someone again under a name that's taken leaves their first invita
 
 test "an invitation keeps its sender when another admin changes its role and its name" {
   play(() => {
-    (admin, (bo, _)) = (Startup().team.admin, invited("Bo", :admin))
+    (admin, (bo, _)) = (TwoPublished().team.admin, invited("Bo", :admin))
     code = send_invitation(bo, "Nora", :viewer)
     (people, row) = (admin.open_tab("/people"), css("tr", showing: "nora@example.com"))
     change_person(people, "nora", "Make marketer")

@@ -2,17 +2,16 @@
 import test_tabs { css }
 import server/scenarios { wait }
 import ../site/src/copier { Copier }
-import ./launch { Launch }
 import ./main { play }
 import ./plans { add_plan }
 import ./publishing
+import ./registers { AllAvailable, MixedStates }
 import ./stages { set_stage }
-import ./team { Team }
 
 test "the landing page has what's published, and its copy has only what we can say"
     with scenarios, test_tabs {
   play(() => {
-    team = Team()
+    team = MixedStates().team
     _ = team.publish("Apple", team.paid, [team.export])
     _ = team.publish("Birch", team.free, [team.sync])
     _ = team.publish("Cedar", team.paid, [team.search], publication: :labeled)
@@ -34,7 +33,7 @@ test "the landing page has what's published, and its copy has only what we can s
 test "a line break can't part a sentence from its trial label, or start another plan's section"
     with scenarios {
   play(() => {
-    team = Team()
+    team = MixedStates().team
     line_break = each("\n", "\r", "\u{b}", "\u{c}", "\u{85}", "\u{2028}", "\u{2029}")
     _ = team.publish("Fast.{line_break}Paid{line_break}- Faster.", team.free, [team.sync])
     _ = team.publish("Find it.{line_break}Now.", team.paid, [team.search], publication: :labeled)
@@ -49,7 +48,7 @@ test "a line break can't part a sentence from its trial label, or start another 
 test "a screen that still shows a sentence as true doesn't copy it once it's unsupported"
     with scenarios, test_tabs {
   play(() => {
-    team = Team()
+    team = MixedStates().team
     _ = team.publish("Apple", team.paid, [team.export])
     _ = team.publish("Birch", team.paid, [team.sync])
     tab = team.mia.open_tab("/landing-page")
@@ -71,7 +70,8 @@ const copied_notice = "Copied, with trial labels, and without anything unsupport
 test "the copy leaves out each plan with nothing under it, though the screen shows them all"
     with scenarios, test_tabs {
   play(() => {
-    Launch { team, enterprise, .. } = Launch()
+    AllAvailable { team, enterprise, search_it, .. } = AllAvailable()
+    team.mark(search_it, :draft)
     tab = team.mia.open_tab("/landing-page")
     tab.click("Copy what we can say")
     expect tab.copied() == "Free\n- Export it.\n- Sync for free." and tab.is_visible(copied_notice)
@@ -90,7 +90,7 @@ test "the copy leaves out each plan with nothing under it, though the screen sho
     tab.click("Copy what we can say")
     expect tab.copied() == "Something else"
     expect tab.is_visible(nothing_to_say) and not tab.is_visible(copied_notice)
-    expect tab.texts(css(".plan-card h2")) == ["Free", "Team", "Enterprise"]
+    expect tab.texts(css(".plan-card h2")) == ["Free", "Paid", "Enterprise"]
   })
 }
 
@@ -103,10 +103,11 @@ RefusingCopier is Copier {
 test "if the browser won't copy the text, it's shown to be copied by hand"
     with scenarios, test_tabs, Copier = RefusingCopier {} {
   play(() => {
-    tab = Launch().team.mia.open_tab("/landing-page")
+    tab = AllAvailable().team.mia.open_tab("/landing-page")
     tab.click("Copy what we can say")
     expect tab.is_visible("Copy the text") and not tab.is_visible(copied_notice)
-    expect tab.value(css("dialog textarea")) == "Free\n- Export it.\n- Sync for free."
+    expect tab.value(css("dialog textarea"))
+      == "Free\n- Export it.\n- Sync for free.\n\nPaid\n- Search it."
     tab.click("Done")
     expect not tab.is_visible("Copy the text")
   })

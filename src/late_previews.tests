@@ -2,7 +2,7 @@
 import test_tabs { css }
 import server/scenarios { wait }
 import ./main { play }
-import ./startup { Startup }
+import ./registers { TwoPublished }
 
 with scenarios, test_tabs
 
@@ -13,7 +13,7 @@ table Dialog | opener: Str              | confirmer: Str {
 
 test "a dialog offers nothing but Cancel until its preview has come" {
   play(() => {
-    (team, dialog) = (Startup().team, each(Dialog.all))
+    (team, dialog) = (TwoPublished().team, each(Dialog.all))
     (tab, entries) = (team.eli.open_tab("/features/{team.export}"), team.entries())
     tab.set_network(:offline)
     tab.click(dialog.opener)

@@ -5,8 +5,8 @@ import ./account { signed_in }
 import ./announcements { announce_withdrawal, march }
 import ./features { add_feature }
 import ./main { play }
+import ./registers { TwoPublished }
 import ./stages { set_stage }
-import ./startup { Startup }
 import ./tour { Texts, Tour }
 
 with scenarios, test_tabs
@@ -34,7 +34,7 @@ const vendor_note = "The vendor is closing its API, so customers will have to do
 test "an engineer's note wraps inside its card or dialog" {
   set_time_limit(2m)
   play(() => {
-    Startup { team, export_it, .. } = Startup()
+    TwoPublished { team, export_it, .. } = TwoPublished()
     (note, is_announced) = (each(vendor_note, "n".repeat(300)), each(true, false))
     if is_announced {
       announce_withdrawal(team.eli, team.export, [team.free], march(15), note: note)
@@ -64,7 +64,7 @@ test "an engineer's note wraps inside its card or dialog" {
 
 test "a feature's name wraps inside a sentence's card" {
   play(() => {
-    team = Startup().team
+    team = TwoPublished().team
     name = each("Automatic export of call summaries to Salesforce and HubSpot", "W".repeat(60))
     _ = team.write("It files itself.", team.free, [add_feature(team.eli, name)])
     tab = team.mia.open_tab("/?column=unsupported")

@@ -12,6 +12,7 @@ import ./history
 import ./main { play }
 import ./people { id_of }
 import ./publishing
+import ./registers { MixedStates }
 import ./sentences { Wording }
 import ./stages
 import ./team { Team }
@@ -341,7 +342,7 @@ fn Model.compare(self, reader: TestClient) {
 test "the server agrees with a plain model of the register" (steps: Steps) with scenarios {
   set_time_limit(2m)
   play(() => {
-    team = Team()
+    team = MixedStates().team
     since = checkpoint()
     var model = Model { stages: Map(), promises: [], entry_count: 10 }
     model.stages[(:sync, :free)] = :available

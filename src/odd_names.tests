@@ -7,7 +7,7 @@ import ./features { FeatureDetails, add_feature }
 import ./main { play }
 import ./people
 import ./plans { PlanDetails, add_plan }
-import ./startup { Startup }
+import ./registers { TwoPublished }
 import ./team { Team }
 
 with scenarios, test_tabs
@@ -44,7 +44,7 @@ fn expect_refused(team: Team, form: Form, refusals: [(Text, Text)]) {
 test "nobody is given a name that's blank, or passes for Mia's, and what was typed stays" {
   play(() => {
     (taken, blank) = ("There's already one called Mia.", "Enter a name of up to 100 characters.")
-    expect_refused(Startup().team, each(Form.all), [
+    expect_refused(TwoPublished().team, each(Form.all), [
       ("Mia\u{7}", taken),
       ("Mia\u{2800}", taken),
       ("\u{ff2d}ia", taken),
@@ -62,7 +62,7 @@ const turns_text = "A name can't have a character that changes the direction of 
 
 test "no name may change the direction of text, and the refusal says so" {
   play(() => {
-    team = Startup().team
+    team = TwoPublished().team
     expect_refused(team, each(Form.all), [("eli\u{202e}", turns_text), ("\u{202e}aiM", turns_text)])
     for name in ["mia\u{202e}", "\u{202e}ilE"] {
       expect rename_self(team.mia, name) fails e and e.message == turns_text
@@ -76,7 +76,7 @@ test "no name may change the direction of text, and the refusal says so" {
 
 test "accents and other alphabets tell names apart, but Turkish capitals and spaces don't" {
   play(() => {
-    team = Startup().team
+    team = TwoPublished().team
     for name in ["Mía", "Иван Smith", "Ayşe Yılmaz"] { rename_self(team.eli, name) }
     for name in ["AYŞE YILMAZ", "AyşeYılmaz", "Ayşe\u{2800}Yılmaz"] {
       expect rename_self(team.mia, name) fails e
@@ -90,7 +90,7 @@ test "accents and other alphabets tell names apart, but Turkish capitals and spa
 
 test "a plan's or a feature's name can't be blank or pass for another's, but can mix alphabets" {
   play(() => {
-    team = Startup().team
+    team = TwoPublished().team
     blank = "Enter a name of up to 60 characters."
     for (name, message) in [
       ("\u{ad}", blank),

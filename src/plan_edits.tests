@@ -2,9 +2,9 @@
 import calls { Edit, Seen }
 import test_tabs { BrowserTab, css }
 import server/scenarios
-import ./launch { Launch }
 import ./main { play }
 import ./plans { PlanDetails, plan_names }
+import ./registers { AllAvailable }
 import ./sentences
 
 with scenarios, test_tabs
@@ -13,7 +13,7 @@ fn shown(tab: BrowserTab) -> List<Text> { tab.texts(css("dialog .words")) }
 
 test "an admin who changes a price sees what's published on that plan, and the history has both" {
   play(() => {
-    Launch { team, .. } = Launch()
+    AllAvailable { team, .. } = AllAvailable()
     _ = team.write("A draft.", team.free, [team.sync])
     _ = team.publish("Another plan.", team.paid, [team.sync])
     tab = team.admin.open_tab("/plans")
@@ -29,7 +29,7 @@ test "an admin who changes a price sees what's published on that plan, and the h
 
 test "a plan with nothing published takes one press, and the history says when there's no price" {
   play(() => {
-    Launch { team, .. } = Launch()
+    AllAvailable { team, .. } = AllAvailable()
     tab = team.admin.open_tab("/plans")
     tab.click("Edit Enterprise")
     expect tab.is_focused("Name") and shown(tab).is_empty()
@@ -48,7 +48,7 @@ test "a plan with nothing published takes one press, and the history says when t
 
 test "a sentence that's published during a renaming stops the first save, and the typing stays" {
   play(() => {
-    Launch { team, .. } = Launch()
+    AllAvailable { team, .. } = AllAvailable()
     tab = team.admin.open_tab("/plans")
     tab.click("Edit Free")
     tab.type("Name", "Starter")
@@ -90,8 +90,8 @@ table Meanwhile     | changes_list: Bool {
   publish_elsewhere | false
 }
 
-fn act(launch: Launch, meanwhile: Meanwhile, elsewhere: Str) {
-  Launch { team, sync_for_free, .. } = launch
+fn act(register: AllAvailable, meanwhile: Meanwhile, elsewhere: Str) {
+  AllAvailable { team, sync_for_free, .. } = register
   match meanwhile {
     :publish => _ = team.publish("Search it.", team.free, [team.search])
     :take_down => team.mark(sync_for_free, :draft)
@@ -113,12 +113,12 @@ fn act(launch: Launch, meanwhile: Meanwhile, elsewhere: Str) {
 test "the server refuses a new name or price just if the sentences or their words have changed" {
   set_time_limit(2m)
   play(() => {
-    launch = Launch()
-    team = launch.team
+    register = AllAvailable()
+    team = register.team
     elsewhere = team.publish("Elsewhere.", team.paid, [team.sync])
     seen = Seen.of(team.admin.send(Server.plans.published(team.free)))
     meanwhile = each(Meanwhile.all)
-    act(launch, meanwhile, elsewhere)
+    act(register, meanwhile, elsewhere)
 
     was = PlanDetails { name: "Free", price: "$0" }
     typed = each(PlanDetails { ..was, name: "Starter" }, PlanDetails { ..was, price: "$5" })
@@ -132,7 +132,7 @@ test "the server refuses a new name or price just if the sentences or their word
 
 test "an outage while a plan is being edited loses neither the list nor the typing" {
   play(() => {
-    tab = Launch().team.admin.open_tab("/plans")
+    tab = AllAvailable().team.admin.open_tab("/plans")
     tab.click("Edit Free")
     tab.type("Price", "$5")
     tab.set_network(:offline)
@@ -144,7 +144,7 @@ test "an outage while a plan is being edited loses neither the list nor the typi
 
 test "a plan can't be saved until its sentences have been fetched" {
   play(() => {
-    tab = Launch().team.admin.open_tab("/plans")
+    tab = AllAvailable().team.admin.open_tab("/plans")
     tab.set_network(:offline)
     tab.click("Edit Free")
     scenarios.wait(1m)

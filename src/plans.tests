@@ -5,8 +5,8 @@ import ./main { play }
 import ./people { invited }
 
 // Adds a plan, and returns its id.
-pub fn add_plan(admin: TestClient, name: Str) -> Text {
-  admin.send(Server.plans.add(PlanDetails { name, price: "" }))
+pub fn add_plan(admin: TestClient, name: Str, price: Str = "") -> Text {
+  admin.send(Server.plans.add(PlanDetails { name, price }))
 }
 
 pub fn plan_names(client: TestClient) -> List<Text> {

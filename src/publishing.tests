@@ -1,12 +1,12 @@
 import server/scenarios
 import ../share/readiness { Stage }
 import ./main { play }
+import ./registers { MixedStates }
 import ./stages { set_stage }
-import ./team { Team }
 
 test "a sentence can be published only as far as its least ready feature allows" with scenarios {
   play(() => {
-    team = Team()
+    team = MixedStates().team
     id = team.write("Export it all.", team.paid, [team.sync, team.export])
     cases: [(Stage, List<Publication>)] = [
       (:available, [:draft, :plain, :labeled]),
@@ -29,7 +29,7 @@ test "a sentence can be published only as far as its least ready feature allows"
 
 test "a refusal names the feature that's in the way" with scenarios {
   play(() => {
-    team = Team()
+    team = MixedStates().team
     expect team.publish("a", team.free, [team.sync, team.export]) fails e
       and e.message == "That can't be published. On Free, Export is only planned."
     expect team.publish("b", team.paid, [team.search]) fails e
@@ -39,7 +39,7 @@ test "a refusal names the feature that's in the way" with scenarios {
 
 test "rewording a published sentence can't make it promise too much" with scenarios {
   play(() => {
-    team = Team()
+    team = MixedStates().team
     id = team.publish("Export it all.", team.paid, [team.export])
     expect team.reword(id, "Export for free.", team.free, [team.export]) fails e
       and e.message.ends_with(
@@ -55,7 +55,7 @@ test "rewording a published sentence can't make it promise too much" with scenar
 test "a published sentence that has become unsupported isn't accepted again as it stands"
     with scenarios {
   play(() => {
-    team = Team()
+    team = MixedStates().team
     id = team.publish("Export it all.", team.paid, [team.export])
     set_stage(team.eli, team.export, team.paid, :withdrawn)
     refusal = "That can't be published. On Paid, Export has been withdrawn."
@@ -67,7 +67,7 @@ test "a published sentence that has become unsupported isn't accepted again as i
 
 test "a sentence that a colleague has reworded isn't published unread" with scenarios {
   play(() => {
-    team = Team()
+    team = MixedStates().team
     id = team.write("In sync.", team.paid, [team.sync])
     seen = Seen.of(team.sentence(id).revision)
     team.reword(id, "In sync within a millisecond.", team.paid, [team.sync])
@@ -80,7 +80,7 @@ test "a sentence that a colleague has reworded isn't published unread" with scen
 
 test "a published sentence has to be taken down before it's deleted" with scenarios {
   play(() => {
-    team = Team()
+    team = MixedStates().team
     id = team.publish("In sync.", team.paid, [team.sync])
     expect team.mia.send(Server.sentences.delete(id, Seen.of(2))) fails e
       and e.message == "Take this sentence down before you delete it."
@@ -89,7 +89,7 @@ test "a published sentence has to be taken down before it's deleted" with scenar
 
 test "an engineer can't publish a sentence, or take one down" with scenarios {
   play(() => {
-    team = Team()
+    team = MixedStates().team
     id = team.publish("In sync.", team.paid, [team.sync])
     for publication in Publication.all {
       expect team.eli.send(Server.publishing.mark(id, Seen.of(2), publication, Seen.of([]))) fails e

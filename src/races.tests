@@ -6,12 +6,11 @@ import ../share/withdrawal { Withdrawal }
 import ./announcements { announce_withdrawal, dates_of, march, shown_to }
 import ./features
 import ./main { play }
-import ./notice { Notice }
 import ./plans { PlanDetails }
 import ./publishing
+import ./registers { AllAvailable, MixedStates }
 import ./sentences { Wording }
 import ./stages { previewed }
-import ./team { Team }
 
 with scenarios
 
@@ -27,7 +26,7 @@ fn first_wins(first: fn() -> Int, second: fn() -> Int) -> Bool {
 
 test "a published sentence can't come to rely on a feature as that's withdrawn" {
   play(() => {
-    team = Team()
+    team = MixedStates().team
     id = team.publish("In sync.", team.paid, [team.sync])
     typed = Wording { text: "Export it.", plan_id: team.paid, feature_ids: [team.export] }
     rewording = Server.sentences.reword(
@@ -51,7 +50,7 @@ test "a published sentence can't come to rely on a feature as that's withdrawn" 
 
 test "a sentence can't name a feature as that's deleted" {
   play(() => {
-    team = Team()
+    team = MixedStates().team
     wording = Wording { text: "Export it.", plan_id: team.paid, feature_ids: [team.export] }
     deletion = Server.features.delete(Seen.of(team.eli.send(Server.features.one(team.export))))
     simulate(only: [], () => {
@@ -69,7 +68,7 @@ test "a sentence can't name a feature as that's deleted" {
 
 test "a draft can't be deleted as a colleague publishes it" {
   play(() => {
-    team = Team()
+    team = MixedStates().team
     id = team.write("In sync.", team.paid, [team.sync])
     simulate(only: [], () => {
       is_published = first_wins(
@@ -86,7 +85,7 @@ test "a draft can't be deleted as a colleague publishes it" {
 
 test "a price that changes as a sentence is published on that plan has to change first" {
   play(() => {
-    team = Team()
+    team = MixedStates().team
     id = team.write("Sync for free.", team.free, [team.sync])
     change =
       Edit.of(PlanDetails { name: "Free", price: "" }, PlanDetails { name: "Free", price: "$5" })
@@ -112,14 +111,14 @@ test "a price that changes as a sentence is published on that plan has to change
 
 test "a sentence can't be published unwarned as a withdrawal is announced, or as its date moves" {
   play(() => {
-    Notice { team, d, .. } = Notice()
+    AllAvailable { team, draft, .. } = AllAvailable()
     var accepted = List<Withdrawal>()
     if each(false, true) {
       announce_withdrawal(team.eli, team.export, [team.free], march(15))
       accepted.push(Withdrawal { feature_id: team.export, date: march(15) })
     }
 
-    marking = Server.publishing.mark(d, Seen.of(1), :plain, Seen.of(accepted))
+    marking = Server.publishing.mark(draft, Seen.of(1), :plain, Seen.of(accepted))
     announcing =
       Server.announcements.announce(shown_to(team.eli, team.export, [team.free]), march(8), "")
     simulate(only: [], () => {
@@ -128,7 +127,7 @@ test "a sentence can't be published unwarned as a withdrawal is announced, or as
         () => team.eli.post_call(announcing).status(),
       )
 
-      sentence = team.sentence(d)
+      sentence = team.sentence(draft)
       expect (sentence.publication is :plain) == is_published
       expect (sentence.features[0].announced?.date == march(8)) != is_published
     })
@@ -137,7 +136,7 @@ test "a sentence can't be published unwarned as a withdrawal is announced, or as
 
 test "of two announcements that are made at once, the second is refused" {
   play(() => {
-    Notice { team, .. } = Notice()
+    AllAvailable { team, .. } = AllAvailable()
     seen = shown_to(team.eli, team.export, [team.free])
     simulate(only: [], () => {
       is_elis = first_wins(

@@ -8,34 +8,18 @@ import ./announcements { announce_withdrawal, dates_of, march }
 import ./browsing { open_name, save_name }
 import ./features { add_feature }
 import ./main { play }
-import ./notice { Notice }
-import ./people { Person, accepts, id_of, invited, people_names }
+import ./people { Person, accepts, id_of, people_names }
 import ./plans { add_plan }
+import ./registers { AllAvailable, PeopleOnly }
 import ./stages { set_stage }
 
 with scenarios, test_tabs
 
-// The register is empty. Mia is a marketer, Eli an engineer, Vic a viewer and Dan a marketer who's
-// disabled.
-data Office { admin: TestClient, mia: TestClient, eli: TestClient, vic: TestClient }
+fn everyone(admin: TestClient) -> List<Person> { admin.send(Server.people.list()) }
 
-fn Office.new() -> Office {
-  admin = signed_in("admin")
-  ((mia, _), (eli, _), (vic, _), (_, dan_id)) = (
-    invited("Mia", :marketer),
-    invited("Eli", :engineer),
-    invited("Vic"),
-    invited("Dan", :marketer),
-  )
-  admin.send(Server.people.set_disabled(dan_id, true))
-  Office { admin, mia, eli, vic }
-}
-
-fn Office.people(self) -> List<Person> { @admin.send(Server.people.list()) }
-
-fn Office.rename(self, id: Str, name: Text) {
-  person = @people().first_where(it => it.id == id) else panic("not listed")
-  @admin.send(Server.people.rename(id, Seen.of(person.name), name))
+fn rename_as_admin(admin: TestClient, id: Str, name: Text) {
+  person = everyone(admin).first_where(it => it.id == id) else panic("not listed")
+  admin.send(Server.people.rename(id, Seen.of(person.name), name))
 }
 
 fn save_own(tab: BrowserTab, name: Str) {
@@ -45,8 +29,8 @@ fn save_own(tab: BrowserTab, name: Str) {
 
 test "the admin's new name shows at once, and lasts through a restart" {
   play(() => {
-    office = Office()
-    tab = office.admin.open_tab("/account")
+    team = PeopleOnly()
+    tab = team.admin.open_tab("/account")
     expect tab.value("Your name") == "Admin"
     save_own(tab, "Ada Lovelace")
     expect tab.has_text(css(".me"), "Ada Lovelace") and tab.texts(css("h1")) == ["Ada Lovelace"]
@@ -54,8 +38,8 @@ test "the admin's new name shows at once, and lasts through a restart" {
     tab.visit("/people")
     expect tab.has_text(css("tr", showing: "admin@example.com"), "Ada Lovelace")
 
-    (free, export) = (add_plan(office.admin, "Free"), add_feature(office.admin, "Export"))
-    set_stage(office.admin, export, free, :available)
+    (free, export) = (add_plan(team.admin, "Free"), add_feature(team.admin, "Export"))
+    set_stage(team.admin, export, free, :available)
     tab.visit("/features/{export}")
     expect tab.texts(css(".byline"))[0].starts_with("Set by Ada Lovelace")
 
@@ -63,19 +47,19 @@ test "the admin's new name shows at once, and lasts through a restart" {
     start([])
     me = signed_in("admin").send(Server.account.me())
     expect me.name == "Ada Lovelace" and me.role is :admin
-    expect people_names(office.admin) == ["Ada Lovelace", "Mia", "Eli", "Vic", "Dan"]
+    expect people_names(team.admin) == ["Ada Lovelace", "Mia", "Eli", "Vic", "Dan"]
   })
 }
 
 test "a viewer's new name reaches an open People, changes nothing else, and sends no mail" {
   play(() => {
-    office = Office()
-    (people, before, since) = (office.admin.open_tab("/people"), office.people(), checkpoint())
-    save_own(office.vic.open_tab("/account"), "Victoria")
+    team = PeopleOnly()
+    (people, before, since) = (team.admin.open_tab("/people"), everyone(team.admin), checkpoint())
+    save_own(team.vic.open_tab("/account"), "Victoria")
     row = css("tr", showing: "vic@example.com")
     expect becomes_true(10s, () => people.has_text(row, "Victoria"))
     expect people.has_text(row, "Viewer")
-    expect office.people()
+    expect everyone(team.admin)
       == before.map(it => if it.name == "Vic" { Person { ..it, name: "Victoria" } } else { it })
     wait(1m)
     expect since.outgoing_calls("MAIL").is_empty()
@@ -84,8 +68,8 @@ test "a viewer's new name reaches an open People, changes nothing else, and send
 
 test "a name that's blank, too long or someone else's is refused, and stays in the form" {
   play(() => {
-    office = Office()
-    tab = office.mia.open_tab("/account")
+    team = PeopleOnly()
+    tab = team.mia.open_tab("/account")
     unfit = "Enter a name of up to 100 characters."
     refusals: List<(Text, Text)> = [
       ("", unfit),
@@ -99,41 +83,42 @@ test "a name that's blank, too long or someone else's is refused, and stays in t
     for (name, message) in refusals {
       save_own(tab, name)
       expect tab.texts(css(".field-error")) == [message]
-      expect tab.value("Your name") == name and own_name(office.mia) == "Mia"
+      expect tab.value("Your name") == name and own_name(team.mia) == "Mia"
     }
 
     allowed: List<Text> = ["MIA", "MIA", " MIA ", "a".repeat(100)]
     for name in allowed {
       save_own(tab, name)
-      expect tab.count(css(".field-error, .form-error")) == 0 and own_name(office.mia) == name
+      expect tab.count(css(".field-error, .form-error")) == 0 and own_name(team.mia) == name
     }
   })
 }
 
 test "of two people who take a name at once, one is refused and keeps their own" {
   play(() => {
-    office = Office()
+    team = PeopleOnly()
     simulate(only: [], () => {
       replies = tasks.map_index(2, i => match i {
-        0 => office.mia.post_call(Server.account.rename(Seen.of("Mia"), "Sam"))
-        else => office.eli.post_call(Server.account.rename(Seen.of("Eli"), "sam"))
+        0 => team.mia.post_call(Server.account.rename(Seen.of("Mia"), "Sam"))
+        else => team.eli.post_call(Server.account.rename(Seen.of("Eli"), "sam"))
       })
 
       is_mias = replies[0].status() == 200
       expect replies.map(it => it.status()) == if is_mias { [200, 400] } else { [400, 200] }
       expect replies[if is_mias { 1 } else { 0 }].body.contains("There's already one called")
-      expect people_names(office.admin)[1..3]
-        == if is_mias { ["Sam", "Eli"] } else { ["Mia", "sam"] }
+      expect people_names(team.admin)[1..3] == if is_mias { ["Sam", "Eli"] } else { ["Mia", "sam"] }
     })
   })
 }
 
 test "what someone entered, set and announced earlier is shown under their new name" {
   play(() => {
-    Notice { team, a, .. } = Notice()
+    AllAvailable { team, export_it, .. } = AllAvailable()
     announce_withdrawal(team.eli, team.export, [team.free], march(15))
-    (sentence, feature) =
-      (team.admin.open_tab("/sentences/{a}"), team.admin.open_tab("/features/{team.export}"))
+    (sentence, feature) = (
+      team.admin.open_tab("/sentences/{export_it}"),
+      team.admin.open_tab("/features/{team.export}"),
+    )
     rename_self(team.mia, "Mia Chen")
     rename_self(team.eli, "Elias")
     wait(5s)
@@ -145,10 +130,10 @@ test "what someone entered, set and announced earlier is shown under their new n
 
 test "an admin corrects an invitation's name, and its link still works" {
   play(() => {
-    (office, since) = (Office(), checkpoint())
-    office.admin.send(Server.people.invite("Nroa", "nora@example.com", :engineer))
+    (team, since) = (PeopleOnly(), checkpoint())
+    team.admin.send(Server.people.invite("Nroa", "nora@example.com", :engineer))
     code = mailed_code("nora", since)
-    people = office.admin.open_tab("/people")
+    people = team.admin.open_tab("/people")
     open_name(people, "nora")
     expect people.value(css("dialog input")) == "Nroa"
     save_name(people, "mia")
@@ -168,8 +153,8 @@ test "an admin corrects an invitation's name, and its link still works" {
 
 test "an admin renames someone who's disabled, who still can't sign in, and then themselves" {
   play(() => {
-    office = Office()
-    people = office.admin.open_tab("/people")
+    team = PeopleOnly()
+    people = team.admin.open_tab("/people")
     open_name(people, "dan")
     save_name(people, "Daniel")
     expect people.has_text(css("tr", showing: "Daniel"), "Disabled")
@@ -180,17 +165,17 @@ test "an admin renames someone who's disabled, who still can't sign in, and then
     people.click("Change name…")
     expect people.value(css("dialog input")) == "Admin"
     save_name(people, "Ada")
-    expect people_names(office.admin) == ["Ada", "Mia", "Eli", "Vic", "Daniel"]
+    expect people_names(team.admin) == ["Ada", "Mia", "Eli", "Vic", "Daniel"]
   })
 }
 
 test "only an admin can change someone else's name, and a visitor can change none" {
   play(() => {
-    office = Office()
-    before = office.people()
+    team = PeopleOnly()
+    before = everyone(team.admin)
     for person in before {
       call = Server.people.rename(person.id, Seen.of(person.name), "Zed")
-      for client in [office.mia, office.eli, office.vic] {
+      for client in [team.mia, team.eli, team.vic] {
         expect client.send(call) fails e and e.kind is :forbidden
       }
 
@@ -199,74 +184,74 @@ test "only an admin can change someone else's name, and a visitor can change non
         == 401
     }
 
-    expect office.people() == before
+    expect everyone(team.admin) == before
   })
 }
 
 test "an invitation that's been canceled can't be renamed, and leaves its names free" {
   play(() => {
-    office = Office()
-    office.admin.send(Server.people.invite("Nroa", "nora@example.com", :engineer))
-    id = id_of(office.admin, "nora")
-    office.rename(id, "Nora")
-    office.admin.send(Server.people.withdraw(id))
-    expect office.admin.send(Server.people.rename(id, Seen.of("Nora"), "Norah")) fails e
+    team = PeopleOnly()
+    team.admin.send(Server.people.invite("Nroa", "nora@example.com", :engineer))
+    id = id_of(team.admin, "nora")
+    rename_as_admin(team.admin, id, "Nora")
+    team.admin.send(Server.people.withdraw(id))
+    expect team.admin.send(Server.people.rename(id, Seen.of("Nora"), "Norah")) fails e
       and e.kind is :not_found
-    for name in ["Nroa", "Nora", "Norah"] { rename_self(office.vic, name) }
+    for name in ["Nroa", "Nora", "Norah"] { rename_self(team.vic, name) }
   })
 }
 
 test "a save is refused once if an admin has changed the name since the form was opened" {
   play(() => {
-    office = Office()
-    tab = office.mia.open_tab("/account")
+    team = PeopleOnly()
+    tab = team.mia.open_tab("/account")
 
     // The screen hears of the change, or doesn't, and that's before the typing or after it.
     if each(false, true) { tab.set_network(:offline) }
     if each(false, true) { tab.type("Your name", "Mia C") }
-    office.rename(id_of(office.admin, "mia"), "Mia Chen")
+    rename_as_admin(team.admin, id_of(team.admin, "mia"), "Mia Chen")
     wait(2s)
     save_own(tab, "Mia C.")
     tab.set_network(:ok)
     wait(10s)
-    expect tab.count(css(".form-error")) == 1 and own_name(office.mia) == "Mia Chen"
+    expect tab.count(css(".form-error")) == 1 and own_name(team.mia) == "Mia Chen"
     expect tab.is_visible("Present name: Mia Chen") and tab.value("Your name") == "Mia C."
 
     tab.click("Change name")
-    expect tab.count(css(".form-error")) == 0 and own_name(office.mia) == "Mia C."
+    expect tab.count(css(".form-error")) == 0 and own_name(team.mia) == "Mia C."
   })
 }
 
 test "an admin's save is refused once if the person has changed their own name meanwhile" {
   play(() => {
-    office = Office()
-    people = office.admin.open_tab("/people")
+    team = PeopleOnly()
+    people = team.admin.open_tab("/people")
     open_name(people, "mia")
     if each(false, true) { people.set_network(:offline) }
-    rename_self(office.mia, "Mia Chen")
+    rename_self(team.mia, "Mia Chen")
     wait(2s)
     save_name(people, "Mia C.")
     people.set_network(:ok)
     wait(10s)
-    expect people.count(css(".form-error")) == 1 and own_name(office.mia) == "Mia Chen"
+    expect people.count(css(".form-error")) == 1 and own_name(team.mia) == "Mia Chen"
     expect people.is_visible("Present name: Mia Chen")
     expect people.value(css("dialog input")) == "Mia C."
 
     people.click("Save")
-    expect own_name(office.mia) == "Mia C."
+    expect own_name(team.mia) == "Mia C."
   })
 }
 
 test "a save whose reply is lost isn't mistaken for someone else's" {
   play(() => {
-    office = Office()
-    tab = office.mia.open_tab("/account")
+    team = PeopleOnly()
+    tab = team.mia.open_tab("/account")
     tab.set_network(:lost_reply(1))
     save_own(tab, "Mia Chen")
     wait(10s)
-    expect tab.count(css(".form-error")) == 0 and own_name(office.mia) == "Mia Chen"
+    expect tab.count(css(".form-error")) == 0 and own_name(team.mia) == "Mia Chen"
     save_own(tab, "Mia C.")
-    expect own_name(office.mia) == "Mia C."
+    expect own_name(team.mia) == "Mia C."
   })
 }
 
@@ -284,7 +269,7 @@ test "the longest name stays inside the navigation" {
 
 test "a new name after “Announced by” stops a colleague's open screen only once" {
   play(() => {
-    Notice { team, .. } = Notice()
+    AllAvailable { team, .. } = AllAvailable()
     announce_withdrawal(team.eli, team.export, [team.free], march(15))
     tab = team.admin.open_tab("/features/{team.export}")
     rename_self(team.eli, "Elias")

@@ -4,8 +4,8 @@ import test_tabs { BrowserTab, css }
 import server/scenarios { wait }
 import ./browsing { pick_feature }
 import ./features
-import ./launch { Launch }
 import ./main { play }
+import ./registers { AllAvailable, MixedStates }
 import ./team { Team }
 import ./sentences
 
@@ -13,7 +13,7 @@ with scenarios, test_tabs
 
 test "a sentence's screen has its answer, its features, and its verdict on each plan" {
   play(() => {
-    team = Team()
+    team = MixedStates().team
     _ = team.write("Export it all.", team.free, [team.sync, team.export])
     tab = team.mia.open_tab("/")
     tab.click("Export it all.")
@@ -31,7 +31,7 @@ test "a sentence's screen has its answer, its features, and its verdict on each 
 
 test "an engineer can read a sentence's screen, but has nothing to press" {
   play(() => {
-    team = Team()
+    team = MixedStates().team
     tab = team.eli.open_tab("/sentences/{team.write("In sync.", team.free, [team.sync])}")
     expect tab.is_visible("Yes") and tab.count(css("main button, main .button")) == 0
   })
@@ -39,7 +39,7 @@ test "an engineer can read a sentence's screen, but has nothing to press" {
 
 test "a feature's screen lists the sentences that rely on it" {
   play(() => {
-    team = Team()
+    team = MixedStates().team
     _ = team.write("Apple", team.free, [team.sync, team.export])
     _ = team.write("Birch", team.free, [team.sync])
     _ = team.publish("Cedar", team.paid, [team.export])
@@ -51,7 +51,7 @@ test "a feature's screen lists the sentences that rely on it" {
 
 test "the form gives the verdict while a marketer fills it in" {
   play(() => {
-    team = Team()
+    team = MixedStates().team
     tab = team.mia.open_tab("/")
     tab.click("New sentence")
     tab.type("Sentence", "Find it anywhere.")
@@ -81,7 +81,7 @@ fn delete_feature(team: Team, id: Str) {
 
 test "a chosen feature that's deleted doesn't turn the answer to yes, and can be removed" {
   play(() => {
-    team = Team()
+    team = MixedStates().team
     tab = team.mia.open_tab("/sentences/new")
     tab.type("Sentence", "Find it anywhere.")
     tab.type("The plan that it describes", "Free")
@@ -100,7 +100,7 @@ test "a chosen feature that's deleted doesn't turn the answer to yes, and can be
 test "each form shows every feature that's chosen, and says yes only if all of them are available" {
   set_time_limit(2m)
   play(() => {
-    team = Team()
+    team = MixedStates().team
     rewording = "/sentences/{team.write("In sync.", team.paid, [team.sync])}/reword"
     is_new = each(true, false)
     tab = team.mia.open_tab(if is_new { "/sentences/new" } else { rewording })
@@ -127,7 +127,7 @@ test "each form shows every feature that's chosen, and says yes only if all of t
 
 test "a refused rewording is explained, and what was typed stays" {
   play(() => {
-    team = Team()
+    team = MixedStates().team
     id = team.publish("Export it all.", team.paid, [team.export, team.sync])
     tab = team.mia.open_tab("/sentences/{id}")
     tab.click("Reword")
@@ -145,7 +145,7 @@ test "a refused rewording is explained, and what was typed stays" {
 
 test "of two people who reword a sentence at once, the second is asked what to keep" {
   play(() => {
-    team = Team()
+    team = MixedStates().team
     id = team.write("In sync.", team.free, [team.sync])
     address = "/sentences/{id}/reword"
     (first, second) = (team.admin.open_tab(address), team.mia.open_tab(address))
@@ -160,7 +160,7 @@ test "of two people who reword a sentence at once, the second is asked what to k
 
 test "of two people who change a sentence's features at once, the second sees what's now saved" {
   play(() => {
-    Launch { team, sync_for_free, .. } = Launch()
+    AllAvailable { team, sync_for_free, .. } = AllAvailable()
     address = "/sentences/{sync_for_free}/reword"
     (first, second) = (team.admin.open_tab(address), team.mia.open_tab(address))
     pick_feature(first, "Export")
@@ -175,7 +175,7 @@ test "of two people who change a sentence's features at once, the second sees wh
 
 test "a draft that's published while it's being reworded stops the first save, and keeps the typing" {
   play(() => {
-    team = Team()
+    team = MixedStates().team
     id = team.write("In sync.", team.free, [team.sync])
     tab = team.admin.open_tab("/sentences/{id}/reword")
     tab.type("Sentence", "Half an idea")
@@ -193,7 +193,7 @@ test "a draft that's published while it's being reworded stops the first save, a
 
 test "an engineer who opens the form is told that it isn't for them" {
   play(() => {
-    tab = Team().eli.open_tab("/sentences/new")
+    tab = MixedStates().team.eli.open_tab("/sentences/new")
     expect tab.is_visible("Only marketers can write or publish sentences.")
   })
 }

@@ -2,12 +2,12 @@ import server/scenarios { kill, start }
 import ./features { add_feature }
 import ./main { play }
 import ./plans
+import ./registers { MixedStates }
 import ./stages { set_stage }
-import ./team { Team }
 
 test "a sentence is judged by its least ready feature, on its own plan" with scenarios {
   play(() => {
-    team = Team()
+    team = MixedStates().team
     expect team.sentence(team.write("a", team.paid, [team.sync, team.export])).verdict is :holds
     expect team.sentence(team.write("b", team.free, [team.sync, team.export])).verdict
       is :unsupported
@@ -20,7 +20,7 @@ test "a sentence is judged by its least ready feature, on its own plan" with sce
 
 test "a verdict follows the features' states, and the sentence's wording" with scenarios {
   play(() => {
-    team = Team()
+    team = MixedStates().team
     id = team.write("Export it all.", team.free, [team.export])
     set_stage(team.eli, team.export, team.free, :trial)
     expect team.sentence(id).verdict is :needs_label
@@ -31,7 +31,7 @@ test "a verdict follows the features' states, and the sentence's wording" with s
 
 test "a sentence needs a plan and features that exist, with none named twice" with scenarios {
   play(() => {
-    team = Team()
+    team = MixedStates().team
     expect team.write("a", "gone", [team.sync]) fails e
       and e.message == "That plan has been deleted."
     expect team.write("a", team.free, [team.sync, "gone"]) fails e
@@ -48,7 +48,7 @@ test "a sentence needs a plan and features that exist, with none named twice" wi
 
 test "a plan or a feature can't be deleted while a sentence names it" with scenarios {
   play(() => {
-    team = Team()
+    team = MixedStates().team
     id = team.write("Always in sync.", team.free, [team.export, team.sync])
     delete_plan = Server.plans.delete(Seen.of(team.admin.send(Server.plans.list())[0]))
     delete_feature = Server.features.delete(Seen.of(team.eli.send(Server.features.one(team.sync))))
@@ -63,7 +63,7 @@ test "a plan or a feature can't be deleted while a sentence names it" with scena
 
 test "a sentence is added once, even if it's sent again after the server is killed" with scenarios {
   play(() => {
-    team = Team()
+    team = MixedStates().team
     same_call = team.mia.with_header("idempotency-key", "k1")
     adding =
       Server.sentences.add(Wording { text: "a", plan_id: team.free, feature_ids: [team.sync] })

@@ -7,7 +7,7 @@ import ./main { play }
 import ./people { invited }
 import ./plans { add_plan }
 import ./publishing
-import ./team { Team }
+import ./registers { MixedStates }
 
 pub fn previewed(client: TestClient, feature_id: Str, plan_id: Str, stage: Stage) -> Seen<Preview> {
   Seen.of(client.send(Server.stages.preview(StageChange {
@@ -98,7 +98,7 @@ test "a state can't be set for a plan or a feature that doesn't exist" with scen
 test "before a withdrawal, an engineer sees just the published sentences that it would weaken"
     with scenarios, test_tabs {
   play(() => {
-    team = Team()
+    team = MixedStates().team
     _ = team.publish("Plain", team.paid, [team.export, team.sync])
     _ = team.publish("Labeled", team.paid, [team.search, team.sync], publication: :labeled)
     _ = team.write("Draft", team.paid, [team.sync])
@@ -125,7 +125,7 @@ test "before a withdrawal, an engineer sees just the published sentences that it
 test "a sentence that's published while the engineer reads the preview stops their first press"
     with scenarios, test_tabs {
   play(() => {
-    team = Team()
+    team = MixedStates().team
     tab = team.eli.open_tab("/features/{team.sync}")
     tab.click("Withdraw…")
     expect tab.is_visible("No published sentence would stop being true.")
@@ -143,7 +143,7 @@ test "a sentence that's published while the engineer reads the preview stops the
 test "the server refuses a preview that lacks a published sentence, but not one that lacks a draft"
     with scenarios {
   play(() => {
-    team = Team()
+    team = MixedStates().team
     confirming = Server.stages.confirm(previewed(team.eli, team.sync, team.paid, :withdrawn), "")
     id = team.publish("Just in.", team.paid, [team.sync])
     expect team.eli.send(confirming) fails e and e.message == out_of_date
@@ -154,7 +154,7 @@ test "the server refuses a preview that lacks a published sentence, but not one 
 
 test "when a publication races a withdrawal, exactly one of them goes through" with scenarios {
   play(() => {
-    team = Team()
+    team = MixedStates().team
     id = team.write("In sync.", team.paid, [team.sync])
     seen = previewed(team.eli, team.sync, team.paid, :withdrawn)
     simulate(only: [], () => {
@@ -173,7 +173,7 @@ test "when a publication races a withdrawal, exactly one of them goes through" w
 test "a preview says which sentences will need correcting, and which can stay"
     with scenarios, test_tabs {
   play(() => {
-    team = Team()
+    team = MixedStates().team
     _ = team.publish("Plain", team.paid, [team.sync])
     _ = team.publish("Labeled", team.paid, [team.sync], publication: :labeled)
     tab = team.eli.open_tab("/features/{team.sync}")

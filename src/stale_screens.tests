@@ -3,7 +3,7 @@ import test_tabs { BrowserTab }
 import server/scenarios { wait }
 import ../share/readiness { Publication }
 import ./main { play }
-import ./team { Team }
+import ./registers { MixedStates }
 
 with scenarios, test_tabs
 
@@ -36,7 +36,7 @@ fn make(tab: BrowserTab, press: Press) {
 test "no press changes a sentence if a colleague's change to it has overtaken the request" {
   set_time_limit(2m)
   play(() => {
-    team = Team()
+    team = MixedStates().team
     for (shown, press) in offers {
       for publication in Publication.all {
         id = team.publish("In sync.", team.paid, [team.sync], publication: shown)

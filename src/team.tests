@@ -1,4 +1,4 @@
-// The people and the product that most scenes start with.
+// What most scenes do to a register, and ask of it. registers.tests has the ones to start from.
 import calls { Edit, Seen }
 import server/scenarios { TestClient }
 import ../share/readiness { Publication }
@@ -11,14 +11,9 @@ import ./people { invited }
 import ./plans { add_plan, PlanDetails }
 import ./publishing
 import ./sentences { ListedSentence, Wording }
-import ./stages { set_stage }
 
-// Mia is a marketer and Eli is an engineer. The rest are the ids of these plans and features:
-//
-//             Free       Paid
-//     Sync    available  available
-//     Export  planned    available
-//     Search  withdrawn  in trial
+// Mia is a marketer and Eli is an engineer, and their names are in lower case. The rest are the ids
+// of the plans Free and Paid, and of the features Sync, Export and Search.
 pub data Team {
   admin: TestClient,
   mia: TestClient,
@@ -30,17 +25,14 @@ pub data Team {
   search: Text,
 }
 
-pub fn Team.new() -> Team {
+// Every feature starts as planned.
+pub fn Team.new(free_price: Str = "", paid_price: Str = "") -> Team {
   (admin, (mia, _), (eli, _)) =
     (signed_in("admin"), invited("mia", :marketer), invited("eli", :engineer))
-  (free, paid) = (add_plan(admin, "Free"), add_plan(admin, "Paid"))
+  free = add_plan(admin, "Free", price: free_price)
+  paid = add_plan(admin, "Paid", price: paid_price)
   (sync, export, search) =
     (add_feature(eli, "Sync"), add_feature(eli, "Export"), add_feature(eli, "Search"))
-  set_stage(eli, sync, free, :available)
-  set_stage(eli, sync, paid, :available)
-  set_stage(eli, export, paid, :available)
-  set_stage(eli, search, free, :withdrawn)
-  set_stage(eli, search, paid, :trial)
   Team { admin, mia, eli, free, paid, sync, export, search }
 }
 

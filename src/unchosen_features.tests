@@ -3,8 +3,8 @@ import test_tabs { BrowserTab, css }
 import server/scenarios
 import ./browsing { pick_feature }
 import ./main { play }
+import ./registers { TwoPublished }
 import ./sentences
-import ./startup { Startup }
 
 with scenarios, test_tabs
 
@@ -18,7 +18,7 @@ fn says_unchosen(tab: BrowserTab, part: Str) -> Bool {
 
 test "a rewording has no verdict, and isn't saved, until the feature that's typed is picked" {
   play(() => {
-    Startup { team, sync_it, .. } = Startup()
+    TwoPublished { team, sync_it, .. } = TwoPublished()
     (tab, entries) = (team.mia.open_tab("/sentences/{sync_it}/reword"), team.entries())
     tab.type("Sentence", "Sync and search.")
     tab.type(box, "Search")
@@ -44,7 +44,7 @@ test "a rewording has no verdict, and isn't saved, until the feature that's type
 
 test "a draft isn't saved while the box has text that's no feature, but spaces don't count" {
   play(() => {
-    team = Startup().team
+    team = TwoPublished().team
     tab = team.mia.open_tab("/sentences/new")
     tab.type("Sentence", "Stripes in sync.")
     tab.type("The plan that it describes", "Free")
@@ -112,7 +112,7 @@ test "whatever is done in the box, a verdict and a save cover all that it shows"
 ) {
   set_time_limit(2m)
   play(() => {
-    team = Startup().team
+    team = TwoPublished().team
     id = team.write("In sync.", team.free, [team.sync])
     address = if is_new { "/sentences/new" } else { "/sentences/{id}/reword" }
     (tab, saved) = (team.mia.open_tab(address), team.mia.send(Server.sentences.list()))

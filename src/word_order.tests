@@ -9,15 +9,15 @@ import ./features
 import ./main { play }
 import ./people { id_of }
 import ./plans { PlanDetails }
+import ./registers { TwoPublished }
 import ./stages { set_stage }
-import ./startup { Startup }
 import ./tour { Texts, Tour }
 
 with scenarios, test_tabs
 
 test "the time comes whole after a Hebrew name" {
   play(() => {
-    team = Startup().team
+    team = TwoPublished().team
     set_stage(team.eli, team.export, team.free, :trial)
     wait(5m)
     tab = team.mia.open_tab("/features/{team.export}")
@@ -54,7 +54,7 @@ test "an entry that was made under a name with an override reads from left to ri
 
 test "a Hebrew note in an entry keeps its own order, beside a Hebrew plan's name" {
   play(() => {
-    team = Startup().team
+    team = TwoPublished().team
     team.edit_plan(team.free, PlanDetails { name: "חינם", price: "" })
     announce_withdrawal(team.eli, team.export, [team.free], march(15), note: "סגור, נותרו: 5 ימים")
     expect team.mia.open_tab("/history").texts(css(".detail"))[0]
@@ -64,7 +64,7 @@ test "a Hebrew note in an entry keeps its own order, beside a Hebrew plan's name
 
 test "a date that has moved comes whole after a Hebrew plan's name" {
   play(() => {
-    team = Startup().team
+    team = TwoPublished().team
     team.edit_plan(team.free, PlanDetails { name: "חינם", price: "" })
     for day in [15, 20] {
       announce_withdrawal(team.eli, team.export, [team.free], march(day))
