@@ -1,28 +1,17 @@
 // The release before announcements saved these files. They hold the register AllAvailable, in
 // which Paid was then called Team, after Search was withdrawn there and brought back.
 import test_tabs { css }
-import server/scenarios { TestClient, anonymous, checkpoint, start, wait }
+import server/scenarios { TestClient, anonymous, checkpoint, wait }
 import ./account { mailed_code, rename_self, signed_in }
 import ./announcements { announce_withdrawal, march }
 import ./corrections
 import ./features
 import ./history
-import ./main { play }
+import ./main { play, restart_on }
 import ./reset
 import ./stages { set_stage }
 
-const header: [u8] = embed "../test/before_announcements/state.0"
-const log: [u8] = embed "../test/before_announcements/state.1"
-const end: [u8] = embed "../test/before_announcements/state.end"
-
-fn start_on_earlier_data() {
-  scenarios.kill()
-  for (name, bytes) in [("0", header), ("1", log), ("end", end)] {
-    scenarios.write_file("earlier/state.{name}", bytes)
-  }
-
-  start(["DATA=earlier"])
-}
+const before_announcements = embed "../test/before_announcements/"
 
 // A test can't match a password that a real server has hashed.
 fn with_new_password(name: Str) -> TestClient {
@@ -36,7 +25,7 @@ test "an earlier release's register opens with no announcements, and no mail abo
     with scenarios, test_tabs {
   play(() => {
     since = checkpoint()
-    start_on_earlier_data()
+    restart_on(before_announcements)
     wait(1m)
     expect since.outgoing_calls("MAIL").is_empty()
 
@@ -57,7 +46,7 @@ test "an earlier release's register opens with no announcements, and no mail abo
 
 test "an earlier release's entries keep their author's name when that's changed" with scenarios {
   play(() => {
-    start_on_earlier_data()
+    restart_on(before_announcements)
     mia = with_new_password("mia")
     entries = mia.send(Server.history.page("", "")).entries
     name = account.own_name(mia)

@@ -6,49 +6,36 @@
 // - Admin invited Vic, with a Cyrillic letter in his name, and Nora.
 import calls { Edit, Seen }
 import test_tabs { css }
-import server/scenarios { anonymous, kill, start, wait }
+import server/scenarios
 import ./account { own_name, signed_in }
 import ./features { FeatureDetails }
-import ./main { play }
-import ./people { id_of, invited }
-import ./plans { PlanDetails }
-import ./reset
+import ./main { play, restart_on }
+import ./people { accepts, id_of, invited, people_names }
+import ./plans { PlanDetails, plan_names }
 
 with scenarios, test_tabs
 
-const files = embed "../test/before_stricter_names/"
+pub const before_stricter_names = embed "../test/before_stricter_names/"
 const noras_code = "7905810ddb3edc808211303f2396251n"
 
-pub const people_names: List<Text> = ["Admin", "mia\u{202e}", "Admin\u{2800}", "V\u{456}c", "Nora"]
-pub const plan_names: List<Text> = ["Free", "Paid\u{202e}", "Free\u{2800}"]
+const saved_people: List<Text> = ["Admin", "mia\u{202e}", "Admin\u{2800}", "V\u{456}c", "Nora"]
+const saved_plans: List<Text> = ["Free", "Paid\u{202e}", "Free\u{2800}"]
 
-pub const feature_names: List<Text> = [
-  "Export",
-  "Sync",
-  "\u{200e}",
-  "\u{2069}\u{202e}Search\u{2067}",
-]
-
-pub fn start_on_earlier_names() {
-  kill()
-  wait(96h)  // Until the saved idempotency keys expire, this scene's calls would pass for repeats.
-  for (name, bytes) in files { scenarios.write_file("earlier/{name}", bytes) }
-  start(["DATA=earlier"])
-}
+const saved_features: List<Text> = ["Export", "Sync", "\u{200e}", "\u{2069}\u{202e}Search\u{2067}"]
 
 test "a register from before the stricter rules opens with every name as it was" {
   play(() => {
-    start_on_earlier_names()
+    restart_on(before_stricter_names)
     admin = signed_in("admin")
-    expect admin.send(Server.people.list()).map(it => it.name) == people_names
-    expect admin.send(Server.plans.list()).map(it => Text(it.details.name)) == plan_names
-    expect admin.send(Server.features.list()).map(it => Text(it.details.name)) == feature_names
+    expect people_names(admin) == saved_people
+    expect plan_names(admin) == saved_plans
+    expect admin.send(Server.features.list()).map(it => Text(it.details.name)) == saved_features
   })
 }
 
 test "someone can save such a name unchanged, and can change it to an ordinary one" {
   play(() => {
-    start_on_earlier_names()
+    restart_on(before_stricter_names)
     person = signed_in(each("admin", "mia", "eli"))
     (tab, saved) = (person.open_tab("/account"), own_name(person))
     tab.click("Change name")
@@ -61,7 +48,7 @@ test "someone can save such a name unchanged, and can change it to an ordinary o
 
 test "such a name doesn't stop a new price, description or invitation that leaves it unchanged" {
   play(() => {
-    start_on_earlier_names()
+    restart_on(before_stricter_names)
     admin = signed_in("admin")
     for plan in admin.send(Server.plans.list()) {
       seen = Seen.of(admin.send(Server.plans.published(plan.id)))
@@ -82,11 +69,11 @@ test "such a name doesn't stop a new price, description or invitation that leave
 
 test "an invitation from before senders were saved outlasts the admin who sent it" {
   play(() => {
-    start_on_earlier_names()
+    restart_on(before_stricter_names)
     (bo, _) = invited("Bo", :admin)
     bo.send(Server.people.set_disabled(id_of(bo, "admin"), true))
     expect bo.open_tab("/people").texts(css("tr .badge:not(.danger)")) == ["Invited", "Invited"]
-    anonymous().send(Server.reset.set_password(noras_code, "a-password"))
+    expect accepts(noras_code)
     expect own_name(signed_in("nora")) == "Nora"
   })
 }

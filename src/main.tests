@@ -16,6 +16,16 @@ pub fn play(scene: fn()) {
   scenarios.run(main, settings: settings, scene)
 }
 
+// Restarts the server on a data folder that an earlier release saved.
+pub fn restart_on(files: [(Str, [u8])]) {
+  scenarios.kill()
+
+  // Until the saved idempotency keys expire, this scene's calls could pass for repeats.
+  scenarios.wait(96h)
+  for (name, bytes) in files { scenarios.write_file("earlier/{name}", bytes) }
+  scenarios.start(["DATA=earlier"])
+}
+
 test "a server starts with no settings, and says how to add its first account"
     with scenarios, test_tabs {
   scenarios.run(main, () => { expect open_tab("/").has_text(css("body"), "ADMIN_EMAIL") })

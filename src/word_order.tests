@@ -4,9 +4,9 @@ import unicode
 import server/scenarios { wait }
 import ./account { rename_self, signed_in }
 import ./announcements { announce_withdrawal, call_off_withdrawal, march }
-import ./earlier_names { start_on_earlier_names }
+import ./earlier_names { before_stricter_names }
 import ./features
-import ./main { play }
+import ./main { play, restart_on }
 import ./people { id_of }
 import ./plans { PlanDetails }
 import ./registers { TwoPublished }
@@ -35,7 +35,7 @@ test "the time comes whole after a Hebrew name" {
 
 test "an entry that was made under a name with an override reads from left to right" {
   play(() => {
-    start_on_earlier_names()
+    restart_on(before_stricter_names)
     mia = signed_in("mia")
     tab = mia.open_tab("/history")
     for name in ["mia\u{202e}", "Mia Chen"] {
@@ -128,7 +128,7 @@ test "on every screen, a Hebrew name is kept apart from the words around it" {
 test "on every screen, so is a saved name that turns the text" {
   set_time_limit(2m)
   play(() => {
-    start_on_earlier_names()
+    restart_on(before_stricter_names)
     admin = signed_in("admin")
     admin.send(Server.people.set_role(id_of(admin, "mia"), :admin))
     listed = admin.send(Server.features.list())[3]
