@@ -25,16 +25,16 @@
 ### Announcements
 9. A feature has at most one announcement on each plan, and only while it's available or in trial there. No announcement changes a state, a verdict or the copied text, even when its date comes.
 
+### The history
+10. Nobody can edit the history, or add to it in someone else's name. An entry keeps the name that its author had when it was made. Their present name is added after it, as in "Admin (now Ada Lovelace)", so nobody can pass for another by taking a name that has been given up. It's left out if it differs only in case, in the width of its spaces or in characters that a browser ignores.
+11. The history has each change to a sentence, a feature, an announcement or a plan, apart from the plans' order, and no entry for an edit that never happened. README.md lists one fault against this.
+
 ### Warnings
 These hold even from a screen that's out of date. The save is then refused, and the person is shown what's there now.
 
-10. Nobody changes a feature's state without being shown every published sentence that would be less ready.
-11. Nobody changes a plan's name or price without being shown every sentence that's published on it, in its present words.
-12. Nobody publishes a sentence, or rewords a published one, into relying on an announced withdrawal without being shown its date. Confirming overrides no other refusal.
-
-### The history
-13. Nobody can edit the history, or add to it in someone else's name. An entry keeps the name that its author had when it was made. Their present name is added after it, as in "Admin (now Ada Lovelace)", so nobody can pass for another by taking a name that has been given up. It's left out if it differs only in case, in the width of its spaces or in characters that a browser ignores.
-14. The history has each change to a sentence, a feature, an announcement or a plan, apart from the plans' order, and no entry for an edit that never happened. README.md lists one fault against this.
+12. Nobody changes a feature's state without being shown every published sentence that would be less ready.
+13. Nobody changes a plan's name or price without being shown every sentence that's published on it, in its present words.
+14. Nobody publishes a sentence, or rewords a published one, into relying on an announced withdrawal without being shown its date. Confirming overrides no other refusal.
 
 ### Names and invitations
 15. No person, plan or feature is given a name that's blank or misleading, or that looks like another's of the same kind, even when two people save at once.

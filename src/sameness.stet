@@ -11,7 +11,7 @@
 import unicode
 
 // ## For the history
-// An entry gives its author's present name too, unless that's the same (rule 13 of NOTES.md).
+// An entry gives its author's present name too, unless that's the same (rule 10 of NOTES.md).
 
 pub fn is_same_for_history(one: Str, other: Str) -> Bool { history_key(one) == history_key(other) }
 
