@@ -1,10 +1,23 @@
 // A browser orders a whole line at once. So a name that runs from right to left can pull the words
 // beside it along, and one that was saved with an override can reverse all that follows.
+// entry_detail.stet uses these for the history, whose names are saved among other words.
 
 // Whether this begins or ends an embedding, an override or an isolate.
 pub fn turns_text(c: Char) -> Bool { c is '\u{202a}'..='\u{202e}' or is_isolate_mark(c) }
 
+pub fn without_turns(text: Str) -> Text {
+  var kept = ""
+  for c in text.chars {
+    if not turns_text(c) { kept.push_char(c) }
+  }
+
+  kept
+}
+
 fn is_isolate_mark(c: Char) -> Bool { c is '\u{2066}'..='\u{2069}' }
+
+// This draws nothing, but stops a name that runs from right to left from pulling in what follows.
+pub const left_to_right_mark = "\u{200e}"
 
 // These are the blocks that Unicode keeps for such scripts, and the right-to-left mark.
 pub fn is_right_to_left(c: Char) -> Bool {

@@ -5,6 +5,7 @@ import time
 import server/backend { Now, ServerZone, Tx, User }
 import ../share/dates
 import ../share/direction { isolated }
+import ../share/entry_detail
 import ../share/roles
 import ./change_mail
 import ./features { Announced }
@@ -161,7 +162,7 @@ export mutation announce(
     "changed the announced withdrawal of"
   }
 
-  detail = features.with_note(changed.map(it => describe(it, date)).join(" "), note)
+  detail = entry_detail.with_note(changed.map(it => describe(it, date)).join(" "), note)
   name = db.feature(user, feature_id).name
   event = features.event(action, feature_id, name, detail: detail)
   make_known(edit db, edit tx, user, event, changed_ids)
@@ -201,7 +202,7 @@ fn describe(plan: Chosen, date: time.Date) -> Text {
     some(was) => "{dates.in_words(was.date)} → {dates.in_words(date)}"
   }
 
-  "{plan.plan_name}: {change}."
+  entry_detail.on_plan(plan.plan_name, change)
 }
 
 export mutation call_off(
@@ -229,8 +230,8 @@ export mutation call_off(
     else fail calls.invalid("That withdrawal is no longer announced.")
   seen.check_unchanged(was)
   db.remove_announcement(feature_id, plan_id)
-  detail =
-    features.with_note("{plan.name}: it was for {dates.in_words(was.date)}.", was.set_by.note)
+  called_off = entry_detail.on_plan(plan.name, "it was for {dates.in_words(was.date)}")
+  detail = entry_detail.with_note(called_off, was.set_by.note)
   event = features.event("called off the withdrawal of", feature_id, feature.name, detail: detail)
   make_known(edit db, edit tx, user, event, [plan_id])
 }

@@ -151,11 +151,6 @@ pub fn event(action: Str, id: Str, name: Str, detail: Str = "") -> Event {
   Event { area: :features, subject_id: id, action, subject: name, detail }
 }
 
-// Adds any note that the engineer gave to the detail of an entry.
-pub fn with_note(detail: Str, note: Str) -> Text {
-  if note.is_blank() { detail } else { "{detail} “{note}”" }
-}
-
 fn check_name(db: State, user: User, id: Str, name: Str) {
   names = db.all_features(user).map(((other, feature)) => (other, Text(feature.name)))
   naming.check_new(name, :plan_or_feature, id, names)

@@ -59,7 +59,8 @@ pub SentenceIndexes is store.Indexes<Text, Sentence> {
 }
 
 // Something that was done, in the words of the time, so that it outlasts a renaming or a deletion.
-// It's read after its author's name, as in "added" and then "Search".
+// It's read after its author's name, as in "added" and then "Search". A screen relies on the
+// form of `detail`, so see share/entry_detail.stet before you write one.
 pub data Event { area: Duty, subject_id: Text, action: Text, subject: Text, detail: Text }
 
 // For a change of state or an edit of a plan, `warned_of` has the ids of the sentences that the

@@ -3,6 +3,7 @@
 import calls { Edit, Seen }
 import server/backend { Tx, User }
 import ../share/direction { isolated }
+import ../share/entry_detail
 import ../share/readiness { Publication, Stage, Verdict }
 import ../share/reasons
 import ../share/roles
@@ -283,8 +284,7 @@ pub fn event(
   }
 
   names = sentence.feature_ids.map(feature_id => Text(db.feature(user, feature_id).name))
-  var detail = "On {db.plan(user, sentence.plan_id).name}, relying on {names.join(", ")}."
-  if not dropped.is_empty() { detail.add(" Dropped {dropped.join(", ")}.") }
+  var detail = entry_detail.of_sentence(db.plan(user, sentence.plan_id).name, names, dropped)
   for it in accepted { detail.add(" {acceptance.describe(db, user, it)}") }
   Event { area: :sentences, subject_id: id, action, subject: "“{sentence.text}”", detail }
 }

@@ -2,6 +2,7 @@
 // just what that showed.
 import calls { Seen }
 import server/backend { Tx, User }
+import ../share/entry_detail
 import ../share/readiness { Publication, Stage, Verdict }
 import ../share/roles
 import ../share/stage_change { StageChange }
@@ -145,12 +146,15 @@ export mutation confirm(user: User, edit db: State, edit tx: Tx, seen: Seen<Prev
 
 fn event(confirmed: Preview, note: Str) -> Event {
   change = confirmed.change
-  parts = confirmed.moves.map(move => "{move.plan_name}: {move.from.title} → {change.stage.title}.")
+  parts = confirmed.moves.map(move => {
+    entry_detail.on_plan(move.plan_name, "{move.from.title} → {change.stage.title}")
+  })
+
   features.event(
     "changed the state of",
     change.feature_id,
     confirmed.feature_name,
-    detail: features.with_note(parts.join(" "), note),
+    detail: entry_detail.with_note(parts.join(" "), note),
   )
 }
 

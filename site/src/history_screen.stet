@@ -1,8 +1,7 @@
 // The history, both as a screen and as a section of a sentence's or a feature's.
 import avatar { Avatar }
-import time
 import widgets/relative_time { RelativeTime }
-import ../../share/direction
+import ../../share/entry_detail
 import ../../src/history { HistoryPage, ListedEntry }
 import ./inline_name { InlineName }
 import ./layout { Heading, Shell }
@@ -41,31 +40,8 @@ view EntryRow(entry: ListedEntry) {
           else => <InlineName name={entry.subject}/>
         }
       </p>
-      if not entry.detail.is_empty() { <p class="muted detail">{detail_in_order(entry)}</p> }
+      if not entry.detail.is_empty() { <p class="muted detail">{entry_detail.in_order(entry.area, entry.detail)}</p> }
     </div>
     <RelativeTime class="muted" at={entry.at} is_past={true}/>
   </li>
-}
-
-// A detail was saved with nothing to mark where its names end, so they can't be isolated. Instead,
-// overrides are left out, and a left-to-right mark goes wherever a name may be followed by another
-// name or by a date. The words that follow one anywhere else already keep it in its place.
-fn detail_in_order(entry: ListedEntry) -> Text {
-  var text = ""
-  for c in entry.detail.chars {
-    if not direction.turns_text(c) { text.push_char(c) }
-  }
-
-  if not text.chars.any(direction.is_right_to_left) { return text }
-  if entry.area is :sentences { return text.replace(", ", "\u{200e}, ") }
-
-  // The rest may quote a note or a price, whose own order has to stay.
-  parts = text.split_text(": ").list()
-  var marked = Text(parts[0])
-  for part in parts[1..] {
-    is_date = part.words().list() is [_, month, ..] and time.month_names.has(month)
-    marked.add(if is_date { "\u{200e}: {part}" } else { ": {part}" })
-  }
-
-  marked
 }
