@@ -2,7 +2,8 @@
 import calls
 import widgets/toasts
 import ../../src/account
-import ./layout { Field, Heading, NameField, Shell }
+import ./form_parts { Field, NameField }
+import ./layout { Heading, Shell }
 
 view AccountScreen() at "/account" in Shell {
   live me = await Server.account.me()

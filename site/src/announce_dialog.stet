@@ -1,14 +1,12 @@
 // The dialog in which an engineer announces a withdrawal, after seeing what relies on the feature.
 import calls
 import time
-import widgets/dialog
 import widgets/toasts
 import ../../src/announcements { Preview }
 import ../../src/features { Announced, ListedFeature }
 import ./due_date { Announcement }
-import ./inline_name { InlineName }
-import ./layout { Field, FormButtons }
-import ./stage_dialog { PlanBoxes }
+import ./feature_sheet { FeatureSheet, NoteField, PlanBoxes, ticked_plans }
+import ./form_parts { AwaitingSentences, Field, FormButtons }
 
 // The plans that the dialog opens with, and the announcement whose date and note it starts from.
 pub data Start { plan_ids: List<Text>, announced: Announced? = none }
@@ -17,37 +15,31 @@ pub view AnnounceDialog(feature: ListedFeature, start: Start, on.close) {
   var date: time.Date? = start.announced?.date
   var note = start.announced?.set_by.note else ""
   var ticked = copy start.plan_ids
-  live plan_ids = feature.plans.map(it => it.plan_id).filter(id => @ticked.has(id))
+  live plan_ids = ticked_plans(feature, @ticked)
   live preview = Server.announcements.preview(feature.id, @plan_ids)
 
-  <dialog.Sheet
-    side={:right}
-    class="stage-sheet"
-    aria-label="Announce a withdrawal"
+  <FeatureSheet
+    feature={feature}
+    label="Announce a withdrawal"
+    action="Announce the withdrawal of"
     on.close={on.close()}
   >
-    <div class="stack">
-      <h2>"Announce the withdrawal of " <InlineName name={feature.details.name}/></h2>
-      <p class="muted">
-        "This only gives notice. You'll still have to withdraw it when the time comes."
-      </p>
-      <PlanBoxes feature={feature} ticked={edit @ticked}/>
-      if @preview is some(preview) {
-        <Confirmation
-          preview={preview}
-          date={edit @date}
-          note={edit @note}
-          key={@plan_ids.join(" ")}
-          on.close={on.close()}
-        />
-      } else {
-        <p class="muted" role="status">
-          {@preview.failure?.message else "Checking the sentences…"}
-        </p>
-        <button on.click={on.close()}>"Cancel"</button>
-      }
-    </div>
-  </dialog.Sheet>
+    <p class="muted">
+      "This only gives notice. You'll still have to withdraw it when the time comes."
+    </p>
+    <PlanBoxes feature={feature} ticked={edit @ticked}/>
+    if @preview is some(preview) {
+      <Confirmation
+        preview={preview}
+        date={edit @date}
+        note={edit @note}
+        key={@plan_ids.join(" ")}
+        on.close={on.close()}
+      />
+    } else {
+      <AwaitingSentences failure={@preview.failure} on.cancel={on.close()}/>
+    }
+  </FeatureSheet>
 }
 
 view Confirmation(preview: Preview, edit date: time.Date?, edit note: Text, on.close) {
@@ -62,12 +54,7 @@ view Confirmation(preview: Preview, edit date: time.Date?, edit note: Text, on.c
   >
     <AtStake preview={preview}/>
     <Field label="Date of the withdrawal" name="date" type="date" value={edit @date} required/>
-    <Field
-      label="A note for the marketers (optional)"
-      name="note"
-      value={edit @note}
-      autocomplete="off"
-    />
+    <NoteField note={edit @note}/>
     <FormButtons submit="Announce it" on.cancel={on.close()}/>
   </form>
 }

@@ -2,7 +2,7 @@
 import editing { Draft }
 import widgets/dialog
 import ../../src/features { ListedFeature }
-import ./layout { Field, FormButtons }
+import ./form_parts { Field, FormButtons }
 
 pub view NewFeatureDialog(on.close) {
   <dialog.Dialog aria-label="Add a feature" on.close={on.close()}>

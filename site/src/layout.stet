@@ -7,7 +7,6 @@ import widgets/toasts
 import ../../share/direction { isolated }
 import ../../src/account
 import ../../src/corrections
-import ./inline_name { InlineName }
 import ./sign_in { SignInAgain }
 
 // Goes around every screen.
@@ -92,26 +91,6 @@ view NavLink(section: Str, children: view(), ...a) {
   <a aria-current={if (router.segments().first() else "sentences") == section { "page" }} ...>
     children()
   </a>
-}
-
-// An input and its label. If what's typed is refused, Stet puts the reason after the label, inside
-// the div.
-pub view Field(label: Str, ...input) {<div><label>{label} <input .../></label></div>}
-
-// Starts with a person's present name, and goes on showing that while another is typed. Typing
-// isn't brought back after a reload, since the name may have changed meanwhile.
-pub view NameField(label: Str, name: Str) {
-  <div>
-    <Field label={label} name="name" value={name} required autocomplete="off" data-never-store=""/>
-    <small class="muted present-name">"Present name: " <InlineName name={name}/></small>
-  </div>
-}
-
-pub view FormButtons(submit: Str, on.cancel) {
-  <footer>
-    <button type="button" on.click={on.cancel()}>"Cancel"</button>
-    <button class="primary">{submit}</button>
-  </footer>
 }
 
 // A screen's title and what it's for, with its buttons as the children.

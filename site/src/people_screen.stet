@@ -8,8 +8,9 @@ import widgets/menus
 import widgets/toasts
 import ../../share/roles { Role }
 import ../../src/people { Person }
+import ./form_parts { Field, FormButtons, NameField }
 import ./inline_name { InlineName }
-import ./layout { Field, FormButtons, Heading, NameField, Shell }
+import ./layout { Heading, Shell }
 
 view PeopleScreen() at "/people" in Shell {
   live everyone = await Server.people.list()

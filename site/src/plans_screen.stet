@@ -8,7 +8,8 @@ import ../../share/direction { isolated }
 import ../../share/ordering
 import ../../src/account
 import ../../src/plans { ListedPlan, PublishedSentence }
-import ./layout { Field, FormButtons, Heading, Shell }
+import ./form_parts { AwaitingSentences, Field, FormButtons }
+import ./layout { Heading, Shell }
 
 view PlansScreen() at "/plans" in Shell {
   live me = await Server.account.me()
@@ -116,10 +117,7 @@ view PlanEditor(plan: ListedPlan, on.close) {
       <PlanForm plan={plan} published={published} on.close={on.close()}/>
     } else {
       <div class="stack">
-        <p class="muted" role="status">
-          {@published.failure?.message else "Checking the sentences…"}
-        </p>
-        <button on.click={on.close()}>"Cancel"</button>
+        <AwaitingSentences failure={@published.failure} on.cancel={on.close()}/>
       </div>
     }
   </dialog.Dialog>

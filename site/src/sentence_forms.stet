@@ -13,7 +13,8 @@ import ../../src/sentences { Choices, ListedSentence, Wording }
 import ./answer { Answer, stages_on, VerdictsByPlan }
 import ./badges { StageBadge }
 import ./due_date { DueDate }
-import ./layout { FormButtons, Heading, Shell }
+import ./form_parts { FormButtons }
+import ./layout { Heading, Shell }
 import ./publish_anyway
 
 view NewSentenceScreen() at "/sentences/new" in Shell {

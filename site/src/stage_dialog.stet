@@ -1,17 +1,14 @@
 // The dialog in which an engineer changes a feature's state, after seeing what that would do.
 import calls
-import widgets/dialog
 import widgets/toasts
 import ../../share/direction { isolated }
 import ../../share/readiness { Stage }
 import ../../share/stage_change { StageChange }
 import ../../src/features { ListedFeature, OnPlan }
 import ../../src/stages { Preview }
-import ./badges { StageBadge }
 import ./consequences { Consequences }
-import ./due_date { DueDate }
-import ./inline_name { InlineName }
-import ./layout { Field }
+import ./feature_sheet { FeatureSheet, NoteField, PlanBoxes, ticked_plans }
+import ./form_parts { AwaitingSentences }
 
 // Returns a start for the dialog that has one plan ticked, and nothing changed yet.
 pub fn starting_from(feature: ListedFeature, on_plan: OnPlan) -> StageChange {
@@ -23,70 +20,42 @@ pub view StageDialog(feature: ListedFeature, start: StageChange, on.close) {
   var stage = start.stage
   var note = ""
   var ticked = copy start.plan_ids
-  live plan_ids = feature.plans.map(it => it.plan_id).filter(id => @ticked.has(id))
+  live plan_ids = ticked_plans(feature, @ticked)
   live preview = Server.stages.preview(StageChange {
     feature_id: feature.id,
     plan_ids: @plan_ids,
     stage: @stage,
   })
 
-  <dialog.Sheet
-    side={:right}
-    class="stage-sheet"
-    aria-label="Change {feature.details.name}"
+  <FeatureSheet
+    feature={feature}
+    label="Change {feature.details.name}"
+    action="Change the state of"
     on.close={on.close()}
   >
-    <div class="stack">
-      <h2>"Change the state of " <InlineName name={feature.details.name}/></h2>
-      <div class="segmented" role="group" aria-label="New state">
-        for choice in Stage.all key choice {
-          <button
-            aria-pressed={@stage == choice}
-            autofocus={choice == start.stage}
-            on.click={@stage = choice}
-          >
-            {choice.title}
-          </button>
-        }
-      </div>
-      <PlanBoxes feature={feature} ticked={edit @ticked}/>
-      if @preview is some(preview) {
-        <Confirmation
-          preview={preview}
-          note={edit @note}
-          key={"{@stage.name} {@plan_ids.join(" ")}"}
-          on.close={on.close()}
-        />
-      } else {
-        <p class="muted" role="status">
-          {@preview.failure?.message else "Checking the sentences…"}
-        </p>
-        <button on.click={on.close()}>"Cancel"</button>
+    <div class="segmented" role="group" aria-label="New state">
+      for choice in Stage.all key choice {
+        <button
+          aria-pressed={@stage == choice}
+          autofocus={choice == start.stage}
+          on.click={@stage = choice}
+        >
+          {choice.title}
+        </button>
       }
     </div>
-  </dialog.Sheet>
-}
-
-pub view PlanBoxes(feature: ListedFeature, edit ticked: List<Text>) {
-  <fieldset class="picks">
-    <legend>"On these plans"</legend>
-    for on_plan in feature.plans {
-      <label>
-        <input
-          type="checkbox"
-          aria-label="On {on_plan.plan_name}"
-          checked={@ticked.has(on_plan.plan_id)}
-          on.change={
-            @ticked.retain(id => id != on_plan.plan_id)
-            if checked { @ticked.push(on_plan.plan_id) }
-          }
-        />
-        <span>{on_plan.plan_name} <DueDate announced={on_plan.announced}/></span>
-        <small>"now"</small>
-        <StageBadge stage={on_plan.stage}/>
-      </label>
+    <PlanBoxes feature={feature} ticked={edit @ticked}/>
+    if @preview is some(preview) {
+      <Confirmation
+        preview={preview}
+        note={edit @note}
+        key={"{@stage.name} {@plan_ids.join(" ")}"}
+        on.close={on.close()}
+      />
+    } else {
+      <AwaitingSentences failure={@preview.failure} on.cancel={on.close()}/>
     }
-  </fieldset>
+  </FeatureSheet>
 }
 
 view Confirmation(preview: Preview, edit note: Text, on.close) {
@@ -106,12 +75,7 @@ view Confirmation(preview: Preview, edit note: Text, on.close) {
       <p class="empty">"Choose a new state, to see what it would do to the sentences."</p>
     } else {
       <Consequences preview={preview}/>
-      <Field
-        label="A note for the marketers (optional)"
-        name="note"
-        value={edit @note}
-        autocomplete="off"
-      />
+      <NoteField note={edit @note}/>
     }
     <footer>
       <button type="button" on.click={on.close()}>"Cancel"</button>
