@@ -33,9 +33,9 @@ Letters is jobs.Queue {
 pub fn queue(db: State, edit tx: Tx, event: Event, heading: Str, sentences: [(Text, Text)]) {
   if sentences.is_empty() { return }
 
-  subject = on_one_line("{account.name_of(db, tx.user_id)} {event.action} {event.subject}")
-  lines = sentences.map(((words, plan_name)) => on_one_line("- “{words}” ({plan_name})"))
-  text = "{subject}.\n{on_one_line(event.detail)}\n\n{heading}\n{lines.join("\n")}"
+  subject = single_spaced("{account.name_of(db, tx.user_id)} {event.action} {event.subject}")
+  lines = sentences.map(((words, plan_name)) => single_spaced("- “{words}” ({plan_name})"))
+  text = "{subject}.\n{single_spaced(event.detail)}\n\n{heading}\n{lines.join("\n")}"
   readers = tx.members.list().items.filter(it => it.id != tx.user_id and keeps_sentences(it))
   for reader in readers {
     Letters {}.add(edit tx, reader.id, Letter { user_id: reader.id, subject, text })
@@ -45,7 +45,8 @@ pub fn queue(db: State, edit tx: Tx, event: Event, heading: Str, sentences: [(Te
 fn keeps_sentences(member: Member) -> Bool { roles.with_rank(member.role).keeps(:sentences) }
 
 // A subject can't have a control character, and in the text a line break could pass for a sentence.
-fn on_one_line(text: Str) -> Text {
+// So each run of those or of spaces becomes one space.
+fn single_spaced(text: Str) -> Text {
   printable = unicode.split_where(text, c => unicode.category(c) is :control).join(" ")
   unicode.words(printable).join(" ")
 }

@@ -88,9 +88,11 @@ Invitation is backend.Change {
     members.set_role(edit tx, member.id, @role.rank(), members.as_staff(staff), database)
     db.inviters.put(member.id, tx.user_id)
     if db.names.get(member.id) == @name { return }
-    db.names.put(member.id, @name)
 
-    // A refusal undoes all of the above, and no mail is sent.
+    // The name is stored before it's checked, since that's the order in which the prover can show
+    // that `State.rules` holds. That's safe: the check skips this member's own row, and a refusal
+    // undoes all of this, so no mail is sent either.
+    db.names.put(member.id, @name)
     account.check_new_name(db, member.id, @name)
   }
 }

@@ -11,8 +11,10 @@ import ./state { permit, State }
 pub data PlanDetails { name: Name, price: Price }
 pub data ListedPlan { key id: Text, details: PlanDetails }
 
+fn PlanDetails.new(plan: Plan) -> PlanDetails { PlanDetails { name: plan.name, price: plan.price } }
+
 fn ListedPlan.new(id: Str, plan: Plan) -> ListedPlan {
-  ListedPlan { id, details: PlanDetails { name: plan.name, price: plan.price } }
+  ListedPlan { id, details: PlanDetails(plan) }
 }
 
 export query list(user: User, db: State) -> List<ListedPlan> {
@@ -69,7 +71,7 @@ export mutation update(
   // It accepts an admin's edit if their screen is up to date, and any new name may be given.
   claim if roles.with_rank(user.role) is :admin
       and (old db).plan_row(id) is some(saved)
-      and change.over(ListedPlan(id, saved).details) returns typed
+      and change.over(PlanDetails(saved)) returns typed
       and (typed.name == saved.name or check_name(old db, user, id, typed.name) returns _)
       and is_all_published(old db, id, seen.value) {
     succeeds
@@ -78,23 +80,23 @@ export mutation update(
   // Saving it unchanged succeeds, whatever has been published meanwhile, and adds nothing.
   claim if roles.with_rank(user.role) is :admin
       and (old db).plan_row(id) is some(saved)
-      and change.over(ListedPlan(id, saved).details) returns typed
-      and typed == ListedPlan(id, saved).details {
+      and change.over(PlanDetails(saved)) returns typed
+      and typed == PlanDetails(saved) {
     succeeds and identical(db, old db)
   }
 
   // It saves what was typed. No sentence or state changes, and so no verdict does.
   claim if succeeds {
     (old db).plan_row(id) is some(saved)
-      and change.over(ListedPlan(id, saved).details) returns typed
+      and change.over(PlanDetails(saved)) returns typed
       and db.plan_row(id) == Plan { ..saved, name: typed.name, price: typed.price }
       and db.differs_only_in_plan(old db, id)
   }
 
   permit(user, :plans)
   saved = db.plan(user, id)
-  details = change.over(ListedPlan(id, saved).details)
-  if details == ListedPlan(id, saved).details { return details }
+  details = change.over(PlanDetails(saved))
+  if details == PlanDetails(saved) { return details }
 
   if details.name != saved.name { check_name(db, user, id, details.name) }
   seen.check_unchanged(published(user, db, id), message: out_of_date)
