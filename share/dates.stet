@@ -5,7 +5,8 @@ pub fn in_words(date: time.Date) -> Text {
   "{date.day} {time.month_names[date.month - 1]} {date.year}"
 }
 
-// Whether the second word is a month, as it is in the above. `entry_detail.in_order` relies on this.
+// Whether the second word is a month, as it is in the above. `entry_detail.in_order` relies on
+// this.
 pub fn starts_with_date(text: Str) -> Bool {
   text.words().list() is [_, month, ..] and time.month_names.has(month)
 }

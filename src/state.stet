@@ -105,6 +105,10 @@ pub State is saved_state.Stored {
     people_get_allowed_names(before, after, edit tx)
     plans_and_features_get_allowed_names(before, after, edit tx)
     invitations_need_an_active_sender(before, after, edit tx)
+
+    // With no such line of its own, this function would have to prove those rules for any two
+    // states. With one, it passes them on to each mutation.
+    proved require true
   }
 
   // These also run on all the saved rows when a new build starts. They're in rules/sentences.stet.

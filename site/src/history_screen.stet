@@ -40,7 +40,9 @@ view EntryRow(entry: ListedEntry) {
           else => <InlineName name={entry.subject}/>
         }
       </p>
-      if not entry.detail.is_empty() { <p class="muted detail">{entry_detail.in_order(entry.area, entry.detail)}</p> }
+      if not entry.detail.is_empty() {
+        <p class="muted detail">{entry_detail.in_order(entry.area, entry.detail)}</p>
+      }
     </div>
     <RelativeTime class="muted" at={entry.at} is_past={true}/>
   </li>
