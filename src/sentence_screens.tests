@@ -1,6 +1,6 @@
 // Scenes of the screens for one sentence.
 import calls { Seen }
-import test_tabs { BrowserTab, css }
+import test_tabs { css }
 import server/scenarios { wait }
 import ./browsing { pick_feature }
 import ./features

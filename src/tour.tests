@@ -1,7 +1,7 @@
 // A walk through every screen, dialog and message that has a name or someone's words in it. Add a
 // new one here, and the tests of long text and of right-to-left names will cover it.
 import calls { Seen }
-import test_tabs { BrowserTab, css }
+import test_tabs { BrowserTab }
 import server/scenarios { TestClient }
 import ./account
 import ./announcements { announce_withdrawal, march }
