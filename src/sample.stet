@@ -78,12 +78,16 @@ fn Ids.add_product(edit self, user: User, edit db: State, edit tx: Tx) {
   claim if succeeds { db.is_recorded_since(old db) }
   claim if succeeds { db.has_new_entries_only_by(old db, tx.user_id) }
   claim if succeeds { db.has_new_entries_only_about_rows(old db) }
+  claim if succeeds { db.announces_only_offered_since(old db) }
+  claim if succeeds { db.gives_only_allowed_names_since(old db) }
   claim if succeeds { db.sentence_rows() == (old db).sentence_rows() }
 
   for plan in SamplePlan.all {
     invariant db.is_recorded_since(old db)
     invariant db.has_new_entries_only_by(old db, tx.user_id)
     invariant db.has_new_entries_only_about_rows(old db)
+    invariant db.announces_only_offered_since(old db)
+    invariant db.gives_only_allowed_names_since(old db)
 
     @plans.push(plans.add(user, edit db, edit tx, PlanDetails {
       name: plan.title,
@@ -95,6 +99,8 @@ fn Ids.add_product(edit self, user: User, edit db: State, edit tx: Tx) {
     invariant db.is_recorded_since(old db)
     invariant db.has_new_entries_only_by(old db, tx.user_id)
     invariant db.has_new_entries_only_about_rows(old db)
+    invariant db.announces_only_offered_since(old db)
+    invariant db.gives_only_allowed_names_since(old db)
 
     details = FeatureDetails { name: feature.title, description: feature.description }
     @features.push(features.add(user, edit db, edit tx, details))
@@ -102,6 +108,8 @@ fn Ids.add_product(edit self, user: User, edit db: State, edit tx: Tx) {
       invariant db.is_recorded_since(old db)
       invariant db.has_new_entries_only_by(old db, tx.user_id)
       invariant db.has_new_entries_only_about_rows(old db)
+      invariant db.announces_only_offered_since(old db)
+      invariant db.gives_only_allowed_names_since(old db)
 
       preview = stages.preview(user, db, @change(feature, plan, stage_of(feature, plan)))
       spec earlier = db

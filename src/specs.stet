@@ -70,6 +70,20 @@ pub spec fn State.is_valid(self) -> Bool {
 
 pub proof fn new_state_is_valid() { claim State {}.is_valid() }
 
+// Whether each plan and feature has the name that it had in `before`, or one with no fault.
+pub spec fn State.gives_only_allowed_names_since(self, before: State) -> Bool {
+  every id: Text {
+    (if @plans.row(id) is some(plan) {
+      before.plans.row(id)?.name == plan.name
+        or naming.fault_in(plan.name, :plan_or_feature) is none
+    })
+      and if @features.row(id) is some(feature) {
+        before.features.row(id)?.name == feature.name
+          or naming.fault_in(feature.name, :plan_or_feature) is none
+      }
+  }
+}
+
 // ## Verdicts
 // These are rule 2 of NOTES.md. They call none of the code, so that they can't share its mistakes.
 
@@ -125,6 +139,17 @@ pub spec fn State.has_ended_announcements(self, before: State) -> Bool {
       stage is :planned | :withdrawn and stage != before.stage_in_rows(feature_id, plan_id)
     @announcement_row(feature_id, plan_id)
       == if has_ended { none } else { before.announcement_row(feature_id, plan_id) }
+  }
+}
+
+// Whether each announced feature is offered, unless neither its announcement nor its state has
+// changed since `before`.
+pub spec fn State.announces_only_offered_since(self, before: State) -> Bool {
+  every key: (Text, Text) {
+    @announcements.row(key) is none
+      or @statuses.row(key)?.stage is some(:available | :trial)
+      or (@announcements.row(key) == before.announcements.row(key)
+        and @statuses.row(key) == before.statuses.row(key))
   }
 }
 
